@@ -1,0 +1,3 @@
+# rowfit
+
+Fits regular rows of identical units inside an irregular outline with obstacles.
