@@ -14,20 +14,74 @@ pub fn RunRules.pitch(self) -> Int { @length + @gap }
 
 pub fn RunRules.end_of(self, run: Run) -> Int { run.start + run.size * @pitch() - @gap }
 
-// Fills each span in turn with as many units as it can hold. The spans have to be in order.
+// Places as many units as the row can hold. The spans have to be in order.
 pub fn fill_row(spans: [Span], rules: RunRules) -> List<Run> {
+  quotas = best_quotas(spans, rules)
   var runs = List<Run>()
-  for span in spans {
+  for index, span in spans {
     start = if runs.last() is some(last) {
       max(span.start, rules.end_of(last) + rules.aisle)
     } else {
       span.start
     }
 
-    add_runs(edit runs, start, rules.capacity(span.end - start), rules)
+    add_runs(edit runs, start, rules.capacity(span.end - start, quotas[index]), rules)
   }
 
   runs
+}
+
+// One way to fill the spans so far. It puts `count` units in the latest span, after the choice at
+// index `previous`, and lets the next run begin at `next_start`.
+type Choice { previous: Size, count: Int, total: Int, next_start: Int }
+
+// Decides how many units each span gets. Filling each span to the brim isn't always best: where two
+// spans are less than an aisle apart, one unit fewer in the first can make room for a whole run in
+// the second. So this keeps every choice that no other beats on both its total and its next start.
+fn best_quotas(spans: [Span], rules: RunRules) -> List<Int> {
+  if spans.is_empty() { return [] }
+  var choices: List<Choice> = [
+    Choice { previous: 0, count: 0, total: 0, next_start: spans[0].start },
+  ]
+  var options = List<Choice>(), first_open = 0
+  for index, span in spans {
+    // Ending a run any earlier than this gains nothing.
+    horizon = spans.get(index + 1)?.start else span.end + rules.aisle
+
+    options.clear()
+    for previous in first_open..choices.size {
+      start = choices[previous].next_start
+      var quota = Int.max_value()
+      loop {
+        decreases quota
+
+        count = rules.capacity(span.end - start, quota)
+        next_start = max(horizon, start + rules.room_with_aisles(count))
+        options.push(Choice { previous, count, total: choices[previous].total + count, next_start })
+        if count == 0 or next_start == horizon { break }
+        quota = count - 1
+      }
+    }
+
+    options.sort_by(option => (option.next_start, -option.total))
+    first_open = choices.size
+    var most = -1
+    for option in options {
+      if option.total > most {
+        choices.push(option)
+        most = option.total
+      }
+    }
+  }
+
+  // The last choice has the largest total.
+  var quotas = List.filled(spans.size, 0), at = choices.size - 1
+  for index in reverse 0..spans.size {
+    quotas[index] = choices[at].count
+    at = choices[at].previous
+  }
+
+  quotas
 }
 
 // Lays `count` units in the fewest runs. The full runs come first, so that the aisles line up in
@@ -45,17 +99,27 @@ fn add_runs(edit runs: List<Run>, start: Int, count: Int, rules: RunRules) {
 // The fewest runs that `count` units can be laid in.
 fn RunRules.runs_for(self, count: Int) -> Int { count.ceil_div(@max_run) }
 
-// The most units that fit in `room`, with their aisles and with no short run.
-fn RunRules.capacity(self, room: Int) -> Int {
+// The length of `count` units in the fewest runs, with an aisle after every run.
+fn RunRules.room_with_aisles(self, count: Int) -> Int {
+  count * @pitch() + @runs_for(count) * (@aisle - @gap)
+}
+
+// The most units, up to `quota`, that fit in `room` with their aisles and with no short run.
+fn RunRules.capacity(self, room: Int, quota: Int) -> Int {
+  @without_short_runs(min(quota, @units_in(room)))
+}
+
+// The most units that fit in `room` with their aisles, if the last run may be short.
+fn RunRules.units_in(self, room: Int) -> Int {
   if room < @length { return 0 }
   unbroken = (room + @gap) / @pitch()
-  if unbroken <= @max_run { return @without_short_runs(unbroken) }
+  if unbroken <= @max_run { return unbroken }
 
   // Each full run is counted with the aisle after it, which the last one doesn't need.
   period = @max_run * @pitch() - @gap + @aisle
   full_runs = (room + @aisle) / period
   rest = room - full_runs * period
-  @without_short_runs(full_runs * @max_run + max(0, rest + @gap) / @pitch())
+  full_runs * @max_run + max(0, rest + @gap) / @pitch()
 }
 
 // The largest count, up to this one, that can be shared among runs of the allowed sizes.

@@ -32,3 +32,64 @@ test "a break that's narrower than an aisle is widened" {
 test "a row with no limit is one run" {
   expect filled([(-500, 599)], RunRules { ..stalls, max_run: Int.max_value() }) == [(-500, 100)]
 }
+
+test "a span gives up a unit to make room for a run in the next" {
+  expect filled([(0, 54), (55, 87)], stalls) == [(0, 4), (55, 3)]
+}
+
+test "a span is left empty if that lets a better one be filled" {
+  wide_aisles = RunRules { ..stalls, aisle: 40 }
+  expect filled([(0, 32), (33, 87)], wide_aisles) == [(33, 5)]
+}
+
+// The model tries every size of run at every position, from the far end of the row backward.
+fn most_units(spans: [Span], rules: RunRules) -> Int {
+  row_end = spans.last()?.end else 0
+  var most_from = List.filled(row_end + rules.aisle + 2, 0)
+  for start in reverse 0..row_end {
+    most_from[start] = most_from[start + 1]
+    for size in rules.min_run..=rules.max_run {
+      end = start + size * rules.length + (size - 1) * rules.gap
+      if spans.any(span => span.start <= start and end <= span.end) {
+        most_from[start] = max(most_from[start], size + most_from[end + rules.aisle])
+      }
+    }
+  }
+
+  most_from[0]
+}
+
+type Few = Int where 0 <= it <= 4
+type Several = Int where 0 <= it <= 40
+type Stretches = List<(Few, Several)> where it.size <= 8
+
+test "a row keeps the rules, and holds as many units as any other way of filling it" (
+  stretches: Stretches,
+  sizes: (Few, Few, Several),
+  run_sizes: (Few, Few),
+) {
+  rules = RunRules {
+    length: 1 + sizes.0,
+    gap: sizes.1,
+    aisle: sizes.1 + sizes.2,
+    min_run: 1 + run_sizes.0,
+    max_run: 1 + run_sizes.0 + run_sizes.1,
+  }
+
+  var spans = List<Span>(), at = 0
+  for (blocked, free) in stretches {
+    spans.push(Span { start: at + blocked, end: at + blocked + free })
+    at += blocked + free
+  }
+
+  runs = fill_row(spans, rules)
+  expect runs.sum(run => run.size) == most_units(spans, rules)
+
+  var earliest = 0
+  for run in runs {
+    end = run.start + run.size * rules.length + (run.size - 1) * rules.gap
+    expect rules.min_run <= run.size <= rules.max_run and run.start >= earliest
+    expect spans.any(span => span.start <= run.start and end <= span.end)
+    earliest = end + rules.aisle
+  }
+}
