@@ -1,0 +1,123 @@
+// What the caller supplies, and the checks that it has to pass.
+
+// These two keep all of the geometry exact in 128 bits, and a unit's corners sharp as floats.
+pub const max_length = 100_000_000
+pub const max_coordinate = 1_000_000_000_000
+
+// Coordinates and lengths are whole numbers in one unit of the caller's choice, such as
+// millimeters.
+pub data Point { x: Int, y: Int }
+
+// The corners go round in either direction. One corner makes a post, and two make a fence.
+pub data Obstacle { corners: List<Point>, clearance: Int = 0 }
+
+// `setback` is the clearance from the outline.
+pub data Site { outline: List<Point>, setback: Int = 0, obstacles: List<Obstacle> = [] }
+
+// An aisle of this width has to follow at most `max_run` units.
+pub data Aisles { max_run: Int, width: Int }
+
+pub data Rules {
+  // A unit's size along its row, and across it.
+  length: Int,
+  depth: Int,
+  // The space between neighbors in a run, and between rows.
+  gap: Int = 0,
+  row_gap: Int = 0,
+  // The fewest units that are worth a run.
+  min_run: Int = 1,
+  aisles: Aisles? = none,
+}
+
+// An obstacle is named by its index in the site's list.
+pub type Ring = outline | obstacle(Int)
+
+pub type Problem =
+  | out_of_range(OutOfRange)
+  | too_few_corners(Ring)
+  | crosses_itself(Ring)
+  | too_far_away(Point)
+
+pub data OutOfRange { name: Text, value: Int, low: Int, high: Int }
+
+pub Ring is Shown {
+  fn text(self) -> Text {
+    match self {
+      :outline => "the outline"
+      :obstacle(index) => "obstacles[{index}]"
+    }
+  }
+}
+
+pub Problem is Shown {
+  fn text(self) -> Text {
+    match self {
+      :out_of_range(OutOfRange { name, value, low, high }) => {
+        bound = if value < low { "at least {low}" } else { "at most {high}" }
+        "{name} is {value}, but has to be {bound}"
+      }
+      :too_few_corners(ring) => "{ring} has too few corners"
+      :crosses_itself(ring) => "{ring} crosses itself, so its corners may be out of order"
+      :too_far_away(point) =>
+        "({point.x}, {point.y}) is more than {max_length} from the outline's first corner"
+    }
+  }
+}
+
+pub fn check_range(name: Str, value: Int, low: Int, high: Int = Int.max_value()) fails Problem {
+  if not (low <= value <= high) { fail :out_of_range(OutOfRange { name, value, low, high }) }
+}
+
+pub fn check_rules(rules: Rules) fails Problem {
+  check_range("length", rules.length, 1, max_length)
+  check_range("depth", rules.depth, 1, max_length)
+  check_range("gap", rules.gap, 0, max_length)
+  check_range("row_gap", rules.row_gap, 0, max_length)
+  check_range("min_run", rules.min_run, 1)
+  if rules.aisles is some(aisles) {
+    check_range("aisles.max_run", aisles.max_run, rules.min_run)
+    check_range("aisles.width", aisles.width, 1, max_length)
+  }
+}
+
+pub fn check_site(site: Site) fails Problem {
+  if site.outline.size < 3 { fail :too_few_corners(:outline) }
+  check_range("setback", site.setback, 0, max_length)
+  check_ring(:outline, site.outline, site.outline[0])
+  for index, obstacle in site.obstacles {
+    if obstacle.corners.is_empty() { fail :too_few_corners(:obstacle(index)) }
+    check_range("obstacles[{index}].clearance", obstacle.clearance, 0, max_length)
+    check_ring(:obstacle(index), obstacle.corners, site.outline[0])
+  }
+}
+
+fn check_ring(ring: Ring, corners: [Point], origin: Point) fails Problem {
+  for corner in corners {
+    check_range("x", corner.x, -max_coordinate, max_coordinate)
+    check_range("y", corner.y, -max_coordinate, max_coordinate)
+    if max((corner.x - origin.x).abs(), (corner.y - origin.y).abs()) > max_length {
+      fail :too_far_away(corner)
+    }
+  }
+
+  // With two of its corners swapped, a building would leave half of its ground open to units.
+  if crosses_itself(corners) { fail :crosses_itself(ring) }
+}
+
+// Sides that only touch don't count, so a corner may be repeated, as the first often is at the end.
+fn crosses_itself(corners: [Point]) -> Bool {
+  for at, a in corners {
+    b = corners[(at + 1) % corners.size]
+    for earlier in 1..at {
+      (c, d) = (corners[earlier - 1], corners[earlier])
+      if side(a, b, c) * side(a, b, d) < 0 and side(c, d, a) * side(c, d, b) < 0 { return true }
+    }
+  }
+
+  false
+}
+
+// 1 if `point` is left of the line from a to b, -1 if it's right of it, and 0 if it's on it.
+fn side(a: Point, b: Point, point: Point) -> Int {
+  ((b.x - a.x) * (point.y - a.y) - (b.y - a.y) * (point.x - a.x)).sign()
+}
