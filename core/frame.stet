@@ -1,0 +1,73 @@
+// Turns the site so that its rows are level, without rounding any of its corners.
+
+import ./edges { Spot }
+import ./roots { ceil_length }
+import ./site { Point, max_length }
+
+// A place on the site, in the caller's coordinates.
+pub data Position { x: F64, y: F64 }
+
+// The rows run along (dx, dy). A spot's u and v are dot products with that vector, so they're whole
+// numbers, and distances between spots are magnified by its length. `scale` is that length rounded
+// up, so a size or a clearance never shrinks. The vector is made as long as the arithmetic allows,
+// so neither grows by more than one part in 10^8.
+pub type Frame { origin: Point, dx: Int, dy: Int, scale: Int }
+
+// Parallel vectors give equal frames, whose rows run rightward, or else straight up.
+pub fn Frame.new(origin: Point, x: Int, y: Int) -> Frame {
+  require x != 0 or y != 0
+
+  sign = if x == 0 { y.sign() } else { x.sign() }
+  divisor = x.gcd(y)
+  (step_x, step_y) = (sign * x / divisor, sign * y / divisor)
+  steps = 2 * max_length / max(step_x, step_y.abs())
+  (dx, dy) = (step_x * steps, step_y * steps)
+  Frame { origin, dx, dy, scale: ceil_length(dx, dy) }
+}
+
+// A frame along each side of the outline and one square to it, with the longest sides first and no
+// repeats. Only that many sides are used if `side_limit` is given.
+pub fn frames_of(outline: [Point], side_limit: Int?) -> List<Frame> {
+  var sides = List.filled_by(outline.size, at => {
+    next = outline[(at + 1) % outline.size]
+    (next.x - outline[at].x, next.y - outline[at].y)
+  })
+
+  sides.retain(side => side != (0, 0))
+  sides.sort_by_int(((x, y)) => -(x * x + y * y))
+  if side_limit is some(limit) { sides.truncate(limit) }
+
+  var frames = Set<Frame>()
+  for (x, y) in sides {
+    frames.add(Frame.new(outline[0], x, y))
+    frames.add(Frame.new(outline[0], -y, x))
+  }
+
+  frames.keys()
+}
+
+pub fn Frame.spot(self, point: Point) -> Spot {
+  (x, y) = (point.x - @origin.x, point.y - @origin.y)
+  Spot { u: x * @dx + y * @dy, v: y * @dx - x * @dy }
+}
+
+// One of the caller's lengths, as a distance between spots.
+pub fn Frame.scaled(self, length: Int) -> Int { length * @scale }
+
+pub fn Frame.unscaled(self, distance: Int) -> F64 { quotient(distance, @scale) }
+
+pub fn Frame.position(self, spot: Spot) -> Position {
+  square = @dx * @dx + @dy * @dy
+  x = i128(@origin.x) * square + i128(spot.u) * @dx - i128(spot.v) * @dy
+  y = i128(@origin.y) * square + i128(spot.u) * @dy + i128(spot.v) * @dx
+  Position { x: quotient(x, square), y: quotient(y, square) }
+}
+
+// Degrees from the x axis toward the y axis: more than -90, and at most 90.
+pub fn Frame.angle(self) -> F64 { F64(@dy).atan2(F64(@dx)).to_degrees() }
+
+// Divides before converting, so that a whole answer comes out exactly.
+fn quotient(numerator: i128, denominator: Int) -> F64 {
+  whole = Int(numerator / denominator)
+  F64(whole) + F64(Int(numerator - i128(whole) * denominator)) / F64(denominator)
+}
