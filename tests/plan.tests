@@ -1,0 +1,71 @@
+import rowfit { Aisles, Obstacle, Point, Rules, Search, Site, plan }
+import ./shapes { box, points }
+
+const beds = Rules { length: 30, depth: 10 }
+
+// Each layout's angle, and how many units it holds.
+fn ranking(site: Site, rules: Rules, search: Search = Search {}) -> List<(Text, Int)> {
+  plan(site, rules, search).map(layout => (layout.angle().to_fixed(1), layout.unit_count))
+}
+
+test "the direction that holds the most comes first, even if it's along the short side" {
+  site = Site { outline: box(0, 0, 100, 60) }
+  expect ranking(site, beds) == [("90.0", 20), ("0.0", 18)]
+  expect ranking(site, beds, Search { keep: 1 }) == [("90.0", 20)]
+}
+
+test "a tie goes to the longest side" {
+  expect ranking(Site { outline: box(0, 0, 90, 60) }, beds) == [("0.0", 18), ("90.0", 18)]
+  expect ranking(Site { outline: box(0, 0, 60, 90) }, beds) == [("90.0", 18), ("0.0", 18)]
+}
+
+test "a slanted site is filled exactly, whichever way its corners go round" {
+  var outline = points([(0, 0), (80, 60), (56, 92), (-24, 32)])
+  if each(false, true) { outline.reverse() }
+  expect ranking(Site { outline, setback: 5 }, beds) == [("36.9", 9), ("-53.1", 9)]
+}
+
+test "rows slide to fit exactly between two obstacles" {
+  obstacles = [
+    Obstacle { corners: box(0, 0, 90, 6), clearance: 1 },
+    Obstacle { corners: box(0, 19, 90, 25), clearance: 2 },
+  ]
+
+  layouts = plan(Site { outline: box(0, 0, 90, 25), obstacles }, beds, Search { slides: 1 })
+  expect layouts.map(layout => (layout.offset(), layout.unit_count)) == [(7.0, 3)]
+}
+
+test "more slides find a fit that no side lines up with" {
+  posts = [0, 30].flat_map(x => points([(x + 15, 5), (x + 15, 15)]))
+  site = Site { outline: box(0, 0, 60, 20), obstacles: posts.map(at => Obstacle { corners: [at] }) }
+  expect ranking(site, beds, Search { slides: 1 }) == [("0.0", 2)]
+  expect ranking(site, Rules { ..beds, min_run: 2 }, Search { slides: 1 }).is_empty()
+  expect ranking(site, Rules { ..beds, min_run: 2 }, Search { slides: 2 }) == [("0.0", 2)]
+}
+
+test "aisles can change which direction wins" {
+  rules = Rules { ..beds, aisles: Aisles { max_run: 1, width: 5 } }
+  expect ranking(Site { outline: box(0, 0, 100, 60) }, rules) == [("0.0", 18), ("90.0", 10)]
+}
+
+test "only the longest sides are used if that's asked for" {
+  site = Site { outline: points([(0, 0), (400, 0), (0, 300)]) }
+  expect plan(site, beds).size == 4
+  expect ranking(site, beds, Search { longest_sides: 1 }).map(found => found.0).sorted()
+    == ["-36.9", "53.1"]
+}
+
+test "a site with no room has no layouts" {
+  expect plan(Site { outline: box(0, 0, 29, 29) }, beds).is_empty()
+  expect plan(Site { outline: points([(0, 0), (50, 50), (100, 100)]) }, beds).is_empty()
+  expect plan(Site { outline: points([(5, 5), (5, 5), (5, 5)]) }, beds).is_empty()
+}
+
+test "bad input is refused" {
+  site = Site { outline: box(0, 0, 100, 60) }
+  expect plan(Site { outline: [] }, beds) fails :too_few_corners(:outline)
+  expect plan(site, Rules { length: 0, depth: 1 }) fails :out_of_range(_)
+  expect plan(site, beds, Search { keep: 0 }) fails :out_of_range(_)
+  expect plan(site, beds, Search { slides: 0 }) fails :out_of_range(_)
+  expect plan(site, beds, Search { longest_sides: 0 }) fails :out_of_range(_)
+}

@@ -1,0 +1,7 @@
+import rowfit { Point }
+
+pub fn points(pairs: [(Int, Int)]) -> List<Point> { pairs.map(((x, y)) => Point { x, y }) }
+
+pub fn box(left: Int, bottom: Int, right: Int, top: Int) -> List<Point> {
+  points([(left, bottom), (right, bottom), (right, top), (left, top)])
+}
