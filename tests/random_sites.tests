@@ -1,0 +1,118 @@
+import math { tau }
+import random { Rng }
+import rowfit { Aisles, Obstacle, Point, Rules, Search, Site, plan }
+import ./audit { audit }
+import ./shapes { box }
+import ./tape { Rectangle, Shape, is_allowed, shapes_of }
+
+// A jagged ring around a middle point. Corners snap to multiples of `snap`, so that on a coarse
+// grid many sides are level, or touch, or lie along each other.
+fn star(edit rng: Rng, middle: Point, radius: Int, corner_count: Int, snap: Int) -> List<Point> {
+  var corners = List<Point>()
+  for index in 0..corner_count {
+    angle = tau * (F64(index) + 0.5 * rng.float()) / F64(corner_count)
+    reach = F64(radius / snap) * (0.4 + 0.6 * rng.float())
+    x = (reach * angle.cos()).round().to_int() else panic("a corner is in range")
+    y = (reach * angle.sin()).round().to_int() else panic("a corner is in range")
+    corners.push(Point { x: middle.x + x * snap, y: middle.y + y * snap })
+  }
+
+  if rng.below(2) == 0 { corners.reverse() }
+  corners
+}
+
+// A site about 100 sizes across.
+fn random_site(edit rng: Rng, size: Int) -> Site {
+  snap = if rng.below(2) == 0 { 1 } else { 5 * size }
+  outline = if rng.below(4) == 0 {
+    box(-50 * size, -40 * size, 50 * size, 40 * size)
+  } else {
+    star(edit rng, Point { x: 0, y: 0 }, 50 * size, 3 + rng.below(6), snap)
+  }
+
+  var obstacles = List<Obstacle>()
+  for _ in 0..rng.below(5) {
+    middle = Point { x: (rng.below(15) - 7) * 5 * size, y: (rng.below(15) - 7) * 5 * size }
+    corners = star(edit rng, middle, (5 + rng.below(11)) * size, 1 + rng.below(4), snap)
+    obstacles.push(Obstacle { corners, clearance: rng.below(3) * rng.below(4) * size })
+  }
+
+  Site { outline, setback: rng.below(4) * size, obstacles }
+}
+
+fn random_rules(edit rng: Rng, size: Int) -> Rules {
+  min_run = 1 + rng.below(3)
+  aisles = Aisles { max_run: min_run + rng.below(4), width: (1 + rng.below(15)) * size }
+  Rules {
+    length: (3 + rng.below(8)) * size,
+    depth: (3 + rng.below(12)) * size,
+    gap: rng.below(3) * size,
+    row_gap: rng.below(6) * size,
+    min_run,
+    aisles: if rng.below(4) == 0 { none } else { aisles },
+  }
+}
+
+test "every layout keeps every rule, on small sites and on the largest" (seed: u64) {
+  var rng = random.new(seed)
+  size = each(1, 1_000_000)
+  site = random_site(edit rng, size)
+  rules = random_rules(edit rng, size)
+
+  // Snapping can make a ring cross itself.
+  layouts = plan(site, rules, Search { keep: 99, slides: 3 }) catch :crosses_itself(_) { return }
+  for layout in layouts { audit(site, rules, layout, 1e-5 * F64(size)) }
+  expect layouts.map(layout => -layout.unit_count).is_sorted()
+}
+
+// The model tries every size of run at every whole position in a row. It leaves out exact fits,
+// which floats can't judge, so the package may beat it but must never lose to it.
+fn most_in_row(shapes: [Shape], rules: Rules, bottom: F64) -> Int {
+  (first, positions) = (-70, 140)
+  aisle = max(rules.gap, rules.aisles?.width else 0)
+  var most_from = List.filled(2 * positions, 0)
+  for start in reverse 0..positions {
+    most_from[start] = most_from[start + 1]
+    for size in rules.min_run..=(rules.aisles?.max_run else positions) {
+      end = start + size * rules.length + (size - 1) * rules.gap
+      top = bottom + F64(rules.depth)
+      area = Rectangle { left: F64(first + start), bottom, right: F64(first + end), top }
+      if not is_allowed(area.grown(1e-5), shapes) { break }
+      most_from[start] = max(most_from[start], size + most_from[end + aisle])
+    }
+  }
+
+  most_from[0]
+}
+
+fn most_at(site: Site, rules: Rules, degrees: F64, offset: F64) -> Int {
+  shapes = shapes_of(site, degrees)
+  lowest = shapes[0].corners.min_by(corner => corner.y)?.y else panic("an outline has corners")
+  var total = 0, bottom = lowest + F64(site.setback) + offset
+  while bottom < 70.0 {
+    total += most_in_row(shapes, rules, bottom)
+    bottom += F64(rules.depth + rules.row_gap)
+  }
+
+  total
+}
+
+test "no candidate, filled by brute force, beats the first layout" (seed: u64) {
+  var rng = random.new(seed)
+  site = random_site(edit rng, 1)
+  rules = random_rules(edit rng, 1)
+  layouts = plan(site, rules, Search { keep: 1, slides: 3 }) catch :crosses_itself(_) { return }
+  most = layouts.first()?.unit_count else 0
+
+  for side, a in site.outline {
+    b = site.outline[(side + 1) % site.outline.size]
+    if a == b { continue }
+    for (x, y) in [(b.x - a.x, b.y - a.y), (a.y - b.y, b.x - a.x)] {
+      degrees = if x == 0 { 90.0 } else { (F64(y) / F64(x)).atan().to_degrees() }
+      for slide in 0..3 {
+        offset = F64((rules.depth + rules.row_gap) * slide) / 3.0
+        expect most_at(site, rules, degrees, offset) <= most
+      }
+    }
+  }
+}
