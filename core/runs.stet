@@ -16,16 +16,27 @@ pub fn RunRules.end_of(self, run: Run) -> Int { run.start + run.size * @pitch() 
 
 // Places as many units as the row can hold. The spans have to be in order.
 pub fn fill_row(spans: [Span], rules: RunRules) -> List<Run> {
+  claim rules.allows(result)
+  claim every run in result {
+    any span in spans { rules.lies_in(run, span) }
+  }
+
   quotas = best_quotas(spans, rules)
   var runs = List<Run>()
   for index, span in spans {
+    invariant rules.allows(runs)
+    invariant every run in runs {
+      any holder in spans { rules.lies_in(run, holder) }
+    }
+
     start = if runs.last() is some(last) {
       max(span.start, rules.end_of(last) + rules.aisle)
     } else {
       span.start
     }
 
-    add_runs(edit runs, start, rules.capacity(span.end - start, quotas[index]), rules)
+    count = rules.capacity(span.end - start, quotas[index])
+    add_runs(edit runs, start, count, rules)
   }
 
   runs
@@ -87,8 +98,25 @@ fn best_quotas(spans: [Span], rules: RunRules) -> List<Int> {
 // Lays `count` units in the fewest runs. The full runs come first, so that the aisles line up in
 // rows that start level, and the last few give up units to keep every run at the minimum.
 fn add_runs(edit runs: List<Run>, start: Int, count: Int, rules: RunRules) {
+  proved require rules.can_share(count) and rules.allows(runs)
+  proved require if runs.last() is some(last) { rules.far_end(last) + rules.aisle <= start }
+  claim rules.allows(runs) and (old runs).is_prefix_of(runs)
+  claim every i in (old runs).size..runs.size {
+    start <= runs[i].start and rules.far_end(runs[i]) + rules.aisle <= start + rules.extent(count)
+  }
+
   var at = start, left = count
   for later_runs in reverse 0..rules.runs_for(count) {
+    invariant later_runs * rules.min_run <= left <= later_runs * rules.max_run
+    invariant start <= at
+    invariant at + left * (rules.length + rules.gap) + later_runs * (rules.aisle - rules.gap)
+      == start + rules.extent(count)
+    invariant rules.allows(runs) and (old runs).is_prefix_of(runs)
+    invariant if runs.last() is some(last) { rules.far_end(last) + rules.aisle <= at }
+    invariant every i in (old runs).size..runs.size {
+      start <= runs[i].start and rules.far_end(runs[i]) + rules.aisle <= at
+    }
+
     run = Run { start: at, size: min(rules.max_run, left - later_runs * rules.min_run) }
     runs.push(run)
     left -= run.size
@@ -106,11 +134,18 @@ fn RunRules.room_with_aisles(self, count: Int) -> Int {
 
 // The most units, up to `quota`, that fit in `room` with their aisles and with no short run.
 fn RunRules.capacity(self, room: Int, quota: Int) -> Int {
+  require quota >= 0
+  claim @can_share(result)
+  claim result == 0 or @extent(result) <= room + @aisle
+
   @without_short_runs(min(quota, @units_in(room)))
 }
 
 // The most units that fit in `room` with their aisles, if the last run may be short.
 fn RunRules.units_in(self, room: Int) -> Int {
+  claim result >= 0
+  claim result == 0 or @extent(result) <= room + @aisle
+
   if room < @length { return 0 }
   unbroken = (room + @gap) / @pitch()
   if unbroken <= @max_run { return unbroken }
@@ -124,6 +159,32 @@ fn RunRules.units_in(self, room: Int) -> Int {
 
 // The largest count, up to this one, that can be shared among runs of the allowed sizes.
 fn RunRules.without_short_runs(self, count: Int) -> Int {
+  require count >= 0
+  claim result <= count and @can_share(result)
+
   runs = @runs_for(count)
   if runs * @min_run <= count { count } else { (runs - 1) * @max_run }
+}
+
+// No run is too short or too long, and each starts at least an aisle after the one before it.
+pub spec fn RunRules.allows(self, runs: [Run]) -> Bool {
+  (every run in runs { @min_run <= run.size <= @max_run })
+    and every i in 1..runs.size { @far_end(runs[i - 1]) + @aisle <= runs[i].start }
+}
+
+pub spec fn RunRules.far_end(self, run: Run) -> Int {
+  run.start + run.size * @length + (run.size - 1) * @gap
+}
+
+pub spec fn RunRules.lies_in(self, run: Run, span: Span) -> Bool {
+  span.start <= run.start and @far_end(run) <= span.end
+}
+
+spec fn RunRules.can_share(self, count: Int) -> Bool {
+  count >= 0 and count.ceil_div(@max_run) * @min_run <= count
+}
+
+// The room that `count` units take in the fewest runs, with an aisle after every run.
+spec fn RunRules.extent(self, count: Int) -> Int {
+  count * (@length + @gap) + count.ceil_div(@max_run) * (@aisle - @gap)
 }
