@@ -1,0 +1,112 @@
+// The geometry behind the claims in edges.stet.
+
+part of edges
+
+proof fn products_keep_order(a: Int, b: Int, larger_a: Int, larger_b: Int) {
+  require 0 <= a <= larger_a and 0 <= b <= larger_b
+  claim a * b <= larger_a * larger_b
+}
+
+proof fn roots_keep_order(a: Int, b: Int) {
+  require b >= 0 and a * a <= b * b
+  claim a <= b
+}
+
+proof fn opposites_have_one_square(a: Int, b: Int) {
+  require a + b == 0
+  claim a * a == b * b
+}
+
+// A step no longer than `reach` goes no farther than that in any one direction (Cauchy-Schwarz).
+proof fn projection_is_shorter(nu: Int, nv: Int, length: Int, du: Int, dv: Int, reach: Int) {
+  require length >= 0 and nu * nu + nv * nv <= length * length
+  require reach >= 0 and du * du + dv * dv <= reach * reach
+  claim nu * du + nv * dv <= length * reach
+
+  along = nu * du + nv * dv
+  across = nu * dv - nv * du
+  prove along * along + across * across == (nu * nu + nv * nv) * (du * du + dv * dv)
+  products_keep_order(nu * nu + nv * nv, du * du + dv * dv, length * length, reach * reach)
+  prove across * across >= 0
+  roots_keep_order(along, length * reach)
+}
+
+// If both ends of an edge are behind a line, whatever is too close to it is at most the clearance
+// past that line.
+proof fn stays_near_ends(
+  side: Side,
+  strip: Strip,
+  nu: Int,
+  nv: Int,
+  length: Int,
+  line: Int,
+  probe: Probe,
+) {
+  require length >= 0 and nu * nu + nv * nv <= length * length
+  require nu * side.from_u + nv * side.from_v + side.clearance * length <= line
+  require nu * side.to_u + nv * side.to_v + side.clearance * length <= line
+  require side.clearance >= 0 and side.is_too_close(probe, strip)
+  claim nu * probe.u + nv * probe.v <= line * probe.scale()
+
+  du = probe.u - (probe.from_weight * side.from_u + probe.to_weight * side.to_u)
+  dv = probe.v - (probe.from_weight * side.from_v + probe.to_weight * side.to_v)
+  projection_is_shorter(nu, nv, length, du, dv, side.clearance * probe.scale())
+  prove probe.from_weight * (nu * side.from_u + nv * side.from_v + side.clearance * length)
+    <= probe.from_weight * line
+  prove probe.to_weight * (nu * side.to_u + nv * side.to_v + side.clearance * length)
+    <= probe.to_weight * line
+}
+
+proof fn stays_behind_line(
+  side: Side,
+  strip: Strip,
+  normal: Normal,
+  line: Int,
+  limit: Int,
+  probe: Probe,
+) {
+  require normal.u > 0 and side.clearance >= 0 and side.is_too_close(probe, strip)
+  require normal.u * side.from_u + normal.v * side.from_v + side.clearance * normal.length <= line
+  require normal.u * side.to_u + normal.v * side.to_v + side.clearance * normal.length <= line
+  require line
+    <= normal.u * limit + normal.v * (if normal.v > 0 { strip.bottom } else { strip.top })
+  claim probe.u <= limit * probe.scale()
+
+  nearest = if normal.v > 0 { strip.bottom } else { strip.top }
+  stays_near_ends(side, strip, normal.u, normal.v, normal.length, line, probe)
+  prove normal.v * (nearest * probe.scale()) <= normal.v * probe.v
+  prove line * probe.scale() <= (normal.u * limit + normal.v * nearest) * probe.scale()
+  prove normal.u * probe.u <= normal.u * (limit * probe.scale())
+}
+
+// Whatever is too close to an edge is within its clearance of the box around it.
+proof fn stays_within_clearance(side: Side, strip: Strip) {
+  require side.clearance >= 0
+  claim every probe: Probe {
+    if side.is_too_close(probe, strip) {
+      probe.u <= (max(side.from_u, side.to_u) + side.clearance) * probe.scale()
+        and strip.bottom < max(side.from_v, side.to_v) + side.clearance
+        and min(side.from_v, side.to_v) - side.clearance < strip.top
+    }
+  } by {
+    stays_near_ends(side, strip, 1, 0, 1, max(side.from_u, side.to_u) + side.clearance, probe)
+    stays_near_ends(side, strip, 0, 1, 1, max(side.from_v, side.to_v) + side.clearance, probe)
+    stays_near_ends(side, strip, 0, -1, 1, side.clearance - min(side.from_v, side.to_v), probe)
+  }
+}
+
+proof fn mirror_keeps_distances(side: Side, strip: Strip) {
+  claim every probe: Probe {
+    if side.is_too_close(probe, strip) {
+      Side { ..side, from_u: -side.from_u, to_u: -side.to_u }.is_too_close(
+        Probe { ..probe, u: -probe.u },
+        strip,
+      )
+    }
+  } by {
+    opposites_have_one_square(
+      probe.u - (probe.from_weight * side.from_u + probe.to_weight * side.to_u),
+      -probe.u - (probe.from_weight * -side.from_u + probe.to_weight * -side.to_u),
+    )
+  }
+}
