@@ -1,6 +1,6 @@
 // Turns the site so that its rows are level, without rounding any of its corners.
 
-import ./edges { Spot }
+import ./edges { Side, Spot }
 import ./roots { ceil_length }
 import ./site { Point, max_length }
 
@@ -11,7 +11,8 @@ pub data Position { x: F64, y: F64 }
 // numbers, and distances between spots are magnified by its length. `scale` is that length rounded
 // up, so a size or a clearance never shrinks. The vector is made as long as the arithmetic allows,
 // so neither grows by more than one part in 10^8.
-pub type Frame { origin: Point, dx: Int, dy: Int, scale: Int }
+pub type Frame { origin: Point, dx: Int, dy: Int, pub readonly scale: Int }
+  claim @scale >= 0 and @dx * @dx + @dy * @dy <= @scale * @scale
 
 // Parallel vectors give equal frames, whose rows run rightward, or else straight up.
 pub fn Frame.new(origin: Point, x: Int, y: Int) -> Frame {
@@ -70,4 +71,27 @@ pub fn Frame.angle(self) -> F64 { F64(@dy).atan2(F64(@dx)).to_degrees() }
 fn quotient(numerator: i128, denominator: Int) -> F64 {
   whole = Int(numerator / denominator)
   F64(whole) + F64(Int(numerator - i128(whole) * denominator)) / F64(denominator)
+}
+
+// The side from a to b as the rows see it, with a clearance in the caller's unit.
+pub spec fn Frame.side(self, a: Point, b: Point, clearance: Int) -> Side {
+  Side { from_u: @u(a), from_v: @v(a), to_u: @u(b), to_v: @v(b), clearance: clearance * @scale }
+}
+
+spec fn Frame.u(self, point: Point) -> Int {
+  (point.x - @origin.x) * @dx + (point.y - @origin.y) * @dy
+}
+
+spec fn Frame.v(self, point: Point) -> Int {
+  (point.y - @origin.y) * @dx - (point.x - @origin.x) * @dy
+}
+
+// A frame magnifies every distance alike, and by no more than its scale.
+pub proof fn keeps_shapes(frame: Frame, a: Point, b: Point) {
+  spec magnification = frame.dx * frame.dx + frame.dy * frame.dy
+  spec du = frame.u(a) - frame.u(b)
+  spec dv = frame.v(a) - frame.v(b)
+
+  claim du * du + dv * dv == ((a.x - b.x) * (a.x - b.x) + (a.y - b.y) * (a.y - b.y)) * magnification
+  claim magnification <= frame.scale * frame.scale
 }

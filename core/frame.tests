@@ -1,16 +1,16 @@
 const origin = Point { x: 999_000_000_000, y: -5_400_000_000 }
 
 type Offset = Int where -max_length <= it <= max_length
-type Side = Int where -2 * max_length <= it <= 2 * max_length
+type Extent = Int where -2 * max_length <= it <= 2 * max_length
 
-test "a corner comes back exactly from any frame" (side: (Side, Side), at: (Offset, Offset)) {
+test "a corner comes back exactly from any frame" (side: (Extent, Extent), at: (Offset, Offset)) {
   if side == (0, 0) { return }
   frame = Frame.new(origin, side.0, side.1)
   point = Point { x: origin.x + at.0, y: origin.y + at.1 }
   expect frame.position(frame.spot(point)) == Position { x: F64(point.x), y: F64(point.y) }
 }
 
-test "a length never shrinks, and hardly grows" (side: (Side, Side)) {
+test "a length never shrinks, and hardly grows" (side: (Extent, Extent)) {
   if side == (0, 0) { return }
   frame = Frame.new(Point { x: 0, y: 0 }, side.0, side.1)
   end = frame.position(Spot { u: frame.scaled(1000), v: 0 })

@@ -1,9 +1,9 @@
 // Lays evenly spaced rows over the site in one direction, at any offset.
 
-import ./edges { Strip }
+import ./edges { Edge, Side, Strip, clear_when_distant, part_is_clear }
 import ./frame { Frame }
 import ./runs { Run, RunRules, fill_row }
-import ./site { Rules, Site }
+import ./site { Point, Rules, Site }
 import ./spans { Border, borders_of, free_spans }
 
 pub data Row { strip: Strip, runs: List<Run> }
@@ -12,17 +12,20 @@ pub data Row { strip: Strip, runs: List<Run> }
 pub type Grid {
   pub readonly frame: Frame,
   pub readonly run_rules: RunRules,
-  depth: Int,
+  pub readonly depth: Int,
   // The distance from the bottom of one row to the bottom of the next.
-  pitch: Int,
+  pub readonly pitch: Int,
   // No row can lie outside these heights, given the setback.
   extent: Strip,
   borders: List<Border>,
   // For each row, the borders that can come near it at some offset.
   nearby: List<List<Border>>,
 }
+  claim sorts_into_rows(@borders, @nearby, @extent.bottom, @depth, @pitch)
 
 pub fn Grid.new(site: Site, rules: Rules, frame: Frame) -> Grid {
+  claim result.frame == frame and result.is_for(site, rules)
+
   borders = borders_in(frame, site)
   extent = extent_in(frame, site)
   depth = frame.scaled(rules.depth)
@@ -34,16 +37,49 @@ pub fn Grid.new(site: Site, rules: Rules, frame: Frame) -> Grid {
 // The rows that hold any units, when the lowest is slid up by `offset`.
 pub fn Grid.rows_at(self, offset: Int) -> List<Row> {
   require 0 <= offset < @pitch
+  claim every row in result { @allows(row) }
+  claim every i in 1..result.size {
+    result[i - 1].strip.bottom + @pitch <= result[i].strip.bottom
+  }
 
   var rows = List<Row>()
   for index, borders in @nearby {
+    invariant every row in rows { @allows(row) }
+    invariant every i in 1..rows.size { rows[i - 1].strip.bottom + @pitch <= rows[i].strip.bottom }
+    invariant if rows.last() is some(last) {
+      last.strip.bottom + @pitch <= @extent.bottom + index * @pitch + offset
+    }
+
     bottom = @extent.bottom + index * @pitch + offset
-    strip = Strip { bottom, top: bottom + @depth }
-    runs = fill_row(free_spans(borders, strip), @run_rules)
-    if not runs.is_empty() { rows.push(Row { strip, runs }) }
+    row = @row_in(Strip { bottom, top: bottom + @depth }, borders)
+    if not row.runs.is_empty() { rows.push(row) }
   }
 
   rows
+}
+
+fn Grid.row_in(self, strip: Strip, nearby: [Border]) -> Row {
+  proved require strip.top == strip.bottom + @depth
+  proved require every border in @borders {
+    nearby.has(border) or is_outside(border.edge, strip.bottom, strip.top)
+  }
+
+  claim result.strip == strip and @allows(result)
+
+  spans = free_spans(nearby, strip)
+  runs = fill_row(spans, @run_rules)
+  prove every run in runs {
+    every border in @borders {
+      border.edge.side().is_clear_of(run.start, @run_rules.far_end(run), strip)
+    }
+  } by {
+    clear_when_distant(border.edge.side(), strip, run.start, @run_rules.far_end(run))
+    if spans.first_where(span => @run_rules.lies_in(run, span)) is some(span) {
+      part_is_clear(border.edge.side(), strip, span, run.start, @run_rules.far_end(run))
+    }
+  }
+
+  Row { strip, runs }
 }
 
 // The offsets to try, from the smallest up. Even steps would almost always miss an exact fit, so
@@ -68,6 +104,11 @@ pub fn Grid.offsets(self, slides: Int) -> List<Int> {
 fn Grid.offset_for(self, bottom: Int) -> Int { (bottom - @extent.bottom).floor_mod(@pitch) }
 
 fn borders_in(frame: Frame, site: Site) -> List<Border> {
+  claim has_ring(result, frame, site.outline, site.setback)
+  claim every obstacle in site.obstacles {
+    has_ring(result, frame, obstacle.corners, obstacle.clearance)
+  }
+
   outline = site.outline.map(corner => frame.spot(corner))
   var borders = borders_of(outline, frame.scaled(site.setback), 0)
   for index, obstacle in site.obstacles {
@@ -99,13 +140,84 @@ fn run_rules_in(frame: Frame, rules: Rules) -> RunRules {
 
 // Sorting the borders into rows once saves each row from looking at all of them at every offset.
 fn borders_by_row(borders: [Border], extent: Strip, depth: Int, pitch: Int) -> List<List<Border>> {
+  require pitch > 0
+  claim sorts_into_rows(borders, result, extent.bottom, depth, pitch)
+
   row_count = max(0, (extent.top - extent.bottom - depth).floor_div(pitch) + 1)
   var nearby = List.filled(row_count, List<Border>())
-  for border in borders {
+  for at, border in borders {
+    invariant nearby.size == row_count
+    invariant sorts_into_rows(borders[..at], nearby, extent.bottom, depth, pitch)
+
     first = (border.edge.lowest() - extent.bottom - depth).floor_div(pitch)
     end = (border.edge.highest() - extent.bottom).ceil_div(pitch)
-    for row in max(first, 0)..min(end, row_count) { nearby[row].push(border) }
+    for row in max(first, 0)..min(end, row_count) {
+      invariant nearby.size == row_count
+      invariant sorts_into_rows(borders[..at], nearby, extent.bottom, depth, pitch)
+      invariant every done in max(first, 0)..row { nearby[done].has(border) }
+
+      nearby[row].push(border)
+    }
   }
 
   nearby
+}
+
+// The row has the grid's depth, keeps its rules for runs, and is clear of all of its borders.
+pub spec fn Grid.allows(self, row: Row) -> Bool {
+  row.strip.top == row.strip.bottom + @depth
+    and @run_rules.allows(row.runs)
+    and every run in row.runs {
+      every border in @borders {
+        border.edge.side().is_clear_of(run.start, @run_rules.far_end(run), row.strip)
+      }
+    }
+}
+
+pub spec fn Grid.is_for(self, site: Site, rules: Rules) -> Bool {
+  @depth == rules.depth * @frame.scale
+    and @pitch == (rules.depth + rules.row_gap) * @frame.scale
+    and follows(@run_rules, rules, @frame.scale)
+    and has_ring(@borders, @frame, site.outline, site.setback)
+    and every obstacle in site.obstacles {
+      has_ring(@borders, @frame, obstacle.corners, obstacle.clearance)
+    }
+}
+
+pub spec fn follows(run_rules: RunRules, rules: Rules, scale: Int) -> Bool {
+  run_rules.length == rules.length * scale
+    and run_rules.gap == rules.gap * scale
+    and run_rules.min_run == rules.min_run
+    and if rules.aisles is some(aisles) {
+      run_rules.max_run == aisles.max_run and run_rules.aisle >= aisles.width * scale
+    }
+}
+
+spec fn has_ring(borders: [Border], frame: Frame, corners: [Point], clearance: Int) -> Bool {
+  every at in 0..corners.size {
+    any border in borders {
+      border.edge.side() == frame.side(corners[at], corners[(at + 1) % corners.size], clearance)
+    }
+  }
+}
+
+// Each row lists every border, apart from those that are outside all the heights that it can cover.
+spec fn sorts_into_rows(
+  borders: [Border],
+  nearby: [List<Border>],
+  bottom: Int,
+  depth: Int,
+  pitch: Int,
+) -> Bool {
+  every row in 0..nearby.size {
+    every border in borders {
+      nearby[row].has(border)
+        or is_outside(border.edge, bottom + row * pitch, bottom + row * pitch + pitch + depth)
+    }
+  }
+}
+
+spec fn is_outside(edge: Edge, bottom: Int, top: Int) -> Bool {
+  max(edge.from.v, edge.to.v) + edge.clearance <= bottom
+    or top <= min(edge.from.v, edge.to.v) - edge.clearance
 }

@@ -24,10 +24,18 @@ type Block { span: Span, ring: Int, crossing: Int }
 // each ring. It's inside if the ring's crossings on its left don't cancel out. Each ring is counted
 // separately, so obstacles may overlap each other and the outline, and may go round either way.
 pub fn free_spans(borders: [Border], strip: Strip) -> List<Span> {
+  claim every span in result {
+    every border in borders { border.edge.side().is_clear_of(span.start, span.end, strip) }
+  }
+
   blocks = blocks_in_order(borders, strip)
   var spans = List<Span>(), windings = Map<Int, Int>(), blocked_to = Int.min_value()
-  for block in blocks {
+  for at, block in blocks {
+    invariant every i in 0..at { blocks[i].span.end <= blocked_to }
+    invariant every span in spans { misses_all(span, blocks) }
+
     if blocked_to < block.span.start and windings.size == 1 and windings.has(outline_ring) {
+      prove misses_all(Span { start: blocked_to, end: block.span.start }, blocks)
       spans.push(Span { start: blocked_to, end: block.span.start })
     }
 
@@ -42,8 +50,23 @@ pub fn free_spans(borders: [Border], strip: Strip) -> List<Span> {
 }
 
 fn blocks_in_order(borders: [Border], strip: Strip) -> List<Block> {
+  claim result.sorted((a, b) => a.span.start < b.span.start)
+  claim every free: Span {
+    if misses_all(free, result) {
+      every border in borders { border.edge.side().is_clear_of(free.start, free.end, strip) }
+    }
+  }
+
   var blocks = List<Block>()
-  for border in borders {
+  for at, border in borders {
+    invariant every free: Span {
+      if misses_all(free, blocks) {
+        every i in 0..at {
+          borders[i].edge.side().is_clear_of(free.start, free.end, strip)
+        }
+      }
+    }
+
     span = border.edge.blocked(strip) else continue
     blocks.push(Block { span, ring: border.ring, crossing: crossing(border.edge, strip.bottom) })
   }
@@ -54,3 +77,7 @@ fn blocks_in_order(borders: [Border], strip: Strip) -> List<Block> {
 
 // A corner that's exactly at the height counts as below it, so it's never counted twice.
 fn crossing(edge: Edge, height: Int) -> Int { Int(edge.to.v > height) - Int(edge.from.v > height) }
+
+spec fn misses_all(free: Span, blocks: [Block]) -> Bool {
+  every block in blocks { free.end <= block.span.start or block.span.end <= free.start }
+}

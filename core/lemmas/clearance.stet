@@ -110,3 +110,21 @@ proof fn mirror_keeps_distances(side: Side, strip: Strip) {
     )
   }
 }
+
+pub proof fn part_is_clear(side: Side, strip: Strip, whole: Span, left: Int, right: Int) {
+  claim if side.is_clear_of(whole.start, whole.end, strip)
+      and whole.start <= left
+      and right <= whole.end {
+    side.is_clear_of(left, right, strip)
+  }
+}
+
+pub proof fn clear_when_distant(side: Side, strip: Strip, left: Int, right: Int) {
+  require side.clearance >= 0
+  claim if max(side.from_v, side.to_v) + side.clearance <= strip.bottom
+      or strip.top <= min(side.from_v, side.to_v) - side.clearance {
+    side.is_clear_of(left, right, strip)
+  }
+
+  stays_within_clearance(side, strip)
+}
