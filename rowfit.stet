@@ -4,9 +4,10 @@
 
 pub module
 
-import ./core/frame
-import ./core/layout
-import ./core/search as searching { check_search, ranked_layouts }
+import ./core/frame as frames { frames_of }
+import ./core/grid { Grid }
+import ./core/layout as layouts { layout_at }
+import ./core/search as searching { check_search, is_ranked, most_in, ranked_layouts }
 import ./core/site as sites { check_rules, check_site }
 
 pub type Point = sites.Point
@@ -16,9 +17,9 @@ pub type Aisles = sites.Aisles
 pub type Rules = sites.Rules
 pub type Search = searching.Search
 
-pub type Layout = layout.Layout
-pub type Unit = layout.Unit
-pub type Position = frame.Position
+pub type Layout = layouts.Layout
+pub type Unit = layouts.Unit
+pub type Position = frames.Position
 
 pub type Problem = sites.Problem
 pub type OutOfRange = sites.OutOfRange
@@ -27,6 +28,23 @@ pub type Ring = sites.Ring
 // Returns the best layout in each of the best directions, with the most units first. The list is
 // empty if no candidate holds any units.
 pub fn plan(site: Site, rules: Rules, search: Search = Search {}) -> List<Layout> fails Problem {
+  claim if succeeds {
+    every layout in result { layout.keeps(rules) and layout.is_clear_of(site) }
+  }
+
+  claim if succeeds { result.size <= search.keep and is_ranked(result) }
+
+  // No direction, at any of its offsets, holds more than the first layout.
+  claim if succeeds {
+    every frame in frames_of(site.outline, search.longest_sides) {
+      if Grid.new(site, rules, frame) returns grid {
+        every offset in grid.offsets(search.slides) {
+          layout_at(grid, offset).unit_count <= most_in(result)
+        }
+      }
+    }
+  }
+
   check_site(site)
   check_rules(rules)
   check_search(search)

@@ -2,8 +2,9 @@
 
 import ./edges { Spot, Strip }
 import ./frame { Frame, Position }
-import ./grid { Grid, Row }
+import ./grid { Grid, Row, follows }
 import ./runs { RunRules }
+import ./site { Point, Rules, Site }
 
 // Rows, runs and units all count from 1, and runs and units start again in each row.
 pub data Unit {
@@ -21,8 +22,12 @@ pub type Layout {
   slid_by: Int,
   rows: List<Row>,
 }
+  claim @unit_count == @rows.sum(row => row.runs.sum(run => run.size))
+  claim every row in @rows { @run_rules.allows(row.runs) }
 
 pub fn layout_at(grid: Grid, offset: Int) -> Layout {
+  claim suits(result, grid)
+
   rows = grid.rows_at(offset)
   unit_count = rows.sum(row => row.runs.sum(run => run.size))
   Layout { unit_count, frame: grid.frame, run_rules: grid.run_rules, slid_by: offset, rows }
@@ -39,11 +44,25 @@ pub fn Layout.row_count(self) -> Int { @rows.size }
 
 // Every unit, row by row. Facing along the rows, row 1 is on the right and unit 1 is the nearest.
 pub fn Layout.units(self) -> List<Unit> {
+  claim result.size == @unit_count and is_numbered(result)
+
   var units = List<Unit>()
   for row_index, row in @rows {
+    invariant units.size == @rows[..row_index].sum(done => done.runs.sum(run => run.size))
+    invariant is_numbered(units) and ends_at(units, row_index + 1, 0)
+
+    spec earlier = units.size
     var number = 0
     for run_index, run in row.runs {
+      invariant number == row.runs[..run_index].sum(done => done.size)
+      invariant units.size == earlier + number
+      invariant is_numbered(units) and ends_at(units, row_index + 1, number)
+
       for place in 0..run.size {
+        invariant number == row.runs[..run_index].sum(done => done.size) + place
+        invariant units.size == earlier + number
+        invariant is_numbered(units) and ends_at(units, row_index + 1, number)
+
         number += 1
         corners = @corners(row.strip, run.start + place * @run_rules.pitch())
         units.push(Unit { row: row_index + 1, run: run_index + 1, number, corners })
@@ -62,4 +81,56 @@ fn Layout.corners(self, strip: Strip, start: Int) -> [Position; 4] {
     @frame.position(Spot { u: end, v: strip.top }),
     @frame.position(Spot { u: start, v: strip.top }),
   ]
+}
+
+// The layout is right for the site and the rules that the grid was made for.
+pub spec fn suits(layout: Layout, grid: Grid) -> Bool {
+  every site: Site, rules: Rules {
+    if grid.is_for(site, rules) { layout.keeps(rules) and layout.is_clear_of(site) }
+  }
+}
+
+// Runs have the allowed sizes and are an aisle apart, and rows are a unit deep and a row gap apart.
+pub spec fn Layout.keeps(self, rules: Rules) -> Bool {
+  scale = @frame.scale
+  follows(@run_rules, rules, scale)
+    and (every row in @rows { @run_rules.allows(row.runs) })
+    and (every row in @rows { row.strip.top - row.strip.bottom == rules.depth * scale })
+    and every i in 1..@rows.size {
+      @rows[i - 1].strip.top + rules.row_gap * scale <= @rows[i].strip.bottom
+    }
+}
+
+// No side of the outline or of an obstacle enters a run, or comes within its clearance of one.
+pub spec fn Layout.is_clear_of(self, site: Site) -> Bool {
+  @is_clear_of_ring(site.outline, site.setback)
+    and every obstacle in site.obstacles { @is_clear_of_ring(obstacle.corners, obstacle.clearance) }
+}
+
+spec fn Layout.is_clear_of_ring(self, corners: [Point], clearance: Int) -> Bool {
+  every at in 0..corners.size {
+    side = @frame.side(corners[at], corners[(at + 1) % corners.size], clearance)
+    every row in @rows {
+      every run in row.runs {
+        side.is_clear_of(run.start, @run_rules.far_end(run), row.strip)
+      }
+    }
+  }
+}
+
+// Each unit has the next number in its row, or else is the first of a later row.
+pub spec fn is_numbered(units: [Unit]) -> Bool {
+  (units.is_empty() or units[0].number == 1) and every i in 1..units.size {
+    if units[i].row == units[i - 1].row {
+      units[i].number == units[i - 1].number + 1
+    } else {
+      units[i].row > units[i - 1].row and units[i].number == 1
+    }
+  }
+}
+
+// The list has `count` units of this row so far, and none of a later one.
+spec fn ends_at(units: [Unit], row: Int, count: Int) -> Bool {
+  last = units.last() else return count == 0
+  if count == 0 { last.row < row } else { count > 0 and last.row == row and last.number == count }
 }
