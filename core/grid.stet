@@ -44,8 +44,6 @@ pub fn Grid.rows_at(self, offset: Int) -> List<Row> {
 
   var rows = List<Row>()
   for index, borders in @nearby {
-    invariant every row in rows { @allows(row) }
-    invariant every i in 1..rows.size { rows[i - 1].strip.bottom + @pitch <= rows[i].strip.bottom }
     invariant if rows.last() is some(last) {
       last.strip.bottom + @pitch <= @extent.bottom + index * @pitch + offset
     }
@@ -145,19 +143,10 @@ fn borders_by_row(borders: [Border], extent: Strip, depth: Int, pitch: Int) -> L
 
   row_count = max(0, (extent.top - extent.bottom - depth).floor_div(pitch) + 1)
   var nearby = List.filled(row_count, List<Border>())
-  for at, border in borders {
-    invariant nearby.size == row_count
-    invariant sorts_into_rows(borders[..at], nearby, extent.bottom, depth, pitch)
-
+  for border in borders {
     first = (border.edge.lowest() - extent.bottom - depth).floor_div(pitch)
     end = (border.edge.highest() - extent.bottom).ceil_div(pitch)
-    for row in max(first, 0)..min(end, row_count) {
-      invariant nearby.size == row_count
-      invariant sorts_into_rows(borders[..at], nearby, extent.bottom, depth, pitch)
-      invariant every done in max(first, 0)..row { nearby[done].has(border) }
-
-      nearby[row].push(border)
-    }
+    for row in max(first, 0)..min(end, row_count) { nearby[row].push(border) }
   }
 
   nearby

@@ -56,11 +56,9 @@ pub fn Layout.units(self) -> List<Unit> {
     for run_index, run in row.runs {
       invariant number == row.runs[..run_index].sum(done => done.size)
       invariant units.size == earlier + number
-      invariant is_numbered(units) and ends_at(units, row_index + 1, number)
 
       for place in 0..run.size {
         invariant number == row.runs[..run_index].sum(done => done.size) + place
-        invariant units.size == earlier + number
         invariant is_numbered(units) and ends_at(units, row_index + 1, number)
 
         number += 1

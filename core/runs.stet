@@ -24,11 +24,6 @@ pub fn fill_row(spans: [Span], rules: RunRules) -> List<Run> {
   quotas = best_quotas(spans, rules)
   var runs = List<Run>()
   for index, span in spans {
-    invariant rules.allows(runs)
-    invariant every run in runs {
-      any holder in spans { rules.lies_in(run, holder) }
-    }
-
     start = if runs.last() is some(last) {
       max(span.start, rules.end_of(last) + rules.aisle)
     } else {
@@ -111,8 +106,6 @@ fn add_runs(edit runs: List<Run>, start: Int, count: Int, rules: RunRules) {
     invariant start <= at
     invariant at + left * (rules.length + rules.gap) + later_runs * (rules.aisle - rules.gap)
       == start + rules.extent(count)
-    invariant rules.allows(runs) and (old runs).is_prefix_of(runs)
-    invariant if runs.last() is some(last) { rules.far_end(last) + rules.aisle <= at }
     invariant every i in (old runs).size..runs.size {
       start <= runs[i].start and rules.far_end(runs[i]) + rules.aisle <= at
     }

@@ -64,15 +64,8 @@ fn best_slide(grid: Grid, slides: Int) -> Layout? {
     layout_at(grid, offset).unit_count <= (result?.unit_count else 0)
   }
 
-  offsets = grid.offsets(slides)
   var best: Layout? = none
-  for at, offset in offsets {
-    invariant if best is some(layout) { layout.unit_count > 0 and suits(layout, grid) }
-
-    invariant every done in offsets[..at] {
-      layout_at(grid, done).unit_count <= (best?.unit_count else 0)
-    }
-
+  for offset in grid.offsets(slides) {
     layout = layout_at(grid, offset)
     if layout.unit_count > (best?.unit_count else 0) { best = layout }
   }

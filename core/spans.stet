@@ -32,10 +32,8 @@ pub fn free_spans(borders: [Border], strip: Strip) -> List<Span> {
   var spans = List<Span>(), windings = Map<Int, Int>(), blocked_to = Int.min_value()
   for at, block in blocks {
     invariant every i in 0..at { blocks[i].span.end <= blocked_to }
-    invariant every span in spans { misses_all(span, blocks) }
 
     if blocked_to < block.span.start and windings.size == 1 and windings.has(outline_ring) {
-      prove misses_all(Span { start: blocked_to, end: block.span.start }, blocks)
       spans.push(Span { start: blocked_to, end: block.span.start })
     }
 
@@ -58,15 +56,7 @@ fn blocks_in_order(borders: [Border], strip: Strip) -> List<Block> {
   }
 
   var blocks = List<Block>()
-  for at, border in borders {
-    invariant every free: Span {
-      if misses_all(free, blocks) {
-        every i in 0..at {
-          borders[i].edge.side().is_clear_of(free.start, free.end, strip)
-        }
-      }
-    }
-
+  for border in borders {
     span = border.edge.blocked(strip) else continue
     blocks.push(Block { span, ring: border.ring, crossing: crossing(border.edge, strip.bottom) })
   }

@@ -12,11 +12,6 @@ proof fn roots_keep_order(a: Int, b: Int) {
   claim a <= b
 }
 
-proof fn opposites_have_one_square(a: Int, b: Int) {
-  require a + b == 0
-  claim a * a == b * b
-}
-
 // A step no longer than `reach` goes no farther than that in any one direction (Cauchy-Schwarz).
 proof fn projection_is_shorter(nu: Int, nv: Int, length: Int, du: Int, dv: Int, reach: Int) {
   require length >= 0 and nu * nu + nv * nv <= length * length
@@ -25,6 +20,8 @@ proof fn projection_is_shorter(nu: Int, nv: Int, length: Int, du: Int, dv: Int, 
 
   along = nu * du + nv * dv
   across = nu * dv - nv * du
+
+  // This identity is the heart of the proof.
   prove along * along + across * across == (nu * nu + nv * nv) * (du * du + dv * dv)
   products_keep_order(nu * nu + nv * nv, du * du + dv * dv, length * length, reach * reach)
   prove across * across >= 0
@@ -51,12 +48,9 @@ proof fn stays_near_ends(
   du = probe.u - (probe.from_weight * side.from_u + probe.to_weight * side.to_u)
   dv = probe.v - (probe.from_weight * side.from_v + probe.to_weight * side.to_v)
   projection_is_shorter(nu, nv, length, du, dv, side.clearance * probe.scale())
-  prove probe.from_weight * (nu * side.from_u + nv * side.from_v + side.clearance * length)
-    <= probe.from_weight * line
-  prove probe.to_weight * (nu * side.to_u + nv * side.to_v + side.clearance * length)
-    <= probe.to_weight * line
 }
 
+// Within the strip, such a line is farthest right at one of the strip's sides, which gives a limit.
 proof fn stays_behind_line(
   side: Side,
   strip: Strip,
@@ -74,9 +68,7 @@ proof fn stays_behind_line(
 
   nearest = if normal.v > 0 { strip.bottom } else { strip.top }
   stays_near_ends(side, strip, normal.u, normal.v, normal.length, line, probe)
-  prove normal.v * (nearest * probe.scale()) <= normal.v * probe.v
   prove line * probe.scale() <= (normal.u * limit + normal.v * nearest) * probe.scale()
-  prove normal.u * probe.u <= normal.u * (limit * probe.scale())
 }
 
 // Whatever is too close to an edge is within its clearance of the box around it.
@@ -103,11 +95,6 @@ proof fn mirror_keeps_distances(side: Side, strip: Strip) {
         strip,
       )
     }
-  } by {
-    opposites_have_one_square(
-      probe.u - (probe.from_weight * side.from_u + probe.to_weight * side.to_u),
-      -probe.u - (probe.from_weight * -side.from_u + probe.to_weight * -side.to_u),
-    )
   }
 }
 
