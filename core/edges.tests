@@ -22,6 +22,7 @@ test "clearance is measured square to a slanted edge" {
 test "clearance is round at a corner" {
   expect edge((0, 130), (0, 130), 50).blocked(row) == Span { start: -40, end: 40 }
   expect edge((0, -40), (0, -900), 50).blocked(row) == Span { start: -30, end: 30 }
+  expect edge((0, -900), (0, -40), 50).blocked(row) == Span { start: -30, end: 30 }
   expect edge((0, 50), (0, 50), 50).blocked(row) == Span { start: -50, end: 50 }
 }
 

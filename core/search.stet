@@ -3,7 +3,7 @@
 import ./frame { Frame, frames_of }
 import ./grid { Grid }
 import ./layout { Layout, layout_at, suits }
-import ./site { Problem, Rules, Site, check_range }
+import ./site { Problem, Rules, Site, check_range, max_length }
 
 pub data Search {
   // The most layouts to return.
@@ -16,7 +16,9 @@ pub data Search {
 
 pub fn check_search(search: Search) fails Problem {
   check_range("keep", search.keep, 1)
-  check_range("slides", search.slides, 1)
+
+  // Finer steps than that could repeat an offset.
+  check_range("slides", search.slides, 1, max_length)
   if search.longest_sides is some(count) { check_range("longest_sides", count, 1) }
 }
 

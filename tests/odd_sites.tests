@@ -1,0 +1,78 @@
+// Sites that nobody would draw on purpose, and numbers at the ends of their ranges.
+import rowfit { Aisles, Obstacle, Point, Rules, Search, Site, plan }
+import ./audit { audit }
+import ./shapes { box }
+
+const longest = 100_000_000
+
+// With so few places to go, corners often repeat, line up or land on another side.
+type Step = Int where -2 <= it <= 2
+type Scribble = List<(Step, Step)> where 1 <= it.size <= 5
+type Tenths = Int where 0 <= it <= 10
+
+test "scribbled rings keep every rule" (
+  outline: Scribble,
+  obstacle: Scribble,
+  clearances: (Tenths, Tenths),
+) {
+  tenth = each(1, longest / 20)
+  origin = Point { x: 1_000_000_000_000 - longest, y: 0 }
+  site = Site {
+    outline: [origin] + scaled(outline, origin, 10 * tenth),
+    setback: clearances.0 / 4 * tenth,
+    obstacles: [
+      Obstacle { corners: scaled(obstacle, origin, 10 * tenth), clearance: clearances.1 * tenth },
+    ],
+  }
+
+  rules = Rules { length: 5 * tenth, depth: 2 * tenth }
+  layouts = plan(site, rules, Search { keep: 99, slides: 2 }) catch problem {
+    expect problem is :crosses_itself(_) or outline.size == 1
+    return
+  }
+
+  // This far from the origin, a float is only good to about 0.0001.
+  for layout in layouts { audit(site, rules, layout, 0.002 * F64(tenth)) }
+}
+
+fn scaled(scribble: Scribble, origin: Point, step: Int) -> List<Point> {
+  scribble.map(((x, y)) => Point { x: origin.x + x * step, y: origin.y + y * step })
+}
+
+test "the largest numbers don't overflow" {
+  corners = [(0, 0), (longest, 1 - longest), (longest, longest), (-longest, longest - 1)]
+  post = Obstacle { corners: [Point { x: -longest, y: -longest }], clearance: each(0, longest) }
+  site = Site {
+    outline: corners.map(((x, y)) => Point { x, y }),
+    setback: each(0, longest),
+    obstacles: [post],
+  }
+
+  min_run = each(1, Int.max_value())
+  rules = Rules {
+    length: each(1, longest),
+    depth: each(1, longest),
+    gap: each(0, longest),
+    row_gap: longest,
+    min_run,
+    aisles: Aisles { max_run: each(min_run, Int.max_value()), width: longest },
+  }
+
+  layouts = plan(site, rules, Search { keep: Int.max_value(), slides: 2 })
+  if site.setback > 0 or min_run > 1 { expect layouts.is_empty() }
+  if site.setback == 0 and min_run == 1 and rules.depth == 1 { expect not layouts.is_empty() }
+}
+
+test "a unit of one fills a site of one" {
+  layouts = plan(Site { outline: box(0, 0, 1, 1) }, Rules { length: 1, depth: 1 })
+  expect layouts.map(layout => layout.unit_count) == [1, 1]
+}
+
+test "more slides than could ever be listed are refused" {
+  site = Site { outline: box(0, 0, 1, 1) }
+  expect plan(
+    site,
+    Rules { length: 1, depth: 1 },
+    Search { slides: Int.max_value() },
+  ) fails :out_of_range(_)
+}
