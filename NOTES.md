@@ -15,3 +15,19 @@
 5. No run goes on past my limit without an aisle.
 6. The first layout holds the most units of all the candidates tried.
 7. Every unit has a row and a number of its own, in the order that I'd walk past them.
+
+## Other rules
+- Clearance is the true distance, so it's round at corners. A unit may be exactly that far away, and
+  with no clearance it may touch.
+- A run keeps clear as a whole, so a post can't stand in the gap between two of its units.
+- In a slanted direction, sizes and clearances may be rounded up by one part in 10^8, and never down.
+- Rows are evenly spaced across the whole site. A row that holds nothing gets no number.
+- Runs are packed toward the start of their row, with the full ones first. The last runs give up
+  units where that saves a run from being too short.
+- An aisle that's narrower than the gap between units is widened to that gap.
+- Among layouts that tie, the direction from the longer side wins, then along before square to it,
+  and then the smaller offset.
+- An angle is in degrees from the x axis toward the y axis, more than -90 and at most 90. Facing that
+  way with y up, row 1 is on the right and unit 1 is the nearest.
+- A ring may repeat a corner or touch itself. Any ground that it winds around counts as inside it.
+- `slides` is at most 10^8.

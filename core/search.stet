@@ -1,6 +1,6 @@
 // Tries each direction at each offset, and ranks what it finds.
 
-import ./frame { Frame, frames_of }
+import ./frame { frames_of }
 import ./grid { Grid }
 import ./layout { Layout, layout_at, suits }
 import ./site { Problem, Rules, Site, check_range, max_length }
