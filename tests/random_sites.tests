@@ -2,7 +2,7 @@ import math { tau }
 import random { Rng }
 import rowfit { Aisles, Obstacle, Point, Rules, Search, Site, plan }
 import ./audit { audit }
-import ./shapes { box }
+import ./shapes { box, laps }
 import ./tape { Rectangle, Shape, is_allowed, shapes_of }
 
 // A jagged ring around a middle point. Corners snap to multiples of `snap`, so that on a coarse
@@ -51,6 +51,22 @@ fn random_rules(edit rng: Rng, size: Int) -> Rules {
     min_run,
     aisles: if rng.below(4) == 0 { none } else { aisles },
   }
+}
+
+test "large obstacles that overlap, and rings that go round twice, keep every rule" (seed: u64) {
+  var rng = random.new(seed)
+  var obstacles = List<Obstacle>()
+  for _ in 0..2 + rng.below(3) {
+    middle = Point { x: rng.below(41) - 20, y: rng.below(41) - 20 }
+    corners = star(edit rng, middle, 40, 4 + rng.below(4), 1)
+    obstacles.push(Obstacle { corners: laps(corners, 1 + rng.below(2)), clearance: rng.below(3) })
+  }
+
+  site = Site { outline: laps(box(-60, -60, 60, 60), 1 + rng.below(2)), obstacles }
+  rules = Rules { length: 3 + rng.below(5), depth: 3 + rng.below(5) }
+  layouts = plan(site, rules, Search { slides: 2 })
+  expect layouts.size == 2
+  for layout in layouts { audit(site, rules, layout, 1e-5) }
 }
 
 test "every layout keeps every rule, on small sites and on the largest" (seed: u64) {

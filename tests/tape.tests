@@ -1,5 +1,6 @@
 // A tape measure: plain geometry in floats, in the caller's coordinates. It shares no code with the
 // package, so that it can judge the package's answers.
+import math { pi }
 import rowfit { Point, Position, Site }
 
 pub fn at(point: Point) -> Position { Position { x: F64(point.x), y: F64(point.y) } }
@@ -57,16 +58,15 @@ pub fn is_allowed(area: Rectangle, shapes: [Shape]) -> Bool {
   true
 }
 
+// Someone at p who watches a walk round the corners turns in a full circle, at least once.
 fn surrounds(corners: [Position], p: Position) -> Bool {
-  var is_inside = false
+  var swept = 0.0
   for side, a in corners {
     b = corners[(side + 1) % corners.size]
-    if (a.x > p.x) != (b.x > p.x) and p.y < a.y + (p.x - a.x) / (b.x - a.x) * (b.y - a.y) {
-      is_inside = not is_inside
-    }
+    swept += turn(p, a, b).atan2((a.x - p.x) * (b.x - p.x) + (a.y - p.y) * (b.y - p.y))
   }
 
-  is_inside
+  swept.abs() > pi
 }
 
 fn distance_from(area: Rectangle, a: Position, b: Position) -> F64 {
