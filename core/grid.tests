@@ -38,3 +38,9 @@ test "offsets go in even steps, and also rest a row against each level side" {
   expect grid.offsets(4).map(offset => level.unscaled(offset))
     == [0.0, 2.0, 2.5, 3.0, 4.0, 5.0, 7.5]
 }
+
+test "an offset rests a row against the top of the site, even where no side is level" {
+  peak = [(0, 0), (50, 1), (20, 39)].map(((x, y)) => Point { x, y })
+  grid = Grid.new(Site { outline: peak, setback: 1 }, beds, level)
+  expect grid.offsets(1).map(offset => level.unscaled(offset)) == [0.0, 1.0]
+}

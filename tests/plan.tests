@@ -43,6 +43,27 @@ test "more slides find a fit that no side lines up with" {
   expect ranking(site, Rules { ..beds, min_run: 2 }, Search { slides: 2 }) == [("0.0", 2)]
 }
 
+test "of the offsets that tie, the smallest wins" {
+  layouts = plan(Site { outline: box(0, 0, 30, 17) }, beds)
+  expect layouts.map(layout => (layout.offset(), layout.unit_count)) == [(0.0, 1)]
+}
+
+test "unless it's told otherwise, a search slides in 32 steps" {
+  // The only room is between two posts, where a row has to slide by this many 32nds.
+  steps = each(1, 13, 31)
+  posts = points([(5, steps), (5, steps + 32)]).map(at => Obstacle { corners: [at] })
+  site = Site { outline: box(0, 0, 10, 64), obstacles: posts }
+  layouts = plan(site, Rules { length: 10, depth: 32 })
+  expect layouts.map(layout => (layout.offset(), layout.unit_count)) == [(F64(steps), 1)]
+}
+
+test "the defaults are those in the README" {
+  expect Search {} == Search { keep: 5, slides: 32, longest_sides: none }
+  expect beds == Rules { length: 30, depth: 10, gap: 0, row_gap: 0, min_run: 1, aisles: none }
+  expect Site { outline: [] } == Site { outline: [], setback: 0, obstacles: [] }
+  expect Obstacle { corners: [] } == Obstacle { corners: [], clearance: 0 }
+}
+
 test "aisles can change which direction wins" {
   rules = Rules { ..beds, aisles: Aisles { max_run: 1, width: 5 } }
   expect ranking(Site { outline: box(0, 0, 100, 60) }, rules) == [("0.0", 18), ("90.0", 10)]
