@@ -76,6 +76,17 @@ test "only the longest sides are used if that's asked for" {
     == ["-36.9", "53.1"]
 }
 
+test "every direction gets a layout, as far as there's room to keep them" {
+  site = Site { outline: points([(0, 0), (400, 0), (470, 210), (250, 380), (-40, 260)]) }
+  all = ranking(site, beds, Search { keep: 99 })
+  expect all.map(found => found.0).sorted()
+    == ["-18.4", "-37.7", "-67.5", "-81.3", "0.0", "22.5", "52.3", "71.6", "8.7", "90.0"]
+  expect ranking(site, beds) == all.first_items(5)
+
+  keep = each(1..=11)
+  expect ranking(site, beds, Search { keep }) == all.first_items(keep)
+}
+
 test "a site with no room has no layouts" {
   expect plan(Site { outline: box(0, 0, 29, 29) }, beds).is_empty()
   expect plan(Site { outline: points([(0, 0), (50, 50), (100, 100)]) }, beds).is_empty()

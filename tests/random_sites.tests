@@ -1,6 +1,6 @@
 import math { tau }
 import random { Rng }
-import rowfit { Aisles, Obstacle, Point, Rules, Search, Site, plan }
+import rowfit { Aisles, Layout, Obstacle, Point, Rules, Search, Site, plan }
 import ./audit { audit }
 import ./shapes { box, laps }
 import ./tape { Rectangle, Shape, is_allowed, shapes_of }
@@ -113,22 +113,60 @@ fn most_at(site: Site, rules: Rules, degrees: F64, offset: F64) -> Int {
   total
 }
 
-test "no candidate, filled by brute force, beats the first layout" (seed: u64) {
+// The angles along and square to each side, from the longest side down, with no repeats.
+fn directions(outline: [Point]) -> List<F64> {
+  sides = List.filled_by(outline.size, at => {
+    (a, b) = (outline[at], outline[(at + 1) % outline.size])
+    (b.x - a.x, b.y - a.y)
+  })
+
+  var angles = List<F64>()
+  for (dx, dy) in sides.filter(side => side != (0, 0)).sorted_by(((x, y)) => -x * x - y * y) {
+    for (x, y) in [(dx, dy), (-dy, dx)] {
+      angles.push_unique(if x == 0 { 90.0 } else { (F64(y) / F64(x)).atan().to_degrees() })
+    }
+  }
+
+  angles
+}
+
+fn runs_at(layout: Layout, degrees: F64) -> Bool { (layout.angle() - degrees).abs() < 1e-9 }
+
+test "no candidate, filled by brute force, beats the layout for its direction" (seed: u64) {
   var rng = random.new(seed)
   site = random_site(edit rng, 1)
   rules = random_rules(edit rng, 1)
-  layouts = plan(site, rules, Search { keep: 1, slides: 3 }) catch :crosses_itself(_) { return }
-  most = layouts.first()?.unit_count else 0
+  layouts = plan(site, rules, Search { keep: 99, slides: 3 }) catch :crosses_itself(_) { return }
+  first = plan(site, rules, Search { keep: 1, slides: 3 }).first()?.unit_count else 0
 
-  for side, a in site.outline {
-    b = site.outline[(side + 1) % site.outline.size]
-    if a == b { continue }
-    for (x, y) in [(b.x - a.x, b.y - a.y), (a.y - b.y, b.x - a.x)] {
-      degrees = if x == 0 { 90.0 } else { (F64(y) / F64(x)).atan().to_degrees() }
-      for slide in 0..3 {
-        offset = F64((rules.depth + rules.row_gap) * slide) / 3.0
-        expect most_at(site, rules, degrees, offset) <= most
-      }
+  for degrees in directions(site.outline) {
+    most = layouts.first_where(layout => runs_at(layout, degrees))?.unit_count else 0
+    for slide in 0..3 {
+      offset = F64((rules.depth + rules.row_gap) * slide) / 3.0
+      expect most_at(site, rules, degrees, offset) <= most <= first
     }
   }
+}
+
+test "layouts are ranked by count and then by side, and keep only cuts the list short" (seed: u64) {
+  var rng = random.new(seed)
+  site = random_site(edit rng, 1)
+  rules = random_rules(edit rng, 1)
+  layouts = plan(site, rules, Search { keep: 99, slides: 2 }) catch :crosses_itself(_) { return }
+
+  angles = directions(site.outline)
+  ranks = layouts.map(layout => {
+    direction = angles.find_where(degrees => runs_at(layout, degrees))
+    (-layout.unit_count, direction else panic("a layout follows a side"))
+  })
+
+  expect ranks.is_sorted() and Set.of(ranks.map(rank => rank.1)).size == ranks.size
+
+  keep = 1 + rng.below(8)
+  kept = plan(site, rules, Search { keep, slides: 2 })
+  expect kept.map(summary) == layouts.first_items(keep).map(summary)
+}
+
+fn summary(layout: Layout) -> (F64, F64, Int) {
+  (layout.angle(), layout.offset(), layout.unit_count)
 }
