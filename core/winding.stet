@@ -1,0 +1,59 @@
+// Says what it means to be inside a ring, for the claims to use. None of this is ever run.
+
+part lemmas/crossings
+
+import ./edges { Probe, Side, Strip }
+
+// Any point with fractional coordinates: it's (u, v) divided by the scale.
+pub spec data Place { u: Int, v: Int, scale: Int }
+
+pub spec fn Place.is_within(self, left: Int, right: Int, strip: Strip) -> Bool {
+  @scale > 0
+    and left * @scale < @u < right * @scale
+    and strip.bottom * @scale < @v < strip.top * @scale
+}
+
+// The middle of the square of side 1 whose lower left corner is (u, v).
+pub spec fn middle_of(u: Int, v: Int) -> Place { Place { u: 2 * u + 1, v: 2 * v + 1, scale: 2 } }
+
+// How many times a ring with these sides goes clockwise round the place. It's inside unless
+// that's 0.
+pub spec fn winding(sides: [Side], place: Place) -> Int { sides.sum(side => passes(side, place)) }
+
+// 1 if the side passes up on the left of the place, -1 if it passes down on its left, and else 0.
+pub spec fn passes(side: Side, place: Place) -> Int {
+  opaque
+
+  (from_u, from_v) = (side.from_u * place.scale - place.u, side.from_v * place.scale - place.v)
+  (to_u, to_v) = (side.to_u * place.scale - place.u, side.to_v * place.scale - place.v)
+  turn = from_u * to_v - to_u * from_v
+  if from_v <= 0 < to_v and turn < 0 { 1 } else if to_v <= 0 < from_v and turn > 0 { -1 } else { 0 }
+}
+
+// 1 if the side passes up through the place's height, -1 if it passes down, and else 0.
+pub spec fn rise(side: Side, place: Place) -> Int {
+  is_above(side.to_v, place) - is_above(side.from_v, place)
+}
+
+spec fn is_above(v: Int, place: Place) -> Int { Int(v * place.scale > place.v) }
+
+// Each side starts where the one before it ends, and the first starts where the last one ends.
+pub spec fn is_closed(sides: [Side]) -> Bool {
+  every at in 0..sides.size {
+    next = sides[if at + 1 < sides.size { at + 1 } else { 0 }]
+    sides[at].to_u == next.from_u and sides[at].to_v == next.from_v
+  }
+}
+
+// A rectangle that no side of a ring enters is wholly inside that ring, or wholly outside it.
+pub proof fn winds_alike(sides: [Side], left: Int, right: Int, strip: Strip, a: Place, b: Place) {
+  require is_closed(sides)
+  require every side in sides { side.is_clear_of(left, right, strip) }
+  require a.is_within(left, right, strip) and b.is_within(left, right, strip)
+  claim winding(sides, a) == winding(sides, b)
+
+  if sides.size > 0 {
+    differences_cancel(sides, sides.size, left, right, strip, a, b)
+    prove sides[..sides.size] == sides
+  }
+}
