@@ -29,7 +29,7 @@ pub type Ring = sites.Ring
 // empty if no candidate holds any units.
 pub fn plan(site: Site, rules: Rules, search: Search = Search {}) -> List<Layout> fails Problem {
   claim if succeeds {
-    every layout in result { layout.keeps(rules) and layout.is_clear_of(site) }
+    every layout in result { layout.keeps(rules) and layout.fits(site) }
   }
 
   claim if succeeds { result.size <= search.keep and is_ranked(result) }

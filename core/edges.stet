@@ -37,6 +37,7 @@ pub fn Edge.highest(self) -> Int { max(@from.v, @to.v) + @clearance }
 
 // The part of the strip that's too close to the edge. A unit may touch either end of it.
 pub fn Edge.blocked(self, strip: Strip) -> Span? {
+  claim @side().is_confined_to(result, strip)
   claim every free: Span {
     if result is none
         or (result is some(span) and (free.end <= span.start or span.end <= free.start)) {
@@ -114,6 +115,15 @@ pub spec fn Side.is_clear_of(self, left: Int, right: Int, strip: Strip) -> Bool 
 
   every probe: Probe {
     if left * probe.scale() < probe.u < right * probe.scale() { not @is_too_close(probe, strip) }
+  }
+}
+
+// Whatever in the strip is too close to the side lies in this span. With no span, nothing is.
+pub spec fn Side.is_confined_to(self, blocked: Span?, strip: Strip) -> Bool {
+  every probe: Probe {
+    if @is_too_close(probe, strip) {
+      blocked is some(span) and span.start * probe.scale() <= probe.u <= span.end * probe.scale()
+    }
   }
 }
 

@@ -1,8 +1,9 @@
 // Turns the site so that its rows are level, without rounding any of its corners.
 
-import ./edges { Side, Spot }
+import ./edges { Side, Spot, Strip }
 import ./roots { ceil_length }
-import ./site { Point, max_length }
+import ./site { Point, Site, max_length }
+import ./winding { is_closed, lies_inside, lies_outside }
 
 // A place on the site, in the caller's coordinates.
 pub data Position { x: F64, y: F64 }
@@ -12,11 +13,11 @@ pub data Position { x: F64, y: F64 }
 // up, so a size or a clearance never shrinks. The vector is made as long as the arithmetic allows,
 // so neither grows by more than one part in 10^8.
 pub type Frame { origin: Point, dx: Int, dy: Int, pub readonly scale: Int }
-  claim @scale >= 0 and @dx * @dx + @dy * @dy <= @scale * @scale
+  claim @scale > 0 and 0 < @dx * @dx + @dy * @dy <= @scale * @scale
 
 // Parallel vectors give equal frames, whose rows run rightward, or else straight up.
 pub fn Frame.new(origin: Point, x: Int, y: Int) -> Frame {
-  require x != 0 or y != 0
+  require 0 < max(x.abs(), y.abs()) <= 2 * max_length
 
   sign = if x == 0 { y.sign() } else { x.sign() }
   divisor = x.gcd(y)
@@ -78,6 +79,25 @@ pub spec fn Frame.side(self, a: Point, b: Point, clearance: Int) -> Side {
   Side { from_u: @u(a), from_v: @v(a), to_u: @u(b), to_v: @v(b), clearance: clearance * @scale }
 }
 
+// The sides of a ring with these corners, in order.
+pub spec fn Frame.sides(self, corners: [Point], clearance: Int) -> [Side] {
+  claim is_closed(result)
+
+  range_list(0, corners.size)
+    .map(at => @side(corners[at], corners[(at + 1) % corners.size], clearance))
+}
+
+// This part of the strip is wholly inside the outline and outside every obstacle, and keeps the
+// setback and every clearance.
+pub spec fn Frame.has_room(self, site: Site, left: Int, right: Int, strip: Strip) -> Bool {
+  opaque
+
+  lies_inside(@sides(site.outline, site.setback), left, right, strip)
+    and every obstacle in site.obstacles {
+      lies_outside(@sides(obstacle.corners, obstacle.clearance), left, right, strip)
+    }
+}
+
 spec fn Frame.u(self, point: Point) -> Int {
   (point.x - @origin.x) * @dx + (point.y - @origin.y) * @dy
 }
@@ -93,5 +113,5 @@ pub proof fn keeps_shapes(frame: Frame, a: Point, b: Point) {
   spec dv = frame.v(a) - frame.v(b)
 
   claim du * du + dv * dv == ((a.x - b.x) * (a.x - b.x) + (a.y - b.y) * (a.y - b.y)) * magnification
-  claim magnification <= frame.scale * frame.scale
+  claim 0 < magnification <= frame.scale * frame.scale
 }

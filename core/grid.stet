@@ -1,10 +1,15 @@
 // Lays evenly spaced rows over the site in one direction, at any offset.
 
+part lemmas/rings
+
 import ./edges { Edge, Side, Strip, clear_when_distant, part_is_clear }
 import ./frame { Frame }
 import ./runs { Run, RunRules, fill_row }
 import ./site { Point, Rules, Site }
-import ./spans { Border, borders_of, free_spans }
+import ./spans { Border, borders_of, free_spans, is_open_ground, winding_of }
+import ./winding {
+  Place, is_closed, lies_outside, middle_of, passes, passes_when_level, winding, winds_alike,
+}
 
 pub data Row { strip: Strip, runs: List<Run> }
 
@@ -21,9 +26,10 @@ pub type Grid {
   // For each row, the borders that can come near it at some offset.
   nearby: List<List<Border>>,
 }
-  claim sorts_into_rows(@borders, @nearby, @extent.bottom, @depth, @pitch)
+  claim @depth > 0 and sorts_into_rows(@borders, @nearby, @extent.bottom, @depth, @pitch)
 
 pub fn Grid.new(site: Site, rules: Rules, frame: Frame) -> Grid {
+  require rules.depth > 0
   claim result.frame == frame and result.is_for(site, rules)
 
   borders = borders_in(frame, site)
@@ -49,6 +55,20 @@ pub fn Grid.rows_at(self, offset: Int) -> List<Row> {
     }
 
     bottom = @extent.bottom + index * @pitch + offset
+    prove every ring: Int, u: Int {
+      winding_of(borders, ring, middle_of(u, bottom))
+        == winding_of(@borders, ring, middle_of(u, bottom))
+    } by {
+      distant_borders_add_nothing(
+        @borders,
+        @extent.bottom + index * @pitch,
+        @extent.bottom + index * @pitch + @pitch + @depth,
+        ring,
+        u,
+        bottom,
+      )
+    }
+
     row = @row_in(Strip { bottom, top: bottom + @depth }, borders)
     if not row.runs.is_empty() { rows.push(row) }
   }
@@ -60,6 +80,11 @@ fn Grid.row_in(self, strip: Strip, nearby: [Border]) -> Row {
   proved require strip.top == strip.bottom + @depth
   proved require every border in @borders {
     nearby.has(border) or is_outside(border.edge, strip.bottom, strip.top)
+  }
+
+  proved require every ring: Int, u: Int {
+    winding_of(nearby, ring, middle_of(u, strip.bottom))
+      == winding_of(@borders, ring, middle_of(u, strip.bottom))
   }
 
   claim result.strip == strip and @allows(result)
@@ -75,6 +100,10 @@ fn Grid.row_in(self, strip: Strip, nearby: [Border]) -> Row {
     if spans.first_where(span => @run_rules.lies_in(run, span)) is some(span) {
       part_is_clear(border.edge.side(), strip, span, run.start, @run_rules.far_end(run))
     }
+  }
+
+  prove every run in runs { is_open_ground(nearby, middle_of(run.start, strip.bottom)) } by {
+    prove run.start < @run_rules.far_end(run)
   }
 
   Row { strip, runs }
@@ -102,16 +131,29 @@ pub fn Grid.offsets(self, slides: Int) -> List<Int> {
 fn Grid.offset_for(self, bottom: Int) -> Int { (bottom - @extent.bottom).floor_mod(@pitch) }
 
 fn borders_in(frame: Frame, site: Site) -> List<Border> {
-  claim has_ring(result, frame, site.outline, site.setback)
-  claim every obstacle in site.obstacles {
-    has_ring(result, frame, obstacle.corners, obstacle.clearance)
+  claim has_ring(result, 0, frame.sides(site.outline, site.setback))
+  claim every index, obstacle in site.obstacles {
+    has_ring(result, index + 1, frame.sides(obstacle.corners, obstacle.clearance))
   }
 
   outline = site.outline.map(corner => frame.spot(corner))
   var borders = borders_of(outline, frame.scaled(site.setback), 0)
+  proof adds_ring([], borders, 0, frame.sides(site.outline, site.setback))
   for index, obstacle in site.obstacles {
+    invariant every border in borders { border.ring <= index }
+    invariant has_ring(borders, 0, frame.sides(site.outline, site.setback))
+    invariant every at in 0..index {
+      has_ring(
+        borders,
+        at + 1,
+        frame.sides(site.obstacles[at].corners, site.obstacles[at].clearance),
+      )
+    }
+
     corners = obstacle.corners.map(corner => frame.spot(corner))
-    borders.append(borders_of(corners, frame.scaled(obstacle.clearance), index + 1))
+    ring = borders_of(corners, frame.scaled(obstacle.clearance), index + 1)
+    proof adds_ring(borders, ring, index + 1, frame.sides(obstacle.corners, obstacle.clearance))
+    borders.append(ring)
   }
 
   borders
@@ -143,7 +185,10 @@ fn borders_by_row(borders: [Border], extent: Strip, depth: Int, pitch: Int) -> L
 
   row_count = max(0, (extent.top - extent.bottom - depth).floor_div(pitch) + 1)
   var nearby = List.filled(row_count, List<Border>())
-  for border in borders {
+  for at, border in borders {
+    invariant nearby.size == row_count
+    invariant sorts_into_rows(borders[..at], nearby, extent.bottom, depth, pitch)
+
     first = (border.edge.lowest() - extent.bottom - depth).floor_div(pitch)
     end = (border.edge.highest() - extent.bottom).ceil_div(pitch)
     for row in max(first, 0)..min(end, row_count) { nearby[row].push(border) }
@@ -152,10 +197,14 @@ fn borders_by_row(borders: [Border], extent: Strip, depth: Int, pitch: Int) -> L
   nearby
 }
 
-// The row has the grid's depth, keeps its rules for runs, and is clear of all of its borders.
+// The row has the grid's depth, keeps its rules for runs, and is clear of all of its borders. Each
+// run starts on open ground.
 pub spec fn Grid.allows(self, row: Row) -> Bool {
   row.strip.top == row.strip.bottom + @depth
     and @run_rules.allows(row.runs)
+    and (every run in row.runs {
+      is_open_ground(@borders, middle_of(run.start, row.strip.bottom))
+    })
     and every run in row.runs {
       every border in @borders {
         border.edge.side().is_clear_of(run.start, @run_rules.far_end(run), row.strip)
@@ -167,10 +216,21 @@ pub spec fn Grid.is_for(self, site: Site, rules: Rules) -> Bool {
   @depth == rules.depth * @frame.scale
     and @pitch == (rules.depth + rules.row_gap) * @frame.scale
     and follows(@run_rules, rules, @frame.scale)
-    and has_ring(@borders, @frame, site.outline, site.setback)
-    and every obstacle in site.obstacles {
-      has_ring(@borders, @frame, obstacle.corners, obstacle.clearance)
+    and has_ring(@borders, 0, @frame.sides(site.outline, site.setback))
+    and every index, obstacle in site.obstacles {
+      has_ring(@borders, index + 1, @frame.sides(obstacle.corners, obstacle.clearance))
     }
+}
+
+// A row that the grid allows is clear of the site's own sides, and lies wholly on the site.
+pub proof fn fits_the_site(grid: Grid, row: Row, site: Site, rules: Rules) {
+  require grid.is_for(site, rules) and grid.allows(row)
+  claim every run in row.runs {
+    grid.frame.has_room(site, run.start, grid.run_rules.far_end(run), row.strip)
+  } by {
+    prove run.start < grid.run_rules.far_end(run)
+    fits_by_corner(grid, site, rules, run.start, grid.run_rules.far_end(run), row.strip)
+  }
 }
 
 pub spec fn follows(run_rules: RunRules, rules: Rules, scale: Int) -> Bool {
@@ -182,12 +242,13 @@ pub spec fn follows(run_rules: RunRules, rules: Rules, scale: Int) -> Bool {
     }
 }
 
-spec fn has_ring(borders: [Border], frame: Frame, corners: [Point], clearance: Int) -> Bool {
-  every at in 0..corners.size {
-    any border in borders {
-      border.edge.side() == frame.side(corners[at], corners[(at + 1) % corners.size], clearance)
-    }
-  }
+// The borders with this ring number are just these sides.
+spec fn has_ring(borders: [Border], ring: Int, sides: [Side]) -> Bool {
+  sides_of(borders, ring) == sides
+}
+
+spec fn sides_of(borders: [Border], ring: Int) -> [Side] {
+  borders.filter(border => border.ring == ring).map(border => border.edge.side())
 }
 
 // Each row lists every border, apart from those that are outside all the heights that it can cover.
@@ -199,11 +260,12 @@ spec fn sorts_into_rows(
   pitch: Int,
 ) -> Bool {
   every row in 0..nearby.size {
-    every border in borders {
-      nearby[row].has(border)
-        or is_outside(border.edge, bottom + row * pitch, bottom + row * pitch + pitch + depth)
-    }
+    nearby[row] == reaching(borders, bottom + row * pitch, bottom + row * pitch + pitch + depth)
   }
+}
+
+spec fn reaching(borders: [Border], bottom: Int, top: Int) -> [Border] {
+  borders.filter(border => not is_outside(border.edge, bottom, top))
 }
 
 spec fn is_outside(edge: Edge, bottom: Int, top: Int) -> Bool {

@@ -2,7 +2,7 @@
 
 import ./edges { Spot, Strip }
 import ./frame { Frame, Position }
-import ./grid { Grid, Row, follows }
+import ./grid { Grid, Row, fits_the_site, follows }
 import ./runs { RunRules }
 import ./site { Point, Rules, Site }
 
@@ -29,6 +29,24 @@ pub fn layout_at(grid: Grid, offset: Int) -> Layout {
   claim suits(result, grid)
 
   rows = grid.rows_at(offset)
+  prove every site: Site, rules: Rules {
+    if grid.is_for(site, rules) {
+      every row in rows {
+        every run in row.runs {
+          grid.frame.has_room(site, run.start, grid.run_rules.far_end(run), row.strip)
+        }
+      }
+    }
+  } by {
+    prove every row in rows {
+      every run in row.runs {
+        grid.frame.has_room(site, run.start, grid.run_rules.far_end(run), row.strip)
+      }
+    } by {
+      fits_the_site(grid, row, site, rules)
+    }
+  }
+
   unit_count = rows.sum(row => row.runs.sum(run => run.size))
   Layout { unit_count, frame: grid.frame, run_rules: grid.run_rules, slid_by: offset, rows }
 }
@@ -84,7 +102,7 @@ fn Layout.corners(self, strip: Strip, start: Int) -> [Position; 4] {
 // The layout is right for the site and the rules that the grid was made for.
 pub spec fn suits(layout: Layout, grid: Grid) -> Bool {
   every site: Site, rules: Rules {
-    if grid.is_for(site, rules) { layout.keeps(rules) and layout.is_clear_of(site) }
+    if grid.is_for(site, rules) { layout.keeps(rules) and layout.fits(site) }
   }
 }
 
@@ -99,19 +117,11 @@ pub spec fn Layout.keeps(self, rules: Rules) -> Bool {
     }
 }
 
-// No side of the outline or of an obstacle enters a run, or comes within its clearance of one.
-pub spec fn Layout.is_clear_of(self, site: Site) -> Bool {
-  @is_clear_of_ring(site.outline, site.setback)
-    and every obstacle in site.obstacles { @is_clear_of_ring(obstacle.corners, obstacle.clearance) }
-}
-
-spec fn Layout.is_clear_of_ring(self, corners: [Point], clearance: Int) -> Bool {
-  every at in 0..corners.size {
-    side = @frame.side(corners[at], corners[(at + 1) % corners.size], clearance)
-    every row in @rows {
-      every run in row.runs {
-        side.is_clear_of(run.start, @run_rules.far_end(run), row.strip)
-      }
+// Every run is wholly inside the outline and off the obstacles, and keeps its clearance from them.
+pub spec fn Layout.fits(self, site: Site) -> Bool {
+  every row in @rows {
+    every run in row.runs {
+      @frame.has_room(site, run.start, @run_rules.far_end(run), row.strip)
     }
   }
 }

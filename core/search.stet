@@ -26,7 +26,7 @@ pub fn check_search(search: Search) fails Problem {
 // stay in the order that they were tried.
 pub fn ranked_layouts(site: Site, rules: Rules, search: Search) -> List<Layout> {
   require search.keep >= 1
-  claim every layout in result { layout.keeps(rules) and layout.is_clear_of(site) }
+  claim every layout in result { layout.keeps(rules) and layout.fits(site) }
   claim result.size <= search.keep and is_ranked(result)
   claim every frame in frames_of(site.outline, search.longest_sides) {
     if Grid.new(site, rules, frame) returns grid {
@@ -39,7 +39,7 @@ pub fn ranked_layouts(site: Site, rules: Rules, search: Search) -> List<Layout> 
   frames = frames_of(site.outline, search.longest_sides)
   var ranked = List<Layout>()
   for at, frame in frames {
-    invariant every layout in ranked { layout.keeps(rules) and layout.is_clear_of(site) }
+    invariant every layout in ranked { layout.keeps(rules) and layout.fits(site) }
     invariant ranked.size <= search.keep and is_ranked(ranked)
     invariant every done in frames[..at] {
       if Grid.new(site, rules, done) returns grid {

@@ -2,6 +2,7 @@
 
 import ./edges { Edge, Spot, Strip }
 import ./runs { Span }
+import ./winding { Place, middle_of, passes, passes_in_span }
 
 // A ring is the outline or an obstacle. The outline is ring 0, and the obstacles follow it.
 const outline_ring = 0
@@ -24,16 +25,38 @@ type Block { span: Span, ring: Int, crossing: Int }
 // each ring. It's inside if the ring's crossings on its left don't cancel out. Each ring is counted
 // separately, so obstacles may overlap each other and the outline, and may go round either way.
 pub fn free_spans(borders: [Border], strip: Strip) -> List<Span> {
+  proved require strip.bottom < strip.top
   claim every span in result {
     every border in borders { border.edge.side().is_clear_of(span.start, span.end, strip) }
+  }
+
+  claim every span in result {
+    every u in span.start..span.end { is_open_ground(borders, middle_of(u, strip.bottom)) }
   }
 
   blocks = blocks_in_order(borders, strip)
   var spans = List<Span>(), windings = Map<Int, Int>(), blocked_to = Int.min_value()
   for at, block in blocks {
     invariant every i in 0..at { blocks[i].span.end <= blocked_to }
+    invariant every ring: Int { (windings.get(ring) else 0) == crossings(blocks[..at], ring) }
+    invariant every _, winding in windings { winding != 0 }
+    invariant every span in spans {
+      every u in span.start..span.end { is_open_ground(borders, middle_of(u, strip.bottom)) }
+    }
 
     if blocked_to < block.span.start and windings.size == 1 and windings.has(outline_ring) {
+      prove every ring: Int { windings.has(ring) == (ring == outline_ring) }
+      prove every u in blocked_to..block.span.start {
+        is_open_ground(borders, middle_of(u, strip.bottom))
+      } by {
+        prove is_unblocked(u, blocks)
+        prove every ring: Int {
+          crossings_before(u, blocks, ring) == crossings(blocks[..at], ring)
+        } by {
+          splits_at(blocks, at, u, ring)
+        }
+      }
+
       spans.push(Span { start: blocked_to, end: block.span.start })
     }
 
@@ -48,16 +71,37 @@ pub fn free_spans(borders: [Border], strip: Strip) -> List<Span> {
 }
 
 fn blocks_in_order(borders: [Border], strip: Strip) -> List<Block> {
+  proved require strip.bottom < strip.top
   claim result.sorted((a, b) => a.span.start < b.span.start)
+  claim every block in result { block.crossing == 0 or block.span.start <= block.span.end }
   claim every free: Span {
     if misses_all(free, result) {
       every border in borders { border.edge.side().is_clear_of(free.start, free.end, strip) }
     }
   }
 
+  claim every u: Int, ring: Int {
+    if is_unblocked(u, result) {
+      crossings_before(u, result, ring) == winding_of(borders, ring, middle_of(u, strip.bottom))
+    }
+  }
+
   var blocks = List<Block>()
-  for border in borders {
-    span = border.edge.blocked(strip) else continue
+  for at, border in borders {
+    invariant every u: Int, ring: Int {
+      if is_unblocked(u, blocks) {
+        crossings_before(u, blocks, ring)
+          == winding_of(borders[..at], ring, middle_of(u, strip.bottom))
+      }
+    }
+
+    blocked = border.edge.blocked(strip)
+    prove every u: Int { counts_by_span(border.edge, blocked, strip, u) } by {
+      passes_in_span(border.edge.side(), blocked, strip, u)
+    }
+
+    span = blocked else continue
+    prove counts_by_span(border.edge, blocked, strip, span.end)
     blocks.push(Block { span, ring: border.ring, crossing: crossing(border.edge, strip.bottom) })
   }
 
@@ -70,4 +114,41 @@ fn crossing(edge: Edge, height: Int) -> Int { Int(edge.to.v > height) - Int(edge
 
 spec fn misses_all(free: Span, blocks: [Block]) -> Bool {
   every block in blocks { free.end <= block.span.start or block.span.end <= free.start }
+}
+
+spec fn counts_by_span(edge: Edge, blocked: Span?, strip: Strip, u: Int) -> Bool {
+  count = passes(edge.side(), middle_of(u, strip.bottom))
+  span = blocked else return count == 0
+  (if u < span.start { count == 0 }) and if span.end <= u { count == crossing(edge, strip.bottom) }
+}
+
+// The outline winds around the place, and no other ring does.
+pub spec fn is_open_ground(borders: [Border], place: Place) -> Bool {
+  every ring: Int { (winding_of(borders, ring, place) != 0) == (ring == 0) }
+}
+
+pub spec fn winding_of(borders: [Border], ring: Int, place: Place) -> Int {
+  borders.sum(border => if border.ring == ring { passes(border.edge.side(), place) } else { 0 })
+}
+
+spec fn is_unblocked(u: Int, blocks: [Block]) -> Bool {
+  every block in blocks { u < block.span.start or block.span.end <= u }
+}
+
+spec fn crossings(blocks: [Block], ring: Int) -> Int {
+  blocks.sum(block => if block.ring == ring { block.crossing } else { 0 })
+}
+
+spec fn crossings_before(u: Int, blocks: [Block], ring: Int) -> Int {
+  blocks.sum(block => if block.ring == ring and block.span.start <= u { block.crossing } else { 0 })
+}
+
+proof fn splits_at(blocks: [Block], at: Int, u: Int, ring: Int) {
+  require 0 <= at <= blocks.size
+  require every i in 0..at { blocks[i].crossing == 0 or blocks[i].span.start <= u }
+  require every i in at..blocks.size { u < blocks[i].span.start }
+  claim crossings_before(u, blocks, ring) == crossings(blocks[..at], ring)
+
+  prove crossings_before(u, blocks[..at], ring) == crossings(blocks[..at], ring)
+  prove crossings_before(u, blocks[at..], ring) == 0
 }

@@ -3,6 +3,7 @@
 part lemmas/crossings
 
 import ./edges { Probe, Side, Strip }
+import ./runs { Span }
 
 // Any point with fractional coordinates: it's (u, v) divided by the scale.
 pub spec data Place { u: Int, v: Int, scale: Int }
@@ -37,6 +38,20 @@ pub spec fn rise(side: Side, place: Place) -> Int {
 
 spec fn is_above(v: Int, place: Place) -> Int { Int(v * place.scale > place.v) }
 
+// The ring winds around every point within this part of the strip, and its sides keep clear of it.
+pub spec fn lies_inside(ring: [Side], left: Int, right: Int, strip: Strip) -> Bool {
+  (every side in ring { side.is_clear_of(left, right, strip) }) and every place: Place {
+    if place.is_within(left, right, strip) { winding(ring, place) != 0 }
+  }
+}
+
+// The ring winds around no point within this part of the strip, and its sides keep clear of it.
+pub spec fn lies_outside(ring: [Side], left: Int, right: Int, strip: Strip) -> Bool {
+  (every side in ring { side.is_clear_of(left, right, strip) }) and every place: Place {
+    if place.is_within(left, right, strip) { winding(ring, place) == 0 }
+  }
+}
+
 // Each side starts where the one before it ends, and the first starts where the last one ends.
 pub spec fn is_closed(sides: [Side]) -> Bool {
   every at in 0..sides.size {
@@ -56,4 +71,31 @@ pub proof fn winds_alike(sides: [Side], left: Int, right: Int, strip: Strip, a: 
     differences_cancel(sides, sides.size, left, right, strip, a, b)
     prove sides[..sides.size] == sides
   }
+}
+
+// A side that crosses a strip passes on the left of all that's beyond the span that it blocks, and
+// of nothing that comes before that span.
+pub proof fn passes_in_span(side: Side, blocked: Span?, strip: Strip, u: Int) {
+  spec place = middle_of(u, strip.bottom)
+  spec crossing = Int(side.to_v > strip.bottom) - Int(side.from_v > strip.bottom)
+
+  require strip.bottom < strip.top and side.is_confined_to(blocked, strip)
+
+  claim if blocked is none { passes(side, place) == 0 }
+  claim if blocked is some(span) and u < span.start { passes(side, place) == 0 }
+  claim if blocked is some(span) and span.end <= u { passes(side, place) == crossing }
+
+  point = level_with(side, place)
+  passes_where_level(side, place, strip)
+  if crossing != 0 {
+    touches_itself(side, point, strip)
+    if blocked is some(span) {
+      compare_through(point, place, span.start)
+      compare_through(point, place, span.end)
+    }
+  }
+}
+
+pub proof fn passes_when_level(side: Side, place: Place) {
+  claim if rise(side, place) == 0 { passes(side, place) == 0 }
 }
