@@ -2,7 +2,7 @@
 
 import ./edges { Side, Spot, Strip }
 import ./roots { ceil_length }
-import ./site { Point, Site, max_length }
+import ./site { Point, Site, max_coordinate, max_length }
 import ./winding { is_closed, lies_inside, lies_outside }
 
 // A place on the site, in the caller's coordinates.
@@ -59,6 +59,8 @@ pub fn Frame.scaled(self, length: Int) -> Int { length * @scale }
 pub fn Frame.unscaled(self, distance: Int) -> F64 { quotient(distance, @scale) }
 
 pub fn Frame.position(self, spot: Spot) -> Position {
+  claim @locates(result, spot.u, spot.v)
+
   square = @dx * @dx + @dy * @dy
   x = i128(@origin.x) * square + i128(spot.u) * @dx - i128(spot.v) * @dy
   y = i128(@origin.y) * square + i128(spot.u) * @dy + i128(spot.v) * @dx
@@ -70,6 +72,8 @@ pub fn Frame.angle(self) -> F64 { F64(@dy).atan2(F64(@dx)).to_degrees() }
 
 // Divides before converting, so that a whole answer comes out exactly.
 fn quotient(numerator: i128, denominator: Int) -> F64 {
+  claim is_close(result, numerator, denominator)
+
   whole = Int(numerator / denominator)
   F64(whole) + F64(Int(numerator - i128(whole) * denominator)) / F64(denominator)
 }
@@ -106,9 +110,40 @@ spec fn Frame.v(self, point: Point) -> Int {
   (point.y - @origin.y) * @dx - (point.x - @origin.x) * @dy
 }
 
+// The position is where the spot (u, v) lies on the site, as nearly as floats can say.
+pub spec fn Frame.locates(self, position: Position, u: Int, v: Int) -> Bool {
+  opaque
+
+  is_close(position.x, @x(u, v), @magnification())
+    and is_close(position.y, @y(u, v), @magnification())
+}
+
+spec fn Frame.magnification(self) -> Int { @dx * @dx + @dy * @dy }
+
+// A spot's exact x and y are these, divided by the magnification.
+spec fn Frame.x(self, u: Int, v: Int) -> Int { @origin.x * @magnification() + u * @dx - v * @dy }
+spec fn Frame.y(self, u: Int, v: Int) -> Int { @origin.y * @magnification() + u * @dy + v * @dx }
+
+// The float is within a thousandth of the fraction, if that's in the range of a site's coordinates.
+spec fn is_close(value: F64, numerator: Int, denominator: Int) -> Bool {
+  if denominator > 0 and (numerator / denominator).abs() <= max_coordinate {
+    (whole, rest) = (numerator / denominator, numerator % denominator)
+    (value - F64(whole) - F64(rest) / F64(denominator)).abs() <= 0.001
+  }
+}
+
+// A spot's exact position is the one that the frame turns into that spot.
+pub proof fn turns_back(frame: Frame, u: Int, v: Int) {
+  spec x = frame.x(u, v) - frame.origin.x * frame.magnification()
+  spec y = frame.y(u, v) - frame.origin.y * frame.magnification()
+
+  claim x * frame.dx + y * frame.dy == u * frame.magnification()
+  claim y * frame.dx - x * frame.dy == v * frame.magnification()
+}
+
 // A frame magnifies every distance alike, and by no more than its scale.
 pub proof fn keeps_shapes(frame: Frame, a: Point, b: Point) {
-  spec magnification = frame.dx * frame.dx + frame.dy * frame.dy
+  spec magnification = frame.magnification()
   spec du = frame.u(a) - frame.u(b)
   spec dv = frame.v(a) - frame.v(b)
 
