@@ -6,7 +6,7 @@ pub module
 
 import ./core/frame as frames { frames_of }
 import ./core/grid { Grid }
-import ./core/layout as layouts { layout_at }
+import ./core/layout as layouts { has_allowed_runs, layout_at }
 import ./core/search as searching { check_search, is_ranked, most_in, ranked_layouts }
 import ./core/site as sites { check_rules, check_site }
 
@@ -30,6 +30,17 @@ pub type Ring = sites.Ring
 pub fn plan(site: Site, rules: Rules, search: Search = Search {}) -> List<Layout> fails Problem {
   claim if succeeds {
     every layout in result { layout.keeps(rules) and layout.fits(site) }
+  }
+
+  // The same holds of the units that the caller is given, by their own corners and numbers.
+  claim if succeeds {
+    every layout in result {
+      if layout.units() returns units {
+        layout.stands_on(site, units)
+          and layout.spaces(units, rules)
+          and has_allowed_runs(units, rules)
+      }
+    }
   }
 
   claim if succeeds { result.size <= search.keep and is_ranked(result) }

@@ -3,7 +3,7 @@
 import ./edges { Side, Spot, Strip }
 import ./roots { ceil_length }
 import ./site { Point, Site, max_coordinate, max_length }
-import ./winding { is_closed, lies_inside, lies_outside }
+import ./winding { is_closed, lies_inside, lies_outside, part_lies_alike }
 
 // A place on the site, in the caller's coordinates.
 pub data Position { x: F64, y: F64 }
@@ -100,6 +100,33 @@ pub spec fn Frame.has_room(self, site: Site, left: Int, right: Int, strip: Strip
     and every obstacle in site.obstacles {
       lies_outside(@sides(obstacle.corners, obstacle.clearance), left, right, strip)
     }
+}
+
+pub proof fn part_has_room(
+  frame: Frame,
+  site: Site,
+  strip: Strip,
+  start: Int,
+  end: Int,
+  left: Int,
+  right: Int,
+) {
+  require frame.has_room(site, start, end, strip) and start <= left and right <= end
+  claim frame.has_room(site, left, right, strip)
+
+  part_lies_alike(frame.sides(site.outline, site.setback), strip, start, end, left, right)
+  prove every obstacle in site.obstacles {
+    lies_outside(frame.sides(obstacle.corners, obstacle.clearance), left, right, strip)
+  } by {
+    part_lies_alike(
+      frame.sides(obstacle.corners, obstacle.clearance),
+      strip,
+      start,
+      end,
+      left,
+      right,
+    )
+  }
 }
 
 spec fn Frame.u(self, point: Point) -> Int {

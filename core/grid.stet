@@ -29,7 +29,7 @@ pub type Grid {
   claim @depth > 0 and sorts_into_rows(@borders, @nearby, @extent.bottom, @depth, @pitch)
 
 pub fn Grid.new(site: Site, rules: Rules, frame: Frame) -> Grid {
-  require rules.depth > 0
+  require rules.depth > 0 and rules.row_gap >= 0
   claim result.frame == frame and result.is_for(site, rules)
 
   borders = borders_in(frame, site)
@@ -213,7 +213,9 @@ pub spec fn Grid.allows(self, row: Row) -> Bool {
 }
 
 pub spec fn Grid.is_for(self, site: Site, rules: Rules) -> Bool {
-  @depth == rules.depth * @frame.scale
+  rules.depth > 0
+    and rules.row_gap >= 0
+    and @depth == rules.depth * @frame.scale
     and @pitch == (rules.depth + rules.row_gap) * @frame.scale
     and follows(@run_rules, rules, @frame.scale)
     and has_ring(@borders, 0, @frame.sides(site.outline, site.setback))

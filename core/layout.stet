@@ -1,9 +1,11 @@
 // One way to fill the site. It stores runs, so that a layout that's never read costs little.
 
+part lemmas/units
+
 import ./edges { Spot, Strip }
-import ./frame { Frame, Position }
+import ./frame { Frame, Position, part_has_room }
 import ./grid { Grid, Row, fits_the_site, follows }
-import ./runs { RunRules }
+import ./runs { Run, RunRules }
 import ./site { Point, Rules, Site }
 
 // Rows, runs and units all count from 1, and runs and units start again in each row.
@@ -62,22 +64,44 @@ pub fn Layout.row_count(self) -> Int { @rows.size }
 
 // Every unit, row by row. Facing along the rows, row 1 is on the right and unit 1 is the nearest.
 pub fn Layout.units(self) -> List<Unit> {
-  claim result.size == @unit_count and is_numbered(result)
+  claim result.size == @unit_count and is_numbered(result) and has_numbered_runs(result)
+  claim every site: Site {
+    if @fits(site) { @stands_on(site, result) }
+  } by {
+    units_fit(self, site, result)
+  }
+
+  claim every rules: Rules {
+    if @keeps(rules) { @spaces(result, rules) and has_allowed_runs(result, rules) }
+  } by {
+    units_are_spaced(self, rules, result)
+    runs_are_whole(self, rules, result)
+  }
 
   var units = List<Unit>()
   for row_index, row in @rows {
     invariant units.size == @rows[..row_index].sum(done => done.runs.sum(run => run.size))
     invariant is_numbered(units) and ends_at(units, row_index + 1, 0)
+    invariant every unit in units { @places(unit) }
+    invariant has_numbered_runs(units)
+    invariant @has_listed(units, row_index + 1, 1, 0)
 
     spec earlier = units.size
     var number = 0
     for run_index, run in row.runs {
       invariant number == row.runs[..run_index].sum(done => done.size)
       invariant units.size == earlier + number
+      invariant every unit in units { @places(unit) }
+      invariant has_numbered_runs(units) and follows_on(units, row_index + 1, run_index + 1, 0)
+      invariant @has_listed(units, row_index + 1, run_index + 1, 0)
 
       for place in 0..run.size {
         invariant number == row.runs[..run_index].sum(done => done.size) + place
         invariant is_numbered(units) and ends_at(units, row_index + 1, number)
+        invariant every unit in units { @places(unit) }
+        invariant has_numbered_runs(units)
+          and follows_on(units, row_index + 1, run_index + 1, place)
+        invariant @has_listed(units, row_index + 1, run_index + 1, place)
 
         number += 1
         corners = @corners(row.strip, run.start + place * @run_rules.pitch())
@@ -90,6 +114,8 @@ pub fn Layout.units(self) -> List<Unit> {
 }
 
 fn Layout.corners(self, strip: Strip, start: Int) -> [Position; 4] {
+  claim @outlines(result, start, start + @run_rules.length, strip)
+
   end = start + @run_rules.length
   [
     @frame.position(Spot { u: start, v: strip.bottom }),
@@ -109,7 +135,9 @@ pub spec fn suits(layout: Layout, grid: Grid) -> Bool {
 // Runs have the allowed sizes and are an aisle apart, and rows are a unit deep and a row gap apart.
 pub spec fn Layout.keeps(self, rules: Rules) -> Bool {
   scale = @frame.scale
-  follows(@run_rules, rules, scale)
+  rules.depth > 0
+    and rules.row_gap >= 0
+    and follows(@run_rules, rules, scale)
     and (every row in @rows { @run_rules.allows(row.runs) })
     and (every row in @rows { row.strip.top - row.strip.bottom == rules.depth * scale })
     and every i in 1..@rows.size {
@@ -122,6 +150,93 @@ pub spec fn Layout.fits(self, site: Site) -> Bool {
   every row in @rows {
     every run in row.runs {
       @frame.has_room(site, run.start, @run_rules.far_end(run), row.strip)
+    }
+  }
+}
+
+// The rectangle that a unit covers, exactly.
+spec data Plot { left: Int, right: Int, strip: Strip }
+
+// The plot that a unit's row, run and number stand for, if the layout has one.
+spec fn Layout.plot_of(self, unit: Unit) -> Plot? {
+  if not (1 <= unit.row <= @rows.size and 1 <= unit.run <= @rows[unit.row - 1].runs.size) {
+    return none
+  }
+
+  row = @rows[unit.row - 1]
+  run = row.runs[unit.run - 1]
+  place = unit.number - 1 - row.runs[..unit.run - 1].sum(done => done.size)
+  if not (0 <= place < run.size) { return none }
+  left = run.start + place * (@run_rules.length + @run_rules.gap)
+  Plot { left, right: left + @run_rules.length, strip: row.strip }
+}
+
+spec fn Layout.outlines(self, corners: [Position; 4], left: Int, right: Int, strip: Strip) -> Bool {
+  @frame.locates(corners[0], left, strip.bottom)
+    and @frame.locates(corners[1], right, strip.bottom)
+    and @frame.locates(corners[2], right, strip.top)
+    and @frame.locates(corners[3], left, strip.top)
+}
+
+// Each unit's corners are those of its plot, and that has room on the site.
+pub spec fn Layout.stands_on(self, site: Site, units: [Unit]) -> Bool {
+  every unit in units {
+    @plot_of(unit) is some(plot)
+      and @outlines(unit.corners, plot.left, plot.right, plot.strip)
+      and @frame.has_room(site, plot.left, plot.right, plot.strip)
+  }
+}
+
+// Each unit's plot has a unit's size, and is far enough from the plots of all later units.
+pub spec fn Layout.spaces(self, units: [Unit], rules: Rules) -> Bool {
+  (every unit in units { @is_full_size(unit, rules) }) and every j in 0..units.size {
+    every i in 0..j { @are_apart(units[i], units[j], rules) }
+  }
+}
+
+spec fn Layout.is_full_size(self, unit: Unit, rules: Rules) -> Bool {
+  @plot_of(unit) is some(plot)
+    and plot.right - plot.left == rules.length * @frame.scale
+    and plot.strip.top - plot.strip.bottom == rules.depth * @frame.scale
+}
+
+spec fn Layout.are_apart(self, earlier: Unit, later: Unit, rules: Rules) -> Bool {
+  a = @plot_of(earlier) else return false
+  b = @plot_of(later) else return false
+  scale = @frame.scale
+  if earlier.row != later.row { return b.strip.bottom - a.strip.top >= rules.row_gap * scale }
+
+  space = b.left - a.right
+  a.strip == b.strip
+    and space >= rules.gap * scale
+    and if earlier.run != later.run {
+      space >= (rules.aisles?.width else 0) * scale
+    } else if later.number == earlier.number + 1 {
+      space == rules.gap * scale
+    } else {
+      true
+    }
+}
+
+// The units that share a row and a run number are neither too few nor too many.
+pub spec fn has_allowed_runs(units: [Unit], rules: Rules) -> Bool {
+  every unit in units {
+    size = count_in(units, unit.row, unit.run)
+    size >= rules.min_run and if rules.aisles is some(aisles) { size <= aisles.max_run }
+  }
+}
+
+spec fn count_in(units: [Unit], row: Int, run: Int) -> Int {
+  units.count(unit => unit.row == row and unit.run == run)
+}
+
+// Each unit is in the same run as the one before it, or in the next, or in the first of its row.
+pub spec fn has_numbered_runs(units: [Unit]) -> Bool {
+  every i in 0..units.size {
+    if i > 0 and units[i].row == units[i - 1].row {
+      0 <= units[i].run - units[i - 1].run <= 1
+    } else {
+      units[i].run == 1
     }
   }
 }

@@ -99,3 +99,24 @@ pub proof fn passes_in_span(side: Side, blocked: Span?, strip: Strip, u: Int) {
 pub proof fn passes_when_level(side: Side, place: Place) {
   claim if rise(side, place) == 0 { passes(side, place) == 0 }
 }
+
+pub proof fn part_lies_alike(
+  ring: [Side],
+  strip: Strip,
+  start: Int,
+  end: Int,
+  left: Int,
+  right: Int,
+) {
+  require start <= left and right <= end
+  claim if lies_inside(ring, start, end, strip) { lies_inside(ring, left, right, strip) }
+  claim if lies_outside(ring, start, end, strip) { lies_outside(ring, left, right, strip) }
+
+  prove every place: Place {
+    if place.is_within(left, right, strip) { place.is_within(start, end, strip) }
+  }
+
+  prove every side in ring {
+    if side.is_clear_of(start, end, strip) { side.is_clear_of(left, right, strip) }
+  }
+}
