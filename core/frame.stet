@@ -18,10 +18,13 @@ pub type Frame { origin: Point, dx: Int, dy: Int, pub readonly scale: Int }
 // Parallel vectors give equal frames, whose rows run rightward, or else straight up.
 pub fn Frame.new(origin: Point, x: Int, y: Int) -> Frame {
   require 0 < max(x.abs(), y.abs()) <= 2 * max_length
+  claim result.runs_along(x, y)
 
   sign = if x == 0 { y.sign() } else { x.sign() }
   divisor = x.gcd(y)
   (step_x, step_y) = (sign * x / divisor, sign * y / divisor)
+  prove step_x * divisor == sign * x and step_y * divisor == sign * y
+  proof multiples_are_parallel(x, y, sign, divisor, step_x, step_y)
   steps = 2 * max_length / max(step_x, step_y.abs())
   (dx, dy) = (step_x * steps, step_y * steps)
   Frame { origin, dx, dy, scale: ceil_length(dx, dy) }
@@ -30,22 +33,66 @@ pub fn Frame.new(origin: Point, x: Int, y: Int) -> Frame {
 // A frame along each side of the outline and one square to it, with the longest sides first and no
 // repeats. Only that many sides are used if `side_limit` is given.
 pub fn frames_of(outline: [Point], side_limit: Int?) -> List<Frame> {
+  require every corner in outline {
+    max((corner.x - outline[0].x).abs(), (corner.y - outline[0].y).abs()) <= max_length
+  }
+
+  claim every side in steps_round(outline) {
+    if side != (0, 0) and is_among_longest(side, steps_round(outline), side_limit) {
+      (any frame in result { frame.runs_along(side.0, side.1) })
+        and any frame in result { frame.runs_along(-side.1, side.0) }
+    }
+  }
+
+  claim every frame in result { frame.follows_any(steps_round(outline)) }
+  claim every j in 0..result.size {
+    every i in 0..j { result[i] != result[j] }
+  }
+
   var sides = List.filled_by(outline.size, at => {
     next = outline[(at + 1) % outline.size]
     (next.x - outline[at].x, next.y - outline[at].y)
   })
 
+  prove sides == steps_round(outline)
   sides.retain(side => side != (0, 0))
-  sides.sort_by_int(((x, y)) => -(x * x + y * y))
+  prove every side in sides { max(side.0.abs(), side.1.abs()) <= 2 * max_length }
+  prove every side in sides { longest_first(side) returns _ }
+  sides.sort_by_int(longest_first)
+  spec sorted = sides
+  prove every side in sorted { longest_first(side) returns _ }
+  prove sorted.sorted((a, b) => longest_first(a) < longest_first(b))
+  prove sorted.sorted((a, b) => squared_length(a) > squared_length(b))
   if side_limit is some(limit) { sides.truncate(limit) }
+  prove every side in steps_round(outline) {
+    if side != (0, 0) and is_among_longest(side, steps_round(outline), side_limit) {
+      sides.has(side)
+    }
+  } by {
+    prove count_as_long(sorted, side) <= count_as_long(steps_round(outline), side)
+    if sorted.find(side) is some(at) { longer_come_first(sorted, at) }
+  }
 
+  prove every side in sides { side != (0, 0) and steps_round(outline).has(side) }
   var frames = Set<Frame>()
-  for (x, y) in sides {
+  for at, (x, y) in sides {
+    invariant every frame in frames { frame.follows_any(steps_round(outline)) }
+    invariant every side in sides[..at] {
+      (any frame in frames { frame.runs_along(side.0, side.1) })
+        and any frame in frames { frame.runs_along(-side.1, side.0) }
+    }
+
     frames.add(Frame.new(outline[0], x, y))
     frames.add(Frame.new(outline[0], -y, x))
   }
 
   frames.keys()
+}
+
+fn longest_first(side: (Int, Int)) -> Int {
+  claim result == -squared_length(side)
+
+  -(side.0 * side.0 + side.1 * side.1)
 }
 
 pub fn Frame.spot(self, point: Point) -> Spot {
@@ -76,6 +123,49 @@ fn quotient(numerator: i128, denominator: Int) -> F64 {
 
   whole = Int(numerator / denominator)
   F64(whole) + F64(Int(numerator - i128(whole) * denominator)) / F64(denominator)
+}
+
+pub spec fn Frame.runs_along(self, x: Int, y: Int) -> Bool { @dx * y == @dy * x }
+
+// The vector from each corner to the next.
+spec fn steps_round(corners: [Point]) -> [(Int, Int)] {
+  range_list(0, corners.size).map(at => {
+    next = corners[(at + 1) % corners.size]
+    (next.x - corners[at].x, next.y - corners[at].y)
+  })
+}
+
+// The side is within the limit, however its ties with other sides are settled.
+spec fn is_among_longest(side: (Int, Int), sides: [(Int, Int)], side_limit: Int?) -> Bool {
+  if side_limit is some(limit) { count_as_long(sides, side) <= limit }
+}
+
+spec fn count_as_long(sides: [(Int, Int)], side: (Int, Int)) -> Int {
+  sides.count(other => squared_length(other) >= squared_length(side))
+}
+
+spec fn squared_length(side: (Int, Int)) -> Int { side.0 * side.0 + side.1 * side.1 }
+
+spec fn Frame.follows_any(self, sides: [(Int, Int)]) -> Bool {
+  any side in sides {
+    side != (0, 0) and (@runs_along(side.0, side.1) or @runs_along(-side.1, side.0))
+  }
+}
+
+proof fn multiples_are_parallel(x: Int, y: Int, sign: Int, divisor: Int, a: Int, b: Int) {
+  require divisor > 0 and a * divisor == sign * x and b * divisor == sign * y
+  claim a * y == b * x
+
+  prove (a * y - b * x) * divisor == 0
+}
+
+proof fn longer_come_first(sides: [(Int, Int)], at: Int) {
+  require 0 <= at < sides.size
+  require sides.sorted((a, b) => squared_length(a) > squared_length(b))
+  claim count_as_long(sides, sides[at]) > at
+
+  prove every i in 0..at { squared_length(sides[i]) >= squared_length(sides[at]) }
+  prove count_as_long(sides[..at + 1], sides[at]) == at + 1
 }
 
 // The side from a to b as the rows see it, with a clearance in the caller's unit.
@@ -133,7 +223,7 @@ spec fn Frame.u(self, point: Point) -> Int {
   (point.x - @origin.x) * @dx + (point.y - @origin.y) * @dy
 }
 
-spec fn Frame.v(self, point: Point) -> Int {
+pub spec fn Frame.v(self, point: Point) -> Int {
   (point.y - @origin.y) * @dx - (point.x - @origin.x) * @dy
 }
 

@@ -26,7 +26,7 @@ pub type Grid {
   // For each row, the borders that can come near it at some offset.
   nearby: List<List<Border>>,
 }
-  claim @depth > 0 and sorts_into_rows(@borders, @nearby, @extent.bottom, @depth, @pitch)
+  claim 0 < @depth <= @pitch and sorts_into_rows(@borders, @nearby, @extent.bottom, @depth, @pitch)
 
 pub fn Grid.new(site: Site, rules: Rules, frame: Frame) -> Grid {
   require rules.depth > 0 and rules.row_gap >= 0
@@ -44,6 +44,7 @@ pub fn Grid.new(site: Site, rules: Rules, frame: Frame) -> Grid {
 pub fn Grid.rows_at(self, offset: Int) -> List<Row> {
   require 0 <= offset < @pitch
   claim every row in result { @allows(row) }
+  claim every row in result { @offset_of(row.strip.bottom) == offset }
   claim every i in 1..result.size {
     result[i - 1].strip.bottom + @pitch <= result[i].strip.bottom
   }
@@ -112,6 +113,11 @@ fn Grid.row_in(self, strip: Strip, nearby: [Border]) -> Row {
 // The offsets to try, from the smallest up. Even steps would almost always miss an exact fit, so
 // these also rest a row against the top of the site and against each side that's level with it.
 pub fn Grid.offsets(self, slides: Int) -> List<Int> {
+  claim result.strictly_sorted((a, b) => a < b)
+  claim every slide in 0..slides { result.has(@pitch * slide / slides) }
+  claim @can_rest_at(@extent.top - @depth, result)
+  claim every border in @borders { @can_rest_against(border.edge.side(), result) }
+
   var offsets = List.filled_by(slides, slide => Int(i128(@pitch) * slide / slides))
   offsets.push(@offset_for(@extent.top - @depth))
   for border in @borders {
@@ -160,6 +166,8 @@ fn borders_in(frame: Frame, site: Site) -> List<Border> {
 }
 
 fn extent_in(frame: Frame, site: Site) -> Strip {
+  claim is_extent(result, frame, site)
+
   heights = site.outline.map(corner => frame.spot(corner).v)
   lowest = heights.min() else panic("an outline has corners")
   highest = heights.max() else panic("an outline has corners")
@@ -218,10 +226,35 @@ pub spec fn Grid.is_for(self, site: Site, rules: Rules) -> Bool {
     and @depth == rules.depth * @frame.scale
     and @pitch == (rules.depth + rules.row_gap) * @frame.scale
     and follows(@run_rules, rules, @frame.scale)
+    and is_extent(@extent, @frame, site)
     and has_ring(@borders, 0, @frame.sides(site.outline, site.setback))
     and every index, obstacle in site.obstacles {
       has_ring(@borders, index + 1, @frame.sides(obstacle.corners, obstacle.clearance))
     }
+}
+
+// The strip is the setback in from the outline's lowest corner, and from its highest.
+spec fn is_extent(strip: Strip, frame: Frame, site: Site) -> Bool {
+  setback = site.setback * frame.scale
+  (bottom, top) = (strip.bottom - setback, strip.top + setback)
+  (every corner in site.outline { bottom <= frame.v(corner) <= top })
+    and (any corner in site.outline { frame.v(corner) == bottom })
+    and any corner in site.outline { frame.v(corner) == top }
+}
+
+// How far a row whose bottom is at this height has slid, from a whole number of rows up the site.
+spec fn Grid.offset_of(self, bottom: Int) -> Int { (bottom - @extent.bottom).floor_mod(@pitch) }
+
+spec fn Grid.can_rest_at(self, bottom: Int, offsets: [Int]) -> Bool {
+  offsets.has(@offset_of(bottom))
+}
+
+// If the side is level, one offset puts a row just its clearance above it, and one just below.
+spec fn Grid.can_rest_against(self, side: Side, offsets: [Int]) -> Bool {
+  if side.from_v == side.to_v and side.from_u != side.to_u {
+    @can_rest_at(side.from_v + side.clearance, offsets)
+      and @can_rest_at(side.from_v - side.clearance - @depth, offsets)
+  }
 }
 
 // A row that the grid allows is clear of the site's own sides, and lies wholly on the site.
