@@ -7,7 +7,9 @@ pub module
 import ./core/frame as frames { frames_of }
 import ./core/grid { Grid }
 import ./core/layout as layouts { has_allowed_runs, layout_at }
-import ./core/search as searching { check_search, is_ranked, most_in, ranked_layouts }
+import ./core/search as searching {
+  check_search, is_accounted_for, is_ranked, most_in, ranked_layouts, settles_ties,
+}
 import ./core/site as sites { check_rules, check_site }
 
 pub type Point = sites.Point
@@ -51,6 +53,18 @@ pub fn plan(site: Site, rules: Rules, search: Search = Search {}) -> List<Layout
       if Grid.new(site, rules, frame) returns grid {
         every offset in grid.offsets(search.slides) {
           layout_at(grid, offset).unit_count <= most_in(result)
+        }
+      }
+    }
+  }
+
+  // The later layouts are the next best, with each direction at its best offset.
+  claim if succeeds {
+    frames = frames_of(site.outline, search.longest_sides)
+    settles_ties(result, frames) and every frame in frames {
+      if Grid.new(site, rules, frame) returns grid {
+        every offset in grid.offsets(search.slides) {
+          is_accounted_for(layout_at(grid, offset), result, frames, search.keep)
         }
       }
     }

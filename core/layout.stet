@@ -28,7 +28,7 @@ pub type Layout {
   claim every row in @rows { @run_rules.allows(row.runs) }
 
 pub fn layout_at(grid: Grid, offset: Int) -> Layout {
-  claim suits(result, grid)
+  claim suits(result, grid) and direction_of(result) == grid.frame and slide_of(result) == offset
 
   rows = grid.rows_at(offset)
   prove every site: Site, rules: Rules {
@@ -124,6 +124,10 @@ fn Layout.corners(self, strip: Strip, start: Int) -> [Position; 4] {
     @frame.position(Spot { u: start, v: strip.top }),
   ]
 }
+
+// The candidate that the layout was made from.
+pub spec fn direction_of(layout: Layout) -> Frame { layout.frame }
+pub spec fn slide_of(layout: Layout) -> Int { layout.slid_by }
 
 // The layout is right for the site and the rules that the grid was made for.
 pub spec fn suits(layout: Layout, grid: Grid) -> Bool {

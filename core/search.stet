@@ -1,8 +1,10 @@
 // Tries each direction at each offset, and ranks what it finds.
 
-import ./frame { frames_of }
+part lemmas/ranking
+
+import ./frame { Frame, frames_of }
 import ./grid { Grid }
-import ./layout { Layout, layout_at, suits }
+import ./layout { Layout, direction_of, layout_at, slide_of, suits }
 import ./site { Problem, Rules, Site, check_range, max_length }
 
 pub data Search {
@@ -36,6 +38,20 @@ pub fn ranked_layouts(site: Site, rules: Rules, search: Search) -> List<Layout> 
     }
   }
 
+  claim settles_ties(result, frames_of(site.outline, search.longest_sides))
+  claim every frame in frames_of(site.outline, search.longest_sides) {
+    if Grid.new(site, rules, frame) returns grid {
+      every offset in grid.offsets(search.slides) {
+        is_accounted_for(
+          layout_at(grid, offset),
+          result,
+          frames_of(site.outline, search.longest_sides),
+          search.keep,
+        )
+      }
+    }
+  }
+
   frames = frames_of(site.outline, search.longest_sides)
   var ranked = List<Layout>()
   for at, frame in frames {
@@ -49,10 +65,24 @@ pub fn ranked_layouts(site: Site, rules: Rules, search: Search) -> List<Layout> 
       }
     }
 
+    invariant settles_ties(ranked, frames)
+    invariant every layout in ranked { turn_of(layout, frames) < at }
+    invariant every done in frames[..at] {
+      if Grid.new(site, rules, done) returns grid {
+        every offset in grid.offsets(search.slides) {
+          is_accounted_for(layout_at(grid, offset), ranked, frames, search.keep)
+        }
+      }
+    }
+
     layout = best_slide(Grid.new(site, rules, frame), search.slides) else continue
+    spec before = ranked
+    spec entry = layout
+    prove turn_of(layout, frames) == at
     place = ranked.find_where(other => other.unit_count < layout.unit_count) else ranked.size
     ranked.insert(place, layout)
     ranked.truncate(search.keep)
+    proof ranks_one_more(before, entry, place, ranked, frames, search.keep)
   }
 
   ranked
@@ -66,8 +96,31 @@ fn best_slide(grid: Grid, slides: Int) -> Layout? {
     layout_at(grid, offset).unit_count <= (result?.unit_count else 0)
   }
 
+  claim if result is some(layout) {
+    direction_of(layout) == grid.frame
+      and grid.offsets(slides).has(slide_of(layout))
+      and every offset in grid.offsets(slides) { is_no_better(layout_at(grid, offset), layout) }
+  }
+
+  offsets = grid.offsets(slides)
   var best: Layout? = none
-  for offset in grid.offsets(slides) {
+  for at, offset in offsets {
+    invariant if best is some(layout) {
+      layout.unit_count > 0
+        and direction_of(layout) == grid.frame
+        and offsets[..at].has(slide_of(layout))
+    }
+
+    invariant every done in offsets[..at] {
+      layout_at(grid, done).unit_count <= (best?.unit_count else 0)
+    }
+
+    invariant every done in offsets[..at] {
+      if best is some(layout) and layout_at(grid, done).unit_count == layout.unit_count {
+        slide_of(layout) <= done
+      }
+    }
+
     layout = layout_at(grid, offset)
     if layout.unit_count > (best?.unit_count else 0) { best = layout }
   }
@@ -85,4 +138,45 @@ pub spec fn is_ranked(layouts: [Layout]) -> Bool {
 // How many units the first layout holds.
 pub spec fn most_in(layouts: [Layout]) -> Int {
   if layouts.is_empty() { 0 } else { layouts[0].unit_count }
+}
+
+// Each layout has one of these directions to itself, and layouts that tie are in their order.
+pub spec fn settles_ties(layouts: [Layout], frames: [Frame]) -> Bool {
+  (every layout in layouts { frames.has(direction_of(layout)) }) and every j in 0..layouts.size {
+    every i in 0..j {
+      direction_of(layouts[i]) != direction_of(layouts[j])
+        and outranks(layouts[i], layouts[j], frames)
+    }
+  }
+}
+
+// A candidate is only left out if it's empty, or if the layout for its direction is at least as
+// good, or if the list is full of layouts that outrank it.
+pub spec fn is_accounted_for(
+  candidate: Layout,
+  layouts: [Layout],
+  frames: [Frame],
+  keep: Int,
+) -> Bool {
+  candidate.unit_count <= 0
+    or (any layout in layouts { is_no_better(candidate, layout) })
+    or (layouts.size == keep and every layout in layouts { outranks(layout, candidate, frames) })
+}
+
+// The candidate has the layout's direction, and holds fewer units, or as many at no smaller an
+// offset.
+spec fn is_no_better(candidate: Layout, layout: Layout) -> Bool {
+  direction_of(candidate) == direction_of(layout)
+    and candidate.unit_count <= layout.unit_count
+    and if candidate.unit_count == layout.unit_count { slide_of(layout) <= slide_of(candidate) }
+}
+
+spec fn outranks(a: Layout, b: Layout, frames: [Frame]) -> Bool {
+  a.unit_count > b.unit_count
+    or (a.unit_count == b.unit_count and turn_of(a, frames) < turn_of(b, frames))
+}
+
+// How many directions are tried before the layout's.
+spec fn turn_of(layout: Layout, frames: [Frame]) -> Int {
+  frames.find(direction_of(layout)) else frames.size
 }

@@ -1,0 +1,33 @@
+// Why a short list that's cut after each insertion ends up with the best layouts.
+
+part of search
+
+proof fn ranks_one_more(
+  before: [Layout],
+  layout: Layout,
+  place: Int,
+  after: [Layout],
+  frames: [Frame],
+  keep: Int,
+) {
+  spec longer = before[..place] + [layout] + before[place..]
+
+  require 0 <= place <= before.size <= keep and keep >= 1
+  require settles_ties(before, frames) and frames.has(direction_of(layout))
+  require every other in before { turn_of(other, frames) < turn_of(layout, frames) }
+  require every i in 0..before.size { (i < place) == (before[i].unit_count >= layout.unit_count) }
+  require identical(after, longer[..min(keep, longer.size)])
+
+  claim settles_ties(after, frames)
+  claim every candidate: Layout {
+    if is_accounted_for(candidate, before, frames, keep) or is_no_better(candidate, layout) {
+      is_accounted_for(candidate, after, frames, keep)
+    }
+  } by {
+    if longer.find_where(other => is_no_better(candidate, other)) is some(at) {
+      prove at < after.size or every other in after { outranks(other, longer[at], frames) }
+    }
+  }
+
+  prove settles_ties(longer, frames)
+}
