@@ -8,9 +8,9 @@ import ./core/frame as frames { frames_of }
 import ./core/grid { Grid }
 import ./core/layout as layouts { has_allowed_runs, layout_at }
 import ./core/search as searching {
-  check_search, is_accounted_for, is_ranked, most_in, ranked_layouts, settles_ties,
+  check_search, is_accounted_for, is_ranked, is_valid_search, most_in, ranked_layouts, settles_ties,
 }
-import ./core/site as sites { check_rules, check_site }
+import ./core/site as sites { are_valid_rules, check_rules, check_site, is_valid_site }
 
 pub type Point = sites.Point
 pub type Obstacle = sites.Obstacle
@@ -30,6 +30,8 @@ pub type Ring = sites.Ring
 // Returns the best layout in each of the best directions, with the most units first. The list is
 // empty if no candidate holds any units.
 pub fn plan(site: Site, rules: Rules, search: Search = Search {}) -> List<Layout> fails Problem {
+  claim succeeds == (is_valid_site(site) and are_valid_rules(rules) and is_valid_search(search))
+
   claim if succeeds {
     every layout in result { layout.keeps(rules) and layout.fits(site) }
   }

@@ -17,6 +17,8 @@ pub data Search {
 }
 
 pub fn check_search(search: Search) fails Problem {
+  claim succeeds == is_valid_search(search)
+
   check_range("keep", search.keep, 1)
 
   // Finer steps than that could repeat an offset.
@@ -126,6 +128,10 @@ fn best_slide(grid: Grid, slides: Int) -> Layout? {
   }
 
   best
+}
+
+pub spec fn is_valid_search(search: Search) -> Bool {
+  search.keep >= 1 and 1 <= search.slides <= 100_000_000 and (search.longest_sides else 1) >= 1
 }
 
 // No layout is empty, or holds more than one before it.

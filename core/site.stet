@@ -69,6 +69,8 @@ pub fn check_range(name: Str, value: Int, low: Int, high: Int = Int.max_value())
 }
 
 pub fn check_rules(rules: Rules) fails Problem {
+  claim succeeds == are_valid_rules(rules)
+
   check_range("length", rules.length, 1, max_length)
   check_range("depth", rules.depth, 1, max_length)
   check_range("gap", rules.gap, 0, max_length)
@@ -81,6 +83,8 @@ pub fn check_rules(rules: Rules) fails Problem {
 }
 
 pub fn check_site(site: Site) fails Problem {
+  claim succeeds == is_valid_site(site)
+
   if site.outline.size < 3 { fail :too_few_corners(:outline) }
   check_range("setback", site.setback, 0, max_length)
   check_ring(:outline, site.outline, site.outline[0])
@@ -92,6 +96,8 @@ pub fn check_site(site: Site) fails Problem {
 }
 
 fn check_ring(ring: Ring, corners: [Point], origin: Point) fails Problem {
+  claim succeeds == is_valid_ring(corners, origin)
+
   for corner in corners {
     check_range("x", corner.x, -max_coordinate, max_coordinate)
     check_range("y", corner.y, -max_coordinate, max_coordinate)
@@ -106,10 +112,20 @@ fn check_ring(ring: Ring, corners: [Point], origin: Point) fails Problem {
 
 // Sides that only touch don't count, so a corner may be repeated, as the first often is at the end.
 fn crosses_itself(corners: [Point]) -> Bool {
+  claim result == has_crossing(corners)
+
   for at, a in corners {
+    invariant every j in 0..at {
+      every i in 0..j { not sides_cross(corners, i, j) }
+    }
+
     b = corners[(at + 1) % corners.size]
+    prove if at > 0 { not sides_cross(corners, at - 1, at) }
     for earlier in 1..at {
+      invariant every i in 0..earlier - 1 { not sides_cross(corners, i, at) }
+
       (c, d) = (corners[earlier - 1], corners[earlier])
+      prove sides_cross(corners, earlier - 1, at) == (splits(a, b, c, d) and splits(c, d, a, b))
       if side(a, b, c) * side(a, b, d) < 0 and side(c, d, a) * side(c, d, b) < 0 { return true }
     }
   }
@@ -120,4 +136,59 @@ fn crosses_itself(corners: [Point]) -> Bool {
 // 1 if `point` is left of the line from a to b, -1 if it's right of it, and 0 if it's on it.
 fn side(a: Point, b: Point, point: Point) -> Int {
   ((b.x - a.x) * (point.y - a.y) - (b.y - a.y) * (point.x - a.x)).sign()
+}
+
+// The claims spell out the limits as README.md gives them, to catch a slip in the constants.
+spec fn is_length(length: Int, least: Int) -> Bool { least <= length <= 100_000_000 }
+
+pub spec fn are_valid_rules(rules: Rules) -> Bool {
+  is_length(rules.length, 1)
+    and is_length(rules.depth, 1)
+    and is_length(rules.gap, 0)
+    and is_length(rules.row_gap, 0)
+    and rules.min_run >= 1
+    and if rules.aisles is some(aisles) {
+      aisles.max_run >= rules.min_run and is_length(aisles.width, 1)
+    }
+}
+
+pub spec fn is_valid_site(site: Site) -> Bool {
+  site.outline.size >= 3
+    and is_length(site.setback, 0)
+    and is_valid_ring(site.outline, site.outline[0])
+    and every obstacle in site.obstacles {
+      obstacle.corners.size >= 1
+        and is_length(obstacle.clearance, 0)
+        and is_valid_ring(obstacle.corners, site.outline[0])
+    }
+}
+
+spec fn is_valid_ring(corners: [Point], origin: Point) -> Bool {
+  not has_crossing(corners) and every corner in corners {
+    max(corner.x.abs(), corner.y.abs()) <= 1_000_000_000_000
+      and is_length((corner.x - origin.x).abs(), 0)
+      and is_length((corner.y - origin.y).abs(), 0)
+  }
+}
+
+spec fn has_crossing(corners: [Point]) -> Bool {
+  any j in 0..corners.size {
+    any i in 0..j { sides_cross(corners, i, j) }
+  }
+}
+
+// The sides that start at corners i and j each have one end on either hand of the other.
+spec fn sides_cross(corners: [Point], i: Int, j: Int) -> Bool {
+  if not (0 <= i < j < corners.size) { return false }
+  (a, b, c, d) = (corners[j], corners[(j + 1) % corners.size], corners[i], corners[i + 1])
+  splits(a, b, c, d) and splits(c, d, a, b)
+}
+
+// The line through a and b has c on one hand, and d on the other.
+spec fn splits(a: Point, b: Point, c: Point, d: Point) -> Bool {
+  turn(a, b, c) < 0 < turn(a, b, d) or turn(a, b, d) < 0 < turn(a, b, c)
+}
+
+spec fn turn(a: Point, b: Point, c: Point) -> Int {
+  (b.x - a.x) * (c.y - a.y) - (b.y - a.y) * (c.x - a.x)
 }
