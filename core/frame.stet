@@ -23,7 +23,6 @@ pub fn Frame.new(origin: Point, x: Int, y: Int) -> Frame {
   sign = if x == 0 { y.sign() } else { x.sign() }
   divisor = x.gcd(y)
   (step_x, step_y) = (sign * x / divisor, sign * y / divisor)
-  prove step_x * divisor == sign * x and step_y * divisor == sign * y
   proof multiples_are_parallel(x, y, sign, divisor, step_x, step_y)
   steps = 2 * max_length / max(step_x, step_y.abs())
   (dx, dy) = (step_x * steps, step_y * steps)
@@ -155,17 +154,12 @@ spec fn Frame.follows_any(self, sides: [(Int, Int)]) -> Bool {
 proof fn multiples_are_parallel(x: Int, y: Int, sign: Int, divisor: Int, a: Int, b: Int) {
   require divisor > 0 and a * divisor == sign * x and b * divisor == sign * y
   claim a * y == b * x
-
-  prove (a * y - b * x) * divisor == 0
 }
 
 proof fn longer_come_first(sides: [(Int, Int)], at: Int) {
   require 0 <= at < sides.size
   require sides.sorted((a, b) => squared_length(a) > squared_length(b))
   claim count_as_long(sides, sides[at]) > at
-
-  prove every i in 0..at { squared_length(sides[i]) >= squared_length(sides[at]) }
-  prove count_as_long(sides[..at + 1], sides[at]) == at + 1
 }
 
 // The side from a to b as the rows see it, with a clearance in the caller's unit.

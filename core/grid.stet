@@ -7,9 +7,7 @@ import ./frame { Frame }
 import ./runs { Run, RunRules, fill_row }
 import ./site { Point, Rules, Site }
 import ./spans { Border, borders_of, free_spans, is_open_ground, winding_of }
-import ./winding {
-  Place, is_closed, lies_outside, middle_of, passes, passes_when_level, winding, winds_alike,
-}
+import ./winding { Place, is_closed, lies_outside, middle_of, winding, winds_alike }
 
 pub data Row { strip: Strip, runs: List<Run> }
 
@@ -101,10 +99,6 @@ fn Grid.row_in(self, strip: Strip, nearby: [Border]) -> Row {
     if spans.first_where(span => @run_rules.lies_in(run, span)) is some(span) {
       part_is_clear(border.edge.side(), strip, span, run.start, @run_rules.far_end(run))
     }
-  }
-
-  prove every run in runs { is_open_ground(nearby, middle_of(run.start, strip.bottom)) } by {
-    prove run.start < @run_rules.far_end(run)
   }
 
   Row { strip, runs }
@@ -263,7 +257,6 @@ pub proof fn fits_the_site(grid: Grid, row: Row, site: Site, rules: Rules) {
   claim every run in row.runs {
     grid.frame.has_room(site, run.start, grid.run_rules.far_end(run), row.strip)
   } by {
-    prove run.start < grid.run_rules.far_end(run)
     fits_by_corner(grid, site, rules, run.start, grid.run_rules.far_end(run), row.strip)
   }
 }

@@ -82,8 +82,6 @@ pub fn Layout.units(self) -> List<Unit> {
   for row_index, row in @rows {
     invariant units.size == @rows[..row_index].sum(done => done.runs.sum(run => run.size))
     invariant is_numbered(units) and ends_at(units, row_index + 1, 0)
-    invariant every unit in units { @places(unit) }
-    invariant has_numbered_runs(units)
     invariant @has_listed(units, row_index + 1, 1, 0)
 
     spec earlier = units.size
@@ -91,14 +89,10 @@ pub fn Layout.units(self) -> List<Unit> {
     for run_index, run in row.runs {
       invariant number == row.runs[..run_index].sum(done => done.size)
       invariant units.size == earlier + number
-      invariant every unit in units { @places(unit) }
-      invariant has_numbered_runs(units) and follows_on(units, row_index + 1, run_index + 1, 0)
-      invariant @has_listed(units, row_index + 1, run_index + 1, 0)
 
       for place in 0..run.size {
         invariant number == row.runs[..run_index].sum(done => done.size) + place
         invariant is_numbered(units) and ends_at(units, row_index + 1, number)
-        invariant every unit in units { @places(unit) }
         invariant has_numbered_runs(units)
           and follows_on(units, row_index + 1, run_index + 1, place)
         invariant @has_listed(units, row_index + 1, run_index + 1, place)

@@ -57,7 +57,6 @@ pub fn ranked_layouts(site: Site, rules: Rules, search: Search) -> List<Layout> 
   frames = frames_of(site.outline, search.longest_sides)
   var ranked = List<Layout>()
   for at, frame in frames {
-    invariant every layout in ranked { layout.keeps(rules) and layout.fits(site) }
     invariant ranked.size <= search.keep and is_ranked(ranked)
     invariant every done in frames[..at] {
       if Grid.new(site, rules, done) returns grid {

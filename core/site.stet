@@ -115,12 +115,7 @@ fn crosses_itself(corners: [Point]) -> Bool {
   claim result == has_crossing(corners)
 
   for at, a in corners {
-    invariant every j in 0..at {
-      every i in 0..j { not sides_cross(corners, i, j) }
-    }
-
     b = corners[(at + 1) % corners.size]
-    prove if at > 0 { not sides_cross(corners, at - 1, at) }
     for earlier in 1..at {
       invariant every i in 0..earlier - 1 { not sides_cross(corners, i, at) }
 

@@ -148,7 +148,4 @@ proof fn splits_at(blocks: [Block], at: Int, u: Int, ring: Int) {
   require every i in 0..at { blocks[i].crossing == 0 or blocks[i].span.start <= u }
   require every i in at..blocks.size { u < blocks[i].span.start }
   claim crossings_before(u, blocks, ring) == crossings(blocks[..at], ring)
-
-  prove crossings_before(u, blocks[..at], ring) == crossings(blocks[..at], ring)
-  prove crossings_before(u, blocks[at..], ring) == 0
 }

@@ -69,7 +69,6 @@ pub proof fn winds_alike(sides: [Side], left: Int, right: Int, strip: Strip, a: 
 
   if sides.size > 0 {
     differences_cancel(sides, sides.size, left, right, strip, a, b)
-    prove sides[..sides.size] == sides
   }
 }
 
@@ -89,15 +88,8 @@ pub proof fn passes_in_span(side: Side, blocked: Span?, strip: Strip, u: Int) {
   passes_where_level(side, place, strip)
   if crossing != 0 {
     touches_itself(side, point, strip)
-    if blocked is some(span) {
-      compare_through(point, place, span.start)
-      compare_through(point, place, span.end)
-    }
+    if blocked is some(span) { compare_through(point, place, span.end) }
   }
-}
-
-pub proof fn passes_when_level(side: Side, place: Place) {
-  claim if rise(side, place) == 0 { passes(side, place) == 0 }
 }
 
 pub proof fn part_lies_alike(
@@ -111,12 +103,4 @@ pub proof fn part_lies_alike(
   require start <= left and right <= end
   claim if lies_inside(ring, start, end, strip) { lies_inside(ring, left, right, strip) }
   claim if lies_outside(ring, start, end, strip) { lies_outside(ring, left, right, strip) }
-
-  prove every place: Place {
-    if place.is_within(left, right, strip) { place.is_within(start, end, strip) }
-  }
-
-  prove every side in ring {
-    if side.is_clear_of(start, end, strip) { side.is_clear_of(left, right, strip) }
-  }
 }

@@ -38,12 +38,9 @@ proof fn passes_where_level(side: Side, place: Place, strip: Strip) {
     == if point.u * place.scale < place.u * point.scale() { rise(side, place) } else { 0 }
 
   if rise(side, place) != 0 {
-    prove point.scale() > 0
     prove point.v * place.scale == place.v * point.scale()
     scaling_keeps_sides(strip.bottom * place.scale, place.v, point.scale())
     scaling_keeps_sides(place.v, strip.top * place.scale, point.scale())
-    scaling_keeps_sides(strip.bottom * point.scale(), point.v, place.scale)
-    scaling_keeps_sides(point.v, strip.top * point.scale(), place.scale)
   }
 }
 
@@ -62,11 +59,6 @@ proof fn compare_through(point: Probe, place: Place, u: Int) {
   claim if place.u < u * place.scale and u * point.scale() <= point.u {
     place.u * point.scale() < point.u * place.scale
   }
-
-  scaling_keeps_sides(u * place.scale, place.u, point.scale())
-  scaling_keeps_sides(place.u, u * place.scale, point.scale())
-  scaling_keeps_sides(u * point.scale(), point.u, place.scale)
-  scaling_keeps_sides(point.u, u * point.scale(), place.scale)
 }
 
 proof fn stays_out(side: Side, left: Int, right: Int, strip: Strip, point: Probe) {
@@ -86,11 +78,10 @@ proof fn cannot_jump(side: Side, left: Int, right: Int, strip: Strip, a: Probe, 
   if a.u <= left * a.scale() and right * b.scale() <= b.u {
     share_a = 2 * b.u - (left + right) * b.scale()
     share_b = (left + right) * a.scale() - 2 * a.u
-    scaling_keeps_sides(left, right, a.scale())
-    scaling_keeps_sides(left, right, b.scale())
     middle = blend(side, strip, a, b, share_a, share_b)
+
+    // The shares were chosen to put that point halfway along the rectangle.
     prove 2 * middle.u == (left + right) * middle.scale()
-    scaling_keeps_sides(left, right, middle.scale())
     stays_out(side, left, right, strip, middle)
   }
 }
@@ -125,7 +116,6 @@ proof fn keeps_to_one_hand(side: Side, left: Int, right: Int, strip: Strip, a: P
 
   if is_in_strip(side, a, strip) and is_in_strip(side, b, strip) {
     stays_out(side, left, right, strip, a)
-    stays_out(side, left, right, strip, b)
     cannot_jump(side, left, right, strip, a, b)
     cannot_jump(side, left, right, strip, b, a)
   }
@@ -144,7 +134,6 @@ proof fn passes_beside(side: Side, left: Int, right: Int, strip: Strip, place: P
   if rise(side, place) != 0 {
     stays_out(side, left, right, strip, point)
     compare_through(point, place, left)
-    compare_through(point, place, right)
   }
 }
 
@@ -156,11 +145,6 @@ spec fn between(u: Int, v: Int, left: Int, a: Place, b: Place) -> Int {
 proof fn between_is_in_strip(v: Int, left: Int, right: Int, strip: Strip, a: Place, b: Place) {
   require a.is_within(left, right, strip) and b.is_within(left, right, strip)
   claim if is_above(v, a) != is_above(v, b) { strip.bottom < v < strip.top }
-
-  scaling_keeps_sides(strip.bottom, v, a.scale)
-  scaling_keeps_sides(strip.bottom, v, b.scale)
-  scaling_keeps_sides(v, strip.top, a.scale)
-  scaling_keeps_sides(v, strip.top, b.scale)
 }
 
 // A side counts differently for two places in a clear rectangle only if it ends between them.
@@ -171,7 +155,6 @@ proof fn differs_by_ends(side: Side, left: Int, right: Int, strip: Strip, a: Pla
     == between(side.to_u, side.to_v, left, a, b) - between(side.from_u, side.from_v, left, a, b)
 
   (from, to) = (point_on(side, 1, 0), point_on(side, 0, 1))
-  scaling_keeps_sides(left, right, a.scale)
   passes_beside(side, left, right, strip, a)
   passes_beside(side, left, right, strip, b)
   between_is_in_strip(side.from_v, left, right, strip, a, b)

@@ -23,11 +23,5 @@ proof fn ranks_one_more(
     if is_accounted_for(candidate, before, frames, keep) or is_no_better(candidate, layout) {
       is_accounted_for(candidate, after, frames, keep)
     }
-  } by {
-    if longer.find_where(other => is_no_better(candidate, other)) is some(at) {
-      prove at < after.size or every other in after { outranks(other, longer[at], frames) }
-    }
   }
-
-  prove settles_ties(longer, frames)
 }

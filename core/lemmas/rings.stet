@@ -12,7 +12,6 @@ proof fn adds_ring(borders: [Border], added: [Border], ring: Int, sides: [Side])
   }
 
   prove sides_of(borders, ring).is_empty()
-  prove added.filter(border => border.ring == ring) == added
 }
 
 proof fn distant_borders_add_nothing(
@@ -26,16 +25,6 @@ proof fn distant_borders_add_nothing(
   require bottom <= v < top
   claim winding_of(reaching(borders, bottom, top), ring, middle_of(u, v))
     == winding_of(borders, ring, middle_of(u, v))
-
-  prove every border in borders {
-    if is_outside(border.edge, bottom, top) { passes(border.edge.side(), middle_of(u, v)) == 0 }
-  } by {
-    passes_when_level(border.edge.side(), middle_of(u, v))
-  }
-}
-
-proof fn winds_as_its_sides(borders: [Border], ring: Int, place: Place) {
-  claim winding_of(borders, ring, place) == winding(sides_of(borders, ring), place)
 }
 
 // A ring winds around all of a clear rectangle as it does around its lower left corner.
@@ -57,7 +46,6 @@ proof fn ring_fits(
     }
   } by {
     winds_alike(sides, left, right, strip, place, middle_of(left, strip.bottom))
-    winds_as_its_sides(borders, ring, middle_of(left, strip.bottom))
   }
 }
 

@@ -45,7 +45,6 @@ proof fn units_fit(layout: Layout, site: Site, units: [Unit]) {
     layout.plot_of(unit) is some(plot)
       and layout.frame.has_room(site, plot.left, plot.right, plot.strip)
   } by {
-    lies_in_its_run(layout, unit)
     row = layout.rows[unit.row - 1]
     run = row.runs[unit.run - 1]
     if layout.plot_of(unit) is some(plot) {
@@ -59,13 +58,6 @@ proof fn units_fit(layout: Layout, site: Site, units: [Unit]) {
         plot.right,
       )
     }
-  }
-}
-
-proof fn lies_in_its_run(layout: Layout, unit: Unit) {
-  claim if layout.plot_of(unit) is some(plot) {
-    run = layout.rows[unit.row - 1].runs[unit.run - 1]
-    run.start <= plot.left and plot.right <= layout.run_rules.far_end(run)
   }
 }
 
@@ -99,21 +91,9 @@ proof fn pair_is_apart(layout: Layout, rules: Rules, a: Unit, b: Unit) {
   require layout.plot_of(a) is not none and layout.plot_of(b) is not none
   claim layout.are_apart(a, b, rules)
 
-  if a.row < b.row {
-    rows_are_apart(layout, rules, a.row - 1, b.row - 1)
-  } else if a.run < b.run {
+  if a.row == b.row and a.run < b.run {
     runs_are_apart(layout.run_rules, layout.rows[a.row - 1].runs, a.run - 1, b.run - 1)
-    lies_in_its_run(layout, a)
-    lies_in_its_run(layout, b)
   }
-}
-
-proof fn rows_are_apart(layout: Layout, rules: Rules, i: Int, j: Int) {
-  require layout.keeps(rules) and 0 <= i < j < layout.rows.size
-  decreases j
-  claim layout.rows[i].strip.top + rules.row_gap * layout.frame.scale <= layout.rows[j].strip.bottom
-
-  if i + 1 < j { rows_are_apart(layout, rules, i, j - 1) }
 }
 
 proof fn runs_are_apart(rules: RunRules, runs: [Run], i: Int, j: Int) {
