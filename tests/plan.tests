@@ -35,6 +35,32 @@ test "rows slide to fit exactly between two obstacles" {
   expect layouts.map(layout => (layout.offset(), layout.unit_count)) == [(7.0, 3)]
 }
 
+test "rows slide to rest under a ledge, even if no other side lines up with them" {
+  wedge = Obstacle { corners: points([(0, 0), (30, 0), (15, 3)]) }
+  site = Site {
+    outline: box(0, 0, 30, 25),
+    obstacles: [wedge, Obstacle { corners: box(0, 14, 30, 22) }],
+  }
+
+  layouts = plan(site, beds, Search { slides: 1 })
+  expect layouts.map(layout => (layout.offset(), layout.unit_count)) == [(4.0, 1)]
+}
+
+test "every bay is filled, however many fences cross the rows" {
+  bays = each(2, 5, 40, 300)
+  fences = List.filled_by(bays - 1, at => {
+    Obstacle { corners: points([(35 * (at + 1), 0), (35 * (at + 1), 20)]) }
+  })
+
+  site = Site { outline: box(0, 0, 35 * bays, 20), obstacles: fences }
+  expect ranking(site, beds) == [("0.0", 2 * bays)]
+}
+
+test "every row is filled, however many there are" {
+  expect ranking(Site { outline: box(0, 0, 30, 50_000) }, beds, Search { slides: 1 })
+    == [("0.0", 5000), ("90.0", 4998)]
+}
+
 test "more slides find a fit that no side lines up with" {
   posts = [0, 30].flat_map(x => points([(x + 15, 5), (x + 15, 15)]))
   site = Site { outline: box(0, 0, 60, 20), obstacles: posts.map(at => Obstacle { corners: [at] }) }

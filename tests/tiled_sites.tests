@@ -53,9 +53,9 @@ fn best_along(angle: F64, ground: Patch, sheds: [Patch], rules: Rules) -> Outcom
   best
 }
 
-fn random_shed(edit rng: Rng) -> Patch {
+fn random_shed(edit rng: Rng, largest: Int) -> Patch {
   (left, bottom) = (rng.below(30) - 3, rng.below(30) - 3)
-  Patch { left, bottom, right: left + 1 + rng.below(14), top: bottom + 1 + rng.below(14) }
+  Patch { left, bottom, right: left + 1 + rng.below(largest), top: bottom + 1 + rng.below(largest) }
 }
 
 fn random_rules(edit rng: Rng) -> Rules {
@@ -74,7 +74,10 @@ fn random_rules(edit rng: Rng) -> Rules {
 test "a site of boxes gets exactly the layouts that squared paper gives" (seed: u64) {
   var rng = random.new(seed)
   (width, height, setback) = (10 + rng.below(20), 10 + rng.below(20), rng.below(3))
-  sheds = List.filled_by(rng.below(5), _ => random_shed(edit rng))
+
+  // A few large sheds overlap, and many small ones cut the rows into many pieces.
+  (count, largest) = each((rng.below(5), 14), (30, 2))
+  sheds = List.filled_by(count, _ => random_shed(edit rng, largest))
   rules = random_rules(edit rng)
 
   ground = Patch { left: setback, bottom: setback, right: width - setback, top: height - setback }
