@@ -38,11 +38,11 @@ test "rows slide to fit exactly between two obstacles" {
 test "rows slide to rest under a ledge, even if no other side lines up with them" {
   wedge = Obstacle { corners: points([(0, 0), (30, 0), (15, 3)]) }
   site = Site {
-    outline: box(0, 0, 30, 25),
+    outline: box(0, 0, 30, 30),
     obstacles: [wedge, Obstacle { corners: box(0, 14, 30, 22) }],
   }
 
-  layouts = plan(site, beds, Search { slides: 1 })
+  layouts = plan(site, Rules { ..beds, row_gap: 2 }, Search { slides: 1 })
   expect layouts.map(layout => (layout.offset(), layout.unit_count)) == [(4.0, 1)]
 }
 
