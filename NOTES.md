@@ -29,5 +29,6 @@
   and then the smaller offset.
 - An angle is in degrees from the x axis toward the y axis, more than -90 and at most 90. Facing that
   way with y up, row 1 is on the right and unit 1 is the nearest.
-- A ring may repeat a corner or touch itself. Any ground that it winds around counts as inside it.
+- A ring may repeat a corner or touch itself. Any ground that it winds around counts as inside it,
+  unless it winds back just as often, as it does around a courtyard.
 - `slides` is at most 10^8.

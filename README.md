@@ -72,18 +72,45 @@ A field a kilometer across with 130,000 panels takes about 0.3 s with 50 sides a
 offsets × (sides + rows + runs), and the memory with the rows and runs.
 
 ## What's proved
-These hold for every layout that `plan` returns, in the whole-number coordinates that it works in:
+These hold for every layout that `plan` returns, and for the units that its `units()` lists:
+- Every point within a unit is inside the outline and outside each obstacle. A point is inside a ring
+  if the ring winds around it, in either direction and any number of times.
 - No side of the outline or of an obstacle enters a run, or comes closer to it than its clearance.
-- No run is shorter than the minimum or longer than the limit, and a row's runs are at least an aisle
-  apart. Rows are at least the row gap apart.
+- No unit is smaller than you asked. No two overlap, or stand closer than the gap in a row, the aisle
+  between runs, or the row gap between rows. Neighbors in a run have just the gap between them.
+- The units that share a `row` and a `run` are no fewer than the minimum, and no more than the limit.
+- There are `unit_count` units. Runs and units are numbered from 1 in each row, in their order along
+  it, and no two units share a row and number.
+
+These hold of the search:
+- It tries rows along and square to each side, and in no other direction. With `longest_sides`, that
+  covers each side that's within the limit however ties in length are settled.
+- It tries each even step, and the offsets that rest a row against the top of the site and against
+  both faces of each parallel side.
 - The layouts are in order, and no direction and offset that was tried holds more than the first.
-- `units()` lists `unit_count` units, numbered from 1 in each row, and no two share a row and number.
+- Each layout has a direction to itself, and the best offset for it, or the smallest of those that tie.
+  A direction that holds units is only left out if `keep` layouts outrank it. Directions that tie
+  stay in the order that they were tried.
+- `plan` refuses a ring with too few corners, two sides of a ring that cut through each other, and a
+  number that's out of range. It refuses nothing else.
+
+### Where the proofs stop
+- The distances are proved of each unit's exact rectangle, in whole numbers, on a site that's turned
+  to make the rows level. That turn is proved to keep shapes, and never to shrink a size or a
+  clearance. Each float corner is proved to be within about 0.001 of its rectangle's corner, in your
+  coordinates, wherever those are within ±10^12.
+- "Holds more" compares the rows as the package fills them. Code that left rows empty would pass
+  every proof.
+- The proofs cover the calls that return, and the search's claims suppose that their own calls of
+  its functions do too.
 
 ## What's only tested
-- That runs are on the right side of those edges: inside the outline, and outside the obstacles.
-- The units' corners: spacing them along their run, and converting them to your coordinates.
-- That the right directions and offsets are tried, and that each row holds as many units as it could.
-- That bad input is refused and good input isn't.
+- That no free ground is missed, and that each row holds as many units as it could.
+- That sizes and clearances grow by no more than one part in 10^8.
+- That directions are tried from the longest side down, and that `longest_sides` uses no others.
+- `angle()`, `offset()`, `row_count()`, that no row number is skipped, the defaults, and which
+  `Problem` is reported.
 
-The tests measure the layouts of random sites with separate geometry, and compare their counts with
-brute force. Overflow and indexes are checked at run time, and tested at the ends of the ranges.
+The tests measure the layouts of random sites with separate geometry, and compare each direction's
+count with brute force. On sites made of boxes, a model gives the exact directions, offsets and counts.
+Overflow and indexes are checked at run time, and tested at the ends of the ranges.
