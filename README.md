@@ -107,7 +107,8 @@ These hold of the search:
 ## What's only tested
 - That no free ground is missed, and that each row holds as many units as it could.
 - That sizes and clearances grow by no more than one part in 10^8.
-- That directions are tried from the longest side down, and that `longest_sides` uses no others.
+- That parallel sides count as one direction, that directions are tried from the longest side down,
+  and that `longest_sides` uses no others.
 - `angle()`, `offset()`, `row_count()`, that no row number is skipped, the defaults, and which
   `Problem` is reported.
 
