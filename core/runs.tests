@@ -37,6 +37,10 @@ test "a span gives up a unit to make room for a run in the next" {
   expect filled([(0, 54), (55, 87)], stalls) == [(0, 4), (55, 3)]
 }
 
+test "a span keeps a unit that would only move to the next" {
+  expect filled([(0, 54), (55, 109)], stalls) == [(0, 5), (59, 4)]
+}
+
 test "a span is left empty if that lets a better one be filled" {
   wide_aisles = RunRules { ..stalls, aisle: 40 }
   expect filled([(0, 32), (33, 87)], wide_aisles) == [(33, 5)]
