@@ -67,25 +67,32 @@ type Few = Int where 0 <= it <= 4
 type Several = Int where 0 <= it <= 40
 type Stretches = List<(Few, Several)> where it.size <= 8
 
-test "a row keeps the rules, and holds as many units as any other way of filling it" (
-  stretches: Stretches,
-  sizes: (Few, Few, Several),
-  run_sizes: (Few, Few),
-) {
-  rules = RunRules {
+fn rules_from(sizes: (Few, Few, Several), run_sizes: (Few, Few)) -> RunRules {
+  RunRules {
     length: 1 + sizes.0,
     gap: sizes.1,
     aisle: sizes.1 + sizes.2,
     min_run: 1 + run_sizes.0,
     max_run: 1 + run_sizes.0 + run_sizes.1,
   }
+}
 
+fn spans_from(stretches: Stretches) -> List<Span> {
   var spans = List<Span>(), at = 0
   for (blocked, free) in stretches {
     spans.push(Span { start: at + blocked, end: at + blocked + free })
     at += blocked + free
   }
 
+  spans
+}
+
+test "a row keeps the rules, and holds as many units as any other way of filling it" (
+  stretches: Stretches,
+  sizes: (Few, Few, Several),
+  run_sizes: (Few, Few),
+) {
+  (spans, rules) = (spans_from(stretches), rules_from(sizes, run_sizes))
   runs = fill_row(spans, rules)
   expect runs.sum(run => run.size) == most_units(spans, rules)
 
@@ -95,5 +102,41 @@ test "a row keeps the rules, and holds as many units as any other way of filling
     expect rules.min_run <= run.size <= rules.max_run and run.start >= earliest
     expect spans.any(span => span.start <= run.start and end <= span.end)
     earliest = end + rules.aisle
+  }
+}
+
+// Gives the runs these sizes, each as early in its span as it can be. Returns none if that breaks a
+// rule.
+fn resized(runs: [Run], sizes: [Int], spans: [Span], rules: RunRules) -> List<Run>? {
+  var packed = List<Run>(), earliest = 0
+  for index, size in sizes {
+    if size == 0 { continue }
+    span = try spans.last_where(span => span.start <= runs[index].start)
+    start = max(span.start, earliest)
+    end = start + size * rules.length + (size - 1) * rules.gap
+    if not (rules.min_run <= size <= rules.max_run and end <= span.end) { return none }
+    packed.push(Run { start, size })
+    earliest = end + rules.aisle
+  }
+
+  packed
+}
+
+test "no run could start sooner, or take a unit from a later one" (
+  stretches: Stretches,
+  sizes: (Few, Few, Several),
+  run_sizes: (Few, Few),
+) {
+  (spans, rules) = (spans_from(stretches), rules_from(sizes, run_sizes))
+  runs = fill_row(spans, rules)
+  expect resized(runs, runs.map(run => run.size), spans, rules) == runs
+
+  for later in 0..runs.size {
+    for earlier in 0..later {
+      var moved = runs.map(run => run.size)
+      moved[earlier] += 1
+      moved[later] -= 1
+      expect resized(runs, moved, spans, rules) is none
+    }
   }
 }
