@@ -69,7 +69,8 @@ fn best_quotas(spans: [Span], rules: RunRules) -> List<Int> {
       }
     }
 
-    options.sort_by(option => (option.next_start, -option.total))
+    // Of the options that tie, the one that leaves the most units in the earlier spans wins.
+    options.sort_by(option => (option.next_start, -option.total, option.count))
     first_open = choices.size
     var most = -1
     for option in options {
