@@ -1,7 +1,7 @@
 // Sites that nobody would draw on purpose, and numbers at the ends of their ranges.
 import rowfit { Aisles, Obstacle, Point, Rules, Search, Site, plan }
 import ./audit { audit }
-import ./shapes { box }
+import ./shapes { box, points }
 
 const longest = 100_000_000
 
@@ -61,6 +61,14 @@ test "the largest numbers don't overflow" {
   layouts = plan(site, rules, Search { keep: Int.max_value(), slides: 2 })
   if site.setback > 0 or min_run > 1 { expect layouts.is_empty() }
   if site.setback == 0 and min_run == 1 and rules.depth == 1 { expect not layouts.is_empty() }
+}
+
+test "units that are tiny beside their aisles are planned quickly, across fences too" {
+  fences = [9000, 18_000].map(x => Obstacle { corners: points([(x, 0), (x, 200)]) })
+  site = Site { outline: box(0, 0, 27_000, 200), obstacles: fences }
+  aisles = Aisles { max_run: 12_000, width: 3000 }
+  layouts = plan(site, Rules { length: 1, depth: 2, min_run: 300, aisles }, Search { slides: 1 })
+  expect layouts.map(layout => layout.unit_count) == [100 * 21_000]
 }
 
 test "a unit of one fills a site of one" {
