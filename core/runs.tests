@@ -1,3 +1,5 @@
+import random
+
 const stalls = RunRules { length: 10, gap: 1, aisle: 5, min_run: 3, max_run: 5 }
 
 fn filled(spans: [(Int, Int)], rules: RunRules) -> List<(Int, Int)> {
@@ -139,4 +141,25 @@ test "no run could start sooner, or take a unit from a later one" (
       expect resized(runs, moved, spans, rules) is none
     }
   }
+}
+
+// A row whose time grew with the square of its units would run into the test's time limit.
+test "a row with thousands of units to an aisle holds as many from either end" (seed: u64) {
+  var rng = random.new(seed)
+  (length, gap, min_run) = (1 + rng.below(2), rng.below(2), 1 + rng.below(each(3, 5000)))
+  max_run = min_run + 1 + rng.below(10_000)
+  rules = RunRules { length, gap, aisle: 5000 + rng.below(5000), min_run, max_run }
+
+  var spans = List<Span>(), at = 0
+  for _ in 0..12 {
+    spans.push(Span { start: at, end: at + rng.below(20_000) })
+    at = spans[spans.size - 1].end + rng.below(100)
+  }
+
+  mirrored = spans.reversed().map(span => Span { start: -span.end, end: -span.start })
+  expect units_along(spans, rules) == units_along(mirrored, rules)
+}
+
+fn units_along(spans: [Span], rules: RunRules) -> Int {
+  fill_row(spans, rules).sum(run => run.size)
 }
