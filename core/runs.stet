@@ -57,11 +57,19 @@ fn best_quotas(spans: [Span], rules: RunRules) -> List<Int> {
     options.clear()
     for previous in first_open..choices.size {
       start = choices[previous].next_start
+
+      // If the next choice is at most a pitch behind, it does as well as this one with a unit fewer
+      // here, unless that would make a run too short. So this one only tries the shortest runs,
+      // which saves trying every count after every choice.
+      is_matched =
+        choices.get(previous + 1) is some(next) and next.next_start <= start + rules.pitch()
+
       var quota = Int.max_value()
       loop {
         decreases quota
 
-        count = rules.capacity(span.end - start, quota)
+        fitting = rules.capacity(span.end - start, quota)
+        count = if is_matched { rules.runs_for(fitting) * rules.min_run } else { fitting }
         next_start = max(horizon, start + rules.room_with_aisles(count))
         options.push(Choice { previous, count, total: choices[previous].total + count, next_start })
         if count == 0 or next_start == horizon { break }
