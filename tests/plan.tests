@@ -25,6 +25,12 @@ test "a slanted site is filled exactly, whichever way its corners go round" {
   expect ranking(Site { outline, setback: 5 }, beds) == [("36.9", 9), ("-53.1", 9)]
 }
 
+test "every row of a parallelogram is filled, if its stalls fit exactly" {
+  site = Site { outline: points([(0, 0), (3100, 0), (4100, 3000), (1000, 3000)]) }
+  stalls = Rules { length: 300, depth: 300, row_gap: 200 }
+  expect ranking(site, stalls).has(("0.0", 60))
+}
+
 test "rows slide to fit exactly between two obstacles" {
   obstacles = [
     Obstacle { corners: box(0, 0, 90, 6), clearance: 1 },
