@@ -1,8 +1,9 @@
-// Works out how much of a row an edge blocks with its clearance. All of it is in whole numbers, so
-// a unit that fits exactly is kept, and whatever has to be rounded is rounded away from the edge.
+// Works out how much of a row an edge blocks with its clearance. Only square roots are rounded,
+// and always away from the edge, so a unit that fits exactly is kept.
 
 part lemmas/clearance
 
+import ./marks { Fraction, Mark, beyond_both, earlier, scaling_keeps_sides }
 import ./roots { ceil_length, floor_sqrt }
 import ./runs { Span }
 
@@ -39,16 +40,17 @@ pub fn Edge.highest(self) -> Int { max(@from.v, @to.v) + @clearance }
 pub fn Edge.blocked(self, strip: Strip) -> Span? {
   claim @side().is_confined_to(result, strip)
   claim every free: Span {
-    if result is none
-        or (result is some(span) and (free.end <= span.start or span.end <= free.start)) {
-      @side().is_clear_of(free.start, free.end, strip)
+    if result is none or (result is some(span) and span.misses(free)) {
+      @side().is_clear_of(free.start.exact(), free.end.exact(), strip)
     }
+  } by {
+    clear_outside_block(@side(), result, strip, free)
   }
 
   proof stays_within_clearance(@side(), strip)
   proof mirror_keeps_distances(@side(), strip)
   if @highest() <= strip.bottom or strip.top <= @lowest() { return none }
-  Span { start: -@mirrored().right_limit(strip), end: @right_limit(strip) }
+  Span { start: @mirrored().right_limit(strip).negated(), end: @right_limit(strip) }
 }
 
 fn Edge.mirrored(self) -> Edge {
@@ -63,15 +65,15 @@ fn Edge.mirrored(self) -> Edge {
 // Where the strip becomes clear on the right of the edge. The edge and its clearance make a shape
 // with straight sides and round ends. Any line that the shape lies behind gives a safe limit, and
 // the tightest is upright, or runs along a side, or touches a round end where it leaves the strip.
-fn Edge.right_limit(self, strip: Strip) -> Int {
+fn Edge.right_limit(self, strip: Strip) -> Mark {
   claim @is_clear_past(result, strip)
 
   proof stays_within_clearance(@side(), strip)
-  var limit: i128 = max(@from.u, @to.u) + @clearance
-  if @normal.u > 0 { limit = min(limit, @limit_behind(@normal, strip)) }
-  if @tangent(@from, strip) is some(normal) { limit = min(limit, @limit_behind(normal, strip)) }
-  if @tangent(@to, strip) is some(normal) { limit = min(limit, @limit_behind(normal, strip)) }
-  Int(limit)
+  var limit = Mark(max(@from.u, @to.u) + @clearance)
+  if @normal.u > 0 { limit = @tightened(limit, @normal, strip) }
+  if @tangent(@from, strip) is some(normal) { limit = @tightened(limit, normal, strip) }
+  if @tangent(@to, strip) is some(normal) { limit = @tightened(limit, normal, strip) }
+  limit
 }
 
 // The normal of the circle around `end` where it enters the strip, if `end` is just outside it.
@@ -81,22 +83,27 @@ fn Edge.tangent(self, end: Spot, strip: Strip) -> Normal? {
   Normal { u: floor_sqrt(i128(@clearance) * @clearance - i128(v) * v), v, length: @clearance }
 }
 
-// The first position from which the whole strip is past a line that's square to `normal`, and is
-// the edge's clearance beyond both of its ends.
-fn Edge.limit_behind(self, normal: Normal, strip: Strip) -> i128 {
+// Brings `limit` back to where the whole strip is past a line, if that's earlier. The line is
+// square to `normal`, and is the edge's clearance beyond both of its ends.
+fn Edge.tightened(self, limit: Mark, normal: Normal, strip: Strip) -> Mark {
   require normal.u > 0
+  proved require @is_clear_past(limit, strip)
   claim @is_clear_past(result, strip)
 
   line = max(normal.dot(@from), normal.dot(@to)) + i128(@clearance) * normal.length
   nearest_side = if normal.v > 0 { strip.bottom } else { strip.top }
-  limit = -(i128(normal.v) * nearest_side - line).floor_div(normal.u)
+  numerator = line - i128(normal.v) * nearest_side
+
+  // A line that's almost level can leave the strip too far away for a Mark.
+  if numerator >= i128(limit.whole + 1) * normal.u { return limit }
+  behind = Mark.of(numerator, normal.u)
   prove every probe: Probe {
-    if @side().is_too_close(probe, strip) { probe.u <= limit * probe.scale() }
+    if @side().is_too_close(probe, strip) { not behind.exact().is_left_of(probe.u, probe.scale()) }
   } by {
-    stays_behind_line(@side(), strip, normal, line, limit, probe)
+    stays_behind_line(@side(), strip, normal, line, numerator, probe)
   }
 
-  limit
+  earlier(limit, behind)
 }
 
 fn Normal.dot(self, spot: Spot) -> i128 { i128(@u) * spot.u + i128(@v) * spot.v }
@@ -110,11 +117,11 @@ pub spec fn Edge.side(self) -> Side {
 
 // Every point within this part of the strip is more than the clearance from every point of the
 // side.
-pub spec fn Side.is_clear_of(self, left: Int, right: Int, strip: Strip) -> Bool {
+pub spec fn Side.is_clear_of(self, left: Fraction, right: Fraction, strip: Strip) -> Bool {
   opaque
 
   every probe: Probe {
-    if left * probe.scale() < probe.u < right * probe.scale() { not @is_too_close(probe, strip) }
+    if probe.is_between(left, right) { not @is_too_close(probe, strip) }
   }
 }
 
@@ -122,7 +129,9 @@ pub spec fn Side.is_clear_of(self, left: Int, right: Int, strip: Strip) -> Bool 
 pub spec fn Side.is_confined_to(self, blocked: Span?, strip: Strip) -> Bool {
   every probe: Probe {
     if @is_too_close(probe, strip) {
-      blocked is some(span) and span.start * probe.scale() <= probe.u <= span.end * probe.scale()
+      blocked is some(span)
+        and not span.start.exact().is_right_of(probe.u, probe.scale())
+        and not span.end.exact().is_left_of(probe.u, probe.scale())
     }
   }
 }
@@ -132,6 +141,10 @@ pub spec fn Side.is_confined_to(self, blocked: Span?, strip: Strip) -> Bool {
 pub spec data Probe { from_weight: Int, to_weight: Int, u: Int, v: Int }
 
 pub spec fn Probe.scale(self) -> Int { @from_weight + @to_weight }
+
+pub spec fn Probe.is_between(self, left: Fraction, right: Fraction) -> Bool {
+  left.is_left_of(@u, @scale()) and right.is_right_of(@u, @scale())
+}
 
 // The probe's second point is within the strip, and no farther than the clearance from its first.
 // With no clearance, that means that the edge passes through the point.
@@ -146,8 +159,8 @@ pub spec fn Side.is_too_close(self, probe: Probe, strip: Strip) -> Bool {
     and du * du + dv * dv <= reach * reach
 }
 
-spec fn Edge.is_clear_past(self, limit: Int, strip: Strip) -> Bool {
+spec fn Edge.is_clear_past(self, limit: Mark, strip: Strip) -> Bool {
   every probe: Probe {
-    if @side().is_too_close(probe, strip) { probe.u <= limit * probe.scale() }
+    if @side().is_too_close(probe, strip) { not limit.exact().is_left_of(probe.u, probe.scale()) }
   }
 }

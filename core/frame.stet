@@ -1,6 +1,7 @@
 // Turns the site so that its rows are level, without rounding any of its corners.
 
-import ./edges { Side, Spot, Strip }
+import ./edges { Side, Spot, Strip, roots_keep_order }
+import ./marks { Fraction, Mark }
 import ./roots { ceil_length }
 import ./site { Point, Site, max_coordinate, max_length }
 import ./winding { is_closed, lies_inside, lies_outside, part_lies_alike }
@@ -13,7 +14,7 @@ pub data Position { x: F64, y: F64 }
 // up, so a size or a clearance never shrinks. The vector is made as long as the arithmetic allows,
 // so neither grows by more than one part in 10^8.
 pub type Frame { origin: Point, dx: Int, dy: Int, pub readonly scale: Int }
-  claim @scale > 0 and 0 < @dx * @dx + @dy * @dy <= @scale * @scale
+  claim @scale >= max_length and max_length * max_length <= @magnification() <= @scale * @scale
 
 // Parallel vectors give equal frames, whose rows run rightward, or else straight up.
 pub fn Frame.new(origin: Point, x: Int, y: Int) -> Frame {
@@ -26,6 +27,8 @@ pub fn Frame.new(origin: Point, x: Int, y: Int) -> Frame {
   proof multiples_are_parallel(x, y, sign, divisor, step_x, step_y)
   steps = 2 * max_length / max(step_x, step_y.abs())
   (dx, dy) = (step_x * steps, step_y * steps)
+  proof stays_long(step_x, step_y, steps)
+  proof roots_keep_order(max_length, ceil_length(dx, dy))
   Frame { origin, dx, dy, scale: ceil_length(dx, dy) }
 }
 
@@ -104,12 +107,16 @@ pub fn Frame.scaled(self, length: Int) -> Int { length * @scale }
 
 pub fn Frame.unscaled(self, distance: Int) -> F64 { quotient(distance, @scale) }
 
-pub fn Frame.position(self, spot: Spot) -> Position {
-  claim @locates(result, spot.u, spot.v)
+pub fn Frame.position(self, u: Mark, v: Int) -> Position {
+  claim @locates(result, u.exact(), v)
 
   square = @dx * @dx + @dy * @dy
-  x = i128(@origin.x) * square + i128(spot.u) * @dx - i128(spot.v) * @dy
-  y = i128(@origin.y) * square + i128(spot.u) * @dy + i128(spot.v) * @dx
+  x = i128(@origin.x) * square + u.times(@dx) - i128(v) * @dy
+  y = i128(@origin.y) * square + u.times(@dy) + i128(v) * @dx
+  proof wholes_come_out(@origin.x * square - v * @dy, u.exact().numerator() * @dx, u.exact().parts)
+  proof wholes_come_out(@origin.y * square + v * @dx, u.exact().numerator() * @dy, u.exact().parts)
+  prove x == @x(u.exact(), v).floor_div(u.exact().parts)
+  prove y == @y(u.exact(), v).floor_div(u.exact().parts)
   Position { x: quotient(x, square), y: quotient(y, square) }
 }
 
@@ -156,6 +163,19 @@ proof fn multiples_are_parallel(x: Int, y: Int, sign: Int, divisor: Int, a: Int,
   claim a * y == b * x
 }
 
+proof fn stays_long(x: Int, y: Int, steps: Int) {
+  require x >= 0 and 0 < max(x, y.abs()) <= 2 * max_length
+  require steps == 2 * max_length / max(x, y.abs())
+  claim (x * steps) * (x * steps) + (y * steps) * (y * steps) >= max_length * max_length
+
+  prove max(x, y.abs()) * steps >= max_length
+}
+
+proof fn wholes_come_out(whole: Int, rest: Int, parts: Int) {
+  require parts > 0
+  claim (whole * parts + rest).floor_div(parts) == whole + rest.floor_div(parts)
+}
+
 proof fn longer_come_first(sides: [(Int, Int)], at: Int) {
   require 0 <= at < sides.size
   require sides.sorted((a, b) => squared_length(a) > squared_length(b))
@@ -177,7 +197,13 @@ pub spec fn Frame.sides(self, corners: [Point], clearance: Int) -> [Side] {
 
 // This part of the strip is wholly inside the outline and outside every obstacle, and keeps the
 // setback and every clearance.
-pub spec fn Frame.has_room(self, site: Site, left: Int, right: Int, strip: Strip) -> Bool {
+pub spec fn Frame.has_room(
+  self,
+  site: Site,
+  left: Fraction,
+  right: Fraction,
+  strip: Strip,
+) -> Bool {
   opaque
 
   lies_inside(@sides(site.outline, site.setback), left, right, strip)
@@ -190,12 +216,14 @@ pub proof fn part_has_room(
   frame: Frame,
   site: Site,
   strip: Strip,
-  start: Int,
-  end: Int,
-  left: Int,
-  right: Int,
+  start: Fraction,
+  end: Fraction,
+  left: Fraction,
+  right: Fraction,
 ) {
-  require frame.has_room(site, start, end, strip) and start <= left and right <= end
+  require frame.has_room(site, start, end, strip)
+    and start.is_at_most(left)
+    and right.is_at_most(end)
   claim frame.has_room(site, left, right, strip)
 
   part_lies_alike(frame.sides(site.outline, site.setback), strip, start, end, left, right)
@@ -221,19 +249,25 @@ pub spec fn Frame.v(self, point: Point) -> Int {
   (point.y - @origin.y) * @dx - (point.x - @origin.x) * @dy
 }
 
-// The position is where the spot (u, v) lies on the site, as nearly as floats can say.
-pub spec fn Frame.locates(self, position: Position, u: Int, v: Int) -> Bool {
+// The position is where the spot (u, v) lies on the site, as nearly as floats can say. Rounding
+// down moves it by less than one over the magnification, which is at most 10^-16.
+pub spec fn Frame.locates(self, position: Position, u: Fraction, v: Int) -> Bool {
   opaque
 
-  is_close(position.x, @x(u, v), @magnification())
-    and is_close(position.y, @y(u, v), @magnification())
+  is_close(position.x, @x(u, v).floor_div(u.parts), @magnification())
+    and is_close(position.y, @y(u, v).floor_div(u.parts), @magnification())
 }
 
 spec fn Frame.magnification(self) -> Int { @dx * @dx + @dy * @dy }
 
-// A spot's exact x and y are these, divided by the magnification.
-spec fn Frame.x(self, u: Int, v: Int) -> Int { @origin.x * @magnification() + u * @dx - v * @dy }
-spec fn Frame.y(self, u: Int, v: Int) -> Int { @origin.y * @magnification() + u * @dy + v * @dx }
+// A spot's exact x and y are these, divided by the magnification and by u's parts.
+spec fn Frame.x(self, u: Fraction, v: Int) -> Int {
+  (@origin.x * @magnification() - v * @dy) * u.parts + u.numerator() * @dx
+}
+
+spec fn Frame.y(self, u: Fraction, v: Int) -> Int {
+  (@origin.y * @magnification() + v * @dx) * u.parts + u.numerator() * @dy
+}
 
 // The float is within a thousandth of the fraction, if that's in the range of a site's coordinates.
 spec fn is_close(value: F64, numerator: Int, denominator: Int) -> Bool {
@@ -244,12 +278,12 @@ spec fn is_close(value: F64, numerator: Int, denominator: Int) -> Bool {
 }
 
 // A spot's exact position is the one that the frame turns into that spot.
-pub proof fn turns_back(frame: Frame, u: Int, v: Int) {
-  spec x = frame.x(u, v) - frame.origin.x * frame.magnification()
-  spec y = frame.y(u, v) - frame.origin.y * frame.magnification()
+pub proof fn turns_back(frame: Frame, u: Fraction, v: Int) {
+  spec x = frame.x(u, v) - frame.origin.x * frame.magnification() * u.parts
+  spec y = frame.y(u, v) - frame.origin.y * frame.magnification() * u.parts
 
-  claim x * frame.dx + y * frame.dy == u * frame.magnification()
-  claim y * frame.dx - x * frame.dy == v * frame.magnification()
+  claim x * frame.dx + y * frame.dy == u.numerator() * frame.magnification()
+  claim y * frame.dx - x * frame.dy == v * u.parts * frame.magnification()
 }
 
 // A frame magnifies every distance alike, and by no more than its scale.

@@ -7,13 +7,14 @@ test "a corner comes back exactly from any frame" (side: (Extent, Extent), at: (
   if side == (0, 0) { return }
   frame = Frame.new(origin, side.0, side.1)
   point = Point { x: origin.x + at.0, y: origin.y + at.1 }
-  expect frame.position(frame.spot(point)) == Position { x: F64(point.x), y: F64(point.y) }
+  spot = frame.spot(point)
+  expect frame.position(Mark(spot.u), spot.v) == Position { x: F64(point.x), y: F64(point.y) }
 }
 
 test "a length never shrinks, and hardly grows" (side: (Extent, Extent)) {
   if side == (0, 0) { return }
   frame = Frame.new(Point { x: 0, y: 0 }, side.0, side.1)
-  end = frame.position(Spot { u: frame.scaled(1000), v: 0 })
+  end = frame.position(Mark(frame.scaled(1000)), 0)
   expect -1e-9 <= (end.x * end.x + end.y * end.y).sqrt() - 1000.0 <= 1e-5
 }
 

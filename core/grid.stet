@@ -4,6 +4,7 @@ part lemmas/rings
 
 import ./edges { Edge, Side, Strip, clear_when_distant, part_is_clear }
 import ./frame { Frame }
+import ./marks { Fraction, middle_is_apart }
 import ./runs { Run, RunRules, fill_row }
 import ./site { Point, Rules, Site }
 import ./spans { Border, borders_of, free_spans, is_open_ground, winding_of }
@@ -24,6 +25,8 @@ pub type Grid {
   // For each row, the borders that can come near it at some offset.
   nearby: List<List<Border>>,
 }
+  // So a run covers a whole square, even if it starts at a fraction.
+  claim @run_rules.length >= 2
   claim 0 < @depth <= @pitch and sorts_into_rows(@borders, @nearby, @extent.bottom, @depth, @pitch)
 
 pub fn Grid.new(site: Site, rules: Rules, frame: Frame) -> Grid {
@@ -92,12 +95,19 @@ fn Grid.row_in(self, strip: Strip, nearby: [Border]) -> Row {
   runs = fill_row(spans, @run_rules)
   prove every run in runs {
     every border in @borders {
-      border.edge.side().is_clear_of(run.start, @run_rules.far_end(run), strip)
+      border.edge.side().is_clear_of(run.start.exact(), @run_rules.far_end(run), strip)
     }
   } by {
-    clear_when_distant(border.edge.side(), strip, run.start, @run_rules.far_end(run))
+    clear_when_distant(border.edge.side(), strip, run.start.exact(), @run_rules.far_end(run))
     if spans.first_where(span => @run_rules.lies_in(run, span)) is some(span) {
-      part_is_clear(border.edge.side(), strip, span, run.start, @run_rules.far_end(run))
+      part_is_clear(
+        border.edge.side(),
+        strip,
+        span.start.exact(),
+        span.end.exact(),
+        run.start.exact(),
+        @run_rules.far_end(run),
+      )
     }
   }
 
@@ -205,11 +215,11 @@ pub spec fn Grid.allows(self, row: Row) -> Bool {
   row.strip.top == row.strip.bottom + @depth
     and @run_rules.allows(row.runs)
     and (every run in row.runs {
-      is_open_ground(@borders, middle_of(run.start, row.strip.bottom))
+      is_open_ground(@borders, middle_of(run.start.whole + 1, row.strip.bottom))
     })
     and every run in row.runs {
       every border in @borders {
-        border.edge.side().is_clear_of(run.start, @run_rules.far_end(run), row.strip)
+        border.edge.side().is_clear_of(run.start.exact(), @run_rules.far_end(run), row.strip)
       }
     }
 }
@@ -255,9 +265,9 @@ spec fn Grid.can_rest_against(self, side: Side, offsets: [Int]) -> Bool {
 pub proof fn fits_the_site(grid: Grid, row: Row, site: Site, rules: Rules) {
   require grid.is_for(site, rules) and grid.allows(row)
   claim every run in row.runs {
-    grid.frame.has_room(site, run.start, grid.run_rules.far_end(run), row.strip)
+    grid.frame.has_room(site, run.start.exact(), grid.run_rules.far_end(run), row.strip)
   } by {
-    fits_by_corner(grid, site, rules, run.start, grid.run_rules.far_end(run), row.strip)
+    fits_by_corner(grid, site, rules, run.start.exact(), grid.run_rules.far_end(run), row.strip)
   }
 }
 

@@ -2,9 +2,10 @@
 
 part lemmas/units
 
-import ./edges { Spot, Strip }
+import ./edges { Strip }
 import ./frame { Frame, Position, part_has_room }
 import ./grid { Grid, Row, fits_the_site, follows }
+import ./marks { Fraction, Mark, order_chains }
 import ./runs { Run, RunRules }
 import ./site { Point, Rules, Site }
 
@@ -35,14 +36,14 @@ pub fn layout_at(grid: Grid, offset: Int) -> Layout {
     if grid.is_for(site, rules) {
       every row in rows {
         every run in row.runs {
-          grid.frame.has_room(site, run.start, grid.run_rules.far_end(run), row.strip)
+          grid.frame.has_room(site, run.start.exact(), grid.run_rules.far_end(run), row.strip)
         }
       }
     }
   } by {
     prove every row in rows {
       every run in row.runs {
-        grid.frame.has_room(site, run.start, grid.run_rules.far_end(run), row.strip)
+        grid.frame.has_room(site, run.start.exact(), grid.run_rules.far_end(run), row.strip)
       }
     } by {
       fits_the_site(grid, row, site, rules)
@@ -83,12 +84,14 @@ pub fn Layout.units(self) -> List<Unit> {
     invariant units.size == @rows[..row_index].sum(done => done.runs.sum(run => run.size))
     invariant is_numbered(units) and ends_at(units, row_index + 1, 0)
     invariant @has_listed(units, row_index + 1, 1, 0)
+    invariant every unit in units { @places(unit) }
 
     spec earlier = units.size
     var number = 0
     for run_index, run in row.runs {
       invariant number == row.runs[..run_index].sum(done => done.size)
       invariant units.size == earlier + number
+      invariant every unit in units { @places(unit) }
 
       for place in 0..run.size {
         invariant number == row.runs[..run_index].sum(done => done.size) + place
@@ -96,9 +99,10 @@ pub fn Layout.units(self) -> List<Unit> {
         invariant has_numbered_runs(units)
           and follows_on(units, row_index + 1, run_index + 1, place)
         invariant @has_listed(units, row_index + 1, run_index + 1, place)
+        invariant every unit in units { @places(unit) }
 
         number += 1
-        corners = @corners(row.strip, run.start + place * @run_rules.pitch())
+        corners = @corners(row.strip, run.start.plus(place * @run_rules.pitch()))
         units.push(Unit { row: row_index + 1, run: run_index + 1, number, corners })
       }
     }
@@ -107,15 +111,15 @@ pub fn Layout.units(self) -> List<Unit> {
   units
 }
 
-fn Layout.corners(self, strip: Strip, start: Int) -> [Position; 4] {
-  claim @outlines(result, start, start + @run_rules.length, strip)
+fn Layout.corners(self, strip: Strip, start: Mark) -> [Position; 4] {
+  claim @outlines(result, start.exact(), start.exact().plus(@run_rules.length), strip)
 
-  end = start + @run_rules.length
+  end = start.plus(@run_rules.length)
   [
-    @frame.position(Spot { u: start, v: strip.bottom }),
-    @frame.position(Spot { u: end, v: strip.bottom }),
-    @frame.position(Spot { u: end, v: strip.top }),
-    @frame.position(Spot { u: start, v: strip.top }),
+    @frame.position(start, strip.bottom),
+    @frame.position(end, strip.bottom),
+    @frame.position(end, strip.top),
+    @frame.position(start, strip.top),
   ]
 }
 
@@ -147,13 +151,13 @@ pub spec fn Layout.keeps(self, rules: Rules) -> Bool {
 pub spec fn Layout.fits(self, site: Site) -> Bool {
   every row in @rows {
     every run in row.runs {
-      @frame.has_room(site, run.start, @run_rules.far_end(run), row.strip)
+      @frame.has_room(site, run.start.exact(), @run_rules.far_end(run), row.strip)
     }
   }
 }
 
 // The rectangle that a unit covers, exactly.
-spec data Plot { left: Int, right: Int, strip: Strip }
+spec data Plot { left: Fraction, right: Fraction, strip: Strip }
 
 // The plot that a unit's row, run and number stand for, if the layout has one.
 spec fn Layout.plot_of(self, unit: Unit) -> Plot? {
@@ -165,11 +169,17 @@ spec fn Layout.plot_of(self, unit: Unit) -> Plot? {
   run = row.runs[unit.run - 1]
   place = unit.number - 1 - row.runs[..unit.run - 1].sum(done => done.size)
   if not (0 <= place < run.size) { return none }
-  left = run.start + place * (@run_rules.length + @run_rules.gap)
-  Plot { left, right: left + @run_rules.length, strip: row.strip }
+  left = run.start.exact().plus(place * (@run_rules.length + @run_rules.gap))
+  Plot { left, right: left.plus(@run_rules.length), strip: row.strip }
 }
 
-spec fn Layout.outlines(self, corners: [Position; 4], left: Int, right: Int, strip: Strip) -> Bool {
+spec fn Layout.outlines(
+  self,
+  corners: [Position; 4],
+  left: Fraction,
+  right: Fraction,
+  strip: Strip,
+) -> Bool {
   @frame.locates(corners[0], left, strip.bottom)
     and @frame.locates(corners[1], right, strip.bottom)
     and @frame.locates(corners[2], right, strip.top)
@@ -194,7 +204,7 @@ pub spec fn Layout.spaces(self, units: [Unit], rules: Rules) -> Bool {
 
 spec fn Layout.is_full_size(self, unit: Unit, rules: Rules) -> Bool {
   @plot_of(unit) is some(plot)
-    and plot.right - plot.left == rules.length * @frame.scale
+    and plot.right == plot.left.plus(rules.length * @frame.scale)
     and plot.strip.top - plot.strip.bottom == rules.depth * @frame.scale
 }
 
@@ -204,13 +214,12 @@ spec fn Layout.are_apart(self, earlier: Unit, later: Unit, rules: Rules) -> Bool
   scale = @frame.scale
   if earlier.row != later.row { return b.strip.bottom - a.strip.top >= rules.row_gap * scale }
 
-  space = b.left - a.right
   a.strip == b.strip
-    and space >= rules.gap * scale
+    and a.right.plus(rules.gap * scale).is_at_most(b.left)
     and if earlier.run != later.run {
-      space >= (rules.aisles?.width else 0) * scale
+      a.right.plus((rules.aisles?.width else 0) * scale).is_at_most(b.left)
     } else if later.number == earlier.number + 1 {
-      space == rules.gap * scale
+      a.right.plus(rules.gap * scale) == b.left
     } else {
       true
     }

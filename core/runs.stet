@@ -1,9 +1,11 @@
 // Places runs of units along one row. A run is a line of units with only the gap between them.
 
-// A stretch of a row that's free for units.
-pub data Span { start: Int, end: Int }
+import ./marks { Fraction, Mark, later }
 
-pub data Run { start: Int, size: Int }
+// A stretch of a row that's free for units.
+pub data Span { start: Mark, end: Mark }
+
+pub data Run { start: Mark, size: Int }
 
 // `aisle` is the least distance from the end of one run to the start of the next.
 pub data RunRules { length: Int, gap: Int, aisle: Int, min_run: Int, max_run: Int }
@@ -12,7 +14,7 @@ pub data RunRules { length: Int, gap: Int, aisle: Int, min_run: Int, max_run: In
 // The distance from the start of one unit to the start of the next one in its run.
 pub fn RunRules.pitch(self) -> Int { @length + @gap }
 
-pub fn RunRules.end_of(self, run: Run) -> Int { run.start + run.size * @pitch() - @gap }
+pub fn RunRules.end_of(self, run: Run) -> Mark { run.start.plus(run.size * @pitch() - @gap) }
 
 // Places as many units as the row can hold. The spans have to be in order.
 pub fn fill_row(spans: [Span], rules: RunRules) -> List<Run> {
@@ -25,12 +27,12 @@ pub fn fill_row(spans: [Span], rules: RunRules) -> List<Run> {
   var runs = List<Run>()
   for index, span in spans {
     start = if runs.last() is some(last) {
-      max(span.start, rules.end_of(last) + rules.aisle)
+      later(span.start, rules.end_of(last).plus(rules.aisle))
     } else {
       span.start
     }
 
-    count = rules.capacity(span.end - start, quotas[index])
+    count = rules.capacity(start.room_to(span.end), quotas[index])
     add_runs(edit runs, start, count, rules)
   }
 
@@ -39,7 +41,13 @@ pub fn fill_row(spans: [Span], rules: RunRules) -> List<Run> {
 
 // One way to fill the spans so far. It puts `count` units in the latest span, after the choice at
 // index `previous`, and lets the next run begin at `next_start`.
-type Choice { previous: Size, count: Int, total: Int, next_start: Int }
+type Choice { previous: Size, count: Int, total: Int, next_start: Mark }
+
+// Of two choices that tie, the one that leaves the most units in the earlier spans comes first.
+fn Choice.sorts_before(self, other: Choice) -> Bool {
+  if other.next_start.is_before(@next_start) { return false }
+  @next_start.is_before(other.next_start) or (-@total, @count) < (-other.total, other.count)
+}
 
 // Decides how many units each span gets. Filling each span to the brim isn't always best: where two
 // spans are less than an aisle apart, one unit fewer in the first can make room for a whole run in
@@ -52,7 +60,7 @@ fn best_quotas(spans: [Span], rules: RunRules) -> List<Int> {
   var options = List<Choice>(), first_open = 0
   for index, span in spans {
     // Ending a run any earlier than this gains nothing.
-    horizon = spans.get(index + 1)?.start else span.end + rules.aisle
+    horizon = spans.get(index + 1)?.start else span.end.plus(rules.aisle)
 
     options.clear()
     for previous in first_open..choices.size {
@@ -61,24 +69,23 @@ fn best_quotas(spans: [Span], rules: RunRules) -> List<Int> {
       // If the next choice is at most a pitch behind, it does as well as this one with a unit fewer
       // here, unless that would make a run too short. So this one only tries the shortest runs,
       // which saves trying every count after every choice.
-      is_matched =
-        choices.get(previous + 1) is some(next) and next.next_start <= start + rules.pitch()
+      is_matched = choices.get(previous + 1) is some(next)
+        and not start.plus(rules.pitch()).is_before(next.next_start)
 
       var quota = Int.max_value()
       loop {
         decreases quota
 
-        fitting = rules.capacity(span.end - start, quota)
+        fitting = rules.capacity(start.room_to(span.end), quota)
         count = if is_matched { rules.runs_for(fitting) * rules.min_run } else { fitting }
-        next_start = max(horizon, start + rules.room_with_aisles(count))
+        next_start = later(horizon, start.plus(rules.room_with_aisles(count)))
         options.push(Choice { previous, count, total: choices[previous].total + count, next_start })
-        if count == 0 or next_start == horizon { break }
+        if count == 0 or not horizon.is_before(next_start) { break }
         quota = count - 1
       }
     }
 
-    // Of the options that tie, the one that leaves the most units in the earlier spans wins.
-    options.sort_by(option => (option.next_start, -option.total, option.count))
+    options.sort_with((a, b) => a.sorts_before(b))
     first_open = choices.size
     var most = -1
     for option in options {
@@ -101,28 +108,30 @@ fn best_quotas(spans: [Span], rules: RunRules) -> List<Int> {
 
 // Lays `count` units in the fewest runs. The full runs come first, so that the aisles line up in
 // rows that start level, and the last few give up units to keep every run at the minimum.
-fn add_runs(edit runs: List<Run>, start: Int, count: Int, rules: RunRules) {
+fn add_runs(edit runs: List<Run>, start: Mark, count: Int, rules: RunRules) {
   proved require rules.can_share(count) and rules.allows(runs)
-  proved require if runs.last() is some(last) { rules.far_end(last) + rules.aisle <= start }
+  proved require if runs.last() is some(last) { rules.leaves_aisle(last, start.exact()) }
   claim rules.allows(runs) and (old runs).is_prefix_of(runs)
   claim every i in (old runs).size..runs.size {
-    start <= runs[i].start and rules.far_end(runs[i]) + rules.aisle <= start + rules.extent(count)
+    start.exact().is_at_most(runs[i].start.exact())
+      and rules.leaves_aisle(runs[i], start.exact().plus(rules.extent(count)))
   }
 
-  var at = start, left = count
+  var along = 0, left = count
   for later_runs in reverse 0..rules.runs_for(count) {
     invariant later_runs * rules.min_run <= left <= later_runs * rules.max_run
-    invariant start <= at
-    invariant at + left * (rules.length + rules.gap) + later_runs * (rules.aisle - rules.gap)
-      == start + rules.extent(count)
+    invariant along >= 0
+    invariant along + left * (rules.length + rules.gap) + later_runs * (rules.aisle - rules.gap)
+      == rules.extent(count)
     invariant every i in (old runs).size..runs.size {
-      start <= runs[i].start and rules.far_end(runs[i]) + rules.aisle <= at
+      start.exact().is_at_most(runs[i].start.exact())
+        and rules.leaves_aisle(runs[i], start.exact().plus(along))
     }
 
-    run = Run { start: at, size: min(rules.max_run, left - later_runs * rules.min_run) }
-    runs.push(run)
-    left -= run.size
-    at = rules.end_of(run) + rules.aisle
+    size = min(rules.max_run, left - later_runs * rules.min_run)
+    runs.push(Run { start: start.plus(along), size })
+    left -= size
+    along += size * rules.pitch() - rules.gap + rules.aisle
   }
 }
 
@@ -171,15 +180,23 @@ fn RunRules.without_short_runs(self, count: Int) -> Int {
 // No run is too short or too long, and each starts at least an aisle after the one before it.
 pub spec fn RunRules.allows(self, runs: [Run]) -> Bool {
   (every run in runs { @min_run <= run.size <= @max_run })
-    and every i in 1..runs.size { @far_end(runs[i - 1]) + @aisle <= runs[i].start }
+    and every i in 1..runs.size { @leaves_aisle(runs[i - 1], runs[i].start.exact()) }
 }
 
-pub spec fn RunRules.far_end(self, run: Run) -> Int {
-  run.start + run.size * @length + (run.size - 1) * @gap
+pub spec fn RunRules.leaves_aisle(self, run: Run, next_start: Fraction) -> Bool {
+  @far_end(run).plus(@aisle).is_at_most(next_start)
+}
+
+pub spec fn RunRules.far_end(self, run: Run) -> Fraction {
+  run.start.exact().plus(run.size * @length + (run.size - 1) * @gap)
 }
 
 pub spec fn RunRules.lies_in(self, run: Run, span: Span) -> Bool {
-  span.start <= run.start and @far_end(run) <= span.end
+  span.start.exact().is_at_most(run.start.exact()) and @far_end(run).is_at_most(span.end.exact())
+}
+
+pub spec fn Span.misses(self, other: Span) -> Bool {
+  @end.exact().is_at_most(other.start.exact()) or other.end.exact().is_at_most(@start.exact())
 }
 
 spec fn RunRules.can_share(self, count: Int) -> Bool {

@@ -1,9 +1,23 @@
 import random
+import ./marks { counted_in }
 
 const stalls = RunRules { length: 10, gap: 1, aisle: 5, min_run: 3, max_run: 5 }
 
+// A span and a run on whole numbers, for the models.
+data Stretch { start: Int, end: Int }
+data Line { start: Int, size: Int }
+
+// Fills a row that's measured in this many parts. The rules' lengths have to be multiples of that.
+fn lines_in(spans: [Stretch], rules: RunRules, parts: Int = 1) -> List<Line> {
+  marked =
+    spans.map(span => Span { start: Mark.of(span.start, parts), end: Mark.of(span.end, parts) })
+  (length, gap, aisle) = (rules.length / parts, rules.gap / parts, rules.aisle / parts)
+  runs = fill_row(marked, RunRules { ..rules, length, gap, aisle })
+  runs.map(run => Line { start: counted_in(parts, run.start), size: run.size })
+}
+
 fn filled(spans: [(Int, Int)], rules: RunRules) -> List<(Int, Int)> {
-  runs = fill_row(spans.map(((start, end)) => Span { start, end }), rules)
+  runs = lines_in(spans.map(((start, end)) => Stretch { start, end }), rules)
   runs.map(run => (run.start, run.size))
 }
 
@@ -49,7 +63,7 @@ test "a span is left empty if that lets a better one be filled" {
 }
 
 // The model tries every size of run at every position, from the far end of the row backward.
-fn most_units(spans: [Span], rules: RunRules) -> Int {
+fn most_units(spans: [Stretch], rules: RunRules) -> Int {
   row_end = spans.last()?.end else 0
   var most_from = List.filled(row_end + rules.aisle + 2, 0)
   for start in reverse 0..row_end {
@@ -69,20 +83,20 @@ type Few = Int where 0 <= it <= 4
 type Several = Int where 0 <= it <= 40
 type Stretches = List<(Few, Several)> where it.size <= 8
 
-fn rules_from(sizes: (Few, Few, Several), run_sizes: (Few, Few)) -> RunRules {
+fn rules_from(sizes: (Few, Few, Several), run_sizes: (Few, Few), parts: Int) -> RunRules {
   RunRules {
-    length: 1 + sizes.0,
-    gap: sizes.1,
-    aisle: sizes.1 + sizes.2,
+    length: (1 + sizes.0) * parts,
+    gap: sizes.1 * parts,
+    aisle: (sizes.1 + sizes.2) * parts,
     min_run: 1 + run_sizes.0,
     max_run: 1 + run_sizes.0 + run_sizes.1,
   }
 }
 
-fn spans_from(stretches: Stretches) -> List<Span> {
-  var spans = List<Span>(), at = 0
+fn spans_from(stretches: Stretches) -> List<Stretch> {
+  var spans = List<Stretch>(), at = 0
   for (blocked, free) in stretches {
-    spans.push(Span { start: at + blocked, end: at + blocked + free })
+    spans.push(Stretch { start: at + blocked, end: at + blocked + free })
     at += blocked + free
   }
 
@@ -94,8 +108,9 @@ test "a row keeps the rules, and holds as many units as any other way of filling
   sizes: (Few, Few, Several),
   run_sizes: (Few, Few),
 ) {
-  (spans, rules) = (spans_from(stretches), rules_from(sizes, run_sizes))
-  runs = fill_row(spans, rules)
+  parts = each(1, 3)
+  (spans, rules) = (spans_from(stretches), rules_from(sizes, run_sizes, parts))
+  runs = lines_in(spans, rules, parts)
   expect runs.sum(run => run.size) == most_units(spans, rules)
 
   var earliest = 0
@@ -109,15 +124,15 @@ test "a row keeps the rules, and holds as many units as any other way of filling
 
 // Gives the runs these sizes, each as early in its span as it can be. Returns none if that breaks a
 // rule.
-fn resized(runs: [Run], sizes: [Int], spans: [Span], rules: RunRules) -> List<Run>? {
-  var packed = List<Run>(), earliest = 0
+fn resized(runs: [Line], sizes: [Int], spans: [Stretch], rules: RunRules) -> List<Line>? {
+  var packed = List<Line>(), earliest = 0
   for index, size in sizes {
     if size == 0 { continue }
     span = try spans.last_where(span => span.start <= runs[index].start)
     start = max(span.start, earliest)
     end = start + size * rules.length + (size - 1) * rules.gap
     if not (rules.min_run <= size <= rules.max_run and end <= span.end) { return none }
-    packed.push(Run { start, size })
+    packed.push(Line { start, size })
     earliest = end + rules.aisle
   }
 
@@ -129,8 +144,9 @@ test "no run could start sooner, or take a unit from a later one" (
   sizes: (Few, Few, Several),
   run_sizes: (Few, Few),
 ) {
-  (spans, rules) = (spans_from(stretches), rules_from(sizes, run_sizes))
-  runs = fill_row(spans, rules)
+  parts = each(1, 3)
+  (spans, rules) = (spans_from(stretches), rules_from(sizes, run_sizes, parts))
+  runs = lines_in(spans, rules, parts)
   expect resized(runs, runs.map(run => run.size), spans, rules) == runs
 
   for later in 0..runs.size {
@@ -150,16 +166,16 @@ test "a row with thousands of units to an aisle holds as many from either end" (
   max_run = min_run + 1 + rng.below(10_000)
   rules = RunRules { length, gap, aisle: 5000 + rng.below(5000), min_run, max_run }
 
-  var spans = List<Span>(), at = 0
+  var spans = List<Stretch>(), at = 0
   for _ in 0..12 {
-    spans.push(Span { start: at, end: at + rng.below(20_000) })
+    spans.push(Stretch { start: at, end: at + rng.below(20_000) })
     at = spans[spans.size - 1].end + rng.below(100)
   }
 
-  mirrored = spans.reversed().map(span => Span { start: -span.end, end: -span.start })
+  mirrored = spans.reversed().map(span => Stretch { start: -span.end, end: -span.start })
   expect units_along(spans, rules) == units_along(mirrored, rules)
 }
 
-fn units_along(spans: [Span], rules: RunRules) -> Int {
-  fill_row(spans, rules).sum(run => run.size)
+fn units_along(spans: [Stretch], rules: RunRules) -> Int {
+  lines_in(spans, rules).sum(run => run.size)
 }

@@ -1,6 +1,7 @@
 // Finds the stretches of a row that are inside the outline and clear of every edge.
 
 import ./edges { Edge, Spot, Strip }
+import ./marks { Mark, later, order_chains }
 import ./runs { Span }
 import ./winding { Place, middle_of, passes, passes_in_span }
 
@@ -27,26 +28,34 @@ type Block { span: Span, ring: Int, crossing: Int }
 pub fn free_spans(borders: [Border], strip: Strip) -> List<Span> {
   proved require strip.bottom < strip.top
   claim every span in result {
-    every border in borders { border.edge.side().is_clear_of(span.start, span.end, strip) }
+    every border in borders {
+      border.edge.side().is_clear_of(span.start.exact(), span.end.exact(), strip)
+    }
   }
 
   claim every span in result {
-    every u in span.start..span.end { is_open_ground(borders, middle_of(u, strip.bottom)) }
+    every u in span.start.whole + 1..span.end.whole {
+      is_open_ground(borders, middle_of(u, strip.bottom))
+    }
   }
 
   blocks = blocks_in_order(borders, strip)
-  var spans = List<Span>(), windings = Map<Int, Int>(), blocked_to = Int.min_value()
+  var spans = List<Span>(), windings = Map<Int, Int>(), blocked_to = Mark(Int.min_value())
   for at, block in blocks {
-    invariant every i in 0..at { blocks[i].span.end <= blocked_to }
+    invariant every i in 0..at { blocks[i].span.end.exact().is_at_most(blocked_to.exact()) }
     invariant every ring: Int { (windings.get(ring) else 0) == crossings(blocks[..at], ring) }
     invariant every _, winding in windings { winding != 0 }
     invariant every span in spans {
-      every u in span.start..span.end { is_open_ground(borders, middle_of(u, strip.bottom)) }
+      every u in span.start.whole + 1..span.end.whole {
+        is_open_ground(borders, middle_of(u, strip.bottom))
+      }
     }
 
-    if blocked_to < block.span.start and windings.size == 1 and windings.has(outline_ring) {
+    if blocked_to.is_before(block.span.start)
+        and windings.size == 1
+        and windings.has(outline_ring) {
       prove every ring: Int { windings.has(ring) == (ring == outline_ring) }
-      prove every u in blocked_to..block.span.start {
+      prove every u in blocked_to.whole + 1..block.span.start.whole {
         is_open_ground(borders, middle_of(u, strip.bottom))
       } by {
         prove is_unblocked(u, blocks)
@@ -60,7 +69,15 @@ pub fn free_spans(borders: [Border], strip: Strip) -> List<Span> {
       spans.push(Span { start: blocked_to, end: block.span.start })
     }
 
-    blocked_to = max(blocked_to, block.span.end)
+    prove every i in 0..at {
+      if blocked_to.exact().is_at_most(block.span.end.exact()) {
+        blocks[i].span.end.exact().is_at_most(block.span.end.exact())
+      }
+    } by {
+      order_chains(blocks[i].span.end.exact(), blocked_to.exact(), block.span.end.exact())
+    }
+
+    blocked_to = later(blocked_to, block.span.end)
     if block.crossing != 0 {
       winding = (windings.swap_remove(block.ring) else 0) + block.crossing
       if winding != 0 { windings[block.ring] = winding }
@@ -72,11 +89,16 @@ pub fn free_spans(borders: [Border], strip: Strip) -> List<Span> {
 
 fn blocks_in_order(borders: [Border], strip: Strip) -> List<Block> {
   proved require strip.bottom < strip.top
-  claim result.sorted((a, b) => a.span.start < b.span.start)
-  claim every block in result { block.crossing == 0 or block.span.start <= block.span.end }
+  claim result.sorted(starts_before)
+  claim every block in result {
+    block.crossing == 0 or block.span.start.whole <= block.span.end.whole + 1
+  }
+
   claim every free: Span {
     if misses_all(free, result) {
-      every border in borders { border.edge.side().is_clear_of(free.start, free.end, strip) }
+      every border in borders {
+        border.edge.side().is_clear_of(free.start.exact(), free.end.exact(), strip)
+      }
     }
   }
 
@@ -101,25 +123,29 @@ fn blocks_in_order(borders: [Border], strip: Strip) -> List<Block> {
     }
 
     span = blocked else continue
-    prove counts_by_span(border.edge, blocked, strip, span.end)
+    proof passes_in_span(border.edge.side(), blocked, strip, span.end.whole + 1)
     blocks.push(Block { span, ring: border.ring, crossing: crossing(border.edge, strip.bottom) })
   }
 
-  blocks.sort_by_int(block => block.span.start)
+  proof starts_are_ordered(blocks)
+  blocks.sort_with(starts_before)
   blocks
 }
+
+fn starts_before(a: Block, b: Block) -> Bool { a.span.start.is_before(b.span.start) }
 
 // A corner that's exactly at the height counts as below it, so it's never counted twice.
 fn crossing(edge: Edge, height: Int) -> Int { Int(edge.to.v > height) - Int(edge.from.v > height) }
 
 spec fn misses_all(free: Span, blocks: [Block]) -> Bool {
-  every block in blocks { free.end <= block.span.start or block.span.end <= free.start }
+  every block in blocks { block.span.misses(free) }
 }
 
 spec fn counts_by_span(edge: Edge, blocked: Span?, strip: Strip, u: Int) -> Bool {
   count = passes(edge.side(), middle_of(u, strip.bottom))
   span = blocked else return count == 0
-  (if u < span.start { count == 0 }) and if span.end <= u { count == crossing(edge, strip.bottom) }
+  (if u < span.start.whole { count == 0 })
+    and if span.end.whole < u { count == crossing(edge, strip.bottom) }
 }
 
 // The outline winds around the place, and no other ring does.
@@ -132,7 +158,7 @@ pub spec fn winding_of(borders: [Border], ring: Int, place: Place) -> Int {
 }
 
 spec fn is_unblocked(u: Int, blocks: [Block]) -> Bool {
-  every block in blocks { u < block.span.start or block.span.end <= u }
+  every block in blocks { u < block.span.start.whole or block.span.end.whole < u }
 }
 
 spec fn crossings(blocks: [Block], ring: Int) -> Int {
@@ -140,12 +166,24 @@ spec fn crossings(blocks: [Block], ring: Int) -> Int {
 }
 
 spec fn crossings_before(u: Int, blocks: [Block], ring: Int) -> Int {
-  blocks.sum(block => if block.ring == ring and block.span.start <= u { block.crossing } else { 0 })
+  blocks.sum(block => {
+    if block.ring == ring and block.span.start.whole <= u { block.crossing } else { 0 }
+  })
+}
+
+proof fn starts_are_ordered(blocks: [Block]) {
+  claim is_strict_weak_order(blocks, starts_before)
+
+  prove every a: Block, b: Block, c: Block {
+    if starts_before(a, c) { starts_before(a, b) or starts_before(b, c) }
+  } by {
+    order_chains(c.span.start.exact(), b.span.start.exact(), a.span.start.exact())
+  }
 }
 
 proof fn splits_at(blocks: [Block], at: Int, u: Int, ring: Int) {
   require 0 <= at <= blocks.size
-  require every i in 0..at { blocks[i].crossing == 0 or blocks[i].span.start <= u }
-  require every i in at..blocks.size { u < blocks[i].span.start }
+  require every i in 0..at { blocks[i].crossing == 0 or blocks[i].span.start.whole <= u }
+  require every i in at..blocks.size { u < blocks[i].span.start.whole }
   claim crossings_before(u, blocks, ring) == crossings(blocks[..at], ring)
 }

@@ -1,3 +1,5 @@
+import ./marks { counted_in }
+
 const row = Strip { bottom: 10, top: 20 }
 
 fn ring(number: Int, corners: [(Int, Int)], clearance: Size = 0) -> List<Border> {
@@ -9,7 +11,7 @@ fn box(number: Int, left: Int, right: Int) -> List<Border> {
 }
 
 fn free(borders: [Border], strip: Strip = row) -> List<(Int, Int)> {
-  free_spans(borders, strip).map(span => (span.start, span.end))
+  free_spans(borders, strip).map(span => (counted_in(1, span.start), counted_in(1, span.end)))
 }
 
 test "a row may lie against the outline, but not across it" {

@@ -2,15 +2,19 @@
 
 part lemmas/crossings
 
-import ./edges { Probe, Side, Strip }
+import ./edges { Probe, Side, Strip, part_is_clear }
+import ./marks {
+  Fraction, beyond_both, middle_is_apart, order_is_by_value, ratios_chain, scaling_keeps_sides,
+}
 import ./runs { Span }
 
 // Any point with fractional coordinates: it's (u, v) divided by the scale.
 pub spec data Place { u: Int, v: Int, scale: Int }
 
-pub spec fn Place.is_within(self, left: Int, right: Int, strip: Strip) -> Bool {
+pub spec fn Place.is_within(self, left: Fraction, right: Fraction, strip: Strip) -> Bool {
   @scale > 0
-    and left * @scale < @u < right * @scale
+    and left.is_left_of(@u, @scale)
+    and right.is_right_of(@u, @scale)
     and strip.bottom * @scale < @v < strip.top * @scale
 }
 
@@ -39,14 +43,14 @@ pub spec fn rise(side: Side, place: Place) -> Int {
 spec fn is_above(v: Int, place: Place) -> Int { Int(v * place.scale > place.v) }
 
 // The ring winds around every point within this part of the strip, and its sides keep clear of it.
-pub spec fn lies_inside(ring: [Side], left: Int, right: Int, strip: Strip) -> Bool {
+pub spec fn lies_inside(ring: [Side], left: Fraction, right: Fraction, strip: Strip) -> Bool {
   (every side in ring { side.is_clear_of(left, right, strip) }) and every place: Place {
     if place.is_within(left, right, strip) { winding(ring, place) != 0 }
   }
 }
 
 // The ring winds around no point within this part of the strip, and its sides keep clear of it.
-pub spec fn lies_outside(ring: [Side], left: Int, right: Int, strip: Strip) -> Bool {
+pub spec fn lies_outside(ring: [Side], left: Fraction, right: Fraction, strip: Strip) -> Bool {
   (every side in ring { side.is_clear_of(left, right, strip) }) and every place: Place {
     if place.is_within(left, right, strip) { winding(ring, place) == 0 }
   }
@@ -61,7 +65,14 @@ pub spec fn is_closed(sides: [Side]) -> Bool {
 }
 
 // A rectangle that no side of a ring enters is wholly inside that ring, or wholly outside it.
-pub proof fn winds_alike(sides: [Side], left: Int, right: Int, strip: Strip, a: Place, b: Place) {
+pub proof fn winds_alike(
+  sides: [Side],
+  left: Fraction,
+  right: Fraction,
+  strip: Strip,
+  a: Place,
+  b: Place,
+) {
   require is_closed(sides)
   require every side in sides { side.is_clear_of(left, right, strip) }
   require a.is_within(left, right, strip) and b.is_within(left, right, strip)
@@ -81,26 +92,44 @@ pub proof fn passes_in_span(side: Side, blocked: Span?, strip: Strip, u: Int) {
   require strip.bottom < strip.top and side.is_confined_to(blocked, strip)
 
   claim if blocked is none { passes(side, place) == 0 }
-  claim if blocked is some(span) and u < span.start { passes(side, place) == 0 }
-  claim if blocked is some(span) and span.end <= u { passes(side, place) == crossing }
+  claim if blocked is some(span) and u < span.start.whole { passes(side, place) == 0 }
+  claim if blocked is some(span) and span.end.whole < u { passes(side, place) == crossing }
 
   point = level_with(side, place)
   passes_where_level(side, place, strip)
   if crossing != 0 {
     touches_itself(side, point, strip)
-    if blocked is some(span) { compare_through(point, place, span.end) }
+    if blocked is some(span) {
+      compare_through(point, place, span.start.exact())
+      compare_through(point, place, span.end.exact())
+      middle_is_apart(span.start.exact(), u)
+      middle_is_apart(span.end.exact(), u)
+    }
   }
 }
 
 pub proof fn part_lies_alike(
   ring: [Side],
   strip: Strip,
-  start: Int,
-  end: Int,
-  left: Int,
-  right: Int,
+  start: Fraction,
+  end: Fraction,
+  left: Fraction,
+  right: Fraction,
 ) {
-  require start <= left and right <= end
+  require start.is_at_most(left) and right.is_at_most(end)
   claim if lies_inside(ring, start, end, strip) { lies_inside(ring, left, right, strip) }
   claim if lies_outside(ring, start, end, strip) { lies_outside(ring, left, right, strip) }
+
+  prove every side in ring {
+    if side.is_clear_of(start, end, strip) { side.is_clear_of(left, right, strip) }
+  } by {
+    part_is_clear(side, strip, start, end, left, right)
+  }
+
+  prove every place: Place {
+    if place.is_within(left, right, strip) { place.is_within(start, end, strip) }
+  } by {
+    beyond_both(start, left, place.u, place.scale)
+    beyond_both(right, end, place.u, place.scale)
+  }
 }

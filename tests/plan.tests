@@ -31,6 +31,12 @@ test "every row of a parallelogram is filled, if its stalls fit exactly" {
   expect ranking(site, stalls).has(("0.0", 60))
 }
 
+test "units fit exactly between slanted sides with a setback too" {
+  // Along a row, each setback takes 6.5, and the slant takes 5.
+  site = Site { outline: points([(0, 0), (118, 0), (168, 120), (50, 120)]), setback: 6 }
+  expect ranking(site, Rules { length: 10, depth: 12, row_gap: 1 }).has(("0.0", 80))
+}
+
 test "rows slide to fit exactly between two obstacles" {
   obstacles = [
     Obstacle { corners: box(0, 0, 90, 6), clearance: 1 },

@@ -7,7 +7,7 @@ proof fn products_keep_order(a: Int, b: Int, larger_a: Int, larger_b: Int) {
   claim a * b <= larger_a * larger_b
 }
 
-proof fn roots_keep_order(a: Int, b: Int) {
+pub proof fn roots_keep_order(a: Int, b: Int) {
   require b >= 0 and a * a <= b * b
   claim a <= b
 }
@@ -56,19 +56,18 @@ proof fn stays_behind_line(
   strip: Strip,
   normal: Normal,
   line: Int,
-  limit: Int,
+  numerator: Int,
   probe: Probe,
 ) {
   require normal.u > 0 and side.clearance >= 0 and side.is_too_close(probe, strip)
   require normal.u * side.from_u + normal.v * side.from_v + side.clearance * normal.length <= line
   require normal.u * side.to_u + normal.v * side.to_v + side.clearance * normal.length <= line
-  require line
-    <= normal.u * limit + normal.v * (if normal.v > 0 { strip.bottom } else { strip.top })
-  claim probe.u <= limit * probe.scale()
+  require line == numerator + normal.v * (if normal.v > 0 { strip.bottom } else { strip.top })
+  claim probe.u * normal.u <= numerator * probe.scale()
 
   nearest = if normal.v > 0 { strip.bottom } else { strip.top }
   stays_near_ends(side, strip, normal.u, normal.v, normal.length, line, probe)
-  prove line * probe.scale() <= (normal.u * limit + normal.v * nearest) * probe.scale()
+  prove normal.v * nearest * probe.scale() <= normal.v * probe.v
 }
 
 // Whatever is too close to an edge is within its clearance of the box around it.
@@ -98,15 +97,45 @@ proof fn mirror_keeps_distances(side: Side, strip: Strip) {
   }
 }
 
-pub proof fn part_is_clear(side: Side, strip: Strip, whole: Span, left: Int, right: Int) {
-  claim if side.is_clear_of(whole.start, whole.end, strip)
-      and whole.start <= left
-      and right <= whole.end {
-    side.is_clear_of(left, right, strip)
+proof fn clear_outside_block(side: Side, blocked: Span?, strip: Strip, free: Span) {
+  spec left = free.start.exact()
+  spec right = free.end.exact()
+
+  require side.is_confined_to(blocked, strip)
+  require if blocked is some(span) { span.misses(free) }
+
+  claim side.is_clear_of(left, right, strip)
+
+  prove every probe: Probe {
+    if probe.is_between(left, right) { not side.is_too_close(probe, strip) }
+  } by {
+    if blocked is some(span) {
+      beyond_both(span.end.exact(), left, probe.u, probe.scale())
+      beyond_both(right, span.start.exact(), probe.u, probe.scale())
+    }
   }
 }
 
-pub proof fn clear_when_distant(side: Side, strip: Strip, left: Int, right: Int) {
+pub proof fn part_is_clear(
+  side: Side,
+  strip: Strip,
+  start: Fraction,
+  end: Fraction,
+  left: Fraction,
+  right: Fraction,
+) {
+  require start.is_at_most(left) and right.is_at_most(end)
+  claim if side.is_clear_of(start, end, strip) { side.is_clear_of(left, right, strip) }
+
+  prove every probe: Probe {
+    if probe.scale() > 0 and probe.is_between(left, right) { probe.is_between(start, end) }
+  } by {
+    beyond_both(start, left, probe.u, probe.scale())
+    beyond_both(right, end, probe.u, probe.scale())
+  }
+}
+
+pub proof fn clear_when_distant(side: Side, strip: Strip, left: Fraction, right: Fraction) {
   require side.clearance >= 0
   claim if max(side.from_v, side.to_v) + side.clearance <= strip.bottom
       or strip.top <= min(side.from_v, side.to_v) - side.clearance {

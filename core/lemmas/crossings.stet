@@ -22,11 +22,6 @@ spec fn level_with(side: Side, place: Place) -> Probe {
   if to_v > 0 { point_on(side, to_v, -from_v) } else { point_on(side, -to_v, from_v) }
 }
 
-proof fn scaling_keeps_sides(a: Int, b: Int, factor: Int) {
-  require factor > 0
-  claim (a < b) == (a * factor < b * factor)
-}
-
 // The side passes on the left just if the point that's level with the place is on its left.
 proof fn passes_where_level(side: Side, place: Place, strip: Strip) {
   spec point = level_with(side, place)
@@ -49,39 +44,57 @@ proof fn touches_itself(side: Side, point: Probe, strip: Strip) {
   claim side.is_too_close(point, strip)
 }
 
-// Fractions compare with each other as they do with a whole number between them.
-proof fn compare_through(point: Probe, place: Place, u: Int) {
+// Fractions compare with each other as they do with a third that's between them.
+proof fn compare_through(point: Probe, place: Place, third: Fraction) {
   require point.scale() > 0 and place.scale > 0
-  claim if point.u <= u * point.scale() and u * place.scale < place.u {
+  claim if is_left(point, third) and third.is_left_of(place.u, place.scale) {
     point.u * place.scale < place.u * point.scale()
   }
 
-  claim if place.u < u * place.scale and u * point.scale() <= point.u {
+  claim if third.is_right_of(place.u, place.scale) and is_right(point, third) {
     place.u * point.scale() < point.u * place.scale
   }
+
+  ratios_chain(point.u, point.scale(), third.numerator(), third.parts, place.u, place.scale)
+  ratios_chain(place.u, place.scale, third.numerator(), third.parts, point.u, point.scale())
 }
 
-proof fn stays_out(side: Side, left: Int, right: Int, strip: Strip, point: Probe) {
+proof fn stays_out(side: Side, left: Fraction, right: Fraction, strip: Strip, point: Probe) {
   require side.is_clear_of(left, right, strip) and is_in_strip(side, point, strip)
-  claim point.u <= left * point.scale() or right * point.scale() <= point.u
+  claim is_left(point, left) or is_right(point, right)
 
   touches_itself(side, point, strip)
 }
 
 // A side can't get from the left of a rectangle to its right within the strip, since on the way it
-// would pass through the rectangle's middle.
-proof fn cannot_jump(side: Side, left: Int, right: Int, strip: Strip, a: Probe, b: Probe) {
-  require left < right and side.is_clear_of(left, right, strip)
+// would pass through the rectangle.
+proof fn cannot_jump(
+  side: Side,
+  left: Fraction,
+  right: Fraction,
+  strip: Strip,
+  a: Probe,
+  b: Probe,
+) {
+  require not right.is_at_most(left) and side.is_clear_of(left, right, strip)
   require is_in_strip(side, a, strip) and is_in_strip(side, b, strip)
-  claim not (a.u <= left * a.scale() and right * b.scale() <= b.u)
+  claim not (is_left(a, left) and is_right(b, right))
 
-  if a.u <= left * a.scale() and right * b.scale() <= b.u {
-    share_a = 2 * b.u - (left + right) * b.scale()
-    share_b = (left + right) * a.scale() - 2 * a.u
+  if is_left(a, left) and is_right(b, right) {
+    // This fraction, u / scale, is between the two.
+    (u, scale) = (left.numerator() + right.numerator(), left.parts + right.parts)
+    order_is_by_value(right, left)
+    prove left.is_left_of(u, scale) and right.is_right_of(u, scale)
+    ratios_chain(a.u, a.scale(), left.numerator(), left.parts, u, scale)
+    ratios_chain(u, scale, right.numerator(), right.parts, b.u, b.scale())
+    share_a = scale * b.u - u * b.scale()
+    share_b = u * a.scale() - scale * a.u
     middle = blend(side, strip, a, b, share_a, share_b)
 
-    // The shares were chosen to put that point halfway along the rectangle.
-    prove 2 * middle.u == (left + right) * middle.scale()
+    // The shares were chosen to put that point at the fraction.
+    prove scale * middle.u == u * middle.scale()
+    ratios_chain(left.numerator(), left.parts, u, scale, middle.u, middle.scale())
+    ratios_chain(middle.u, middle.scale(), u, scale, right.numerator(), right.parts)
     stays_out(side, left, right, strip, middle)
   }
 }
@@ -106,10 +119,24 @@ spec fn blend(side: Side, strip: Strip, a: Probe, b: Probe, share_a: Int, share_
   )
 }
 
-spec fn is_left(point: Probe, left: Int) -> Bool { point.u <= left * point.scale() }
+// The point is at the fraction, or on that hand of it.
+spec fn is_left(point: Probe, left: Fraction) -> Bool {
+  not left.is_left_of(point.u, point.scale())
+}
 
-proof fn keeps_to_one_hand(side: Side, left: Int, right: Int, strip: Strip, a: Probe, b: Probe) {
-  require left < right and side.is_clear_of(left, right, strip)
+spec fn is_right(point: Probe, right: Fraction) -> Bool {
+  not right.is_right_of(point.u, point.scale())
+}
+
+proof fn keeps_to_one_hand(
+  side: Side,
+  left: Fraction,
+  right: Fraction,
+  strip: Strip,
+  a: Probe,
+  b: Probe,
+) {
+  require not right.is_at_most(left) and side.is_clear_of(left, right, strip)
   claim if is_in_strip(side, a, strip) and is_in_strip(side, b, strip) {
     is_left(a, left) == is_left(b, left)
   }
@@ -122,7 +149,7 @@ proof fn keeps_to_one_hand(side: Side, left: Int, right: Int, strip: Strip, a: P
 }
 
 // To pass on the left of a place in a clear rectangle is to pass on the left of all of it.
-proof fn passes_beside(side: Side, left: Int, right: Int, strip: Strip, place: Place) {
+proof fn passes_beside(side: Side, left: Fraction, right: Fraction, strip: Strip, place: Place) {
   spec point = level_with(side, place)
 
   require side.is_clear_of(left, right, strip) and place.is_within(left, right, strip)
@@ -134,26 +161,43 @@ proof fn passes_beside(side: Side, left: Int, right: Int, strip: Strip, place: P
   if rise(side, place) != 0 {
     stays_out(side, left, right, strip, point)
     compare_through(point, place, left)
+    compare_through(point, place, right)
   }
 }
 
 // 1 or -1 for a corner that's on the left of the rectangle, and between the heights of a and b.
-spec fn between(u: Int, v: Int, left: Int, a: Place, b: Place) -> Int {
-  if u <= left { is_above(v, a) - is_above(v, b) } else { 0 }
+spec fn between(u: Int, v: Int, left: Fraction, a: Place, b: Place) -> Int {
+  if not left.is_left_of(u, 1) { is_above(v, a) - is_above(v, b) } else { 0 }
 }
 
-proof fn between_is_in_strip(v: Int, left: Int, right: Int, strip: Strip, a: Place, b: Place) {
+proof fn between_is_in_strip(
+  v: Int,
+  left: Fraction,
+  right: Fraction,
+  strip: Strip,
+  a: Place,
+  b: Place,
+) {
   require a.is_within(left, right, strip) and b.is_within(left, right, strip)
   claim if is_above(v, a) != is_above(v, b) { strip.bottom < v < strip.top }
 }
 
 // A side counts differently for two places in a clear rectangle only if it ends between them.
-proof fn differs_by_ends(side: Side, left: Int, right: Int, strip: Strip, a: Place, b: Place) {
+proof fn differs_by_ends(
+  side: Side,
+  left: Fraction,
+  right: Fraction,
+  strip: Strip,
+  a: Place,
+  b: Place,
+) {
   require side.is_clear_of(left, right, strip)
   require a.is_within(left, right, strip) and b.is_within(left, right, strip)
   claim passes(side, a) - passes(side, b)
     == between(side.to_u, side.to_v, left, a, b) - between(side.from_u, side.from_v, left, a, b)
 
+  order_is_by_value(right, left)
+  ratios_chain(left.numerator(), left.parts, a.u, a.scale, right.numerator(), right.parts)
   (from, to) = (point_on(side, 1, 0), point_on(side, 0, 1))
   passes_beside(side, left, right, strip, a)
   passes_beside(side, left, right, strip, b)
@@ -171,8 +215,8 @@ proof fn differs_by_ends(side: Side, left: Int, right: Int, strip: Strip, a: Pla
 proof fn differences_cancel(
   sides: [Side],
   count: Int,
-  left: Int,
-  right: Int,
+  left: Fraction,
+  right: Fraction,
   strip: Strip,
   a: Place,
   b: Place,

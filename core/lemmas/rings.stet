@@ -27,31 +27,40 @@ proof fn distant_borders_add_nothing(
     == winding_of(borders, ring, middle_of(u, v))
 }
 
-// A ring winds around all of a clear rectangle as it does around its lower left corner.
+// A ring winds around all of a clear rectangle as it does around a place by its lower left corner.
 proof fn ring_fits(
   borders: [Border],
   ring: Int,
   sides: [Side],
-  left: Int,
-  right: Int,
+  left: Fraction,
+  right: Fraction,
   strip: Strip,
 ) {
-  require left < right and strip.bottom < strip.top
+  require left.whole + 2 <= right.whole and strip.bottom < strip.top
   require has_ring(borders, ring, sides) and is_closed(sides)
   require every border in borders { border.edge.side().is_clear_of(left, right, strip) }
   claim every side in sides { side.is_clear_of(left, right, strip) }
   claim every place: Place {
     if place.is_within(left, right, strip) {
-      winding(sides, place) == winding_of(borders, ring, middle_of(left, strip.bottom))
+      winding(sides, place) == winding_of(borders, ring, middle_of(left.whole + 1, strip.bottom))
     }
   } by {
-    winds_alike(sides, left, right, strip, place, middle_of(left, strip.bottom))
+    middle_is_apart(left, left.whole + 1)
+    middle_is_apart(right, left.whole + 1)
+    winds_alike(sides, left, right, strip, place, middle_of(left.whole + 1, strip.bottom))
   }
 }
 
-proof fn fits_by_corner(grid: Grid, site: Site, rules: Rules, left: Int, right: Int, strip: Strip) {
-  require left < right and strip.bottom < strip.top and grid.is_for(site, rules)
-  require is_open_ground(grid.borders, middle_of(left, strip.bottom))
+proof fn fits_by_corner(
+  grid: Grid,
+  site: Site,
+  rules: Rules,
+  left: Fraction,
+  right: Fraction,
+  strip: Strip,
+) {
+  require left.whole + 2 <= right.whole and strip.bottom < strip.top and grid.is_for(site, rules)
+  require is_open_ground(grid.borders, middle_of(left.whole + 1, strip.bottom))
   require every border in grid.borders { border.edge.side().is_clear_of(left, right, strip) }
   claim grid.frame.has_room(site, left, right, strip)
 

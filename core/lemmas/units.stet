@@ -52,7 +52,7 @@ proof fn units_fit(layout: Layout, site: Site, units: [Unit]) {
         layout.frame,
         site,
         row.strip,
-        run.start,
+        run.start.exact(),
         layout.run_rules.far_end(run),
         plot.left,
         plot.right,
@@ -99,7 +99,14 @@ proof fn pair_is_apart(layout: Layout, rules: Rules, a: Unit, b: Unit) {
 proof fn runs_are_apart(rules: RunRules, runs: [Run], i: Int, j: Int) {
   require rules.allows(runs) and 0 <= i < j < runs.size
   decreases j
-  claim rules.far_end(runs[i]) + rules.aisle <= runs[j].start
+  claim rules.leaves_aisle(runs[i], runs[j].start.exact())
 
-  if i + 1 < j { runs_are_apart(rules, runs, i, j - 1) }
+  if i + 1 < j {
+    runs_are_apart(rules, runs, i, j - 1)
+    order_chains(
+      rules.far_end(runs[i]).plus(rules.aisle),
+      runs[j - 1].start.exact(),
+      runs[j].start.exact(),
+    )
+  }
 }
