@@ -3,7 +3,7 @@
 
 part lemmas/clearance
 
-import ./marks { Fraction, Mark, beyond_both, earlier, scaling_keeps_sides }
+import ./marks { Fraction, Mark, beyond_both, earlier }
 import ./roots { ceil_length, floor_sqrt }
 import ./runs { Span }
 

@@ -1,6 +1,6 @@
 // Turns the site so that its rows are level, without rounding any of its corners.
 
-import ./edges { Side, Spot, Strip, roots_keep_order }
+import ./edges { Side, Spot, Strip }
 import ./marks { Fraction, Mark }
 import ./roots { ceil_length }
 import ./site { Point, Site, max_coordinate, max_length }
@@ -28,7 +28,6 @@ pub fn Frame.new(origin: Point, x: Int, y: Int) -> Frame {
   steps = 2 * max_length / max(step_x, step_y.abs())
   (dx, dy) = (step_x * steps, step_y * steps)
   proof stays_long(step_x, step_y, steps)
-  proof roots_keep_order(max_length, ceil_length(dx, dy))
   Frame { origin, dx, dy, scale: ceil_length(dx, dy) }
 }
 

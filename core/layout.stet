@@ -5,7 +5,7 @@ part lemmas/units
 import ./edges { Strip }
 import ./frame { Frame, Position, part_has_room }
 import ./grid { Grid, Row, fits_the_site, follows }
-import ./marks { Fraction, Mark, order_chains }
+import ./marks { Fraction, Mark }
 import ./runs { Run, RunRules }
 import ./site { Point, Rules, Site }
 
@@ -82,19 +82,14 @@ pub fn Layout.units(self) -> List<Unit> {
   var units = List<Unit>()
   for row_index, row in @rows {
     invariant units.size == @rows[..row_index].sum(done => done.runs.sum(run => run.size))
-    invariant is_numbered(units) and ends_at(units, row_index + 1, 0)
-    invariant @has_listed(units, row_index + 1, 1, 0)
-    invariant every unit in units { @places(unit) }
 
     spec earlier = units.size
     var number = 0
     for run_index, run in row.runs {
       invariant number == row.runs[..run_index].sum(done => done.size)
       invariant units.size == earlier + number
-      invariant every unit in units { @places(unit) }
 
       for place in 0..run.size {
-        invariant number == row.runs[..run_index].sum(done => done.size) + place
         invariant is_numbered(units) and ends_at(units, row_index + 1, number)
         invariant has_numbered_runs(units)
           and follows_on(units, row_index + 1, run_index + 1, place)

@@ -126,6 +126,12 @@ fn best_slide(grid: Grid, slides: Int) -> Layout? {
     if layout.unit_count > (best?.unit_count else 0) { best = layout }
   }
 
+  // Without this step, the last claim needs the longer search.
+  prove every offset in offsets {
+    direction_of(layout_at(grid, offset)) == grid.frame
+      and slide_of(layout_at(grid, offset)) == offset
+  }
+
   best
 }
 

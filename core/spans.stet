@@ -171,15 +171,7 @@ spec fn crossings_before(u: Int, blocks: [Block], ring: Int) -> Int {
   })
 }
 
-proof fn starts_are_ordered(blocks: [Block]) {
-  claim is_strict_weak_order(blocks, starts_before)
-
-  prove every a: Block, b: Block, c: Block {
-    if starts_before(a, c) { starts_before(a, b) or starts_before(b, c) }
-  } by {
-    order_chains(c.span.start.exact(), b.span.start.exact(), a.span.start.exact())
-  }
-}
+proof fn starts_are_ordered(blocks: [Block]) { claim is_strict_weak_order(blocks, starts_before) }
 
 proof fn splits_at(blocks: [Block], at: Int, u: Int, ring: Int) {
   require 0 <= at <= blocks.size

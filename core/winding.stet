@@ -3,9 +3,7 @@
 part lemmas/crossings
 
 import ./edges { Probe, Side, Strip, part_is_clear }
-import ./marks {
-  Fraction, beyond_both, middle_is_apart, order_is_by_value, ratios_chain, scaling_keeps_sides,
-}
+import ./marks { Fraction, beyond_both, middle_is_apart, order_is_by_value, ratios_chain }
 import ./runs { Span }
 
 // Any point with fractional coordinates: it's (u, v) divided by the scale.

@@ -7,7 +7,7 @@ proof fn products_keep_order(a: Int, b: Int, larger_a: Int, larger_b: Int) {
   claim a * b <= larger_a * larger_b
 }
 
-pub proof fn roots_keep_order(a: Int, b: Int) {
+proof fn roots_keep_order(a: Int, b: Int) {
   require b >= 0 and a * a <= b * b
   claim a <= b
 }

@@ -22,6 +22,11 @@ spec fn level_with(side: Side, place: Place) -> Probe {
   if to_v > 0 { point_on(side, to_v, -from_v) } else { point_on(side, -to_v, from_v) }
 }
 
+proof fn scaling_keeps_sides(a: Int, b: Int, factor: Int) {
+  require factor > 0
+  claim (a < b) == (a * factor < b * factor)
+}
+
 // The side passes on the left just if the point that's level with the place is on its left.
 proof fn passes_where_level(side: Side, place: Place, strip: Strip) {
   spec point = level_with(side, place)
@@ -54,9 +59,6 @@ proof fn compare_through(point: Probe, place: Place, third: Fraction) {
   claim if third.is_right_of(place.u, place.scale) and is_right(point, third) {
     place.u * point.scale() < point.u * place.scale
   }
-
-  ratios_chain(point.u, point.scale(), third.numerator(), third.parts, place.u, place.scale)
-  ratios_chain(place.u, place.scale, third.numerator(), third.parts, point.u, point.scale())
 }
 
 proof fn stays_out(side: Side, left: Fraction, right: Fraction, strip: Strip, point: Probe) {
@@ -84,9 +86,7 @@ proof fn cannot_jump(
     // This fraction, u / scale, is between the two.
     (u, scale) = (left.numerator() + right.numerator(), left.parts + right.parts)
     order_is_by_value(right, left)
-    prove left.is_left_of(u, scale) and right.is_right_of(u, scale)
     ratios_chain(a.u, a.scale(), left.numerator(), left.parts, u, scale)
-    ratios_chain(u, scale, right.numerator(), right.parts, b.u, b.scale())
     share_a = scale * b.u - u * b.scale()
     share_b = u * a.scale() - scale * a.u
     middle = blend(side, strip, a, b, share_a, share_b)
@@ -94,7 +94,6 @@ proof fn cannot_jump(
     // The shares were chosen to put that point at the fraction.
     prove scale * middle.u == u * middle.scale()
     ratios_chain(left.numerator(), left.parts, u, scale, middle.u, middle.scale())
-    ratios_chain(middle.u, middle.scale(), u, scale, right.numerator(), right.parts)
     stays_out(side, left, right, strip, middle)
   }
 }

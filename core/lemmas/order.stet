@@ -2,39 +2,20 @@
 
 part of marks
 
-pub proof fn scaling_keeps_sides(a: Int, b: Int, factor: Int) {
-  require factor > 0
-  claim (a < b) == (a * factor < b * factor)
-}
-
 // If a/x <= b/y <= c/z then a/x <= c/z, and it's less if either step is.
 pub proof fn ratios_chain(a: Int, x: Int, b: Int, y: Int, c: Int, z: Int) {
   require x > 0 and y > 0 and z > 0
   claim if a * y <= b * x and b * z <= c * y {
     a * z <= c * x and if a * y < b * x or b * z < c * y { a * z < c * x }
   }
-
-  scaling_keeps_sides(a * y, b * x, z)
-  scaling_keeps_sides(b * x, a * y, z)
-  scaling_keeps_sides(b * z, c * y, x)
-  scaling_keeps_sides(c * y, b * z, x)
-  scaling_keeps_sides(a * z, c * x, y)
-  scaling_keeps_sides(c * x, a * z, y)
 }
 
 pub proof fn order_chains(a: Fraction, b: Fraction, c: Fraction) {
   claim if a.is_at_most(b) and b.is_at_most(c) { a.is_at_most(c) }
-
-  ratios_chain(a.part, a.parts, b.part, b.parts, c.part, c.parts)
 }
 
 pub proof fn order_is_by_value(a: Fraction, b: Fraction) {
   claim a.is_at_most(b) == (a.numerator() * b.parts <= b.numerator() * a.parts)
-
-  scaling_keeps_sides(a.part, a.parts, b.parts)
-  scaling_keeps_sides(b.part, b.parts, a.parts)
-  scaling_keeps_sides(a.whole, b.whole + 1, a.parts * b.parts)
-  scaling_keeps_sides(b.whole, a.whole + 1, a.parts * b.parts)
 }
 
 // What's beyond one of two fractions, on the side away from the other, is beyond both.
@@ -43,19 +24,10 @@ pub proof fn beyond_both(a: Fraction, b: Fraction, u: Int, scale: Int) {
     (if b.is_left_of(u, scale) { a.is_left_of(u, scale) })
       and if a.is_right_of(u, scale) { b.is_right_of(u, scale) }
   }
-
-  if scale > 0 {
-    order_is_by_value(a, b)
-    ratios_chain(a.numerator(), a.parts, b.numerator(), b.parts, u, scale)
-    ratios_chain(u, scale, a.numerator(), a.parts, b.numerator(), b.parts)
-  }
 }
 
 // A fraction is on the same side of u + 1/2 as its whole part is of u.
 pub proof fn middle_is_apart(a: Fraction, u: Int) {
   claim if a.whole < u { a.is_left_of(2 * u + 1, 2) }
   claim if a.whole > u { a.is_right_of(2 * u + 1, 2) }
-
-  scaling_keeps_sides(u, a.whole + 1, a.parts)
-  scaling_keeps_sides(a.whole, u + 1, a.parts)
 }

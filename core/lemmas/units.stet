@@ -101,12 +101,5 @@ proof fn runs_are_apart(rules: RunRules, runs: [Run], i: Int, j: Int) {
   decreases j
   claim rules.leaves_aisle(runs[i], runs[j].start.exact())
 
-  if i + 1 < j {
-    runs_are_apart(rules, runs, i, j - 1)
-    order_chains(
-      rules.far_end(runs[i]).plus(rules.aisle),
-      runs[j - 1].start.exact(),
-      runs[j].start.exact(),
-    )
-  }
+  if i + 1 < j { runs_are_apart(rules, runs, i, j - 1) }
 }
