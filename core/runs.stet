@@ -146,7 +146,7 @@ fn RunRules.room_with_aisles(self, count: Int) -> Int {
 // The most units, up to `quota`, that fit in `room` with their aisles and with no short run.
 fn RunRules.capacity(self, room: Int, quota: Int) -> Int {
   require quota >= 0
-  claim @can_share(result)
+  claim result <= quota and @can_share(result)
   claim result == 0 or @extent(result) <= room + @aisle
 
   @without_short_runs(min(quota, @units_in(room)))
