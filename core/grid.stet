@@ -247,7 +247,7 @@ spec fn is_extent(strip: Strip, frame: Frame, site: Site) -> Bool {
 }
 
 // How far a row whose bottom is at this height has slid, from a whole number of rows up the site.
-spec fn Grid.offset_of(self, bottom: Int) -> Int { (bottom - @extent.bottom).floor_mod(@pitch) }
+pub spec fn Grid.offset_of(self, bottom: Int) -> Int { (bottom - @extent.bottom).floor_mod(@pitch) }
 
 spec fn Grid.can_rest_at(self, bottom: Int, offsets: [Int]) -> Bool {
   offsets.has(@offset_of(bottom))

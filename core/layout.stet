@@ -30,6 +30,7 @@ pub type Layout {
 
 pub fn layout_at(grid: Grid, offset: Int) -> Layout {
   claim suits(result, grid) and direction_of(result) == grid.frame and slide_of(result) == offset
+  claim has_slid(result, grid)
 
   rows = grid.rows_at(offset)
   prove every site: Site, rules: Rules {
@@ -121,6 +122,11 @@ fn Layout.corners(self, strip: Strip, start: Mark) -> [Position; 4] {
 // The candidate that the layout was made from.
 pub spec fn direction_of(layout: Layout) -> Frame { layout.frame }
 pub spec fn slide_of(layout: Layout) -> Int { layout.slid_by }
+
+// The rows are where the layout's offset says that they are.
+pub spec fn has_slid(layout: Layout, grid: Grid) -> Bool {
+  every row in layout.rows { grid.offset_of(row.strip.bottom) == layout.slid_by }
+}
 
 // The layout is right for the site and the rules that the grid was made for.
 pub spec fn suits(layout: Layout, grid: Grid) -> Bool {
