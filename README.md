@@ -58,9 +58,12 @@ Coordinates and lengths are whole numbers in one unit of your choice, such as mi
 | `Search.longest_sides` | Takes directions from only this many sides | All |
 
 A `Search` is `plan`'s optional third argument. `plan` fails with a `Problem`, which prints as a
-sentence, if a ring has too few corners or crosses itself, or if a number is out of range. To keep
-the arithmetic exact, no length and no distance along x or y from the outline's first corner may be
-over 10^8 (100 km in millimeters), and coordinates stay within ±10^12.
+sentence, if a ring has too few corners, if two of its sides cut through each other, or if a number
+is out of range. To keep the arithmetic exact, no length and no distance along x or y from the
+outline's first corner may be over 10^8 (100 km in millimeters), and coordinates stay within ±10^12.
+
+A ring that crosses itself exactly at a corner isn't refused. Give each hole as an obstacle: if you
+draw it as a loop of the outline that goes round the same way, it counts as ground and is filled.
 
 ## What you get
 The best layout in each of the best directions, with the most units first. The list is empty if no
@@ -69,7 +72,10 @@ Each `Unit` has its `row`, its `run` and `number` in that row, all from 1, and f
 
 A field a kilometer across with 130,000 panels takes about 0.3 s with 50 sides and 50 obstacles, and
 6 s with 1,000 sides, or 0.1 s if only the longest 10 are used. The time grows with directions ×
-offsets × (sides + rows + runs), and the memory with the rows and runs.
+offsets × (sides + rows + runs), where a side counts once for each row that it comes near. The memory
+grows with that sum, and with the offsets. Two things cost more:
+- A break in a row that's narrower than an aisle adds a step for each unit that would fit in an aisle.
+- Checking a ring grows with the square of its corners: 0.1 s for 10,000, and 12 s for 100,000.
 
 ## What's proved
 These hold for every layout that `plan` returns, and for the units that its `units()` lists:
@@ -95,7 +101,7 @@ These hold of the search:
   number that's out of range. It refuses nothing else.
 
 ### Where the proofs stop
-- The distances are proved of each unit's exact rectangle, in whole numbers, on a site that's turned
+- The distances are proved of each unit's exact rectangle, in fractions, on a site that's turned
   to make the rows level. That turn is proved to keep shapes, and never to shrink a size or a
   clearance. Each float corner is proved to be within about 0.001 of its rectangle's corner, in your
   coordinates, wherever those are within ±10^12.
@@ -106,7 +112,8 @@ These hold of the search:
 
 ## What's only tested
 - That no free ground is missed, and that each row holds as many units as it could.
-- That sizes and clearances grow by no more than one part in 10^8.
+- That runs are packed toward the start of their row, with the full ones first.
+- That sizes grow by no more than one part in 10^8, and that clearances hardly grow.
 - That parallel sides count as one direction, that directions are tried from the longest side down,
   and that `longest_sides` uses no others.
 - `angle()`, `offset()`, `row_count()`, that no row number is skipped, the defaults, and which
@@ -114,4 +121,5 @@ These hold of the search:
 
 The tests measure the layouts of random sites with separate geometry, and compare each direction's
 count with brute force. On sites made of boxes, a model gives the exact directions, offsets and counts.
+Another gives the exact counts between slanted sides.
 Overflow and indexes are checked at run time, and tested at the ends of the ranges.
