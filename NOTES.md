@@ -1,19 +1,5 @@
 # Notes
 
-## Open questions about the spec
-- **Does an obstacle count as an aisle?** Here a run ends at an obstacle, and the next run starts at
-  least an aisle's width later, with the obstacle counted in that width. So a thin post never joins
-  two full runs, but the break at a wide obstacle needn't be one that a person can walk through: two
-  full runs may stand hard against the two faces of a wall. The alternative is to leave a clear aisle
-  beside the obstacle, which holds fewer units.
-- **Must aisles line up from row to row?** The spec asks for the aisles that hold the most, so each
-  row chooses its own, and an aisle needn't lead through the next row. The alternative is straight
-  aisles across the site, which hold fewer units.
-- **Should a ring that crosses itself exactly at a corner be refused?** Here it's accepted, though
-  any other crossing is refused. So the bow tie (0, 0), (50, 50), (100, 100), (100, 0), (0, 100)
-  covers only its two triangles, and a hole that's drawn as a loop of the outline, going round the
-  same way, is filled with units. Refusing these would also refuse a figure of eight that's meant.
-
 ## Rules that must always hold
 1. Every unit lies wholly inside the outline, and never on an obstacle.
 2. Every unit keeps its clearance from each obstacle, and the setback from the outline.
@@ -22,6 +8,9 @@
 5. No run goes on past my limit without an aisle.
 6. The first layout holds the most units of all the candidates tried.
 7. Every unit has a row and a number of its own, in the order that I'd walk past them.
+8. When I ask for aisles, any two neighboring runs in a row have a full aisle between them with no
+   obstacle in it.
+9. No row gives up a unit that it could hold with its aisles clear.
 
 ## Other rules
 - Clearance is the true distance, so it's round at corners. A unit may be exactly that far away, and
@@ -32,8 +21,13 @@
 - An even step's offset may be rounded down by up to 10^-8 of the unit of length.
 - Rows are evenly spaced across the whole site. A row that holds nothing gets no number.
 - Runs are packed toward the start of their row, with the full ones first. The last runs give up
-  units where that saves a run from being too short.
-- An aisle that's narrower than the gap between units is widened to that gap.
+  units where that saves a run from being too short. A unit stays in the earlier run where moving it
+  gains nothing.
+- An aisle is one rectangle, as deep as its row, that no obstacle enters or covers, though one may
+  touch it. It may lie in a clearance, in the setback or outside the outline. A row's ends need none.
+- Each row chooses its own aisles, so they needn't line up from row to row.
+- An aisle that's narrower than the gap between units is widened to that gap, and all of that width
+  is clear.
 - Among layouts that tie, the direction from the longer side wins, then along before square to it,
   and then the smaller offset.
 - An angle is in degrees from the x axis toward the y axis, more than -90 and at most 90. Facing that
