@@ -39,6 +39,9 @@ pub fn fill_row(spans: [Span], rules: RunRules) -> List<Run> {
   runs
 }
 
+// How many units `fill_row` would place.
+pub fn row_capacity(spans: [Span], rules: RunRules) -> Int { best_quotas(spans, rules).sum() }
+
 // One way to fill the spans so far. It puts `count` units in the latest span, after the choice at
 // index `previous`, and lets the next run begin at `next_start`.
 type Choice { previous: Size, count: Int, total: Int, next_start: Mark }

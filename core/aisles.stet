@@ -1,0 +1,78 @@
+// Fills a row so that no obstacle stands in its aisles.
+//
+// The obstacles cut a row into bays. A bay is all the ground from one obstacle to the next, with
+// their clearances and whatever is outside the outline, so it holds any number of spans. An aisle
+// has to lie within one bay. So all that a bay passes on to the later ones is whether the last run
+// is still owed its aisle.
+
+import ./marks { Mark, earlier, later }
+import ./runs { Run, RunRules, Span, fill_row, row_capacity }
+
+// Places as many units as the row can hold with its aisles clear. The spans and the bays have to be
+// in order.
+pub fn fill_bays(spans: [Span], bays: [Span], rules: RunRules) -> List<Run> {
+  costs = costs_of_owing(spans, bays, rules)
+  var runs = List<Run>()
+
+  // This is none while an aisle is owed.
+  var next_start = bays.first()?.start
+  for index, bay in bays {
+    if next_start is none and runs.last() is some(last) { next_start = aisle_end(last, bay, rules) }
+    start = next_start else continue
+    var room = Span { start: later(bay.start, start), end: bay.end }
+
+    // In a tie, the units stay in this bay.
+    if costs[index] > 0
+        and count_before_aisle(spans, room, rules) > count_in(spans, room, rules) - costs[index] {
+      room.end = bay.end.plus(-rules.aisle)
+    }
+
+    added = fill_row(cut_to(spans, room), rules)
+    if added.last() is some(last) { next_start = aisle_end(last, bay, rules) }
+    runs.append(added)
+  }
+
+  runs
+}
+
+// Where the bay's first aisle after this run ends, if it has room for one.
+fn aisle_end(run: Run, bay: Span, rules: RunRules) -> Mark? {
+  end = later(bay.start, rules.end_of(run)).plus(rules.aisle)
+  if bay.end.is_before(end) { none } else { end }
+}
+
+// For each bay, how many units the later ones lose if an aisle is still owed at its end.
+fn costs_of_owing(spans: [Span], bays: [Span], rules: RunRules) -> List<Int> {
+  var costs = List.filled(bays.size, 0)
+  for index in reverse 1..bays.size {
+    (bay, cost) = (bays[index], costs[index])
+    after_aisle = Span { ..bay, start: bay.start.plus(rules.aisle) }
+    costs[index - 1] = worth(spans, bay, cost, rules) - worth(spans, after_aisle, cost, rules)
+  }
+
+  costs
+}
+
+// The most that the rest of a bay adds to its row, when it either ends in an aisle or pays the cost
+// of owing one.
+fn worth(spans: [Span], room: Span, cost: Int, rules: RunRules) -> Int {
+  // The bay was too narrow for the aisle at its start, so that's still owed.
+  if room.end.is_before(room.start) { return -cost }
+  max(count_before_aisle(spans, room, rules), count_in(spans, room, rules) - cost)
+}
+
+fn count_before_aisle(spans: [Span], room: Span, rules: RunRules) -> Int {
+  count_in(spans, Span { ..room, end: room.end.plus(-rules.aisle) }, rules)
+}
+
+fn count_in(spans: [Span], room: Span, rules: RunRules) -> Int {
+  row_capacity(cut_to(spans, room), rules)
+}
+
+// The parts of the spans that are within the room.
+fn cut_to(spans: [Span], room: Span) -> List<Span> {
+  rest = spans[spans.partition_point(span => not room.start.is_before(span.end))..]
+  rest[..rest.partition_point(span => span.start.is_before(room.end))].map(span => {
+    Span { start: later(span.start, room.start), end: earlier(span.end, room.end) }
+  })
+}

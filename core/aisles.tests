@@ -1,0 +1,167 @@
+import random { Rng }
+import ./marks { counted_in }
+
+// A row on whole numbers, for the model. A wall with no thickness is a fence.
+data Stretch { start: Int, end: Int }
+data Ground { spans: List<Stretch>, walls: List<Stretch>, end: Int }
+data Line { start: Int, size: Int }
+
+// Spans of up to this length. The breaks between them have up to two walls, or are just notches.
+fn random_ground(edit rng: Rng, span_count: Int, longest: Int) -> Ground {
+  var spans = List<Stretch>(), walls = List<Stretch>(), at = 0
+  for _ in 0..span_count {
+    end = at + 1 + rng.below(longest)
+    spans.push(Stretch { start: at, end })
+    at = end + rng.below(2) * rng.below(8)
+    for _ in 0..rng.below(3) {
+      thickness = rng.below(2) * rng.below(8)
+      walls.push(Stretch { start: at, end: at + thickness })
+      at += thickness + rng.below(2) * rng.below(8)
+    }
+  }
+
+  Ground { spans, walls, end: at }
+}
+
+fn random_rules(edit rng: Rng, parts: Int) -> RunRules {
+  (gap, min_run) = (rng.below(2), 1 + rng.below(3))
+  RunRules {
+    length: (1 + rng.below(4)) * parts,
+    gap: gap * parts,
+    aisle: (1 + rng.below(12)) * parts,
+    min_run,
+    max_run: min_run + rng.below(6),
+  }
+}
+
+fn Stretch.marked(self, parts: Int) -> Span {
+  Span { start: Mark.of(@start, parts), end: Mark.of(@end, parts) }
+}
+
+// Fills a row that's measured in this many parts. The rules' lengths have to be multiples of that.
+fn Ground.filled(self, rules: RunRules, parts: Int = 1) -> List<Line> {
+  bays = List.filled_by(@walls.size + 1, at => {
+    Stretch { start: @walls.get(at - 1)?.end else 0, end: @walls.get(at)?.start else @end }
+  })
+
+  (length, gap, aisle) = (rules.length / parts, rules.gap / parts, rules.aisle / parts)
+  runs = fill_bays(
+    @spans.map(span => span.marked(parts)),
+    bays.map(bay => bay.marked(parts)),
+    RunRules { ..rules, length, gap, aisle },
+  )
+
+  runs.map(run => Line { start: counted_in(parts, run.start), size: run.size })
+}
+
+// Slides an aisle along from a run's end until no wall is in it, and returns where it ends.
+fn Ground.next_start(self, run_end: Int, rules: RunRules) -> Int {
+  var at = run_end
+  while @walls.any(wall => at < wall.end and wall.start < at + rules.aisle) { at += 1 }
+  at + rules.aisle
+}
+
+// The model tries every size of run at every position, from the far end of the row backward.
+fn Ground.most_units(self, rules: RunRules) -> Int {
+  var most_from = List.filled(@end + rules.aisle + 1, 0)
+  for start in reverse 0..@end {
+    most_from[start] = most_from[start + 1]
+    for size in rules.min_run..=rules.max_run {
+      end = start + size * rules.length + (size - 1) * rules.gap
+      if @spans.any(span => span.start <= start and end <= span.end) {
+        most_from[start] = max(most_from[start], size + most_from[@next_start(end, rules)])
+      }
+    }
+  }
+
+  most_from[0]
+}
+
+// Gives the runs these sizes, each as early in its span as a clear aisle lets it be. Returns none
+// if that breaks a rule.
+fn Ground.resized(self, runs: [Line], sizes: [Int], rules: RunRules) -> List<Line>? {
+  var packed = List<Line>(), earliest = 0
+  for index, size in sizes {
+    if size == 0 { continue }
+    span = try @spans.last_where(span => span.start <= runs[index].start)
+    start = max(span.start, earliest)
+    end = start + size * rules.length + (size - 1) * rules.gap
+    if not (rules.min_run <= size <= rules.max_run and end <= span.end) { return none }
+    packed.push(Line { start, size })
+    earliest = @next_start(end, rules)
+  }
+
+  packed
+}
+
+test "a row holds as many units as any other way of filling it with clear aisles" (seed: u64) {
+  var rng = random.new(seed)
+  parts = each(1, 3)
+  ground = random_ground(edit rng, each(0..8), 25 * parts)
+  rules = random_rules(edit rng, parts)
+  expect ground.filled(rules, parts).sum(run => run.size) == ground.most_units(rules)
+}
+
+test "each run starts after the first clear aisle, and couldn't take a later run's unit" (
+  seed: u64,
+) {
+  var rng = random.new(seed)
+  parts = each(1, 3)
+  ground = random_ground(edit rng, each(0..8), 25 * parts)
+  rules = random_rules(edit rng, parts)
+  runs = ground.filled(rules, parts)
+  expect ground.resized(runs, runs.map(run => run.size), rules) == runs
+
+  for giver in 0..runs.size {
+    for taker in 0..giver {
+      for count in 1..=runs[giver].size {
+        var moved = runs.map(run => run.size)
+        moved[taker] += count
+        moved[giver] -= count
+        expect ground.resized(runs, moved, rules) is none
+      }
+    }
+  }
+}
+
+// The runs in a row from 0 to `end`, with a fence at each of these places.
+fn fenced(fences: [Int], end: Int, rules: RunRules) -> List<(Int, Int)> {
+  spans = List.filled_by(fences.size + 1, at => {
+    Stretch { start: fences.get(at - 1) else 0, end: fences.get(at) else end }
+  })
+
+  ground = Ground { spans, walls: fences.map(at => Stretch { start: at, end: at }), end }
+  ground.filled(rules).map(run => (run.start, run.size))
+}
+
+const crates = RunRules { length: 10, gap: 0, aisle: 25, min_run: 1, max_run: 9 }
+
+test "a unit only moves past a fence if the whole row gains by it" {
+  // With one unit fewer in the first bay, both aisles come before their fences.
+  rules = RunRules { ..crates, max_run: 4 }
+  expect fenced([60, 125], 210, rules) == [(0, 3), (60, 4), (125, 4), (190, 2)]
+  expect fenced([60, 125], 200, rules) == [(0, 4), (85, 4), (150, 4)]
+}
+
+test "a narrow bay is left empty if its aisle would cost more than it holds" {
+  expect fenced([115, 125], 215, crates) == [(0, 9), (125, 9)]
+  expect fenced([115, 125], 240, crates) == [(0, 9), (115, 1), (150, 9)]
+}
+
+fn mirrored(stretches: [Stretch], end: Int) -> List<Stretch> {
+  stretches.reversed()
+    .map(stretch => Stretch { start: end - stretch.end, end: end - stretch.start })
+}
+
+// A row whose time grew with the square of its units would run into the test's time limit.
+test "a walled row with thousands of units to an aisle holds as many from either end" (seed: u64) {
+  var rng = random.new(seed)
+  (length, gap, min_run) = (1 + rng.below(2), rng.below(2), 1 + rng.below(each(3, 5000)))
+  max_run = min_run + 1 + rng.below(10_000)
+  rules = RunRules { length, gap, aisle: 5000 + rng.below(5000), min_run, max_run }
+
+  ground = random_ground(edit rng, 12, 20_000)
+  end = ground.end
+  turned = Ground { spans: mirrored(ground.spans, end), walls: mirrored(ground.walls, end), end }
+  expect ground.filled(rules).sum(run => run.size) == turned.filled(rules).sum(run => run.size)
+}
