@@ -32,6 +32,8 @@ pub fn Edge.new(from: Spot, to: Spot, clearance: Size) -> Edge {
   Edge { from, to, clearance, normal }
 }
 
+pub fn Edge.without_clearance(self) -> Edge { Edge { ..self, clearance: 0 } }
+
 // The heights between which the edge and its clearance lie.
 pub fn Edge.lowest(self) -> Int { min(@from.v, @to.v) - @clearance }
 pub fn Edge.highest(self) -> Int { max(@from.v, @to.v) + @clearance }

@@ -1,4 +1,4 @@
-// Finds the stretches of a row that are inside the outline and clear of every edge.
+// Finds the stretches of a row that are free for units, and those that are free for aisles.
 
 import ./edges { Edge, Spot, Strip }
 import ./marks { Mark, later, order_chains }
@@ -9,6 +9,8 @@ import ./winding { Place, middle_of, passes, passes_in_span }
 const outline_ring = 0
 
 pub data Border { edge: Edge, ring: Int }
+
+pub fn Border.is_obstacle(self) -> Bool { @ring != outline_ring }
 
 // The sides of a ring with these corners. One corner makes a post, and two make a fence.
 pub fn borders_of(corners: [Spot], clearance: Size, ring: Int) -> List<Border> {
@@ -85,6 +87,23 @@ pub fn free_spans(borders: [Border], strip: Strip) -> List<Span> {
   }
 
   spans
+}
+
+// Returns the bays in order, as far as they lie between `left` and `right`. A bay is a stretch that
+// no obstacle enters or covers, so it's what would be free if the obstacles had no clearance, and
+// the outline went round the whole row.
+pub fn bays_between(left: Int, right: Int, borders: [Border], strip: Strip) -> List<Span> {
+  proved require strip.bottom < strip.top
+
+  corners = [(left, strip.bottom), (right, strip.bottom), (right, strip.top), (left, strip.top)]
+  var bare = borders_of(corners.map(((u, v)) => Spot { u, v }), 0, outline_ring)
+  for border in borders {
+    if border.is_obstacle() {
+      bare.push(Border { ..border, edge: border.edge.without_clearance() })
+    }
+  }
+
+  free_spans(bare, strip)
 }
 
 fn blocks_in_order(borders: [Border], strip: Strip) -> List<Block> {
