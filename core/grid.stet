@@ -2,12 +2,13 @@
 
 part lemmas/rings
 
+import ./aisles { fill_bays }
 import ./edges { Edge, Side, Strip, clear_when_distant, part_is_clear }
 import ./frame { Frame }
 import ./marks { Fraction, middle_is_apart }
-import ./runs { Run, RunRules, fill_row }
+import ./runs { Run, RunRules, Span, fill_row }
 import ./site { Point, Rules, Site }
-import ./spans { Border, borders_of, free_spans, is_open_ground, winding_of }
+import ./spans { Border, bays_between, borders_of, free_spans, is_open_ground, winding_of }
 import ./winding { Place, is_closed, lies_outside, middle_of, winding, winds_alike }
 
 pub data Row { strip: Strip, runs: List<Run> }
@@ -16,6 +17,8 @@ pub data Row { strip: Strip, runs: List<Run> }
 pub type Grid {
   pub readonly frame: Frame,
   pub readonly run_rules: RunRules,
+  // Without aisles, runs only keep the gap between them, and an obstacle may stand in that.
+  has_aisles: Bool,
   pub readonly depth: Int,
   // The distance from the bottom of one row to the bottom of the next.
   pub readonly pitch: Int,
@@ -38,7 +41,8 @@ pub fn Grid.new(site: Site, rules: Rules, frame: Frame) -> Grid {
   depth = frame.scaled(rules.depth)
   pitch = frame.scaled(rules.depth + rules.row_gap)
   nearby = borders_by_row(borders, extent, depth, pitch)
-  Grid { frame, run_rules: run_rules_in(frame, rules), depth, pitch, extent, borders, nearby }
+  (run_rules, has_aisles) = (run_rules_in(frame, rules), rules.aisles is not none)
+  Grid { frame, run_rules, has_aisles, depth, pitch, extent, borders, nearby }
 }
 
 // The rows that hold any units, when the lowest is slid up by `offset`.
@@ -92,7 +96,7 @@ fn Grid.row_in(self, strip: Strip, nearby: [Border]) -> Row {
   claim result.strip == strip and @allows(result)
 
   spans = free_spans(nearby, strip)
-  runs = fill_row(spans, @run_rules)
+  runs = @runs_in(spans, strip, nearby)
   prove every run in runs {
     every border in @borders {
       border.edge.side().is_clear_of(run.start.exact(), @run_rules.far_end(run), strip)
@@ -112,6 +116,18 @@ fn Grid.row_in(self, strip: Strip, nearby: [Border]) -> Row {
   }
 
   Row { strip, runs }
+}
+
+fn Grid.runs_in(self, spans: [Span], strip: Strip, nearby: [Border]) -> List<Run> {
+  proved require strip.bottom < strip.top
+
+  // An obstacle can only be in an aisle's way if it's between two spans.
+  if not @has_aisles or spans.size < 2 or not nearby.any(border => border.is_obstacle()) {
+    return fill_row(spans, @run_rules)
+  }
+
+  bays = bays_between(spans[0].start.whole, spans[spans.size - 1].end.whole + 1, nearby, strip)
+  fill_bays(spans, bays, @run_rules)
 }
 
 // The offsets to try, from the smallest up. Even steps would almost always miss an exact fit, so

@@ -1,6 +1,6 @@
 // Measures a layout's units against each rule in NOTES.md.
 import rowfit { Layout, Rules, Site, Unit }
-import ./tape { Rectangle, distance, is_allowed, shapes_of, turned }
+import ./tape { Rectangle, Shape, distance, has_clear_part, is_allowed, shapes_of, turned }
 
 // `slack` is how far a measurement may be out, since the package rounds sizes up and this uses
 // floats.
@@ -29,12 +29,12 @@ pub fn audit(site: Site, rules: Rules, layout: Layout, slack: F64) {
       expect steps.round() >= 1.0 and (steps - steps.round()).abs() * pitch <= slack
     }
 
-    audit_row(row, rules, layout, slack)
+    audit_row(row, shapes, rules, layout, slack)
     row_below = first
   }
 }
 
-fn audit_row(row: [Unit], rules: Rules, layout: Layout, slack: F64) {
+fn audit_row(row: [Unit], shapes: [Shape], rules: Rules, layout: Layout, slack: F64) {
   expect row[0].number == 1 and row[0].run == 1
   for index in 1..row.size {
     (previous, unit) = (row[index - 1], row[index])
@@ -46,6 +46,10 @@ fn audit_row(row: [Unit], rules: Rules, layout: Layout, slack: F64) {
     } else {
       expect unit.run == previous.run + 1
       expect space + slack >= F64(max(rules.gap, rules.aisles?.width else 0))
+      if rules.aisles is some(aisles) {
+        between = Rectangle { ..left, left: left.right, right: right.left }
+        expect has_clear_part(between, F64(max(rules.gap, aisles.width)), shapes, slack)
+      }
     }
   }
 

@@ -3,7 +3,7 @@ import random { Rng }
 import rowfit { Aisles, Layout, Obstacle, Point, Rules, Search, Site, plan }
 import ./audit { audit }
 import ./shapes { box, laps }
-import ./tape { Rectangle, Shape, is_allowed, shapes_of }
+import ./tape { Rectangle, Shape, is_allowed, is_clear, shapes_of }
 
 // A jagged ring around a middle point. Corners snap to multiples of `snap`, so that on a coarse
 // grid many sides are level, or touch, or lie along each other.
@@ -86,16 +86,23 @@ test "every layout keeps every rule, on small sites and on the largest" (seed: u
 fn most_in_row(shapes: [Shape], rules: Rules, bottom: F64) -> Int {
   (first, positions) = (-70, 140)
   aisle = max(rules.gap, rules.aisles?.width else 0)
+  top = bottom + F64(rules.depth)
   var most_from = List.filled(2 * positions, 0)
+
+  // The most that can follow a run that ends here.
+  var most_after = copy most_from
   for start in reverse 0..positions {
     most_from[start] = most_from[start + 1]
     for size in rules.min_run..=(rules.aisles?.max_run else positions) {
       end = start + size * rules.length + (size - 1) * rules.gap
-      top = bottom + F64(rules.depth)
       area = Rectangle { left: F64(first + start), bottom, right: F64(first + end), top }
       if not is_allowed(area.grown(1e-5), shapes) { break }
-      most_from[start] = max(most_from[start], size + most_from[end + aisle])
+      most_from[start] = max(most_from[start], size + most_after[end])
     }
+
+    path = Rectangle { left: F64(first + start), bottom, right: F64(first + start + aisle), top }
+    is_blocked = rules.aisles is not none and not is_clear(path.grown(1e-5), shapes)
+    most_after[start] = if is_blocked { most_after[start + 1] } else { most_from[start + aisle] }
   }
 
   most_from[0]

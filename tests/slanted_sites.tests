@@ -4,7 +4,7 @@ import random { Rng }
 import rowfit { Aisles, Obstacle, Point, Rules, Search, Site, plan }
 import ./audit { audit }
 import ./shapes { points }
-import ./tape { Rectangle, is_allowed, shapes_of }
+import ./tape { Rectangle, is_allowed, is_clear, shapes_of }
 
 const widest = 30
 
@@ -43,18 +43,29 @@ fn most_in_row(site: Site, rules: Rules, rise: Int, bottom: Int) -> Int {
   shapes = shapes_of(site, 0.0)
   aisle = max(rules.gap, rules.aisles?.width else 0) * rise
   var most_from = List.filled(widest * rise + aisle + 1, 0)
+
+  // The most that can follow a run that ends here.
+  var most_after = copy most_from
   for start in reverse 0..widest * rise {
     most_from[start] = most_from[start + 1]
     for size in rules.min_run..=(rules.aisles?.max_run else widest) {
       end = start + (size * rules.length + (size - 1) * rules.gap) * rise
-      (left, right) = (F64(start) / F64(rise), F64(end) / F64(rise))
-      area = Rectangle { left, bottom: F64(bottom), right, top: F64(bottom + rules.depth) }
-      if not is_allowed(area.grown(-1e-6), shapes) { break }
-      most_from[start] = max(most_from[start], size + most_from[end + aisle])
+      if not is_allowed(area_between(start, end, rise, bottom, rules), shapes) { break }
+      most_from[start] = max(most_from[start], size + most_after[end])
     }
+
+    path = area_between(start, start + aisle, rise, bottom, rules)
+    is_blocked = rules.aisles is not none and not is_clear(path, shapes)
+    most_after[start] = if is_blocked { most_after[start + 1] } else { most_from[start + aisle] }
   }
 
   most_from[0]
+}
+
+// The part of a row between two steps, less a hair so that it may touch a side.
+fn area_between(start: Int, end: Int, rise: Int, bottom: Int, rules: Rules) -> Rectangle {
+  (left, right) = (F64(start) / F64(rise), F64(end) / F64(rise))
+  Rectangle { left, bottom: F64(bottom), right, top: F64(bottom + rules.depth) }.grown(-1e-6)
 }
 
 // The most that level rows hold, at any whole offset.

@@ -58,6 +58,40 @@ pub fn is_allowed(area: Rectangle, shapes: [Shape]) -> Bool {
   true
 }
 
+// Whether no obstacle touches or covers the rectangle. The outline and clearances don't matter.
+pub fn is_clear(area: Rectangle, shapes: [Shape]) -> Bool {
+  for shape in shapes[1..] {
+    for side, a in shape.corners {
+      b = shape.corners[(side + 1) % shape.corners.size]
+      if distance_from(area, a, b) == 0.0 { return false }
+    }
+
+    if surrounds(shape.corners, area.corners()[0]) { return false }
+  }
+
+  true
+}
+
+// Whether some part of the rectangle is clear, at its full height and this wide. The first such
+// part starts at its left, or at a corner, or where a side crosses its bottom or its top.
+pub fn has_clear_part(area: Rectangle, width: F64, shapes: [Shape], slack: F64) -> Bool {
+  var lefts: List<F64> = [area.left]
+  for shape in shapes[1..] {
+    for side, a in shape.corners {
+      b = shape.corners[(side + 1) % shape.corners.size]
+      lefts.push(a.x)
+      for y in [area.bottom, area.top] {
+        if (a.y < y) != (b.y < y) { lefts.push(a.x + (b.x - a.x) * (y - a.y) / (b.y - a.y)) }
+      }
+    }
+  }
+
+  lefts.any(left => {
+    part = Rectangle { ..area, left, right: left + width }.grown(-slack)
+    area.left <= part.left and part.right <= area.right and is_clear(part, shapes)
+  })
+}
+
 // Someone at p who watches a walk round the corners turns in a full circle, at least once.
 fn surrounds(corners: [Position], p: Position) -> Bool {
   var swept = 0.0

@@ -19,16 +19,24 @@ fn Patch.overlaps(self, other: Patch) -> Bool {
 fn most_in_row(ground: Patch, sheds: [Patch], rules: Rules, bottom: Int) -> Int {
   aisle = max(rules.gap, rules.aisles?.width else 0)
   width = max(0, ground.right - ground.left)
+  top = bottom + rules.depth
   var most_from = List.filled(width + aisle + 1, 0)
+
+  // The most that can follow a run that ends here.
+  var most_after = copy most_from
   for start in reverse 0..width {
     most_from[start] = most_from[start + 1]
+    left = ground.left + start
     for size in rules.min_run..=(rules.aisles?.max_run else width) {
       end = start + size * rules.length + (size - 1) * rules.gap
-      (left, right) = (ground.left + start, ground.left + end)
-      run = Patch { left, bottom, right, top: bottom + rules.depth }
+      run = Patch { left, bottom, right: ground.left + end, top }
       if end > width or sheds.any(shed => shed.overlaps(run)) { break }
-      most_from[start] = max(most_from[start], size + most_from[end + aisle])
+      most_from[start] = max(most_from[start], size + most_after[end])
     }
+
+    path = Patch { left, bottom, right: left + aisle, top }
+    is_blocked = rules.aisles is not none and sheds.any(shed => shed.overlaps(path))
+    most_after[start] = if is_blocked { most_after[start + 1] } else { most_from[start + aisle] }
   }
 
   most_from[0]

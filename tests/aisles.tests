@@ -1,0 +1,83 @@
+// An obstacle doesn't count as an aisle. Each site here has one row of stalls.
+import rowfit { Aisles, Obstacle, Rules, Site, plan }
+import ./audit { audit }
+import ./shapes { box, points }
+
+const stalls = Rules { length: 300, depth: 250, aisles: Aisles { max_run: 5, width: 200 } }
+
+fn wall(left: Int, right: Int) -> Obstacle { Obstacle { corners: box(left, 0, right, 250) } }
+
+fn fence(x: Int, clearance: Int = 0) -> Obstacle {
+  Obstacle { corners: points([(x, 0), (x, 250)]), clearance }
+}
+
+fn post(x: Int, y: Int) -> Obstacle { Obstacle { corners: points([(x, y)]) } }
+
+// The size of each level run, and the x that it starts at.
+fn runs_on(site: Site, rules: Rules = stalls) -> Text {
+  layout = plan(site, rules).first_where(found => found.angle() == 0.0) else return ""
+  audit(site, rules, layout, 1e-9)
+  units = layout.units()
+  units.chunks_by(unit => unit.run).map(run => "{run.size} at {run[0].corners[0].x}").join(", ")
+}
+
+fn runs(length: Int, obstacles: [Obstacle], rules: Rules = stalls) -> Text {
+  runs_on(Site { outline: box(0, 0, length, 250), obstacles }, rules)
+}
+
+test "a wall is no part of an aisle" {
+  expect runs(3200, [wall(1500, 1690)]) == "5 at 0, 4 at 1890"
+  expect runs(3390, [wall(1500, 1690)]) == "5 at 0, 5 at 1890"
+}
+
+test "an aisle lies before a wall if all of it fits there" {
+  expect runs(3400, [wall(1700, 1900)]) == "5 at 0, 5 at 1900"
+  expect runs(3400, [wall(1699, 1900)]) == "5 at 0, 4 at 2100"
+}
+
+test "a post may touch an aisle, but not stand in it" {
+  expect runs(3200, [post(1600, 125)]) == "5 at 0, 4 at 1800"
+  expect runs(3200, [post(1600, each(0, 250))]) == "5 at 0, 5 at 1700"
+}
+
+test "an aisle may lie in a clearance" {
+  expect runs(3400, [fence(1700, 200)]) == "5 at 0, 5 at 1900"
+  expect runs(3400, [fence(1650, 150)]) == "5 at 0, 5 at 1850"
+}
+
+test "an aisle may lie between two fences, but narrower pieces don't add up to one" {
+  expect runs(3450, [fence(1600), fence(1750)]) == "5 at 0, 5 at 1950"
+  expect runs(3450, [fence(1600), fence(1800)]) == "5 at 0, 5 at 1800"
+}
+
+test "an aisle doesn't lean with a slanted fence" {
+  expect runs(3400, [Obstacle { corners: points([(1500, 0), (1700, 250)]) }]) == "5 at 0, 5 at 1900"
+}
+
+test "a run gives up a unit for its aisle, if that saves the run beyond a wall" {
+  expect runs(2600, [wall(1500, 1700)], Rules { ..stalls, min_run: 3 }) == "4 at 0, 3 at 1700"
+}
+
+test "short runs need an aisle too, but the ends of a row don't" {
+  expect runs(1000, [wall(300, 500)]) == "1 at 0, 1 at 700"
+  expect runs(999, [wall(300, 500)]) == "1 at 0"
+  expect runs(1700, [wall(0, 100), wall(1600, 1700)]) == "5 at 100"
+}
+
+test "with no aisles, runs stand against a wall, which counts toward their gap" {
+  expect runs(3200, [wall(1500, 1690)], Rules { ..stalls, aisles: none }) == "5 at 0, 5 at 1690"
+  expect runs(700, [wall(300, 350)], Rules { ..stalls, gap: 100, aisles: none })
+    == "1 at 0, 1 at 400"
+}
+
+test "all of an aisle that's widened to the gap is clear" {
+  rules = Rules { ..stalls, gap: 100, aisles: Aisles { max_run: 5, width: 20 } }
+  expect runs(800, [fence(350)], rules) == "1 at 0, 1 at 450"
+}
+
+test "a notch in the outline counts toward an aisle, unless an obstacle stands in it" {
+  notch = points([(1690, 250), (1690, 50), (1500, 50), (1500, 250)])
+  outline = points([(0, 250), (0, 0), (3200, 0), (3200, 250)]) + notch
+  expect runs_on(Site { outline }) == "5 at 0, 5 at 1700"
+  expect runs_on(Site { outline, obstacles: [post(1600, 200)] }) == "5 at 0, 4 at 1800"
+}
