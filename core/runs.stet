@@ -42,6 +42,11 @@ pub fn fill_row(spans: [Span], rules: RunRules) -> List<Run> {
 // How many units `fill_row` would place.
 pub fn row_capacity(spans: [Span], rules: RunRules) -> Int { best_quotas(spans, rules).sum() }
 
+// The same for a row of one span, which needs no search.
+pub fn span_capacity(span: Span, rules: RunRules) -> Int {
+  rules.capacity(span.start.room_to(span.end), Int.max_value())
+}
+
 // One way to fill the spans so far. It puts `count` units in the latest span, after the choice at
 // index `previous`, and lets the next run begin at `next_start`.
 type Choice { previous: Size, count: Int, total: Int, next_start: Mark }
@@ -56,7 +61,7 @@ fn Choice.sorts_before(self, other: Choice) -> Bool {
 // spans are less than an aisle apart, one unit fewer in the first can make room for a whole run in
 // the second. So this keeps every choice that no other beats on both its total and its next start.
 fn best_quotas(spans: [Span], rules: RunRules) -> List<Int> {
-  if spans.is_empty() { return [] }
+  if spans.size < 2 { return spans.map(span => span_capacity(span, rules)) }
   var choices: List<Choice> = [
     Choice { previous: 0, count: 0, total: 0, next_start: spans[0].start },
   ]
