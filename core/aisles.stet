@@ -59,7 +59,12 @@ fn costs_of_owing(spans: [Span], bays: [Span], rules: RunRules) -> List<Int> {
 fn worth(spans: [Span], room: Span, cost: Int, rules: RunRules) -> Int {
   // The bay was too narrow for the aisle at its start, so that's still owed.
   if room.end.is_before(room.start) { return -cost }
-  max(count_in(spans, before_aisle(room, rules), rules), count_in(spans, room, rules) - cost)
+  most = count_in(spans, room, rules)
+  if cost == 0 {
+    most
+  } else {
+    max(most - cost, count_in(spans, before_aisle(room, rules), rules))
+  }
 }
 
 fn before_aisle(room: Span, rules: RunRules) -> Span {

@@ -72,7 +72,7 @@ fn Edge.right_limit(self, strip: Strip) -> Mark {
 
   proof stays_within_clearance(@side(), strip)
   var limit = Mark(max(@from.u, @to.u) + @clearance)
-  if @normal.u > 0 { limit = @tightened(limit, @normal, strip) }
+  if @normal.u > 0 and @normal.v != 0 { limit = @tightened(limit, @normal, strip) }
   if @tangent(@from, strip) is some(normal) { limit = @tightened(limit, normal, strip) }
   if @tangent(@to, strip) is some(normal) { limit = @tightened(limit, normal, strip) }
   limit

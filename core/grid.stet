@@ -8,7 +8,7 @@ import ./frame { Frame }
 import ./marks { Fraction, middle_is_apart }
 import ./runs { Run, RunRules, Span, fill_row }
 import ./site { Point, Rules, Site }
-import ./spans { Border, bays_between, borders_of, free_spans, is_open_ground, winding_of }
+import ./spans { Border, bays_in, borders_of, free_spans, is_open_ground, winding_of }
 import ./winding { Place, is_closed, lies_outside, middle_of, winding, winds_alike }
 
 pub data Row { strip: Strip, runs: List<Run> }
@@ -126,8 +126,7 @@ fn Grid.runs_in(self, spans: [Span], strip: Strip, nearby: [Border]) -> List<Run
     return fill_row(spans, @run_rules)
   }
 
-  bays = bays_between(spans[0].start.whole, spans[spans.size - 1].end.whole + 1, nearby, strip)
-  fill_bays(spans, bays, @run_rules)
+  fill_bays(spans, bays_in(nearby, strip), @run_rules)
 }
 
 // The offsets to try, from the smallest up. Even steps would almost always miss an exact fit, so

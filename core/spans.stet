@@ -89,14 +89,23 @@ pub fn free_spans(borders: [Border], strip: Strip) -> List<Span> {
   spans
 }
 
-// Returns the bays in order, as far as they lie between `left` and `right`. A bay is a stretch that
-// no obstacle enters or covers, so it's what would be free if the obstacles had no clearance, and
-// the outline went round the whole row.
-pub fn bays_between(left: Int, right: Int, borders: [Border], strip: Strip) -> List<Span> {
+// An outline that goes round any site, since no spot is more than 4 * 10^16 from the origin.
+const far = 1_000_000_000_000_000_000
+
+const surroundings = borders_of(
+  [(-far, -far), (far, -far), (far, far), (-far, far)].map(((u, v)) => Spot { u, v }),
+  0,
+  outline_ring,
+)
+
+// Returns the bays in order. A bay is a stretch that no obstacle enters or covers, so it's what
+// would be free if the obstacles had no clearance, and the outline were out of the way.
+pub fn bays_in(borders: [Border], strip: Strip) -> List<Span> {
   proved require strip.bottom < strip.top
 
-  corners = [(left, strip.bottom), (right, strip.bottom), (right, strip.top), (left, strip.top)]
-  var bare = borders_of(corners.map(((u, v)) => Spot { u, v }), 0, outline_ring)
+  var bare = List<Border>()
+  bare.reserve(surroundings.size + borders.size)
+  bare.extend(surroundings)
   for border in borders {
     if border.is_obstacle() {
       bare.push(Border { ..border, edge: border.edge.without_clearance() })
@@ -128,6 +137,7 @@ fn blocks_in_order(borders: [Border], strip: Strip) -> List<Block> {
   }
 
   var blocks = List<Block>()
+  blocks.reserve(borders.size)
   for at, border in borders {
     invariant every u: Int, ring: Int {
       if is_unblocked(u, blocks) {

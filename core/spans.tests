@@ -45,26 +45,27 @@ test "a post and a fence keep their clearance" {
 }
 
 fn bays(borders: [Border]) -> List<(Int, Int)> {
-  bays_between(0, 100, borders, row).map(bay => (counted_in(1, bay.start), counted_in(1, bay.end)))
+  bays_in(borders, row).map(bay => (counted_in(1, bay.start), counted_in(1, bay.end)))
 }
 
 test "a bay takes in clearances, the setback and ground that's outside the outline" {
   notched = ring(0, [(0, 0), (100, 0), (100, 35), (70, 35), (50, 5), (30, 35), (0, 35)], 2)
-  expect bays(notched) == [(0, 100)]
+  expect bays(notched) == [(-far, far)]
   expect bays(notched + ring(1, [(20, 15)], 3) + ring(2, [(50, 15)]))
-    == [(0, 20), (20, 50), (50, 100)]
+    == [(-far, 20), (20, 50), (50, far)]
 }
 
 test "an obstacle that only touches a row doesn't end a bay" {
   shed = ring(1, [(20, 0), (40, 0), (40, 10), (20, 10)], 5)
-  expect bays(shed + ring(2, [(60, 20)], 5)) == [(0, 100)]
+  expect bays(shed + ring(2, [(60, 20)], 5)) == [(-far, far)]
 }
 
 test "no bay lies under an obstacle or along a fence, but one may lie in a courtyard" {
-  expect bays(box(1, 20, 80) + box(2, 40, 60) + box(3, 90, 150)) == [(0, 20), (80, 90)]
-  expect bays(ring(1, [(20, 15), (70, 15)])) == [(0, 20), (70, 100)]
+  expect bays(box(1, 20, 80) + box(2, 40, 60) + box(3, 90, 150))
+    == [(-far, 20), (80, 90), (150, far)]
+  expect bays(ring(1, [(20, 15), (70, 15)])) == [(-far, 20), (70, far)]
 
   outer = [(20, 0), (80, 0), (80, 50), (20, 50), (20, 0)]
   inner = [(30, 5), (30, 45), (70, 45), (70, 5), (30, 5)]
-  expect bays(ring(1, outer[..] + inner)) == [(0, 20), (30, 70), (80, 100)]
+  expect bays(ring(1, outer[..] + inner)) == [(-far, 20), (30, 70), (80, far)]
 }
