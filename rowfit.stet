@@ -33,7 +33,9 @@ pub fn plan(site: Site, rules: Rules, search: Search = Search {}) -> List<Layout
   claim succeeds == (is_valid_site(site) and are_valid_rules(rules) and is_valid_search(search))
 
   claim if succeeds {
-    every layout in result { layout.keeps(rules) and layout.fits(site) }
+    every layout in result {
+      layout.keeps(rules) and layout.fits(site) and layout.has_clear_aisles(site, rules)
+    }
   }
 
   // The same holds of the units that the caller is given, by their own corners and numbers.
@@ -42,6 +44,7 @@ pub fn plan(site: Site, rules: Rules, search: Search = Search {}) -> List<Layout
       if layout.units() returns units {
         layout.stands_on(site, units)
           and layout.spaces(units, rules)
+          and layout.leaves_aisles(site, units, rules)
           and has_allowed_runs(units, rules)
       }
     }

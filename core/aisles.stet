@@ -5,22 +5,38 @@
 // has to lie within one bay. So all that a bay passes on to the later ones is whether the last run
 // is still owed its aisle.
 
-import ./marks { Mark, earlier, later }
+part lemmas/joins
+
+import ./marks { Fraction, Mark, earlier, later, order_chains }
 import ./runs { Run, RunRules, Span, fill_row, row_capacity, span_capacity }
 
 // Places as many units as the row can hold with its aisles clear. The spans and the bays have to be
 // in order.
 pub fn fill_bays(spans: [Span], bays: [Span], rules: RunRules) -> List<Run> {
+  claim rules.allows(result)
+  claim every run in result {
+    any span in spans { rules.lies_in(run, span) }
+  }
+
+  claim has_aisles_in(bays, result, rules)
+
   costs = costs_of_owing(spans, bays, rules)
   var runs = List<Run>()
 
   // This is none while an aisle is owed.
   var next_start = bays.first()?.start
   for index, bay in bays {
+    invariant rules.allows(runs)
+    invariant has_aisles_in(bays, runs, rules)
+    invariant if runs.last() is some(last) and next_start is some(mark) {
+      any other in bays { holds_aisle(other, last, mark.exact(), rules) }
+    }
+
     if next_start is none and runs.last() is some(last) { next_start = aisle_end(last, bay, rules) }
     start = next_start else continue
     room = Span { start: later(bay.start, start), end: bay.end }
     added = fill_room(spans_in(spans, room), room, costs[index], rules)
+    proof joins_on(runs, added, bays, bay, start.exact(), room, rules)
     if added.last() is some(last) { next_start = aisle_end(last, bay, rules) }
     runs.append(added)
   }
@@ -30,6 +46,11 @@ pub fn fill_bays(spans: [Span], bays: [Span], rules: RunRules) -> List<Run> {
 
 // Fills the rest of a bay. It only gives up units to end in an aisle if owing one would cost more.
 fn fill_room(spans: [Span], room: Span, cost: Int, rules: RunRules) -> List<Run> {
+  claim rules.allows(result)
+  claim every run in result {
+    rules.lies_in(run, room) and any span in spans { rules.lies_in(run, span) }
+  }
+
   shorter = before_aisle(room, rules)
   gains = cost > 0 and count_in(spans, room, rules) - count_in(spans, shorter, rules) < cost
   fill_row(cut_to(spans, if gains { shorter } else { room }), rules)
@@ -37,6 +58,8 @@ fn fill_room(spans: [Span], room: Span, cost: Int, rules: RunRules) -> List<Run>
 
 // Where the bay's first aisle after this run ends, if it has room for one.
 fn aisle_end(run: Run, bay: Span, rules: RunRules) -> Mark? {
+  claim if result is some(mark) { holds_aisle(bay, run, mark.exact(), rules) }
+
   end = later(bay.start, rules.end_of(run)).plus(rules.aisle)
   if bay.end.is_before(end) { none } else { end }
 }
@@ -84,10 +107,28 @@ fn cut_to(spans: [Span], room: Span) -> List<Span> {
 
 // The spans that are at least partly within the room.
 fn spans_in(spans: [Span], room: Span) -> [Span] {
+  claim every span in result { spans.has(span) }
+
   rest = spans[spans.partition_point(span => not room.start.is_before(span.end))..]
   rest[..rest.partition_point(span => span.start.is_before(room.end))]
 }
 
 fn overlap(a: Span, b: Span) -> Span {
   Span { start: later(a.start, b.start), end: earlier(a.end, b.end) }
+}
+
+// Each two neighboring runs have an aisle between them that lies within one bay.
+pub spec fn has_aisles_in(bays: [Span], runs: [Run], rules: RunRules) -> Bool {
+  every i in 1..runs.size {
+    any bay in bays { holds_aisle(bay, runs[i - 1], runs[i].start.exact(), rules) }
+  }
+}
+
+// At least an aisle's width of the bay lies between the run and the start of the next one.
+pub spec fn holds_aisle(bay: Span, run: Run, next_start: Fraction, rules: RunRules) -> Bool {
+  first_end = bay.start.exact().plus(rules.aisle)
+  rules.leaves_aisle(run, next_start)
+    and rules.leaves_aisle(run, bay.end.exact())
+    and first_end.is_at_most(next_start)
+    and first_end.is_at_most(bay.end.exact())
 }

@@ -117,6 +117,8 @@ pub spec fn Edge.side(self) -> Side {
   Side { from_u: @from.u, from_v: @from.v, to_u: @to.u, to_v: @to.v, clearance: @clearance }
 }
 
+pub spec fn Side.bare(self) -> Side { Side { ..self, clearance: 0 } }
+
 // Every point within this part of the strip is more than the clearance from every point of the
 // side.
 pub spec fn Side.is_clear_of(self, left: Fraction, right: Fraction, strip: Strip) -> Bool {

@@ -211,6 +211,26 @@ pub spec fn Frame.has_room(
     }
 }
 
+// Between `from` and `to` there's a rectangle of this width, as deep as the strip, that no obstacle
+// enters or covers.
+pub spec fn Frame.has_aisle(
+  self,
+  site: Site,
+  from: Fraction,
+  to: Fraction,
+  width: Int,
+  strip: Strip,
+) -> Bool {
+  opaque
+
+  any left: Fraction {
+    right = left.plus(width * @scale)
+    from.is_at_most(left) and right.is_at_most(to) and every obstacle in site.obstacles {
+      lies_outside(@sides(obstacle.corners, 0), left, right, strip)
+    }
+  }
+}
+
 pub proof fn part_has_room(
   frame: Frame,
   site: Site,

@@ -1,14 +1,16 @@
 // Lays evenly spaced rows over the site in one direction, at any offset.
 
-part lemmas/rings
+part lemmas/passages, lemmas/rings
 
-import ./aisles { fill_bays }
-import ./edges { Edge, Side, Strip, clear_when_distant, part_is_clear }
+import ./aisles { fill_bays, holds_aisle, share_a_bay }
+import ./edges { Edge, Side, Strip, clear_when_bare, clear_when_distant, part_is_clear }
 import ./frame { Frame }
 import ./marks { Fraction, middle_is_apart }
 import ./runs { Run, RunRules, Span, fill_row }
-import ./site { Point, Rules, Site }
-import ./spans { Border, bays_in, borders_of, free_spans, is_open_ground, winding_of }
+import ./site { Obstacle, Point, Rules, Site }
+import ./spans {
+  Border, bays_in, borders_of, free_spans, is_open_ground, is_unobstructed, winding_of,
+}
 import ./winding { Place, is_closed, lies_outside, middle_of, winding, winds_alike }
 
 pub data Row { strip: Strip, runs: List<Run> }
@@ -33,7 +35,7 @@ pub type Grid {
   claim 0 < @depth <= @pitch and sorts_into_rows(@borders, @nearby, @extent.bottom, @depth, @pitch)
 
 pub fn Grid.new(site: Site, rules: Rules, frame: Frame) -> Grid {
-  require rules.depth > 0 and rules.row_gap >= 0
+  require rules.depth > 0 and rules.row_gap >= 0 and (rules.aisles?.width else 1) > 0
   claim result.frame == frame and result.is_for(site, rules)
 
   borders = borders_in(frame, site)
@@ -96,7 +98,9 @@ fn Grid.row_in(self, strip: Strip, nearby: [Border]) -> Row {
   claim result.strip == strip and @allows(result)
 
   spans = free_spans(nearby, strip)
+  proof spans_are_unobstructed(spans, nearby, strip)
   runs = @runs_in(spans, strip, nearby)
+  proof distant_borders_block_no_aisle(self, runs, nearby, strip)
   prove every run in runs {
     every border in @borders {
       border.edge.side().is_clear_of(run.start.exact(), @run_rules.far_end(run), strip)
@@ -120,10 +124,20 @@ fn Grid.row_in(self, strip: Strip, nearby: [Border]) -> Row {
 
 fn Grid.runs_in(self, spans: [Span], strip: Strip, nearby: [Border]) -> List<Run> {
   proved require strip.bottom < strip.top
+  proved require every span in spans { is_unobstructed(span, nearby, strip) }
+  claim @run_rules.allows(result) and @clears_aisles(result, nearby, strip)
+  claim every run in result {
+    any span in spans { @run_rules.lies_in(run, span) }
+  }
 
   // An obstacle can only be in an aisle's way if it's between two spans.
   if not @has_aisles or spans.size < 2 or not nearby.any(border => border.is_obstacle()) {
-    return fill_row(spans, @run_rules)
+    runs = fill_row(spans, @run_rules)
+    if @has_aisles {
+      proof nothing_in_the_way(self, runs, spans, nearby, strip)
+    }
+
+    return runs
   }
 
   fill_bays(spans, bays_in(nearby, strip), @run_rules)
@@ -225,10 +239,11 @@ fn borders_by_row(borders: [Border], extent: Strip, depth: Int, pitch: Int) -> L
 }
 
 // The row has the grid's depth, keeps its rules for runs, and is clear of all of its borders. Each
-// run starts on open ground.
+// run starts on open ground, and has its aisle clear.
 pub spec fn Grid.allows(self, row: Row) -> Bool {
   row.strip.top == row.strip.bottom + @depth
     and @run_rules.allows(row.runs)
+    and @clears_aisles(row.runs, @borders, row.strip)
     and (every run in row.runs {
       is_open_ground(@borders, middle_of(run.start.whole + 1, row.strip.bottom))
     })
@@ -239,12 +254,28 @@ pub spec fn Grid.allows(self, row: Row) -> Bool {
     }
 }
 
+spec fn Grid.clears_aisles(self, runs: [Run], borders: [Border], strip: Strip) -> Bool {
+  if @has_aisles {
+    every i in 1..runs.size {
+      any bay: Span {
+        is_unobstructed(bay, borders, strip)
+          and holds_aisle(bay, runs[i - 1], runs[i].start.exact(), @run_rules)
+      }
+    }
+  }
+}
+
 pub spec fn Grid.is_for(self, site: Site, rules: Rules) -> Bool {
   rules.depth > 0
     and rules.row_gap >= 0
     and @depth == rules.depth * @frame.scale
     and @pitch == (rules.depth + rules.row_gap) * @frame.scale
     and follows(@run_rules, rules, @frame.scale)
+    and (if rules.aisles is some(aisles) {
+      @has_aisles
+        and aisles.width > 0
+        and @run_rules.aisle == max(aisles.width, rules.gap) * @frame.scale
+    })
     and is_extent(@extent, @frame, site)
     and has_ring(@borders, 0, @frame.sides(site.outline, site.setback))
     and every index, obstacle in site.obstacles {
@@ -283,6 +314,23 @@ pub proof fn fits_the_site(grid: Grid, row: Row, site: Site, rules: Rules) {
     grid.frame.has_room(site, run.start.exact(), grid.run_rules.far_end(run), row.strip)
   } by {
     fits_by_corner(grid, site, rules, run.start.exact(), grid.run_rules.far_end(run), row.strip)
+  }
+}
+
+// Each two neighboring runs in the row have a clear aisle between them, if the rules ask for
+// aisles.
+pub spec fn Row.has_clear_aisles(
+  self,
+  frame: Frame,
+  run_rules: RunRules,
+  site: Site,
+  rules: Rules,
+) -> Bool {
+  if rules.aisles is some(aisles) {
+    every i in 1..@runs.size {
+      (from, to) = (run_rules.far_end(@runs[i - 1]), @runs[i].start.exact())
+      frame.has_aisle(site, from, to, max(aisles.width, rules.gap), @strip)
+    }
   }
 }
 

@@ -4,7 +4,7 @@ part lemmas/units
 
 import ./edges { Strip }
 import ./frame { Frame, Position, part_has_room }
-import ./grid { Grid, Row, fits_the_site, follows }
+import ./grid { Grid, Row, aisles_are_clear, fits_the_site, follows }
 import ./marks { Fraction, Mark }
 import ./runs { Run, RunRules }
 import ./site { Point, Rules, Site }
@@ -51,6 +51,20 @@ pub fn layout_at(grid: Grid, offset: Int) -> Layout {
     }
   }
 
+  prove every site: Site, rules: Rules {
+    if grid.is_for(site, rules) {
+      every row in rows {
+        row.has_clear_aisles(grid.frame, grid.run_rules, site, rules)
+      }
+    }
+  } by {
+    prove every row in rows {
+      row.has_clear_aisles(grid.frame, grid.run_rules, site, rules)
+    } by {
+      aisles_are_clear(grid, row, site, rules)
+    }
+  }
+
   unit_count = rows.sum(row => row.runs.sum(run => run.size))
   Layout { unit_count, frame: grid.frame, run_rules: grid.run_rules, slid_by: offset, rows }
 }
@@ -78,6 +92,12 @@ pub fn Layout.units(self) -> List<Unit> {
   } by {
     units_are_spaced(self, rules, result)
     runs_are_whole(self, rules, result)
+  }
+
+  claim every site: Site, rules: Rules {
+    if @has_clear_aisles(site, rules) { @leaves_aisles(site, result, rules) }
+  } by {
+    units_have_aisles(self, site, rules, result)
   }
 
   var units = List<Unit>()
@@ -131,7 +151,9 @@ pub spec fn has_slid(layout: Layout, grid: Grid) -> Bool {
 // The layout is right for the site and the rules that the grid was made for.
 pub spec fn suits(layout: Layout, grid: Grid) -> Bool {
   every site: Site, rules: Rules {
-    if grid.is_for(site, rules) { layout.keeps(rules) and layout.fits(site) }
+    if grid.is_for(site, rules) {
+      layout.keeps(rules) and layout.fits(site) and layout.has_clear_aisles(site, rules)
+    }
   }
 }
 
@@ -155,6 +177,10 @@ pub spec fn Layout.fits(self, site: Site) -> Bool {
       @frame.has_room(site, run.start.exact(), @run_rules.far_end(run), row.strip)
     }
   }
+}
+
+pub spec fn Layout.has_clear_aisles(self, site: Site, rules: Rules) -> Bool {
+  every row in @rows { row.has_clear_aisles(@frame, @run_rules, site, rules) }
 }
 
 // The rectangle that a unit covers, exactly.
@@ -201,6 +227,28 @@ pub spec fn Layout.spaces(self, units: [Unit], rules: Rules) -> Bool {
   (every unit in units { @is_full_size(unit, rules) }) and every j in 0..units.size {
     every i in 0..j { @are_apart(units[i], units[j], rules) }
   }
+}
+
+// Wherever the next unit in a row has another run number, there's a clear aisle between the two.
+pub spec fn Layout.leaves_aisles(self, site: Site, units: [Unit], rules: Rules) -> Bool {
+  every i in 1..units.size {
+    if units[i].row == units[i - 1].row and units[i].run != units[i - 1].run {
+      @has_aisle_between(units[i - 1], units[i], site, rules)
+    }
+  }
+}
+
+spec fn Layout.has_aisle_between(
+  self,
+  earlier: Unit,
+  later: Unit,
+  site: Site,
+  rules: Rules,
+) -> Bool {
+  aisles = rules.aisles else return true
+  a = @plot_of(earlier) else return false
+  b = @plot_of(later) else return false
+  @frame.has_aisle(site, a.right, b.left, max(aisles.width, rules.gap), a.strip)
 }
 
 spec fn Layout.is_full_size(self, unit: Unit, rules: Rules) -> Bool {

@@ -31,6 +31,7 @@ pub fn check_search(search: Search) fails Problem {
 pub fn ranked_layouts(site: Site, rules: Rules, search: Search) -> List<Layout> {
   require search.keep >= 1
   claim every layout in result { layout.keeps(rules) and layout.fits(site) }
+  claim every layout in result { layout.has_clear_aisles(site, rules) }
   claim result.size <= search.keep and is_ranked(result)
   claim every frame in frames_of(site.outline, search.longest_sides) {
     if Grid.new(site, rules, frame) returns grid {

@@ -102,11 +102,20 @@ const surroundings = borders_of(
 // would be free if the obstacles had no clearance, and the outline were out of the way.
 pub fn bays_in(borders: [Border], strip: Strip) -> List<Span> {
   proved require strip.bottom < strip.top
+  claim every bay in result { is_unobstructed(bay, borders, strip) }
 
   var bare = List<Border>()
   bare.reserve(surroundings.size + borders.size)
   bare.extend(surroundings)
-  for border in borders {
+  for at, border in borders {
+    invariant every ring: Int, place: Place {
+      ring == 0 or winding_of(bare, ring, place) == winding_of(borders[..at], ring, place)
+    }
+
+    invariant every done in borders[..at] {
+      done.ring == 0 or any other in bare { other.edge.side() == done.edge.side().bare() }
+    }
+
     if border.is_obstacle() {
       bare.push(Border { ..border, edge: border.edge.without_clearance() })
     }
@@ -180,6 +189,19 @@ spec fn counts_by_span(edge: Edge, blocked: Span?, strip: Strip, u: Int) -> Bool
 // The outline winds around the place, and no other ring does.
 pub spec fn is_open_ground(borders: [Border], place: Place) -> Bool {
   every ring: Int { (winding_of(borders, ring, place) != 0) == (ring == 0) }
+}
+
+// No side of an obstacle enters this part of the strip, and no obstacle winds around it.
+pub spec fn is_unobstructed(span: Span, borders: [Border], strip: Strip) -> Bool {
+  (every border in borders {
+    border.ring == 0
+      or border.edge.side().bare().is_clear_of(span.start.exact(), span.end.exact(), strip)
+  })
+    and every u in span.start.whole + 1..span.end.whole {
+      every ring: Int {
+        ring == 0 or winding_of(borders, ring, middle_of(u, strip.bottom)) == 0
+      }
+    }
 }
 
 pub spec fn winding_of(borders: [Border], ring: Int, place: Place) -> Int {

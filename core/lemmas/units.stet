@@ -103,3 +103,30 @@ proof fn runs_are_apart(rules: RunRules, runs: [Run], i: Int, j: Int) {
 
   if i + 1 < j { runs_are_apart(rules, runs, i, j - 1) }
 }
+
+proof fn units_have_aisles(layout: Layout, site: Site, rules: Rules, units: [Unit]) {
+  require layout.has_clear_aisles(site, rules) and is_numbered(units) and has_numbered_runs(units)
+  require every unit in units { layout.places(unit) }
+  claim layout.leaves_aisles(site, units, rules)
+
+  prove every i in 1..units.size {
+    if units[i].row == units[i - 1].row and units[i].run != units[i - 1].run {
+      layout.has_aisle_between(units[i - 1], units[i], site, rules)
+    }
+  } by {
+    pair_has_aisle(layout, site, rules, units[i - 1], units[i])
+  }
+}
+
+// The first of the two ends its run, and the second starts the next.
+proof fn pair_has_aisle(layout: Layout, site: Site, rules: Rules, a: Unit, b: Unit) {
+  require layout.has_clear_aisles(site, rules)
+  require b.row == a.row and b.run == a.run + 1 and b.number == a.number + 1
+  require layout.plot_of(a) is not none and layout.plot_of(b) is not none
+  claim layout.has_aisle_between(a, b, site, rules)
+
+  runs = layout.rows[a.row - 1].runs
+  prove a.number == runs[..a.run - 1].sum(done => done.size) + runs[a.run - 1].size
+  prove layout.plot_of(a) is some(plot) and plot.right == layout.run_rules.far_end(runs[a.run - 1])
+  prove layout.plot_of(b) is some(plot) and plot.left == runs[a.run].start.exact()
+}

@@ -1,0 +1,180 @@
+// Takes what's known of a row's bays to the site's own obstacles.
+
+part of grid
+
+proof fn spans_are_unobstructed(spans: [Span], borders: [Border], strip: Strip) {
+  require every span in spans {
+    every border in borders {
+      border.edge.side().is_clear_of(span.start.exact(), span.end.exact(), strip)
+    }
+  }
+
+  require every span in spans {
+    every u in span.start.whole + 1..span.end.whole {
+      is_open_ground(borders, middle_of(u, strip.bottom))
+    }
+  }
+
+  claim every span in spans { is_unobstructed(span, borders, strip) }
+
+  prove every span in spans {
+    every border in borders {
+      border.edge.side().bare().is_clear_of(span.start.exact(), span.end.exact(), strip)
+    }
+  } by {
+    clear_when_bare(border.edge.side(), strip, span.start.exact(), span.end.exact())
+  }
+}
+
+// A lone span is a bay for its own aisles. With no obstacles, so is any stretch.
+proof fn nothing_in_the_way(
+  grid: Grid,
+  runs: [Run],
+  spans: [Span],
+  borders: [Border],
+  strip: Strip,
+) {
+  spec rules = grid.run_rules
+
+  require spans.size < 2 or every border in borders { border.ring == 0 }
+  require every span in spans { is_unobstructed(span, borders, strip) }
+  require rules.allows(runs) and every run in runs {
+    any span in spans { rules.lies_in(run, span) }
+  }
+
+  claim grid.clears_aisles(runs, borders, strip)
+
+  if spans.size == 1 { share_a_bay(runs, spans[0], rules) }
+  if spans.size > 1 {
+    prove every i in 1..runs.size {
+      bay = Span { start: runs[i - 1].start, end: runs[i].start }
+      is_unobstructed(bay, borders, strip)
+        and holds_aisle(bay, runs[i - 1], runs[i].start.exact(), rules)
+    }
+  }
+}
+
+proof fn distant_borders_block_no_aisle(grid: Grid, runs: [Run], nearby: [Border], strip: Strip) {
+  require every border in grid.borders {
+    nearby.has(border) or is_outside(border.edge, strip.bottom, strip.top)
+  }
+
+  require every ring: Int, u: Int {
+    winding_of(nearby, ring, middle_of(u, strip.bottom))
+      == winding_of(grid.borders, ring, middle_of(u, strip.bottom))
+  }
+
+  require grid.clears_aisles(runs, nearby, strip)
+  claim grid.clears_aisles(runs, grid.borders, strip)
+
+  prove every bay: Span {
+    if is_unobstructed(bay, nearby, strip) { is_unobstructed(bay, grid.borders, strip) }
+  } by {
+    prove every border in grid.borders {
+      nearby.has(border)
+        or border.edge.side().bare().is_clear_of(bay.start.exact(), bay.end.exact(), strip)
+    } by {
+      clear_when_distant(border.edge.side().bare(), strip, bay.start.exact(), bay.end.exact())
+    }
+  }
+}
+
+// A rectangle in an unobstructed bay lies outside each obstacle.
+proof fn misses_obstacle(
+  grid: Grid,
+  obstacle: Obstacle,
+  ring: Int,
+  bay: Span,
+  left: Fraction,
+  right: Fraction,
+  strip: Strip,
+) {
+  spec sides = grid.frame.sides(obstacle.corners, obstacle.clearance)
+  spec bare = grid.frame.sides(obstacle.corners, 0)
+
+  require ring != 0 and has_ring(grid.borders, ring, sides)
+  require is_unobstructed(bay, grid.borders, strip)
+  require bay.start.exact().is_at_most(left) and right.is_at_most(bay.end.exact())
+  require left.whole + 2 <= right.whole and strip.bottom < strip.top
+
+  claim lies_outside(bare, left, right, strip)
+
+  corner = middle_of(left.whole + 1, strip.bottom)
+  prove bare == sides.map(side => side.bare())
+  prove every side in sides { side.bare().is_clear_of(left, right, strip) } by {
+    part_is_clear(side.bare(), strip, bay.start.exact(), bay.end.exact(), left, right)
+  }
+
+  prove winding(sides, corner) == winding_of(grid.borders, ring, corner)
+  prove winding(bare, corner) == winding(sides, corner)
+  prove every place: Place {
+    if place.is_within(left, right, strip) { winding(bare, place) == 0 }
+  } by {
+    middle_is_apart(left, left.whole + 1)
+    middle_is_apart(right, left.whole + 1)
+    winds_alike(bare, left, right, strip, place, corner)
+  }
+}
+
+// The aisle starts at the run's end or the bay's start, whichever is later.
+proof fn finds_aisle(
+  grid: Grid,
+  site: Site,
+  rules: Rules,
+  width: Int,
+  bay: Span,
+  run: Run,
+  to: Fraction,
+  strip: Strip,
+) {
+  spec from = grid.run_rules.far_end(run)
+
+  require grid.is_for(site, rules) and strip.bottom < strip.top
+  require width > 0 and grid.run_rules.aisle == width * grid.frame.scale
+  require is_unobstructed(bay, grid.borders, strip) and holds_aisle(bay, run, to, grid.run_rules)
+
+  claim grid.frame.has_aisle(site, from, to, width, strip)
+
+  left = if from.is_at_most(bay.start.exact()) { bay.start.exact() } else { from }
+  right = left.plus(width * grid.frame.scale)
+  prove from.is_at_most(left) and right.is_at_most(to)
+  prove every index, obstacle in site.obstacles {
+    lies_outside(grid.frame.sides(obstacle.corners, 0), left, right, strip)
+  } by {
+    misses_obstacle(grid, obstacle, index + 1, bay, left, right, strip)
+  }
+}
+
+pub proof fn aisles_are_clear(grid: Grid, row: Row, site: Site, rules: Rules) {
+  require grid.is_for(site, rules) and grid.allows(row)
+  claim row.has_clear_aisles(grid.frame, grid.run_rules, site, rules)
+
+  if rules.aisles is some(aisles) {
+    width = max(aisles.width, rules.gap)
+    prove every i in 1..row.runs.size {
+      every bay: Span {
+        if is_unobstructed(bay, grid.borders, row.strip)
+            and holds_aisle(bay, row.runs[i - 1], row.runs[i].start.exact(), grid.run_rules) {
+          grid.frame.has_aisle(
+            site,
+            grid.run_rules.far_end(row.runs[i - 1]),
+            row.runs[i].start.exact(),
+            width,
+            row.strip,
+          )
+        }
+      }
+    } by {
+      finds_aisle(
+        grid,
+        site,
+        rules,
+        width,
+        bay,
+        row.runs[i - 1],
+        row.runs[i].start.exact(),
+        row.strip,
+      )
+    }
+  }
+}
