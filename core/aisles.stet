@@ -26,8 +26,6 @@ pub fn fill_bays(spans: [Span], bays: [Span], rules: RunRules) -> List<Run> {
   // This is none while an aisle is owed.
   var next_start = bays.first()?.start
   for index, bay in bays {
-    invariant rules.allows(runs)
-    invariant has_aisles_in(bays, runs, rules)
     invariant if runs.last() is some(last) and next_start is some(mark) {
       any other in bays { holds_aisle(other, last, mark.exact(), rules) }
     }

@@ -2,8 +2,8 @@
 
 part lemmas/passages, lemmas/rings
 
-import ./aisles { fill_bays, holds_aisle, share_a_bay }
-import ./edges { Edge, Side, Strip, clear_when_bare, clear_when_distant, part_is_clear }
+import ./aisles { fill_bays, holds_aisle }
+import ./edges { Edge, Side, Strip, clear_when_distant, part_is_clear }
 import ./frame { Frame }
 import ./marks { Fraction, middle_is_apart }
 import ./runs { Run, RunRules, Span, fill_row }

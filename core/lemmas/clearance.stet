@@ -144,11 +144,3 @@ pub proof fn clear_when_distant(side: Side, strip: Strip, left: Fraction, right:
 
   stays_within_clearance(side, strip)
 }
-
-pub proof fn clear_when_bare(side: Side, strip: Strip, left: Fraction, right: Fraction) {
-  claim if side.is_clear_of(left, right, strip) { side.bare().is_clear_of(left, right, strip) }
-
-  prove every probe: Probe {
-    if side.bare().is_too_close(probe, strip) { side.is_too_close(probe, strip) }
-  }
-}

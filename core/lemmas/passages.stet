@@ -16,14 +16,6 @@ proof fn spans_are_unobstructed(spans: [Span], borders: [Border], strip: Strip) 
   }
 
   claim every span in spans { is_unobstructed(span, borders, strip) }
-
-  prove every span in spans {
-    every border in borders {
-      border.edge.side().bare().is_clear_of(span.start.exact(), span.end.exact(), strip)
-    }
-  } by {
-    clear_when_bare(border.edge.side(), strip, span.start.exact(), span.end.exact())
-  }
 }
 
 // A lone span is a bay for its own aisles. With no obstacles, so is any stretch.
@@ -44,7 +36,6 @@ proof fn nothing_in_the_way(
 
   claim grid.clears_aisles(runs, borders, strip)
 
-  if spans.size == 1 { share_a_bay(runs, spans[0], rules) }
   if spans.size > 1 {
     prove every i in 1..runs.size {
       bay = Span { start: runs[i - 1].start, end: runs[i].start }
@@ -137,7 +128,6 @@ proof fn finds_aisle(
 
   left = if from.is_at_most(bay.start.exact()) { bay.start.exact() } else { from }
   right = left.plus(width * grid.frame.scale)
-  prove from.is_at_most(left) and right.is_at_most(to)
   prove every index, obstacle in site.obstacles {
     lies_outside(grid.frame.sides(obstacle.corners, 0), left, right, strip)
   } by {

@@ -127,6 +127,5 @@ proof fn pair_has_aisle(layout: Layout, site: Site, rules: Rules, a: Unit, b: Un
 
   runs = layout.rows[a.row - 1].runs
   prove a.number == runs[..a.run - 1].sum(done => done.size) + runs[a.run - 1].size
-  prove layout.plot_of(a) is some(plot) and plot.right == layout.run_rules.far_end(runs[a.run - 1])
   prove layout.plot_of(b) is some(plot) and plot.left == runs[a.run].start.exact()
 }
