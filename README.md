@@ -52,7 +52,7 @@ Coordinates and lengths are whole numbers in one unit of your choice, such as mi
 | `Rules.length`, `depth` | A unit's size along its row, and across it | |
 | `Rules.gap`, `row_gap` | The space between neighbors in a run, and between rows | 0 |
 | `Rules.min_run` | The fewest units in a run, which is an unbroken line of them | 1 |
-| `Rules.aisles` | An aisle of `width` follows at most `max_run` units | None |
+| `Rules.aisles` | A clear aisle of `width` follows at most `max_run` units | None |
 | `Search.keep` | The most layouts to return | 5 |
 | `Search.slides` | How many even steps the rows take in sliding across by one row. Offsets that rest a row against a parallel side are tried too | 32 |
 | `Search.longest_sides` | Takes directions from only this many sides | All |
@@ -65,6 +65,15 @@ outline's first corner may be over 10^8 (100 km in millimeters), and coordinates
 A ring that crosses itself exactly at a corner isn't refused. Give each hole as an obstacle: if you
 draw it as a loop of the outline that goes round the same way, it counts as ground and is filled.
 
+### What an aisle is
+If you ask for aisles, there's one between every two neighboring runs in a row, however short they
+are. It's one rectangle, as deep as the row and as wide as `width`, or as `gap` if that's more. No
+obstacle enters or covers it, not even a post or a fence, though one may touch its edge.
+
+It may lie before an obstacle, after it or between two, but narrower pieces don't add up to one. Only
+obstacles block it, so it may lie in a clearance, in the setback, or where the row leaves the outline
+and comes back. The ends of a row need none. Each row chooses its own, so they needn't line up.
+
 ## What you get
 The best layout in each of the best directions, with the most units first. The list is empty if no
 candidate holds any. A `Layout` has `unit_count`, `row_count()`, `angle()`, `offset()` and `units()`.
@@ -73,8 +82,10 @@ Each `Unit` has its `row`, its `run` and `number` in that row, all from 1, and f
 A field a kilometer across with 130,000 panels takes about 0.3 s with 50 sides and 50 obstacles, and
 6 s with 1,000 sides, or 0.1 s if only the longest 10 are used. The time grows with directions ×
 offsets × (sides + rows + runs), where a side counts once for each row that it comes near. The memory
-grows with that sum, and with the offsets. Two things cost more:
-- A break in a row that's narrower than an aisle adds a step for each unit that would fit in an aisle.
+grows with that sum, and with the offsets. Three things cost more:
+- With aisles, an obstacle's sides count twice in each row that has a break.
+- A break in a row that's narrower than an aisle, and has no obstacle in it, adds a step for each
+  unit that would fit in an aisle.
 - Checking a ring grows with the square of its corners: 0.1 s for 10,000, and 12 s for 100,000.
 
 ## What's proved
@@ -84,6 +95,8 @@ These hold for every layout that `plan` returns, and for the units that its `uni
 - No side of the outline or of an obstacle enters a run, or comes closer to it than its clearance.
 - No unit is smaller than you asked. No two overlap, or stand closer than the gap in a row, the aisle
   between runs, or the row gap between rows. Neighbors in a run have just the gap between them.
+- If you ask for aisles, any two neighboring runs in a row have a full aisle between them. No side of
+  an obstacle enters it, and every point within it is outside each obstacle.
 - The units that share a `row` and a `run` are no fewer than the minimum, and no more than the limit.
 - There are `unit_count` units. Runs and units are numbered from 1 in each row, in their order along
   it, and no two units share a row and number.
@@ -111,8 +124,10 @@ These hold of the search:
   its functions do too.
 
 ## What's only tested
-- That no free ground is missed, and that each row holds as many units as it could.
-- That runs are packed toward the start of their row, with the full ones first.
+- That no free ground is missed, and that each row holds as many units as it could with its aisles
+  clear.
+- That runs are packed toward the start of their row, with the full ones first, and that a unit
+  stays in the earlier run where moving it gains nothing.
 - That sizes grow by no more than one part in 10^8, and that clearances hardly grow.
 - That parallel sides count as one direction, that directions are tried from the longest side down,
   and that `longest_sides` uses no others.
