@@ -14,6 +14,12 @@ pub data RunRules { length: Int, gap: Int, aisle: Int, min_run: Int, max_run: In
 // The distance from the start of one unit to the start of the next one in its run.
 pub fn RunRules.pitch(self) -> Int { @length + @gap }
 
+// The length of a block between two lanes, which is that of a run at the limit.
+pub fn RunRules.block(self) -> i128 { i128(@max_run) * @pitch() - @gap }
+
+// The distance from the start of one block to the start of the next.
+pub fn RunRules.period(self) -> i128 { @block() + @aisle }
+
 pub fn RunRules.end_of(self, run: Run) -> Mark { run.start.plus(run.size * @pitch() - @gap) }
 
 // Places as many units as the row can hold. The spans have to be in order.
@@ -37,6 +43,16 @@ pub fn fill_row(spans: [Span], rules: RunRules) -> List<Run> {
   }
 
   runs
+}
+
+// The same for one more span, which starts at least an aisle after the runs so far.
+pub fn fill_span(edit runs: List<Run>, span: Span, rules: RunRules) {
+  proved require rules.allows(runs)
+  proved require if runs.last() is some(last) { rules.leaves_aisle(last, span.start.exact()) }
+  claim rules.allows(runs) and (old runs).is_prefix_of(runs)
+  claim every i in (old runs).size..runs.size { rules.lies_in(runs[i], span) }
+
+  add_runs(edit runs, span.start, span_capacity(span, rules), rules)
 }
 
 // How many units `fill_row` would place.
