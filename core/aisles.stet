@@ -3,16 +3,17 @@
 // The obstacles cut a row into bays. A bay is all the ground from one obstacle to the next, with
 // their clearances and whatever is outside the outline, so it holds any number of spans. An aisle
 // has to lie within one bay. So all that a bay passes on to the later ones is whether the last run
-// is still owed its aisle.
+// is still owed its aisle. With lanes, that's still so: they only change what a bay can hold.
 
 part lemmas/joins
 
+import ./blocks { Blocks }
 import ./marks { Fraction, Mark, earlier, later, order_chains }
 import ./runs { Run, RunRules, Span, fill_row, row_capacity, span_capacity }
 
 // Places as many units as the row can hold with its aisles clear. The spans and the bays have to be
-// in order.
-pub fn fill_bays(spans: [Span], bays: [Span], rules: RunRules) -> List<Run> {
+// in order. `blocks` is none if there are no lanes.
+pub fn fill_bays(spans: [Span], bays: [Span], blocks: Blocks?, rules: RunRules) -> List<Run> {
   claim rules.allows(result)
   claim every run in result {
     any span in spans { rules.lies_in(run, span) }
@@ -20,7 +21,7 @@ pub fn fill_bays(spans: [Span], bays: [Span], rules: RunRules) -> List<Run> {
 
   claim has_aisles_in(bays, result, rules)
 
-  costs = costs_of_owing(spans, bays, rules)
+  costs = costs_of_owing(spans, bays, blocks, rules)
   var runs = List<Run>()
 
   // This is none while an aisle is owed.
@@ -33,7 +34,7 @@ pub fn fill_bays(spans: [Span], bays: [Span], rules: RunRules) -> List<Run> {
     if next_start is none and runs.last() is some(last) { next_start = aisle_end(last, bay, rules) }
     start = next_start else continue
     room = Span { start: later(bay.start, start), end: bay.end }
-    added = fill_room(spans_in(spans, room), room, costs[index], rules)
+    added = fill_room(spans_in(spans, room), room, costs[index], blocks, rules)
     proof joins_on(runs, added, bays, bay, start.exact(), room, rules)
     if added.last() is some(last) { next_start = aisle_end(last, bay, rules) }
     runs.append(added)
@@ -43,15 +44,21 @@ pub fn fill_bays(spans: [Span], bays: [Span], rules: RunRules) -> List<Run> {
 }
 
 // Fills the rest of a bay. It only gives up units to end in an aisle if owing one would cost more.
-fn fill_room(spans: [Span], room: Span, cost: Int, rules: RunRules) -> List<Run> {
+fn fill_room(spans: [Span], room: Span, cost: Int, blocks: Blocks?, rules: RunRules) -> List<Run> {
   claim rules.allows(result)
   claim every run in result {
     rules.lies_in(run, room) and any span in spans { rules.lies_in(run, span) }
   }
 
   shorter = before_aisle(room, rules)
-  gains = cost > 0 and count_in(spans, room, rules) - count_in(spans, shorter, rules) < cost
-  fill_row(cut_to(spans, if gains { shorter } else { room }), rules)
+  gains = cost > 0
+    and count_in(spans, room, blocks, rules) - count_in(spans, shorter, blocks, rules) < cost
+  fill_bay(cut_to(spans, if gains { shorter } else { room }), blocks, rules)
+}
+
+// Fills spans that have no obstacle between them.
+pub fn fill_bay(spans: [Span], blocks: Blocks?, rules: RunRules) -> List<Run> {
+  if blocks is some(laid) { laid.fill(spans, rules) } else { fill_row(spans, rules) }
 }
 
 // Where the bay's first aisle after this run ends, if it has room for one.
@@ -63,13 +70,14 @@ fn aisle_end(run: Run, bay: Span, rules: RunRules) -> Mark? {
 }
 
 // For each bay, how many units the later ones lose if an aisle is still owed at its end.
-fn costs_of_owing(spans: [Span], bays: [Span], rules: RunRules) -> List<Int> {
+fn costs_of_owing(spans: [Span], bays: [Span], blocks: Blocks?, rules: RunRules) -> List<Int> {
   var costs = List.filled(bays.size, 0)
   for index in reverse 1..bays.size {
     (bay, cost) = (bays[index], costs[index])
     within = spans_in(spans, bay)
     after_aisle = Span { ..bay, start: bay.start.plus(rules.aisle) }
-    costs[index - 1] = worth(within, bay, cost, rules) - worth(within, after_aisle, cost, rules)
+    costs[index - 1] =
+      worth(within, bay, cost, blocks, rules) - worth(within, after_aisle, cost, blocks, rules)
   }
 
   costs
@@ -77,14 +85,14 @@ fn costs_of_owing(spans: [Span], bays: [Span], rules: RunRules) -> List<Int> {
 
 // The most that the rest of a bay adds to its row, when it either ends in an aisle or pays the cost
 // of owing one.
-fn worth(spans: [Span], room: Span, cost: Int, rules: RunRules) -> Int {
+fn worth(spans: [Span], room: Span, cost: Int, blocks: Blocks?, rules: RunRules) -> Int {
   // The bay was too narrow for the aisle at its start, so that's still owed.
   if room.end.is_before(room.start) { return -cost }
-  most = count_in(spans, room, rules)
+  most = count_in(spans, room, blocks, rules)
   if cost == 0 {
     most
   } else {
-    max(most - cost, count_in(spans, before_aisle(room, rules), rules))
+    max(most - cost, count_in(spans, before_aisle(room, rules), blocks, rules))
   }
 }
 
@@ -92,7 +100,12 @@ fn before_aisle(room: Span, rules: RunRules) -> Span {
   Span { ..room, end: room.end.plus(-rules.aisle) }
 }
 
-fn count_in(spans: [Span], room: Span, rules: RunRules) -> Int {
+fn count_in(spans: [Span], room: Span, blocks: Blocks?, rules: RunRules) -> Int {
+  if blocks is some(laid) {
+    if spans is [span] { return laid.capacity(overlap(span, room), rules) }
+    return laid.fill(cut_to(spans, room), rules).sum(run => run.size)
+  }
+
   // Most bays hold one span, and this is asked several times of each.
   if spans is [span] { return span_capacity(overlap(span, room), rules) }
   row_capacity(cut_to(spans, room), rules)

@@ -1,9 +1,10 @@
 import random { Rng }
 import ./marks { counted_in }
 
-// A row on whole numbers, for the model. A wall with no thickness is a fence.
+// A row on whole numbers, for the model. A wall with no thickness is a fence. If the row has lanes,
+// one of them ends at `shift`.
 data Stretch { start: Int, end: Int }
-data Ground { spans: List<Stretch>, walls: List<Stretch>, end: Int }
+data Ground { spans: List<Stretch>, walls: List<Stretch>, end: Int, shift: Int? = none }
 data Line { start: Int, size: Int }
 
 // Spans of up to this length. The breaks between them have up to two walls, or are just notches.
@@ -48,6 +49,7 @@ fn Ground.filled(self, rules: RunRules, parts: Int = 1) -> List<Line> {
   runs = fill_bays(
     @spans.map(span => span.marked(parts)),
     bays.map(bay => bay.marked(parts)),
+    @shift.map(shift => Blocks { origin: Mark.of(shift % parts, parts), shift: shift / parts }),
     RunRules { ..rules, length, gap, aisle },
   )
 
@@ -61,6 +63,12 @@ fn Ground.next_start(self, run_end: Int, rules: RunRules) -> Int {
   at + rules.aisle
 }
 
+fn Ground.meets_lane(self, start: Int, end: Int, rules: RunRules) -> Bool {
+  shift = @shift else return false
+  block = rules.max_run * rules.length + (rules.max_run - 1) * rules.gap
+  (start - shift).floor_mod(block + rules.aisle) + end - start > block
+}
+
 // The model tries every size of run at every position, from the far end of the row backward.
 fn Ground.most_units(self, rules: RunRules) -> Int {
   var most_from = List.filled(@end + rules.aisle + 1, 0)
@@ -68,6 +76,7 @@ fn Ground.most_units(self, rules: RunRules) -> Int {
     most_from[start] = most_from[start + 1]
     for size in rules.min_run..=rules.max_run {
       end = start + size * rules.length + (size - 1) * rules.gap
+      if @meets_lane(start, end, rules) { break }
       if @spans.any(span => span.start <= start and end <= span.end) {
         most_from[start] = max(most_from[start], size + most_from[@next_start(end, rules)])
       }
@@ -77,16 +86,21 @@ fn Ground.most_units(self, rules: RunRules) -> Int {
   most_from[0]
 }
 
-// Gives the runs these sizes, each as early in its span as a clear aisle lets it be. Returns none
-// if that breaks a rule.
+// Gives the runs these sizes, each as early in its span and its block as a clear aisle lets it be.
+// Returns none if that breaks a rule.
 fn Ground.resized(self, runs: [Line], sizes: [Int], rules: RunRules) -> List<Line>? {
   var packed = List<Line>(), earliest = 0
   for index, size in sizes {
     if size == 0 { continue }
     span = try @spans.last_where(span => span.start <= runs[index].start)
-    start = max(span.start, earliest)
+    var start = max(span.start, earliest)
+    while start < runs[index].start and @meets_lane(start, runs[index].start + 1, rules) {
+      start += 1
+    }
+
     end = start + size * rules.length + (size - 1) * rules.gap
     if not (rules.min_run <= size <= rules.max_run and end <= span.end) { return none }
+    if @meets_lane(start, end, rules) { return none }
     packed.push(Line { start, size })
     earliest = @next_start(end, rules)
   }
@@ -97,8 +111,9 @@ fn Ground.resized(self, runs: [Line], sizes: [Int], rules: RunRules) -> List<Lin
 test "a row holds as many units as any other way of filling it with clear aisles" (seed: u64) {
   var rng = random.new(seed)
   parts = each(1, 3)
-  ground = random_ground(edit rng, each(0..8), 25 * parts)
+  var ground = random_ground(edit rng, each(0..8), 25 * parts)
   rules = random_rules(edit rng, parts)
+  if each(false, true) { ground.shift = rng.below(150) }
   expect ground.filled(rules, parts).sum(run => run.size) == ground.most_units(rules)
 }
 
@@ -107,8 +122,9 @@ test "each run starts after the first clear aisle, and couldn't take a later run
 ) {
   var rng = random.new(seed)
   parts = each(1, 3)
-  ground = random_ground(edit rng, each(0..8), 25 * parts)
+  var ground = random_ground(edit rng, each(0..8), 25 * parts)
   rules = random_rules(edit rng, parts)
+  if each(false, true) { ground.shift = rng.below(150) }
   runs = ground.filled(rules, parts)
   expect ground.resized(runs, runs.map(run => run.size), rules) == runs
 

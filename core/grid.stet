@@ -140,7 +140,7 @@ fn Grid.runs_in(self, spans: [Span], strip: Strip, nearby: [Border]) -> List<Run
     return runs
   }
 
-  fill_bays(spans, bays_in(nearby, strip), @run_rules)
+  fill_bays(spans, bays_in(nearby, strip), none, @run_rules)
 }
 
 // The offsets to try, from the smallest up. Even steps would almost always miss an exact fit, so
