@@ -2,16 +2,20 @@
 
 part lemmas/passages, lemmas/rings
 
-import ./aisles { fill_bays, holds_aisle }
+import ./aisles { fill_bay, fill_bays, has_aisles_in, holds_aisle }
 import ./edges { Edge, Side, Strip, clear_when_distant, part_is_clear }
 import ./frame { Frame }
 import ./marks { Fraction, middle_is_apart }
-import ./runs { Run, RunRules, Span, fill_row }
+import ./runs { Run, RunRules, Span }
 import ./site { Obstacle, Point, Rules, Site }
 import ./spans {
   Border, bays_in, borders_of, free_spans, is_open_ground, is_unobstructed, winding_of,
 }
 import ./winding { Place, is_closed, lies_outside, middle_of, winding, winds_alike }
+
+// A row's free ground, before any runs are placed on it. It has no bays if no obstacle can be in an
+// aisle's way.
+pub data Clearing { strip: Strip, spans: List<Span>, bays: List<Span>? }
 
 pub data Row { strip: Strip, runs: List<Run> }
 
@@ -47,18 +51,14 @@ pub fn Grid.new(site: Site, rules: Rules, frame: Frame) -> Grid {
   Grid { frame, run_rules, has_aisles, depth, pitch, extent, borders, nearby }
 }
 
-// The rows that hold any units, when the lowest is slid up by `offset`.
-pub fn Grid.rows_at(self, offset: Int) -> List<Row> {
+// The rows that have any free ground, when the lowest is slid up by `offset`.
+pub fn Grid.clearings_at(self, offset: Int) -> List<Clearing> {
   require 0 <= offset < @pitch
-  claim every row in result { @allows(row) }
-  claim every row in result { @offset_of(row.strip.bottom) == offset }
-  claim every i in 1..result.size {
-    result[i - 1].strip.bottom + @pitch <= result[i].strip.bottom
-  }
+  claim @has_measured(result, offset)
 
-  var rows = List<Row>()
+  var clearings = List<Clearing>()
   for index, borders in @nearby {
-    invariant if rows.last() is some(last) {
+    invariant if clearings.last() is some(last) {
       last.strip.bottom + @pitch <= @extent.bottom + index * @pitch + offset
     }
 
@@ -77,14 +77,14 @@ pub fn Grid.rows_at(self, offset: Int) -> List<Row> {
       )
     }
 
-    row = @row_in(Strip { bottom, top: bottom + @depth }, borders)
-    if not row.runs.is_empty() { rows.push(row) }
+    clearing = @clearing_in(Strip { bottom, top: bottom + @depth }, borders)
+    if not clearing.spans.is_empty() { clearings.push(clearing) }
   }
 
-  rows
+  clearings
 }
 
-fn Grid.row_in(self, strip: Strip, nearby: [Border]) -> Row {
+fn Grid.clearing_in(self, strip: Strip, nearby: [Border]) -> Clearing {
   proved require strip.top == strip.bottom + @depth
   proved require every border in @borders {
     nearby.has(border) or is_outside(border.edge, strip.bottom, strip.top)
@@ -95,52 +95,45 @@ fn Grid.row_in(self, strip: Strip, nearby: [Border]) -> Row {
       == winding_of(@borders, ring, middle_of(u, strip.bottom))
   }
 
-  claim result.strip == strip and @allows(result)
+  claim result.strip == strip and @is_true_to(result)
 
   spans = free_spans(nearby, strip)
-  proof spans_are_unobstructed(spans, nearby, strip)
-  runs = @runs_in(spans, strip, nearby)
-  proof distant_borders_block_no_aisle(self, runs, nearby, strip)
-  prove every run in runs {
-    every border in @borders {
-      border.edge.side().is_clear_of(run.start.exact(), @run_rules.far_end(run), strip)
-    }
-  } by {
-    clear_when_distant(border.edge.side(), strip, run.start.exact(), @run_rules.far_end(run))
-    if spans.first_where(span => @run_rules.lies_in(run, span)) is some(span) {
-      part_is_clear(
-        border.edge.side(),
-        strip,
-        span.start.exact(),
-        span.end.exact(),
-        run.start.exact(),
-        @run_rules.far_end(run),
-      )
-    }
-  }
-
-  Row { strip, runs }
-}
-
-fn Grid.runs_in(self, spans: [Span], strip: Strip, nearby: [Border]) -> List<Run> {
-  proved require strip.bottom < strip.top
-  proved require every span in spans { is_unobstructed(span, nearby, strip) }
-  claim @run_rules.allows(result) and @clears_aisles(result, nearby, strip)
-  claim every run in result {
-    any span in spans { @run_rules.lies_in(run, span) }
-  }
+  proof distant_borders_block_nothing(self, nearby, strip)
 
   // An obstacle can only be in an aisle's way if it's between two spans.
   if not @has_aisles or spans.size < 2 or not nearby.any(border => border.is_obstacle()) {
-    runs = fill_row(spans, @run_rules)
-    if @has_aisles {
-      proof nothing_in_the_way(self, runs, spans, nearby, strip)
-    }
-
-    return runs
+    return Clearing { strip, spans, bays: none }
   }
 
-  fill_bays(spans, bays_in(nearby, strip), none, @run_rules)
+  Clearing { strip, spans, bays: bays_in(nearby, strip) }
+}
+
+// The rows that hold any units.
+pub fn Grid.rows_in(self, clearings: [Clearing]) -> List<Row> {
+  proved require every clearing in clearings { @is_true_to(clearing) }
+  claim every row in result { @allows(row) }
+
+  var rows = List<Row>()
+  for clearing in clearings {
+    row = @row_in(clearing)
+    if not row.runs.is_empty() { rows.push(row) }
+  }
+
+  rows
+}
+
+fn Grid.row_in(self, clearing: Clearing) -> Row {
+  proved require @is_true_to(clearing)
+  claim result.strip == clearing.strip and @allows(result)
+
+  runs = if clearing.bays is some(bays) {
+    fill_bays(clearing.spans, bays, none, @run_rules)
+  } else {
+    fill_bay(clearing.spans, none, @run_rules)
+  }
+
+  proof runs_keep_clear(self, clearing, runs)
+  Row { strip: clearing.strip, runs }
 }
 
 // The offsets to try, from the smallest up. Even steps would almost always miss an exact fit, so
@@ -236,6 +229,39 @@ fn borders_by_row(borders: [Border], extent: Strip, depth: Int, pitch: Int) -> L
   }
 
   nearby
+}
+
+// The clearings are those of rows at this offset, from the lowest up.
+pub spec fn Grid.has_measured(self, clearings: [Clearing], offset: Int) -> Bool {
+  (every clearing in clearings {
+    @is_true_to(clearing) and @offset_of(clearing.strip.bottom) == offset
+  })
+    and every i in 1..clearings.size {
+      clearings[i - 1].strip.bottom + @pitch <= clearings[i].strip.bottom
+    }
+}
+
+// The clearing has the grid's depth, its spans are free, and no obstacle is in its bays.
+spec fn Grid.is_true_to(self, clearing: Clearing) -> Bool {
+  strip = clearing.strip
+  strip.top == strip.bottom + @depth
+    and (every span in clearing.spans { is_free(span, @borders, strip) })
+    and if clearing.bays is some(bays) {
+      every bay in bays { is_unobstructed(bay, @borders, strip) }
+    } else {
+      not @has_aisles
+        or clearing.spans.size < 2
+        or every bay: Span { is_unobstructed(bay, @borders, strip) }
+    }
+}
+
+spec fn is_free(span: Span, borders: [Border], strip: Strip) -> Bool {
+  (every border in borders {
+    border.edge.side().is_clear_of(span.start.exact(), span.end.exact(), strip)
+  })
+    and every u in span.start.whole + 1..span.end.whole {
+      is_open_ground(borders, middle_of(u, strip.bottom))
+    }
 }
 
 // The row has the grid's depth, keeps its rules for runs, and is clear of all of its borders. Each

@@ -9,7 +9,8 @@ fn box(left: Int, bottom: Int, right: Int, top: Int) -> List<Point> {
 
 // Each row's height, and how many units it holds.
 fn rows(site: Site, offset: Int) -> List<(F64, Int)> {
-  found = Grid.new(site, beds, level).rows_at(level.scaled(offset))
+  grid = Grid.new(site, beds, level)
+  found = grid.rows_in(grid.clearings_at(level.scaled(offset)))
   found.map(row => (level.unscaled(row.strip.bottom), row.runs.sum(run => run.size)))
 }
 

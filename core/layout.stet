@@ -32,7 +32,7 @@ pub fn layout_at(grid: Grid, offset: Int) -> Layout {
   claim suits(result, grid) and direction_of(result) == grid.frame and slide_of(result) == offset
   claim has_slid(result, grid)
 
-  rows = grid.rows_at(offset)
+  rows = grid.rows_in(grid.clearings_at(offset))
   prove every site: Site, rules: Rules {
     if grid.is_for(site, rules) {
       every row in rows {

@@ -2,50 +2,7 @@
 
 part of grid
 
-proof fn spans_are_unobstructed(spans: [Span], borders: [Border], strip: Strip) {
-  require every span in spans {
-    every border in borders {
-      border.edge.side().is_clear_of(span.start.exact(), span.end.exact(), strip)
-    }
-  }
-
-  require every span in spans {
-    every u in span.start.whole + 1..span.end.whole {
-      is_open_ground(borders, middle_of(u, strip.bottom))
-    }
-  }
-
-  claim every span in spans { is_unobstructed(span, borders, strip) }
-}
-
-// A lone span is a bay for its own aisles. With no obstacles, so is any stretch.
-proof fn nothing_in_the_way(
-  grid: Grid,
-  runs: [Run],
-  spans: [Span],
-  borders: [Border],
-  strip: Strip,
-) {
-  spec rules = grid.run_rules
-
-  require spans.size < 2 or every border in borders { border.ring == 0 }
-  require every span in spans { is_unobstructed(span, borders, strip) }
-  require rules.allows(runs) and every run in runs {
-    any span in spans { rules.lies_in(run, span) }
-  }
-
-  claim grid.clears_aisles(runs, borders, strip)
-
-  if spans.size > 1 {
-    prove every i in 1..runs.size {
-      bay = Span { start: runs[i - 1].start, end: runs[i].start }
-      is_unobstructed(bay, borders, strip)
-        and holds_aisle(bay, runs[i - 1], runs[i].start.exact(), rules)
-    }
-  }
-}
-
-proof fn distant_borders_block_no_aisle(grid: Grid, runs: [Run], nearby: [Border], strip: Strip) {
+proof fn distant_borders_block_nothing(grid: Grid, nearby: [Border], strip: Strip) {
   require every border in grid.borders {
     nearby.has(border) or is_outside(border.edge, strip.bottom, strip.top)
   }
@@ -55,10 +12,18 @@ proof fn distant_borders_block_no_aisle(grid: Grid, runs: [Run], nearby: [Border
       == winding_of(grid.borders, ring, middle_of(u, strip.bottom))
   }
 
-  require grid.clears_aisles(runs, nearby, strip)
-  claim grid.clears_aisles(runs, grid.borders, strip)
+  claim every span: Span {
+    if is_free(span, nearby, strip) { is_free(span, grid.borders, strip) }
+  } by {
+    prove every border in grid.borders {
+      nearby.has(border)
+        or border.edge.side().is_clear_of(span.start.exact(), span.end.exact(), strip)
+    } by {
+      clear_when_distant(border.edge.side(), strip, span.start.exact(), span.end.exact())
+    }
+  }
 
-  prove every bay: Span {
+  claim every bay: Span {
     if is_unobstructed(bay, nearby, strip) { is_unobstructed(bay, grid.borders, strip) }
   } by {
     prove every border in grid.borders {
@@ -66,6 +31,51 @@ proof fn distant_borders_block_no_aisle(grid: Grid, runs: [Run], nearby: [Border
         or border.edge.side().bare().is_clear_of(bay.start.exact(), bay.end.exact(), strip)
     } by {
       clear_when_distant(border.edge.side().bare(), strip, bay.start.exact(), bay.end.exact())
+    }
+  }
+}
+
+proof fn runs_keep_clear(grid: Grid, clearing: Clearing, runs: [Run]) {
+  spec rules = grid.run_rules
+  spec strip = clearing.strip
+
+  require grid.is_true_to(clearing)
+  require if clearing.bays is some(bays) { has_aisles_in(bays, runs, rules) }
+  require rules.allows(runs) and every run in runs {
+    any span in clearing.spans { rules.lies_in(run, span) }
+  }
+
+  claim grid.clears_aisles(runs, grid.borders, strip)
+  claim every run in runs {
+    is_open_ground(grid.borders, middle_of(run.start.whole + 1, strip.bottom))
+  }
+
+  claim every run in runs {
+    every border in grid.borders {
+      border.edge.side().is_clear_of(run.start.exact(), rules.far_end(run), strip)
+    }
+  } by {
+    if clearing.spans.first_where(span => rules.lies_in(run, span)) is some(span) {
+      part_is_clear(
+        border.edge.side(),
+        strip,
+        span.start.exact(),
+        span.end.exact(),
+        run.start.exact(),
+        rules.far_end(run),
+      )
+    }
+  }
+
+  // A lone span is a bay for its own aisles. With no obstacles, so is any stretch.
+  if grid.has_aisles and clearing.bays is none {
+    prove every span in clearing.spans { is_unobstructed(span, grid.borders, strip) }
+    if clearing.spans.size > 1 {
+      prove every i in 1..runs.size {
+        bay = Span { start: runs[i - 1].start, end: runs[i].start }
+        is_unobstructed(bay, grid.borders, strip)
+          and holds_aisle(bay, runs[i - 1], runs[i].start.exact(), rules)
+      }
     }
   }
 }
