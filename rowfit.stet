@@ -16,6 +16,7 @@ pub type Point = sites.Point
 pub type Obstacle = sites.Obstacle
 pub type Site = sites.Site
 pub type Aisles = sites.Aisles
+pub type Lanes = sites.Lanes
 pub type Rules = sites.Rules
 pub type Search = searching.Search
 
@@ -52,24 +53,28 @@ pub fn plan(site: Site, rules: Rules, search: Search = Search {}) -> List<Layout
 
   claim if succeeds { result.size <= search.keep and is_ranked(result) }
 
-  // No direction, at any of its offsets, holds more than the first layout.
+  // No direction, at any of its offsets and shifts, holds more than the first layout.
   claim if succeeds {
     every frame in frames_of(site.outline, search.longest_sides) {
       if Grid.new(site, rules, frame) returns grid {
         every offset in grid.offsets(search.slides) {
-          layout_at(grid, offset).unit_count <= most_in(result)
+          every shift in grid.shifts() {
+            layout_at(grid, offset, shift).unit_count <= most_in(result)
+          }
         }
       }
     }
   }
 
-  // The later layouts are the next best, with each direction at its best offset.
+  // The later layouts are the next best, with each direction at its best offset and shift.
   claim if succeeds {
     frames = frames_of(site.outline, search.longest_sides)
     settles_ties(result, frames) and every frame in frames {
       if Grid.new(site, rules, frame) returns grid {
         every offset in grid.offsets(search.slides) {
-          is_accounted_for(layout_at(grid, offset), result, frames, search.keep)
+          every shift in grid.shifts() {
+            is_accounted_for(layout_at(grid, offset, shift), result, frames, search.keep)
+          }
         }
       }
     }

@@ -3,8 +3,10 @@
 part lemmas/passages, lemmas/rings
 
 import ./aisles { fill_bay, fill_bays, has_aisles_in, holds_aisle }
+import ./blocks { Blocks }
 import ./edges { Edge, Side, Strip, clear_when_distant, part_is_clear }
 import ./frame { Frame }
+import ./lanes { LaneRules }
 import ./marks { Fraction, middle_is_apart }
 import ./runs { Run, RunRules, Span }
 import ./site { Obstacle, Point, Rules, Site }
@@ -25,6 +27,7 @@ pub type Grid {
   pub readonly run_rules: RunRules,
   // Without aisles, runs only keep the gap between them, and an obstacle may stand in that.
   has_aisles: Bool,
+  pub readonly lane_rules: LaneRules?,
   pub readonly depth: Int,
   // The distance from the bottom of one row to the bottom of the next.
   pub readonly pitch: Int,
@@ -48,7 +51,8 @@ pub fn Grid.new(site: Site, rules: Rules, frame: Frame) -> Grid {
   pitch = frame.scaled(rules.depth + rules.row_gap)
   nearby = borders_by_row(borders, extent, depth, pitch)
   (run_rules, has_aisles) = (run_rules_in(frame, rules), rules.aisles is not none)
-  Grid { frame, run_rules, has_aisles, depth, pitch, extent, borders, nearby }
+  lane_rules = rules.aisles?.lanes.map(lanes => LaneRules.new(site, lanes, frame))
+  Grid { frame, run_rules, has_aisles, lane_rules, depth, pitch, extent, borders, nearby }
 }
 
 // The rows that have any free ground, when the lowest is slid up by `offset`.
@@ -108,28 +112,29 @@ fn Grid.clearing_in(self, strip: Strip, nearby: [Border]) -> Clearing {
   Clearing { strip, spans, bays: bays_in(nearby, strip) }
 }
 
-// The rows that hold any units.
-pub fn Grid.rows_in(self, clearings: [Clearing]) -> List<Row> {
+// The rows that hold any units, when the lanes have this shift.
+pub fn Grid.rows_in(self, clearings: [Clearing], shift: i128) -> List<Row> {
   proved require every clearing in clearings { @is_true_to(clearing) }
   claim every row in result { @allows(row) }
 
+  blocks = @lane_rules?.blocks_at(shift)
   var rows = List<Row>()
   for clearing in clearings {
-    row = @row_in(clearing)
+    row = @row_in(clearing, blocks)
     if not row.runs.is_empty() { rows.push(row) }
   }
 
   rows
 }
 
-fn Grid.row_in(self, clearing: Clearing) -> Row {
+fn Grid.row_in(self, clearing: Clearing, blocks: Blocks?) -> Row {
   proved require @is_true_to(clearing)
   claim result.strip == clearing.strip and @allows(result)
 
   runs = if clearing.bays is some(bays) {
-    fill_bays(clearing.spans, bays, none, @run_rules)
+    fill_bays(clearing.spans, bays, blocks, @run_rules)
   } else {
-    fill_bay(clearing.spans, none, @run_rules)
+    fill_bay(clearing.spans, blocks, @run_rules)
   }
 
   proof runs_keep_clear(self, clearing, runs)
@@ -158,6 +163,9 @@ pub fn Grid.offsets(self, slides: Int) -> List<Int> {
   offsets.dedup()
   offsets
 }
+
+// The shifts to try, from the smallest up. With no lanes there's just one, which changes nothing.
+pub fn Grid.shifts(self) -> List<i128> { @lane_rules?.shifts(@run_rules) else [0] }
 
 // The offset that puts the bottom of some row at this height.
 fn Grid.offset_for(self, bottom: Int) -> Int { (bottom - @extent.bottom).floor_mod(@pitch) }

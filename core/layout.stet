@@ -4,7 +4,7 @@ part lemmas/units
 
 import ./edges { Strip }
 import ./frame { Frame, Position, part_has_room }
-import ./grid { Grid, Row, aisles_are_clear, fits_the_site, follows }
+import ./grid { Clearing, Grid, Row, aisles_are_clear, fits_the_site, follows }
 import ./marks { Fraction, Mark }
 import ./runs { Run, RunRules }
 import ./site { Point, Rules, Site }
@@ -23,16 +23,24 @@ pub type Layout {
   frame: Frame,
   run_rules: RunRules,
   slid_by: Int,
+  shift: i128,
   rows: List<Row>,
 }
   claim @unit_count == @rows.sum(row => row.runs.sum(run => run.size))
   claim every row in @rows { @run_rules.allows(row.runs) }
 
-pub fn layout_at(grid: Grid, offset: Int) -> Layout {
-  claim suits(result, grid) and direction_of(result) == grid.frame and slide_of(result) == offset
-  claim has_slid(result, grid)
+pub fn layout_at(grid: Grid, offset: Int, shift: i128) -> Layout {
+  layout_in(grid, grid.clearings_at(offset), offset, shift)
+}
 
-  rows = grid.rows_in(grid.clearings_at(offset))
+// The same, given the clearings at that offset, which serve for every shift.
+pub fn layout_in(grid: Grid, clearings: [Clearing], offset: Int, shift: i128) -> Layout {
+  proved require grid.has_measured(clearings, offset)
+  claim suits(result, grid) and has_slid(result, grid)
+  claim direction_of(result) == grid.frame and slide_of(result) == offset
+  claim shift_of(result) == shift
+
+  rows = grid.rows_in(clearings, shift)
   prove every site: Site, rules: Rules {
     if grid.is_for(site, rules) {
       every row in rows {
@@ -66,7 +74,7 @@ pub fn layout_at(grid: Grid, offset: Int) -> Layout {
   }
 
   unit_count = rows.sum(row => row.runs.sum(run => run.size))
-  Layout { unit_count, frame: grid.frame, run_rules: grid.run_rules, slid_by: offset, rows }
+  Layout { unit_count, frame: grid.frame, run_rules: grid.run_rules, slid_by: offset, shift, rows }
 }
 
 // The rows' direction, in degrees from the x axis toward the y axis: more than -90, and at most 90.
@@ -142,6 +150,7 @@ fn Layout.corners(self, strip: Strip, start: Mark) -> [Position; 4] {
 // The candidate that the layout was made from.
 pub spec fn direction_of(layout: Layout) -> Frame { layout.frame }
 pub spec fn slide_of(layout: Layout) -> Int { layout.slid_by }
+pub spec fn shift_of(layout: Layout) -> Int { layout.shift }
 
 // The rows are where the layout's offset says that they are.
 pub spec fn has_slid(layout: Layout, grid: Grid) -> Bool {

@@ -8,7 +8,7 @@ fn box(left: Int, bottom: Int, right: Int, top: Int) -> List<Point> {
 
 fn laid(site: Site, along: (Int, Int), offset: Int = 0) -> Layout {
   frame = Frame.new(site.outline[0], along.0, along.1)
-  layout_at(Grid.new(site, stalls, frame), frame.scaled(offset))
+  layout_at(Grid.new(site, stalls, frame), frame.scaled(offset), 0)
 }
 
 fn corners_of(unit: Unit) -> List<(F64, F64)> { unit.corners.map(corner => (corner.x, corner.y)) }

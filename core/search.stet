@@ -1,10 +1,10 @@
-// Tries each direction at each offset, and ranks what it finds.
+// Tries each direction at each offset and shift, and ranks what it finds.
 
 part lemmas/ranking
 
 import ./frame { Frame, frames_of }
 import ./grid { Grid }
-import ./layout { Layout, direction_of, layout_at, slide_of, suits }
+import ./layout { Layout, direction_of, layout_at, layout_in, shift_of, slide_of, suits }
 import ./site { Problem, Rules, Site, check_range, max_length }
 
 pub data Search {
@@ -36,7 +36,9 @@ pub fn ranked_layouts(site: Site, rules: Rules, search: Search) -> List<Layout> 
   claim every frame in frames_of(site.outline, search.longest_sides) {
     if Grid.new(site, rules, frame) returns grid {
       every offset in grid.offsets(search.slides) {
-        layout_at(grid, offset).unit_count <= most_in(result)
+        every shift in grid.shifts() {
+          layout_at(grid, offset, shift).unit_count <= most_in(result)
+        }
       }
     }
   }
@@ -45,12 +47,14 @@ pub fn ranked_layouts(site: Site, rules: Rules, search: Search) -> List<Layout> 
   claim every frame in frames_of(site.outline, search.longest_sides) {
     if Grid.new(site, rules, frame) returns grid {
       every offset in grid.offsets(search.slides) {
-        is_accounted_for(
-          layout_at(grid, offset),
-          result,
-          frames_of(site.outline, search.longest_sides),
-          search.keep,
-        )
+        every shift in grid.shifts() {
+          is_accounted_for(
+            layout_at(grid, offset, shift),
+            result,
+            frames_of(site.outline, search.longest_sides),
+            search.keep,
+          )
+        }
       }
     }
   }
@@ -62,7 +66,9 @@ pub fn ranked_layouts(site: Site, rules: Rules, search: Search) -> List<Layout> 
     invariant every done in frames[..at] {
       if Grid.new(site, rules, done) returns grid {
         every offset in grid.offsets(search.slides) {
-          layout_at(grid, offset).unit_count <= most_in(ranked)
+          every shift in grid.shifts() {
+            layout_at(grid, offset, shift).unit_count <= most_in(ranked)
+          }
         }
       }
     }
@@ -72,7 +78,9 @@ pub fn ranked_layouts(site: Site, rules: Rules, search: Search) -> List<Layout> 
     invariant every done in frames[..at] {
       if Grid.new(site, rules, done) returns grid {
         every offset in grid.offsets(search.slides) {
-          is_accounted_for(layout_at(grid, offset), ranked, frames, search.keep)
+          every shift in grid.shifts() {
+            is_accounted_for(layout_at(grid, offset, shift), ranked, frames, search.keep)
+          }
         }
       }
     }
@@ -92,16 +100,16 @@ pub fn ranked_layouts(site: Site, rules: Rules, search: Search) -> List<Layout> 
 
 // Returns none if no unit fits at any offset.
 fn best_slide(grid: Grid, slides: Int) -> Layout? {
-  claim if result is some(layout) { layout.unit_count > 0 and suits(layout, grid) }
-
-  claim every offset in grid.offsets(slides) {
-    layout_at(grid, offset).unit_count <= (result?.unit_count else 0)
+  claim if result is some(layout) {
+    layout.unit_count > 0
+      and suits(layout, grid)
+      and direction_of(layout) == grid.frame
+      and grid.offsets(slides).has(slide_of(layout))
+      and grid.shifts().has(shift_of(layout))
   }
 
-  claim if result is some(layout) {
-    direction_of(layout) == grid.frame
-      and grid.offsets(slides).has(slide_of(layout))
-      and every offset in grid.offsets(slides) { is_no_better(layout_at(grid, offset), layout) }
+  claim every offset in grid.offsets(slides) {
+    every shift in grid.shifts() { gives_way(layout_at(grid, offset, shift), result) }
   }
 
   offsets = grid.offsets(slides)
@@ -111,26 +119,37 @@ fn best_slide(grid: Grid, slides: Int) -> Layout? {
       layout.unit_count > 0
         and direction_of(layout) == grid.frame
         and offsets[..at].has(slide_of(layout))
+        and grid.shifts().has(shift_of(layout))
     }
 
     invariant every done in offsets[..at] {
-      layout_at(grid, done).unit_count <= (best?.unit_count else 0)
+      every shift in grid.shifts() { gives_way(layout_at(grid, done, shift), best) }
     }
 
-    invariant every done in offsets[..at] {
-      if best is some(layout) and layout_at(grid, done).unit_count == layout.unit_count {
-        slide_of(layout) <= done
-      }
-    }
-
-    layout = layout_at(grid, offset)
+    layout = best_shift(grid, offset) else continue
     if layout.unit_count > (best?.unit_count else 0) { best = layout }
   }
 
-  // Without this step, the last claim needs the longer search.
-  prove every offset in offsets {
-    direction_of(layout_at(grid, offset)) == grid.frame
-      and slide_of(layout_at(grid, offset)) == offset
+  best
+}
+
+// Returns none if no unit fits at any shift.
+fn best_shift(grid: Grid, offset: Int) -> Layout? {
+  claim if result is some(layout) {
+    layout.unit_count > 0
+      and suits(layout, grid)
+      and direction_of(layout) == grid.frame
+      and slide_of(layout) == offset
+      and grid.shifts().has(shift_of(layout))
+  }
+
+  claim every shift in grid.shifts() { gives_way(layout_at(grid, offset, shift), result) }
+
+  clearings = grid.clearings_at(offset)
+  var best: Layout? = none
+  for shift in grid.shifts() {
+    layout = layout_in(grid, clearings, offset, shift)
+    if layout.unit_count > (best?.unit_count else 0) { best = layout }
   }
 
   best
@@ -175,12 +194,19 @@ pub spec fn is_accounted_for(
     or (layouts.size == keep and every layout in layouts { outranks(layout, candidate, frames) })
 }
 
-// The candidate has the layout's direction, and holds fewer units, or as many at no smaller an
-// offset.
+spec fn gives_way(candidate: Layout, best: Layout?) -> Bool {
+  candidate.unit_count <= 0 or (best is some(layout) and is_no_better(candidate, layout))
+}
+
+// The candidate has the layout's direction, and holds fewer units, or as many at a larger offset,
+// or at the same offset and no smaller a shift.
 spec fn is_no_better(candidate: Layout, layout: Layout) -> Bool {
   direction_of(candidate) == direction_of(layout)
     and candidate.unit_count <= layout.unit_count
-    and if candidate.unit_count == layout.unit_count { slide_of(layout) <= slide_of(candidate) }
+    and if candidate.unit_count == layout.unit_count {
+      slide_of(layout) < slide_of(candidate)
+        or (slide_of(layout) == slide_of(candidate) and shift_of(layout) <= shift_of(candidate))
+    }
 }
 
 spec fn outranks(a: Layout, b: Layout, frames: [Frame]) -> Bool {

@@ -15,7 +15,13 @@ pub data Obstacle { corners: List<Point>, clearance: Int = 0 }
 pub data Site { outline: List<Point>, setback: Int = 0, obstacles: List<Obstacle> = [] }
 
 // An aisle of this width has to follow at most `max_run` units.
-pub data Aisles { max_run: Int, width: Int }
+pub data Aisles { max_run: Int, width: Int, lanes: Lanes? = none }
+
+// Lines the aisles up, so that they run straight through every row.
+pub data Lanes {
+  // How many even steps the lanes take in sliding along by one block and one lane.
+  steps: Int = 32,
+}
 
 pub data Rules {
   // A unit's size along its row, and across it.
@@ -79,6 +85,9 @@ pub fn check_rules(rules: Rules) fails Problem {
   if rules.aisles is some(aisles) {
     check_range("aisles.max_run", aisles.max_run, rules.min_run)
     check_range("aisles.width", aisles.width, 1, max_length)
+    if aisles.lanes is some(lanes) {
+      check_range("aisles.lanes.steps", lanes.steps, 1, max_length)
+    }
   }
 }
 
@@ -143,7 +152,9 @@ pub spec fn are_valid_rules(rules: Rules) -> Bool {
     and is_length(rules.row_gap, 0)
     and rules.min_run >= 1
     and if rules.aisles is some(aisles) {
-      aisles.max_run >= rules.min_run and is_length(aisles.width, 1)
+      aisles.max_run >= rules.min_run
+        and is_length(aisles.width, 1)
+        and if aisles.lanes is some(lanes) { 1 <= lanes.steps <= 100_000_000 }
     }
 }
 
