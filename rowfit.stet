@@ -22,6 +22,7 @@ pub type Search = searching.Search
 
 pub type Layout = layouts.Layout
 pub type Unit = layouts.Unit
+pub type Lane = layouts.Lane
 pub type Position = frames.Position
 
 pub type Problem = sites.Problem

@@ -11,8 +11,12 @@ import ./runs { Run, RunRules, Span, fill_row, fill_span, span_capacity }
 pub data Blocks { origin: Mark, shift: i128 }
 
 // How far past the origin this block starts.
-pub fn Blocks.start_of(self, index: Int, rules: RunRules) -> i128 {
-  @shift + index * rules.period()
+fn Blocks.start_of(self, index: Int, rules: RunRules) -> i128 { @shift + index * rules.period() }
+
+// The stretch that this lane takes from every row. It has to be near the site.
+pub fn Blocks.lane(self, index: Int, rules: RunRules) -> Span {
+  end = @origin.plus(Int(@start_of(index, rules)))
+  Span { start: end.plus(-rules.aisle), end }
 }
 
 // The last block that starts at or before the mark.

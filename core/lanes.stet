@@ -1,10 +1,10 @@
-// Says where the lanes may lie in one direction.
+// Says where the lanes may lie in one direction, and which of them an obstacle blocks.
 
 import ./blocks { Blocks }
 import ./frame { Frame }
 import ./marks { Mark }
-import ./runs { RunRules }
-import ./site { Lanes, Site }
+import ./runs { RunRules, Span }
+import ./site { Lanes, Point, Site }
 
 // What the caller asked of the lanes, as it looks in one frame.
 pub type LaneRules {
@@ -12,14 +12,27 @@ pub type LaneRules {
   origin: Mark,
   length: Int,
   steps: Int,
+  shadows: List<Shadow>,
 }
+
+// How far a side of an obstacle reaches along the rows. A lane has no ends, so that's all that
+// decides whether the side enters it.
+data Shadow { from: Int, to: Int }
 
 pub fn LaneRules.new(site: Site, lanes: Lanes, frame: Frame) -> LaneRules {
   places = site.outline.map(corner => frame.spot(corner).u)
   setback = frame.scaled(site.setback)
   near = (places.min() else panic("an outline has corners")) + setback
   far = (places.max() else panic("an outline has corners")) - setback
-  LaneRules { origin: Mark(near), length: far - near, steps: lanes.steps }
+  shadows = site.obstacles.flat_map(obstacle => shadows_of(obstacle.corners, frame))
+  LaneRules { origin: Mark(near), length: far - near, steps: lanes.steps, shadows }
+}
+
+fn shadows_of(corners: [Point], frame: Frame) -> List<Shadow> {
+  List.filled_by(corners.size, at => {
+    (a, b) = (frame.spot(corners[at]).u, frame.spot(corners[(at + 1) % corners.size]).u)
+    Shadow { from: min(a, b), to: max(a, b) }
+  })
 }
 
 // The shifts to try, from the smallest up: the even steps, and the one that ends a block at the far
@@ -36,3 +49,10 @@ pub fn LaneRules.shifts(self, rules: RunRules) -> List<i128> {
 }
 
 pub fn LaneRules.blocks_at(self, shift: i128) -> Blocks { Blocks { origin: @origin, shift } }
+
+// An obstacle may touch a lane without blocking it.
+pub fn LaneRules.is_blocked(self, lane: Span) -> Bool {
+  @shadows.any(
+    shadow => Mark(shadow.from).is_before(lane.end) and lane.start.is_before(Mark(shadow.to))
+  )
+}

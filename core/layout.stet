@@ -5,6 +5,7 @@ part lemmas/units
 import ./edges { Strip }
 import ./frame { Frame, Position, part_has_room }
 import ./grid { Clearing, Grid, Row, aisles_are_clear, fits_the_site, follows }
+import ./lanes { LaneRules }
 import ./marks { Fraction, Mark }
 import ./runs { Run, RunRules }
 import ./site { Point, Rules, Site }
@@ -18,16 +19,25 @@ pub data Unit {
   corners: [Position; 4],
 }
 
+// A lane reaches from the outer edge of the first row to that of the last.
+pub data Lane {
+  // These are in the same order as a unit's.
+  corners: [Position; 4],
+  // Whether an obstacle enters the lane's strip anywhere, even between the rows or beyond them.
+  is_blocked: Bool,
+}
+
 pub type Layout {
   pub readonly unit_count: Int,
   frame: Frame,
   run_rules: RunRules,
+  lane_rules: LaneRules?,
   slid_by: Int,
   shift: i128,
   rows: List<Row>,
 }
   claim @unit_count == @rows.sum(row => row.runs.sum(run => run.size))
-  claim every row in @rows { @run_rules.allows(row.runs) }
+  claim every row in @rows { not row.runs.is_empty() and @run_rules.allows(row.runs) }
 
 pub fn layout_at(grid: Grid, offset: Int, shift: i128) -> Layout {
   layout_in(grid, grid.clearings_at(offset), offset, shift)
@@ -74,7 +84,8 @@ pub fn layout_in(grid: Grid, clearings: [Clearing], offset: Int, shift: i128) ->
   }
 
   unit_count = rows.sum(row => row.runs.sum(run => run.size))
-  Layout { unit_count, frame: grid.frame, run_rules: grid.run_rules, slid_by: offset, shift, rows }
+  (frame, run_rules, lane_rules) = (grid.frame, grid.run_rules, grid.lane_rules)
+  Layout { unit_count, frame, run_rules, lane_rules, slid_by: offset, shift, rows }
 }
 
 // The rows' direction, in degrees from the x axis toward the y axis: more than -90, and at most 90.
@@ -126,7 +137,8 @@ pub fn Layout.units(self) -> List<Unit> {
         invariant every unit in units { @places(unit) }
 
         number += 1
-        corners = @corners(row.strip, run.start.plus(place * @run_rules.pitch()))
+        start = run.start.plus(place * @run_rules.pitch())
+        corners = @corners(row.strip, start, start.plus(@run_rules.length))
         units.push(Unit { row: row_index + 1, run: run_index + 1, number, corners })
       }
     }
@@ -135,10 +147,29 @@ pub fn Layout.units(self) -> List<Unit> {
   units
 }
 
-fn Layout.corners(self, strip: Strip, start: Mark) -> [Position; 4] {
-  claim @outlines(result, start.exact(), start.exact().plus(@run_rules.length), strip)
+// The lanes that have a unit before them and a unit after them, in order along the rows.
+pub fn Layout.lanes(self) -> List<Lane> {
+  lane_rules = @lane_rules else return []
+  blocks = lane_rules.blocks_at(@shift)
+  @lane_indexes(lane_rules).map(index => {
+    span = blocks.lane(index, @run_rules)
+    strip = Strip { bottom: @rows[0].strip.bottom, top: @rows[@rows.size - 1].strip.top }
+    Lane { corners: @corners(strip, span.start, span.end), is_blocked: lane_rules.is_blocked(span) }
+  })
+}
 
-  end = start.plus(@run_rules.length)
+fn Layout.lane_indexes(self, lane_rules: LaneRules) -> List<Int> {
+  blocks = lane_rules.blocks_at(@shift)
+  firsts = @rows.map(row => blocks.index_at(row.runs[0].start, @run_rules))
+  lasts = @rows.map(row => blocks.index_at(row.runs[row.runs.size - 1].start, @run_rules))
+  first = firsts.min() else return []
+  last = lasts.max() else return []
+  List.filled_by(last - first, at => first + 1 + at)
+}
+
+fn Layout.corners(self, strip: Strip, start: Mark, end: Mark) -> [Position; 4] {
+  claim @outlines(result, start.exact(), end.exact(), strip)
+
   [
     @frame.position(start, strip.bottom),
     @frame.position(end, strip.bottom),

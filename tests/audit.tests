@@ -1,6 +1,8 @@
 // Measures a layout's units against each rule in NOTES.md.
-import rowfit { Layout, Rules, Site, Unit }
-import ./tape { Rectangle, Shape, distance, has_clear_part, is_allowed, shapes_of, turned }
+import rowfit { Layout, Position, Rules, Site, Unit }
+import ./tape {
+  Rectangle, Shape, distance, enters_strip, has_clear_part, is_allowed, shapes_of, turned,
+}
 
 // `slack` is how far a measurement may be out, since the package rounds sizes up and this uses
 // floats.
@@ -11,7 +13,7 @@ pub fn audit(site: Site, rules: Rules, layout: Layout, slack: F64) {
 
   shapes = shapes_of(site, layout.angle())
   for unit in units {
-    area = area_of(unit, layout)
+    area = area_of(unit.corners, layout)
     expect is_allowed(area.grown(-slack), shapes)
     expect (area.right - area.left - F64(rules.length)).abs() <= slack
     expect (area.top - area.bottom - F64(rules.depth)).abs() <= slack
@@ -22,7 +24,7 @@ pub fn audit(site: Site, rules: Rules, layout: Layout, slack: F64) {
   var row_below: Rectangle? = none
   for index, row in units.chunks_by(unit => unit.row).list() {
     expect row[0].row == index + 1
-    first = area_of(row[0], layout)
+    first = area_of(row[0].corners, layout)
     if row_below is some(below) {
       pitch = F64(rules.depth + rules.row_gap)
       steps = (first.bottom - below.bottom) / pitch
@@ -32,13 +34,55 @@ pub fn audit(site: Site, rules: Rules, layout: Layout, slack: F64) {
     audit_row(row, shapes, rules, layout, slack)
     row_below = first
   }
+
+  audit_lanes(units.map(unit => area_of(unit.corners, layout)), shapes, rules, layout, slack)
+}
+
+// `areas` are those of the units.
+fn audit_lanes(areas: [Rectangle], shapes: [Shape], rules: Rules, layout: Layout, slack: F64) {
+  lanes = layout.lanes()
+  if rules.aisles?.lanes is none {
+    expect lanes.is_empty()
+    return
+  }
+
+  aisles = rules.aisles else panic("lanes come with aisles")
+  width = F64(max(aisles.width, rules.gap))
+  block = F64(aisles.max_run) * F64(rules.length + rules.gap) - F64(rules.gap)
+
+  // The units take this much along the rows, and the lanes cut that into blocks.
+  start = areas.min_by(area => area.left)?.left else panic("there are units")
+  end = areas.max_by(area => area.right)?.right else panic("there are units")
+  var block_start = start
+  for index, lane in lanes {
+    area = area_of(lane.corners, layout)
+    expect (area.right - area.left - width).abs() <= slack
+    expect (distance(lane.corners[0], lane.corners[1]) - width).abs() <= slack
+    expect (distance(lane.corners[2], lane.corners[3]) - width).abs() <= slack
+    expect (area.bottom - areas[0].bottom).abs() <= slack
+    expect (area.top - areas[areas.size - 1].top).abs() <= slack
+
+    expect areas.all(unit => unit.right <= area.left + slack or area.right <= unit.left + slack)
+    expect start < area.left and area.right < end
+    expect area.left - block_start <= block + slack
+    if index > 0 { expect area.left - block_start >= block - slack }
+    block_start = area.right
+
+    // Floats can't judge an obstacle that just touches.
+    if enters_strip(area.left + slack, area.right - slack, shapes) { expect lane.is_blocked }
+    if lane.is_blocked {
+      expect enters_strip(area.left - slack, area.right + slack, shapes)
+    }
+  }
+
+  expect end - block_start <= block + slack
 }
 
 fn audit_row(row: [Unit], shapes: [Shape], rules: Rules, layout: Layout, slack: F64) {
   expect row[0].number == 1 and row[0].run == 1
   for index in 1..row.size {
     (previous, unit) = (row[index - 1], row[index])
-    (left, right) = (area_of(previous, layout), area_of(unit, layout))
+    (left, right) = (area_of(previous.corners, layout), area_of(unit.corners, layout))
     expect unit.number == index + 1 and (right.bottom - left.bottom).abs() <= slack
     space = right.left - left.right
     if unit.run == previous.run {
@@ -58,7 +102,7 @@ fn audit_row(row: [Unit], shapes: [Shape], rules: Rules, layout: Layout, slack: 
   }
 }
 
-fn area_of(unit: Unit, layout: Layout) -> Rectangle {
-  (low, high) = (turned(unit.corners[0], layout.angle()), turned(unit.corners[2], layout.angle()))
+fn area_of(corners: [Position; 4], layout: Layout) -> Rectangle {
+  (low, high) = (turned(corners[0], layout.angle()), turned(corners[2], layout.angle()))
   Rectangle { left: low.x, bottom: low.y, right: high.x, top: high.y }
 }

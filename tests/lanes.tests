@@ -30,19 +30,34 @@ fn rows(site: Site, rules: Rules = stalls()) -> List<Text> {
   })
 }
 
+// The x that each lane of the level layout starts at.
+fn lanes(site: Site, rules: Rules = stalls()) -> Text {
+  found = level(site, rules)?.lanes() else []
+  found.map(lane => "{lane.corners[0].x}{if lane.is_blocked { " blocked" } else { "" }}").join(", ")
+}
+
 fn both(row: Text) -> List<Text> { [row, row] }
 
 test "the shift that ends a block at the far end is tried" {
   expect rows(wedge(3400)) == ["3 at 300, 3 at 1400, 3 at 2500", "2 at 600, 3 at 1400, 3 at 2500"]
+  expect lanes(wedge(3400)) == "1200, 2300"
+}
+
+test "a lane's corners go round as a unit's do, and reach across all the rows" {
+  layout = level(wedge(3400), stalls()) else panic("stalls fit")
+  expect layout.lanes()[0].corners.map(corner => (corner.x, corner.y))
+    == [(1200.0, 0.0), (1400.0, 0.0), (1400.0, 600.0), (1200.0, 600.0)]
 }
 
 test "of the shifts that tie, the smallest wins" {
   expect rows(wedge(3300)) == ["2 at 250, 3 at 1100, 3 at 2200", "1 at 600, 3 at 1100, 3 at 2200"]
+  expect lanes(wedge(3300)) == "900, 2000"
 }
 
 test "with no lanes, each row chooses its own aisles" {
   expect rows(wedge(3400), stalls(none))
     == ["3 at 250, 3 at 1350, 3 at 2450", "3 at 600, 3 at 1700, 2 at 2800"]
+  expect lanes(wedge(3400), stalls(none)) == ""
 }
 
 test "a row finds another aisle where a post stands in its lane" {
@@ -52,12 +67,36 @@ test "a row finds another aisle where a post stands in its lane" {
   expect rows(yard(3100, [(900, 125)])) == both(full)
 }
 
+test "a post blocks a lane anywhere in its strip, but not by touching it" {
+  expect lanes(yard(3100, [(1000, each(125, 300, 600, -5000))])) == "900 blocked, 2000"
+  expect lanes(yard(3100, [(each(901, 1099), 300)])) == "900 blocked, 2000"
+  expect lanes(yard(3100, [(each(900, 1100), 125)])) == "900, 2000"
+}
+
+test "a fence or a shed blocks a lane that it crosses, but a clearance doesn't" {
+  across = Obstacle { corners: each(points([(800, 300), (1200, 300)]), box(0, 260, 1500, 340)) }
+  expect lanes(Site { ..yard(3100), obstacles: [across] }) == "900 blocked, 2000"
+
+  beside = Obstacle { corners: points([(2200, 0), (2200, 600)]), clearance: each(0, 150) }
+  expect lanes(Site { ..yard(3100), obstacles: [beside] }) == "900, 2000"
+}
+
+test "the outline blocks no lane, and the units on a lane's two sides may be in any rows" {
+  steps = [(0, 0), (1000, 0), (1000, 300), (1000, 350), (3100, 350), (3100, 600), (950, 600)]
+  site = Site { outline: points(steps + [(950, 250), (0, 250)]) }
+  expect rows(site) == ["3 at 0", "3 at 1100, 3 at 2200"]
+  expect lanes(site) == "900, 2000"
+}
+
 test "a lane is widened to the gap between units" {
   expect rows(yard(3050), Rules { ..stalls(), gap: 250 }) == both("3 at 0, 3 at 1650")
+  layout = level(yard(3050), Rules { ..stalls(), gap: 250 }) else panic("stalls fit")
+  expect layout.lanes().map(lane => (lane.corners[0].x, lane.corners[1].x)) == [(1400.0, 1650.0)]
 }
 
 test "any run limit works with lanes" {
   expect rows(yard(3100), stalls(Lanes {}, Int.max_value())) == both("10 at 0")
+  expect lanes(yard(3100), stalls(Lanes {}, Int.max_value())) == ""
 }
 
 test "shifts are measured from the setback" {

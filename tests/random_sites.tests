@@ -1,6 +1,6 @@
 import math { tau }
 import random { Rng }
-import rowfit { Aisles, Layout, Obstacle, Point, Rules, Search, Site, plan }
+import rowfit { Aisles, Lanes, Layout, Obstacle, Point, Rules, Search, Site, plan }
 import ./audit { audit }
 import ./shapes { box, laps }
 import ./tape { Rectangle, Shape, is_allowed, is_clear, shapes_of }
@@ -77,6 +77,19 @@ test "every layout keeps every rule, on small sites and on the largest" (seed: u
 
   // Snapping can make a ring cross itself.
   layouts = plan(site, rules, Search { keep: 99, slides: 3 }) catch :crosses_itself(_) { return }
+  for layout in layouts { audit(site, rules, layout, 1e-5 * F64(size)) }
+  expect layouts.map(layout => -layout.unit_count).is_sorted()
+}
+
+test "every layout with lanes keeps every rule, on small sites and on the largest" (seed: u64) {
+  var rng = random.new(seed)
+  size = each(1, 1_000_000)
+  site = random_site(edit rng, size)
+  var rules = random_rules(edit rng, size)
+  lanes = Lanes { steps: 1 + rng.below(4) }
+  rules.aisles = Aisles { ..rules.aisles else Aisles { max_run: 9, width: size }, lanes }
+
+  layouts = plan(site, rules, Search { keep: 99, slides: 2 }) catch :crosses_itself(_) { return }
   for layout in layouts { audit(site, rules, layout, 1e-5 * F64(size)) }
   expect layouts.map(layout => -layout.unit_count).is_sorted()
 }

@@ -72,6 +72,13 @@ pub fn is_clear(area: Rectangle, shapes: [Shape]) -> Bool {
   true
 }
 
+// Whether an obstacle has any point in the endless upright strip from `left` to `right`.
+pub fn enters_strip(left: F64, right: F64, shapes: [Shape]) -> Bool {
+  shapes[1..].any(
+    shape => shape.corners.any(p => p.x < right) and shape.corners.any(p => left < p.x)
+  )
+}
+
 // Whether some part of the rectangle is clear, at its full height and this wide. The first such
 // part starts at its left, or at a corner, or where a side crosses its bottom or its top.
 pub fn has_clear_part(area: Rectangle, width: F64, shapes: [Shape], slack: F64) -> Bool {
