@@ -8,7 +8,8 @@ import ./core/frame as frames { frames_of }
 import ./core/grid { Grid }
 import ./core/layout as layouts { has_allowed_runs, layout_at }
 import ./core/search as searching {
-  check_search, is_accounted_for, is_ranked, is_valid_search, most_in, ranked_layouts, settles_ties,
+  check_search, is_accounted_for, is_ranked, is_valid_search, most_in, ranked_layouts, score_of,
+  settles_ties,
 }
 import ./core/site as sites { are_valid_rules, check_rules, check_site, is_valid_site }
 
@@ -60,7 +61,7 @@ pub fn plan(site: Site, rules: Rules, search: Search = Search {}) -> List<Layout
       if Grid.new(site, rules, frame) returns grid {
         every offset in grid.offsets(search.slides) {
           every shift in grid.shifts() {
-            layout_at(grid, offset, shift).unit_count <= most_in(result)
+            score_of(layout_at(grid, offset, shift)) <= most_in(result)
           }
         }
       }

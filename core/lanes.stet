@@ -12,6 +12,7 @@ pub type LaneRules {
   origin: Mark,
   length: Int,
   steps: Int,
+  pub readonly only_clear: Bool,
   shadows: List<Shadow>,
 }
 
@@ -25,7 +26,13 @@ pub fn LaneRules.new(site: Site, lanes: Lanes, frame: Frame) -> LaneRules {
   near = (places.min() else panic("an outline has corners")) + setback
   far = (places.max() else panic("an outline has corners")) - setback
   shadows = site.obstacles.flat_map(obstacle => shadows_of(obstacle.corners, frame))
-  LaneRules { origin: Mark(near), length: far - near, steps: lanes.steps, shadows }
+  LaneRules {
+    origin: Mark(near),
+    length: far - near,
+    steps: lanes.steps,
+    only_clear: lanes.only_clear,
+    shadows,
+  }
 }
 
 fn shadows_of(corners: [Point], frame: Frame) -> List<Shadow> {

@@ -158,6 +158,15 @@ pub fn Layout.lanes(self) -> List<Lane> {
   })
 }
 
+// Whether the caller asked for clear lanes, and the layout lists one that's blocked.
+pub fn is_passed_over(layout: Layout) -> Bool {
+  lane_rules = layout.lane_rules else return false
+  blocks = lane_rules.blocks_at(layout.shift)
+  lane_rules.only_clear
+    and layout.lane_indexes(lane_rules)
+      .any(index => lane_rules.is_blocked(blocks.lane(index, layout.run_rules)))
+}
+
 fn Layout.lane_indexes(self, lane_rules: LaneRules) -> List<Int> {
   blocks = lane_rules.blocks_at(@shift)
   firsts = @rows.map(row => blocks.index_at(row.runs[0].start, @run_rules))

@@ -4,7 +4,9 @@ part lemmas/ranking
 
 import ./frame { Frame, frames_of }
 import ./grid { Grid }
-import ./layout { Layout, direction_of, layout_at, layout_in, shift_of, slide_of, suits }
+import ./layout {
+  Layout, direction_of, is_passed_over, layout_at, layout_in, shift_of, slide_of, suits,
+}
 import ./site { Problem, Rules, Site, check_range, max_length }
 
 pub data Search {
@@ -36,9 +38,7 @@ pub fn ranked_layouts(site: Site, rules: Rules, search: Search) -> List<Layout> 
   claim every frame in frames_of(site.outline, search.longest_sides) {
     if Grid.new(site, rules, frame) returns grid {
       every offset in grid.offsets(search.slides) {
-        every shift in grid.shifts() {
-          layout_at(grid, offset, shift).unit_count <= most_in(result)
-        }
+        every shift in grid.shifts() { score_of(layout_at(grid, offset, shift)) <= most_in(result) }
       }
     }
   }
@@ -67,7 +67,7 @@ pub fn ranked_layouts(site: Site, rules: Rules, search: Search) -> List<Layout> 
       if Grid.new(site, rules, done) returns grid {
         every offset in grid.offsets(search.slides) {
           every shift in grid.shifts() {
-            layout_at(grid, offset, shift).unit_count <= most_in(ranked)
+            score_of(layout_at(grid, offset, shift)) <= most_in(ranked)
           }
         }
       }
@@ -98,7 +98,7 @@ pub fn ranked_layouts(site: Site, rules: Rules, search: Search) -> List<Layout> 
   ranked
 }
 
-// Returns none if no unit fits at any offset.
+// Returns none if each candidate is empty or is passed over.
 fn best_slide(grid: Grid, slides: Int) -> Layout? {
   claim if result is some(layout) {
     layout.unit_count > 0
@@ -133,7 +133,7 @@ fn best_slide(grid: Grid, slides: Int) -> Layout? {
   best
 }
 
-// Returns none if no unit fits at any shift.
+// Returns none if each shift is empty or is passed over.
 fn best_shift(grid: Grid, offset: Int) -> Layout? {
   claim if result is some(layout) {
     layout.unit_count > 0
@@ -149,7 +149,9 @@ fn best_shift(grid: Grid, offset: Int) -> Layout? {
   var best: Layout? = none
   for shift in grid.shifts() {
     layout = layout_in(grid, clearings, offset, shift)
-    if layout.unit_count > (best?.unit_count else 0) { best = layout }
+    if layout.unit_count > (best?.unit_count else 0) and not is_passed_over(layout) {
+      best = layout
+    }
   }
 
   best
@@ -164,6 +166,11 @@ pub spec fn is_ranked(layouts: [Layout]) -> Bool {
   every i in 0..layouts.size {
     layouts[i].unit_count > 0 and every j in 0..i { layouts[j].unit_count >= layouts[i].unit_count }
   }
+}
+
+// How many units a candidate holds, or 0 if it's passed over for a blocked lane.
+pub spec fn score_of(candidate: Layout) -> Int {
+  if is_passed_over(candidate) { 0 } else { candidate.unit_count }
 }
 
 // How many units the first layout holds.
@@ -181,21 +188,21 @@ pub spec fn settles_ties(layouts: [Layout], frames: [Frame]) -> Bool {
   }
 }
 
-// A candidate is only left out if it's empty, or if the layout for its direction is at least as
-// good, or if the list is full of layouts that outrank it.
+// A candidate is only left out if it's empty or passed over, or if the layout for its direction is
+// at least as good, or if the list is full of layouts that outrank it.
 pub spec fn is_accounted_for(
   candidate: Layout,
   layouts: [Layout],
   frames: [Frame],
   keep: Int,
 ) -> Bool {
-  candidate.unit_count <= 0
+  score_of(candidate) <= 0
     or (any layout in layouts { is_no_better(candidate, layout) })
     or (layouts.size == keep and every layout in layouts { outranks(layout, candidate, frames) })
 }
 
 spec fn gives_way(candidate: Layout, best: Layout?) -> Bool {
-  candidate.unit_count <= 0 or (best is some(layout) and is_no_better(candidate, layout))
+  score_of(candidate) <= 0 or (best is some(layout) and is_no_better(candidate, layout))
 }
 
 // The candidate has the layout's direction, and holds fewer units, or as many at a larger offset,

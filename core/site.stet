@@ -21,6 +21,8 @@ pub data Aisles { max_run: Int, width: Int, lanes: Lanes? = none }
 pub data Lanes {
   // How many even steps the lanes take in sliding along by one block and one lane.
   steps: Int = 32,
+  // Passes over every candidate that would list a blocked lane.
+  only_clear: Bool = false,
 }
 
 pub data Rules {

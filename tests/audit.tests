@@ -41,7 +41,7 @@ pub fn audit(site: Site, rules: Rules, layout: Layout, slack: F64) {
 // `areas` are those of the units.
 fn audit_lanes(areas: [Rectangle], shapes: [Shape], rules: Rules, layout: Layout, slack: F64) {
   lanes = layout.lanes()
-  if rules.aisles?.lanes is none {
+  asked = rules.aisles?.lanes else {
     expect lanes.is_empty()
     return
   }
@@ -67,6 +67,8 @@ fn audit_lanes(areas: [Rectangle], shapes: [Shape], rules: Rules, layout: Layout
     expect area.left - block_start <= block + slack
     if index > 0 { expect area.left - block_start >= block - slack }
     block_start = area.right
+
+    expect not (asked.only_clear and lane.is_blocked)
 
     // Floats can't judge an obstacle that just touches.
     if enters_strip(area.left + slack, area.right - slack, shapes) { expect lane.is_blocked }

@@ -88,6 +88,20 @@ test "the outline blocks no lane, and the units on a lane's two sides may be in 
   expect lanes(site) == "900, 2000"
 }
 
+test "with only clear lanes, the best of the other candidates stands, if there is one" {
+  site = yard(3100, [(1000, 125)])
+  expect level(site, stalls(Lanes { steps: 1, only_clear: true })) is none
+
+  rules = stalls(Lanes { steps: 11, only_clear: true })
+  expect rows(site, rules) == both("3 at 100, 3 at 1200, 2 at 2300")
+  expect lanes(site, rules) == "1000, 2100"
+}
+
+test "a blocked lane that isn't listed passes no candidate over" {
+  rules = stalls(Lanes { steps: 1, only_clear: true })
+  expect lanes(yard(3100, [(-100, 300), (3200, 300)]), rules) == "900, 2000"
+}
+
 test "a lane is widened to the gap between units" {
   expect rows(yard(3050), Rules { ..stalls(), gap: 250 }) == both("3 at 0, 3 at 1650")
   layout = level(yard(3050), Rules { ..stalls(), gap: 250 }) else panic("stalls fit")
@@ -109,4 +123,6 @@ test "steps that are out of range are refused" {
   expect plan(yard(3100), stalls(Lanes { steps })) fails :out_of_range(_)
 }
 
-test "lanes take 32 steps, unless they're told otherwise" { expect Lanes {} == Lanes { steps: 32 } }
+test "the defaults are those in the README" {
+  expect Lanes {} == Lanes { steps: 32, only_clear: false }
+}

@@ -86,7 +86,7 @@ test "every layout with lanes keeps every rule, on small sites and on the larges
   size = each(1, 1_000_000)
   site = random_site(edit rng, size)
   var rules = random_rules(edit rng, size)
-  lanes = Lanes { steps: 1 + rng.below(4) }
+  lanes = Lanes { steps: 1 + rng.below(4), only_clear: rng.below(3) == 0 }
   rules.aisles = Aisles { ..rules.aisles else Aisles { max_run: 9, width: size }, lanes }
 
   layouts = plan(site, rules, Search { keep: 99, slides: 2 }) catch :crosses_itself(_) { return }
