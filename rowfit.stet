@@ -4,20 +4,23 @@
 
 pub module
 
-import ./core/frame as frames { frames_of }
+import ./core/frame as frames
 import ./core/grid { Grid }
 import ./core/layout as layouts { has_allowed_runs, layout_at }
 import ./core/search as searching {
-  check_search, is_accounted_for, is_ranked, is_valid_search, most_in, ranked_layouts, score_of,
-  settles_ties,
+  check_search, frames_for, is_accounted_for, is_ranked, is_valid_search, most_in, ranked_layouts,
+  score_of, settles_ties,
 }
-import ./core/site as sites { are_valid_rules, check_rules, check_site, is_valid_site }
+import ./core/site as sites {
+  are_valid_rules, check_line, check_rules, check_site, is_valid_line, is_valid_site,
+}
 
 pub type Point = sites.Point
 pub type Obstacle = sites.Obstacle
 pub type Site = sites.Site
 pub type Aisles = sites.Aisles
 pub type Lanes = sites.Lanes
+pub type Line = sites.Line
 pub type Rules = sites.Rules
 pub type Search = searching.Search
 
@@ -33,7 +36,11 @@ pub type Ring = sites.Ring
 // Returns the best layout in each of the best directions, with the most units first. The list is
 // empty if no candidate holds any units.
 pub fn plan(site: Site, rules: Rules, search: Search = Search {}) -> List<Layout> fails Problem {
-  claim succeeds == (is_valid_site(site) and are_valid_rules(rules) and is_valid_search(search))
+  claim succeeds
+    == (is_valid_site(site)
+      and are_valid_rules(rules)
+      and is_valid_search(search)
+      and if rules.aisles?.lanes?.line is some(line) { is_valid_line(line, site) })
 
   claim if succeeds {
     every layout in result {
@@ -57,7 +64,7 @@ pub fn plan(site: Site, rules: Rules, search: Search = Search {}) -> List<Layout
 
   // No direction, at any of its offsets and shifts, holds more than the first layout.
   claim if succeeds {
-    every frame in frames_of(site.outline, search.longest_sides) {
+    every frame in frames_for(site, rules, search) {
       if Grid.new(site, rules, frame) returns grid {
         every offset in grid.offsets(search.slides) {
           every shift in grid.shifts() {
@@ -70,7 +77,7 @@ pub fn plan(site: Site, rules: Rules, search: Search = Search {}) -> List<Layout
 
   // The later layouts are the next best, with each direction at its best offset and shift.
   claim if succeeds {
-    frames = frames_of(site.outline, search.longest_sides)
+    frames = frames_for(site, rules, search)
     settles_ties(result, frames) and every frame in frames {
       if Grid.new(site, rules, frame) returns grid {
         every offset in grid.offsets(search.slides) {
@@ -84,6 +91,7 @@ pub fn plan(site: Site, rules: Rules, search: Search = Search {}) -> List<Layout
 
   check_site(site)
   check_rules(rules)
+  if rules.aisles?.lanes?.line is some(line) { check_line(line, site) }
   check_search(search)
   ranked_layouts(site, rules, search)
 }

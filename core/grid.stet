@@ -51,7 +51,7 @@ pub fn Grid.new(site: Site, rules: Rules, frame: Frame) -> Grid {
   pitch = frame.scaled(rules.depth + rules.row_gap)
   nearby = borders_by_row(borders, extent, depth, pitch)
   (run_rules, has_aisles) = (run_rules_in(frame, rules), rules.aisles is not none)
-  lane_rules = rules.aisles?.lanes.map(lanes => LaneRules.new(site, lanes, frame))
+  lane_rules = rules.aisles?.lanes.map(lanes => LaneRules.new(site, lanes, frame, run_rules))
   Grid { frame, run_rules, has_aisles, lane_rules, depth, pitch, extent, borders, nearby }
 }
 

@@ -4,7 +4,7 @@ const level = Frame.new(Point { x: 0, y: 0 }, 1, 0)
 
 fn shifts(length: Int, steps: Int, rules: RunRules) -> List<i128> {
   outline = [(0, 0), (length, 0), (0, 10)].map(((x, y)) => Point { x, y })
-  LaneRules.new(Site { outline }, Lanes { steps }, level).shifts(rules)
+  LaneRules.new(Site { outline }, Lanes { steps }, level, rules).shifts(rules)
 }
 
 test "shifts go in even steps that are rounded down, and one ends a block at the far end" {

@@ -147,7 +147,8 @@ pub fn Layout.units(self) -> List<Unit> {
   units
 }
 
-// The lanes that have a unit before them and a unit after them, in order along the rows.
+// The lanes that have a unit before them and a unit after them, and the one on the caller's line,
+// in order along the rows.
 pub fn Layout.lanes(self) -> List<Lane> {
   lane_rules = @lane_rules else return []
   blocks = lane_rules.blocks_at(@shift)
@@ -173,7 +174,9 @@ fn Layout.lane_indexes(self, lane_rules: LaneRules) -> List<Int> {
   lasts = @rows.map(row => blocks.index_at(row.runs[row.runs.size - 1].start, @run_rules))
   first = firsts.min() else return []
   last = lasts.max() else return []
-  List.filled_by(last - first, at => first + 1 + at)
+  between = List.filled_by(last - first, at => first + 1 + at)
+  if not lane_rules.has_line() or first < 0 <= last { return between }
+  if last < 0 { between + [0] } else { [0] + between }
 }
 
 fn Layout.corners(self, strip: Strip, start: Mark, end: Mark) -> [Position; 4] {

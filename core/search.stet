@@ -28,6 +28,12 @@ pub fn check_search(search: Search) fails Problem {
   if search.longest_sides is some(count) { check_range("longest_sides", count, 1) }
 }
 
+// The directions to try, in order.
+pub fn frames_for(site: Site, rules: Rules, search: Search) -> List<Frame> {
+  line = rules.aisles?.lanes?.line else return frames_of(site.outline, search.longest_sides)
+  [Frame.new(site.outline[0], line.from.y - line.to.y, line.to.x - line.from.x)]
+}
+
 // Each direction enters only its best layout, since the others are much like it. Layouts that tie
 // stay in the order that they were tried.
 pub fn ranked_layouts(site: Site, rules: Rules, search: Search) -> List<Layout> {
@@ -35,7 +41,7 @@ pub fn ranked_layouts(site: Site, rules: Rules, search: Search) -> List<Layout> 
   claim every layout in result { layout.keeps(rules) and layout.fits(site) }
   claim every layout in result { layout.has_clear_aisles(site, rules) }
   claim result.size <= search.keep and is_ranked(result)
-  claim every frame in frames_of(site.outline, search.longest_sides) {
+  claim every frame in frames_for(site, rules, search) {
     if Grid.new(site, rules, frame) returns grid {
       every offset in grid.offsets(search.slides) {
         every shift in grid.shifts() { score_of(layout_at(grid, offset, shift)) <= most_in(result) }
@@ -43,15 +49,15 @@ pub fn ranked_layouts(site: Site, rules: Rules, search: Search) -> List<Layout> 
     }
   }
 
-  claim settles_ties(result, frames_of(site.outline, search.longest_sides))
-  claim every frame in frames_of(site.outline, search.longest_sides) {
+  claim settles_ties(result, frames_for(site, rules, search))
+  claim every frame in frames_for(site, rules, search) {
     if Grid.new(site, rules, frame) returns grid {
       every offset in grid.offsets(search.slides) {
         every shift in grid.shifts() {
           is_accounted_for(
             layout_at(grid, offset, shift),
             result,
-            frames_of(site.outline, search.longest_sides),
+            frames_for(site, rules, search),
             search.keep,
           )
         }
@@ -59,7 +65,7 @@ pub fn ranked_layouts(site: Site, rules: Rules, search: Search) -> List<Layout> 
     }
   }
 
-  frames = frames_of(site.outline, search.longest_sides)
+  frames = frames_for(site, rules, search)
   var ranked = List<Layout>()
   for at, frame in frames {
     invariant ranked.size <= search.keep and is_ranked(ranked)

@@ -21,9 +21,14 @@ pub data Aisles { max_run: Int, width: Int, lanes: Lanes? = none }
 pub data Lanes {
   // How many even steps the lanes take in sliding along by one block and one lane.
   steps: Int = 32,
+  // Centers a lane on this line, and lays the rows square to it, so the lanes don't slide.
+  line: Line? = none,
   // Passes over every candidate that would list a blocked lane.
   only_clear: Bool = false,
 }
+
+// The endless line through two points, which may come in either order.
+pub data Line { from: Point, to: Point }
 
 pub data Rules {
   // A unit's size along its row, and across it.
@@ -45,6 +50,7 @@ pub type Problem =
   | too_few_corners(Ring)
   | crosses_itself(Ring)
   | too_far_away(Point)
+  | no_direction(Line)
 
 pub data OutOfRange { name: Text, value: Int, low: Int, high: Int }
 
@@ -68,6 +74,8 @@ pub Problem is Shown {
       :crosses_itself(ring) => "{ring} crosses itself, so its corners may be out of order"
       :too_far_away(point) =>
         "({point.x}, {point.y}) is more than {max_length} from the outline's first corner"
+      :no_direction(Line { from, .. }) =>
+        "the line goes through ({from.x}, {from.y}) twice, but needs two different points"
     }
   }
 }
@@ -106,19 +114,32 @@ pub fn check_site(site: Site) fails Problem {
   }
 }
 
+pub fn check_line(line: Line, site: Site) fails Problem {
+  proved require is_valid_site(site)
+  claim succeeds == is_valid_line(line, site)
+
+  check_point(line.from, site.outline[0])
+  check_point(line.to, site.outline[0])
+  if line.from == line.to { fail :no_direction(line) }
+}
+
 fn check_ring(ring: Ring, corners: [Point], origin: Point) fails Problem {
   claim succeeds == is_valid_ring(corners, origin)
 
-  for corner in corners {
-    check_range("x", corner.x, -max_coordinate, max_coordinate)
-    check_range("y", corner.y, -max_coordinate, max_coordinate)
-    if max((corner.x - origin.x).abs(), (corner.y - origin.y).abs()) > max_length {
-      fail :too_far_away(corner)
-    }
-  }
+  for corner in corners { check_point(corner, origin) }
 
   // With two of its corners swapped, a building would leave half of its ground open to units.
   if crosses_itself(corners) { fail :crosses_itself(ring) }
+}
+
+fn check_point(point: Point, origin: Point) fails Problem {
+  claim succeeds == is_valid_point(point, origin)
+
+  check_range("x", point.x, -max_coordinate, max_coordinate)
+  check_range("y", point.y, -max_coordinate, max_coordinate)
+  if max((point.x - origin.x).abs(), (point.y - origin.y).abs()) > max_length {
+    fail :too_far_away(point)
+  }
 }
 
 // Sides that only touch don't count, so a corner may be repeated, as the first often is at the end.
@@ -171,12 +192,19 @@ pub spec fn is_valid_site(site: Site) -> Bool {
     }
 }
 
+pub spec fn is_valid_line(line: Line, site: Site) -> Bool {
+  origin = site.outline.first() else return false
+  line.from != line.to and is_valid_point(line.from, origin) and is_valid_point(line.to, origin)
+}
+
 spec fn is_valid_ring(corners: [Point], origin: Point) -> Bool {
-  not has_crossing(corners) and every corner in corners {
-    max(corner.x.abs(), corner.y.abs()) <= 1_000_000_000_000
-      and is_length((corner.x - origin.x).abs(), 0)
-      and is_length((corner.y - origin.y).abs(), 0)
-  }
+  not has_crossing(corners) and every corner in corners { is_valid_point(corner, origin) }
+}
+
+spec fn is_valid_point(point: Point, origin: Point) -> Bool {
+  max(point.x.abs(), point.y.abs()) <= 1_000_000_000_000
+    and is_length((point.x - origin.x).abs(), 0)
+    and is_length((point.y - origin.y).abs(), 0)
 }
 
 spec fn has_crossing(corners: [Point]) -> Bool {

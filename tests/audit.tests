@@ -1,7 +1,7 @@
 // Measures a layout's units against each rule in NOTES.md.
 import rowfit { Layout, Position, Rules, Site, Unit }
 import ./tape {
-  Rectangle, Shape, distance, enters_strip, has_clear_part, is_allowed, shapes_of, turned,
+  Rectangle, Shape, at, distance, enters_strip, has_clear_part, is_allowed, shapes_of, turned,
 }
 
 // `slack` is how far a measurement may be out, since the package rounds sizes up and this uses
@@ -53,8 +53,9 @@ fn audit_lanes(areas: [Rectangle], shapes: [Shape], rules: Rules, layout: Layout
   // The units take this much along the rows, and the lanes cut that into blocks.
   start = areas.min_by(area => area.left)?.left else panic("there are units")
   end = areas.max_by(area => area.right)?.right else panic("there are units")
-  var block_start = start
-  for index, lane in lanes {
+  line = asked.line.map(given => turned(at(given.from), layout.angle()).x)
+  var block_start = start, on_line = 0
+  for lane in lanes {
     area = area_of(lane.corners, layout)
     expect (area.right - area.left - width).abs() <= slack
     expect (distance(lane.corners[0], lane.corners[1]) - width).abs() <= slack
@@ -63,10 +64,15 @@ fn audit_lanes(areas: [Rectangle], shapes: [Shape], rules: Rules, layout: Layout
     expect (area.top - areas[areas.size - 1].top).abs() <= slack
 
     expect areas.all(unit => unit.right <= area.left + slack or area.right <= unit.left + slack)
-    expect start < area.left and area.right < end
-    expect area.left - block_start <= block + slack
-    if index > 0 { expect area.left - block_start >= block - slack }
-    block_start = area.right
+    is_on_line = line is some(middle) and (area.left + width / 2.0 - middle).abs() <= slack
+    on_line += Int(is_on_line)
+    if start < area.left and area.right < end {
+      expect area.left - block_start <= block + slack
+      if block_start != start { expect area.left - block_start >= block - slack }
+      block_start = area.right
+    } else {
+      expect is_on_line
+    }
 
     expect not (asked.only_clear and lane.is_blocked)
 
@@ -78,6 +84,12 @@ fn audit_lanes(areas: [Rectangle], shapes: [Shape], rules: Rules, layout: Layout
   }
 
   expect end - block_start <= block + slack
+  expect lanes.map(lane => area_of(lane.corners, layout).left).is_sorted()
+  if asked.line is some(given) {
+    expect on_line == 1
+    expect (turned(at(given.to), layout.angle()).x - turned(at(given.from), layout.angle()).x).abs()
+      <= slack
+  }
 }
 
 fn audit_row(row: [Unit], shapes: [Shape], rules: Rules, layout: Layout, slack: F64) {

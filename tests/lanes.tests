@@ -1,5 +1,5 @@
 // Unless a test says otherwise, a site has two rows, a block is 900 long and a lane is 200 wide.
-import rowfit { Aisles, Lanes, Layout, Obstacle, Rules, Site, plan }
+import rowfit { Aisles, Lanes, Layout, Line, Obstacle, Point, Rules, Site, plan }
 import ./audit { audit }
 import ./shapes { box, points }
 
@@ -118,11 +118,82 @@ test "shifts are measured from the setback" {
   expect rows(site) == both("3 at 0, 3 at 1100, 3 at 2200")
 }
 
+fn through(from: (Int, Int), to: (Int, Int), only_clear: Bool = false) -> Lanes {
+  line = Line { from: Point { x: from.0, y: from.1 }, to: Point { x: to.0, y: to.1 } }
+  Lanes { steps: 1, line, only_clear }
+}
+
+test "a line gives one layout, with a lane centered on it" {
+  rules = stalls(through((1500, 0), (1500, 600)))
+  expect plan(yard(3100), rules).size == 1
+  expect rows(yard(3100), rules) == both("1 at 0, 3 at 500, 3 at 1600, 1 at 2700")
+  expect lanes(yard(3100), rules) == "300, 1400, 2500"
+
+  expect rows(yard(3100), Rules { ..rules, min_run: 2 }) == both("3 at 500, 3 at 1600")
+  expect lanes(yard(3100), Rules { ..rules, min_run: 2 }) == "1400"
+}
+
+test "the lane on the line is listed, even with no units before it" {
+  rules = stalls(through((100, 600), (100, 0)))
+  expect rows(yard(3100), rules) == both("3 at 200, 3 at 1300, 2 at 2400")
+  expect lanes(yard(3100), rules) == "0, 1100, 2200"
+}
+
+test "a line may miss the site" {
+  expect lanes(yard(3100), stalls(through((-3400, 0), (-3400, 1)))) == "-3500, 900, 2000"
+  expect lanes(yard(3100), stalls(through((6500, 0), (6500, 1)))) == "900, 2000, 6400"
+}
+
+test "rows lie square to the line, whatever the outline's sides suggest" {
+  site = Site { outline: box(0, 0, 3000, 3000) }
+  rules = stalls(each(through((0, 0), (1000, 2000)), through((1000, 2000), (0, 0))))
+  [layout] = plan(site, rules) else panic("there's just one layout")
+  audit(site, rules, layout, 1e-4)
+  expect layout.angle().to_fixed(3) == "-26.565" and layout.unit_count == 55
+
+  [first, _] = layout.lanes() else panic("there are two lanes")
+  (x, y) = (first.corners[0].x + first.corners[1].x, first.corners[0].y + first.corners[1].y)
+  expect (y - 2.0 * x).abs() < 1e-9
+}
+
+test "a lane of odd width is centered exactly" {
+  aisles = Aisles { max_run: 3, width: 201, lanes: through((1500, 0), (1500, 600)) }
+  expect lanes(yard(3100), Rules { ..stalls(), aisles }) == "1399.5, 2500.5"
+}
+
+test "with only clear lanes, an obstacle on the line leaves no layouts" {
+  x = each(1500, -3400)
+  site = yard(3100, [(x, 300)])
+  expect plan(site, stalls(through((x, 0), (x, 600)))).size == 1
+  expect plan(site, stalls(through((x, 0), (x, 600), only_clear: true))).is_empty()
+}
+
+test "any run limit works with a line" {
+  rules = stalls(through((1500, 0), (1500, 600)), Int.max_value())
+  expect rows(yard(3100), rules) == both("4 at 0, 5 at 1600")
+  expect lanes(yard(3100), rules) == "1400"
+}
+
+fn refusal(asked: Lanes) -> Text {
+  _ = plan(yard(3100), stalls(asked)) catch problem { return "{problem}" }
+  ""
+}
+
+test "a line needs two different points, within the limits for corners" {
+  expect refusal(through((5, 5), (5, 5)))
+    == "the line goes through (5, 5) twice, but needs two different points"
+  expect refusal(each(through((0, 0), (100_000_001, 0)), through((100_000_001, 0), (0, 0))))
+    == "(100000001, 0) is more than 100000000 from the outline's first corner"
+  expect refusal(through((0, 0), (0, Int.min_value()))).starts_with("y is ")
+  expect refusal(through((-100_000_000, 100_000_000), (100_000_000, -100_000_000))) == ""
+}
+
 test "steps that are out of range are refused" {
+  expect refusal(Lanes { steps: 0 }) == "aisles.lanes.steps is 0, but has to be at least 1"
   steps = each(Int.min_value(), 0, 100_000_001)
   expect plan(yard(3100), stalls(Lanes { steps })) fails :out_of_range(_)
 }
 
 test "the defaults are those in the README" {
-  expect Lanes {} == Lanes { steps: 32, only_clear: false }
+  expect Lanes {} == Lanes { steps: 32, line: none, only_clear: false }
 }

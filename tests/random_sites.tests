@@ -1,6 +1,6 @@
 import math { tau }
 import random { Rng }
-import rowfit { Aisles, Lanes, Layout, Obstacle, Point, Rules, Search, Site, plan }
+import rowfit { Aisles, Lanes, Layout, Line, Obstacle, Point, Rules, Search, Site, plan }
 import ./audit { audit }
 import ./shapes { box, laps }
 import ./tape { Rectangle, Shape, is_allowed, is_clear, shapes_of }
@@ -86,7 +86,12 @@ test "every layout with lanes keeps every rule, on small sites and on the larges
   size = each(1, 1_000_000)
   site = random_site(edit rng, size)
   var rules = random_rules(edit rng, size)
-  lanes = Lanes { steps: 1 + rng.below(4), only_clear: rng.below(3) == 0 }
+  var lanes = Lanes { steps: 1 + rng.below(4), only_clear: rng.below(3) == 0 }
+  if each(false, true) {
+    ends = star(edit rng, Point { x: 0, y: 0 }, 50 * size, 5, 1)
+    lanes.line = Line { from: ends[0], to: ends[1] }
+  }
+
   rules.aisles = Aisles { ..rules.aisles else Aisles { max_run: 9, width: size }, lanes }
 
   layouts = plan(site, rules, Search { keep: 99, slides: 2 }) catch :crosses_itself(_) { return }
