@@ -1,4 +1,4 @@
-import ./site { Point }
+import ./site { Line, Point }
 
 const level = Frame.new(Point { x: 0, y: 0 }, 1, 0)
 
@@ -21,4 +21,12 @@ test "the longest block can be divided into steps" {
   rules = RunRules { length: longest, gap: longest, aisle: longest, min_run: 1, max_run }
   found = shifts(1, 1000, rules)
   expect found.size == 1001 and found[501] == rules.period() / 2
+}
+
+test "a lane is centered on its line exactly, even if that puts its edges between two spots" {
+  outline = [(0, 0), (9, 0), (0, 9)].map(((x, y)) => Point { x, y })
+  lanes = Lanes { line: Line { from: outline[0], to: outline[2] } }
+  rules = RunRules { length: 4, gap: 0, aisle: 3, min_run: 1, max_run: 2 }
+  lane = LaneRules.new(Site { outline }, lanes, level, rules).blocks_at(0).lane(0, rules)
+  expect lane.start.times(2) == -3 and lane.end.times(2) == 3
 }

@@ -1,5 +1,5 @@
 // Sites that nobody would draw on purpose, and numbers at the ends of their ranges.
-import rowfit { Aisles, Obstacle, Point, Rules, Search, Site, plan }
+import rowfit { Aisles, Lanes, Line, Obstacle, Point, Rules, Search, Site, plan }
 import ./audit { audit }
 import ./shapes { box, points }
 
@@ -61,6 +61,33 @@ test "the largest numbers don't overflow" {
   layouts = plan(site, rules, Search { keep: Int.max_value(), slides: 2 })
   if site.setback > 0 or min_run > 1 { expect layouts.is_empty() }
   if site.setback == 0 and min_run == 1 and rules.depth == 1 { expect not layouts.is_empty() }
+}
+
+test "the largest numbers don't overflow with lanes" {
+  outline = points([(0, 0), (longest, 1 - longest), (longest, longest), (-longest, longest - 1)])
+  post = Obstacle { corners: [Point { x: -longest, y: -longest }] }
+  site = Site { outline, setback: each(0, longest), obstacles: [post] }
+
+  across = Line { from: outline[1], to: outline[3] }
+  beside = Line { from: post.corners[0], to: Point { x: 1 - longest, y: -longest } }
+  lanes = each(Lanes { steps: 3 }, Lanes { line: across }, Lanes { line: beside })
+  rules = Rules {
+    length: each(1, longest / 2),
+    depth: longest / 4,
+    gap: each(0, longest),
+    row_gap: longest,
+    aisles: Aisles { max_run: each(1, Int.max_value()), width: longest, lanes },
+  }
+
+  layouts = plan(site, rules, Search { keep: Int.max_value(), slides: 2 })
+  if site.setback > 0 { expect layouts.is_empty() }
+  if site.setback == 0 and rules.length == 1 and lanes.line is none {
+    expect not layouts.is_empty()
+  }
+
+  for layout in layouts {
+    expect Int(lanes.line is not none) <= layout.lanes().size <= 3
+  }
 }
 
 test "units that are tiny beside their aisles are planned quickly, across fences too" {

@@ -1,7 +1,7 @@
 // On a site whose slanted sides all rise by the same height, every span ends on a multiple of one
 // over that height. So a model that steps by that much finds every exact fit.
 import random { Rng }
-import rowfit { Aisles, Obstacle, Point, Rules, Search, Site, plan }
+import rowfit { Aisles, Lanes, Line, Obstacle, Point, Rules, Search, Site, plan }
 import ./audit { audit }
 import ./shapes { points }
 import ./tape { Rectangle, is_allowed, is_clear, shapes_of }
@@ -51,6 +51,7 @@ fn most_in_row(site: Site, rules: Rules, rise: Int, bottom: Int) -> Int {
     for size in rules.min_run..=(rules.aisles?.max_run else widest) {
       end = start + (size * rules.length + (size - 1) * rules.gap) * rise
       if not is_allowed(area_between(start, end, rise, bottom, rules), shapes) { break }
+      if meets_lane(start, end, rise, rules) { break }
       most_from[start] = max(most_from[start], size + most_after[end])
     }
 
@@ -60,6 +61,15 @@ fn most_in_row(site: Site, rules: Rules, rise: Int, bottom: Int) -> Int {
   }
 
   most_from[0]
+}
+
+// Any lanes have to be on an upright line. Their edges have to be on a step.
+fn meets_lane(start: Int, end: Int, rise: Int, rules: Rules) -> Bool {
+  aisles = rules.aisles else return false
+  line = aisles.lanes?.line else return false
+  width = max(rules.gap, aisles.width) * rise
+  block = (aisles.max_run * rules.length + (aisles.max_run - 1) * rules.gap) * rise
+  (start - line.from.x * rise - width / 2).floor_mod(block + width) + end - start > block
 }
 
 // The part of a row between two steps, less a hair so that it may touch a side.
@@ -88,7 +98,10 @@ fn turned(site: Site, rules: Rules) -> (Site, Rules) {
     gap: 5 * rules.gap,
     row_gap: 5 * rules.row_gap,
     min_run: rules.min_run,
-    aisles: rules.aisles.map(aisles => Aisles { ..aisles, width: 5 * aisles.width }),
+    aisles: rules.aisles.map(aisles => {
+      line = aisles.lanes?.line.map(given => Line { from: turn(given.from), to: turn(given.to) })
+      Aisles { ..aisles, width: 5 * aisles.width, lanes: aisles.lanes.map(_ => Lanes { line }) }
+    }),
   }
 
   (Site { outline: site.outline.map(turn), obstacles }, larger)
@@ -114,8 +127,18 @@ test "rows between slanted sides hold exactly as many as fit, level or turned" (
     obstacles: List.filled_by(rng.below(4), _ => random_obstacle(edit rng, rise)),
   }
 
-  rules = random_rules(edit rng)
+  var rules = random_rules(edit rng)
+  expect_exact_count(site, rules, rise)
 
+  // Half of a lane's width is a whole number of steps if the rise is even.
+  if rise % 2 == 0 and edit rules.aisles is some(aisles) {
+    x = rng.below(widest)
+    aisles.lanes = Lanes { line: Line { from: Point { x, y: 0 }, to: Point { x, y: 1 } } }
+    expect_exact_count(site, rules, rise)
+  }
+}
+
+fn expect_exact_count(site: Site, rules: Rules, rise: Int) {
   most = most_in_level_rows(site, rules, rise)
   slides = rules.depth + rules.row_gap
   expect most_along("0.0000", site, rules, slides) == most
