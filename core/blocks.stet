@@ -31,6 +31,7 @@ pub fn Blocks.fill(self, spans: [Span], rules: RunRules) -> List<Run> {
     first = max(first_empty, @index_at(span.start, rules))
     last = @index_at(span.end, rules)
     if last < first { continue }
+    runs.reserve(last - first + 1)
     if first < last { fill_span(edit runs, @part_of(span, first, rules), rules) }
     for index in first + 1..last {
       runs.push(Run { start: @origin.plus(Int(@start_of(index, rules))), size: rules.max_run })

@@ -1,6 +1,6 @@
 // Plans large sites, and prints how long each one takes.
 import math { tau }
-import rowfit { Aisles, Obstacle, Point, Rules, Search, Site, plan }
+import rowfit { Aisles, Lanes, Obstacle, Point, Rules, Search, Site, plan }
 
 const panels = Rules {
   length: 1134,
@@ -9,6 +9,10 @@ const panels = Rules {
   row_gap: 2500,
   min_run: 6,
   aisles: Aisles { max_run: 28, width: 3000 },
+}
+
+fn with_lanes(lanes: Lanes) -> Rules {
+  Rules { ..panels, aisles: Aisles { max_run: 28, width: 3000, lanes } }
 }
 
 // A wavy field, about a kilometer across.
@@ -50,6 +54,14 @@ fn main() {
   with_sheds =
     count("50 sides, 50 obstacles", Site { outline: field(50), obstacles: sheds(50) }, panels)
   check(open - 50 * 20 < with_sheds < open, "each shed should cost a few panels")
+
+  in_blocks = count(
+    "50 sides, 50 obstacles, lanes",
+    Site { outline: field(50), obstacles: sheds(50) },
+    with_lanes(Lanes {}),
+  )
+
+  check(with_sheds - 1000 < in_blocks <= with_sheds, "lanes should cost a few panels in each row")
 
   wavy = Site { outline: field(1000) }
   thorough = count("1000 sides", wavy, panels)
