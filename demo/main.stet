@@ -1,7 +1,8 @@
 // Fits solar panels in a field with a barn, a pond, an oak and a buried cable. It lists the best
-// layouts on standard error, and prints a drawing of the first as SVG. Lengths are in millimeters.
+// layouts on standard error, and prints a drawing of the first and its lanes as SVG. Lengths are in
+// millimeters.
 import markup
-import rowfit { Aisles, Layout, Obstacle, Point, Rules, Site, plan }
+import rowfit { Aisles, Lanes, Layout, Obstacle, Point, Position, Rules, Site, plan }
 
 fn in_meters(corners: [(Int, Int)]) -> List<Point> {
   corners.map(((x, y)) => Point { x: x * 1000, y: y * 1000 })
@@ -27,7 +28,7 @@ const panels = Rules {
   gap: 20,
   row_gap: 1200,
   min_run: 4,
-  aisles: Aisles { max_run: 12, width: 1500 },
+  aisles: Aisles { max_run: 12, width: 1500, lanes: Lanes {} },
 }
 
 fn drawing(site: Site, layout: Layout) -> Html {
@@ -41,10 +42,18 @@ fn drawing(site: Site, layout: Layout) -> Html {
     shapes.push("<polygon points='{points}' stroke='#8c6d46' stroke-width='400' fill='#8c6d46'/>")
   }
 
-  for unit in layout.units() {
-    points = unit.corners.map(at => "{at.x.to_fixed(0)},{at.y.to_fixed(0)}").join(" ")
+  for lane in layout.lanes() {
+    (color, state) = if lane.is_blocked { ("#d1495b", "Blocked") } else { ("#7a7a7a", "Clear") }
     shapes.push("""
-      <polygon points='{points}' fill='#27497d' stroke='#a9c1e6' stroke-width='50'>
+      <polygon points='{rounded(lane.corners)}' fill='{color}' fill-opacity='0.45'>
+        <title>{state} lane</title>
+      </polygon>
+      """)
+  }
+
+  for unit in layout.units() {
+    shapes.push("""
+      <polygon points='{rounded(unit.corners)}' fill='#27497d' stroke='#a9c1e6' stroke-width='50'>
         <title>Row {unit.row}, panel {unit.number}</title>
       </polygon>
       """)
@@ -58,6 +67,10 @@ fn drawing(site: Site, layout: Layout) -> Html {
 }
 
 fn listed(corners: [Point]) -> Text { corners.map(at => "{at.x},{at.y}").join(" ") }
+
+fn rounded(corners: [Position]) -> Text {
+  corners.map(at => "{at.x.to_fixed(0)},{at.y.to_fixed(0)}").join(" ")
+}
 
 fn main() {
   layouts = plan(field, panels)
