@@ -7,7 +7,7 @@
 
 part lemmas/joins
 
-import ./blocks { Blocks }
+import ./blocks { Blocks, keeps_to_blocks }
 import ./marks { Fraction, Mark, earlier, later, order_chains }
 import ./runs { Run, RunRules, Span, fill_row, row_capacity, span_capacity }
 
@@ -19,7 +19,7 @@ pub fn fill_bays(spans: [Span], bays: [Span], blocks: Blocks?, rules: RunRules) 
     any span in spans { rules.lies_in(run, span) }
   }
 
-  claim has_aisles_in(bays, result, rules)
+  claim has_aisles_in(bays, result, rules) and keeps_to_blocks(result, blocks, rules)
 
   costs = costs_of_owing(spans, bays, blocks, rules)
   var runs = List<Run>()
@@ -45,7 +45,7 @@ pub fn fill_bays(spans: [Span], bays: [Span], blocks: Blocks?, rules: RunRules) 
 
 // Fills the rest of a bay. It only gives up units to end in an aisle if owing one would cost more.
 fn fill_room(spans: [Span], room: Span, cost: Int, blocks: Blocks?, rules: RunRules) -> List<Run> {
-  claim rules.allows(result)
+  claim rules.allows(result) and keeps_to_blocks(result, blocks, rules)
   claim every run in result {
     rules.lies_in(run, room) and any span in spans { rules.lies_in(run, span) }
   }
@@ -58,6 +58,11 @@ fn fill_room(spans: [Span], room: Span, cost: Int, blocks: Blocks?, rules: RunRu
 
 // Fills spans that have no obstacle between them.
 pub fn fill_bay(spans: [Span], blocks: Blocks?, rules: RunRules) -> List<Run> {
+  claim rules.allows(result) and keeps_to_blocks(result, blocks, rules)
+  claim every run in result {
+    any span in spans { rules.lies_in(run, span) }
+  }
+
   if blocks is some(laid) { laid.fill(spans, rules) } else { fill_row(spans, rules) }
 }
 

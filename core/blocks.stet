@@ -3,7 +3,9 @@
 // A lane is as wide as an aisle. So unless an obstacle is in the way, each block can be filled
 // without regard to the others.
 
-import ./marks { Mark }
+part lemmas/filling
+
+import ./marks { Fraction, Mark, order_chains }
 import ./runs { Run, RunRules, Span, fill_row, fill_span, span_capacity }
 
 // Block 0 starts `shift` past the origin, and each block has the number of the lane just before it.
@@ -15,26 +17,45 @@ fn Blocks.start_of(self, index: Int, rules: RunRules) -> i128 { @shift + index *
 
 // The stretch that this lane takes from every row. It has to be near the site.
 pub fn Blocks.lane(self, index: Int, rules: RunRules) -> Span {
+  claim result.start.exact() == @lane_start(index, rules)
+  claim result.end.exact() == @lane_end(index, rules)
+
   end = @origin.plus(Int(@start_of(index, rules)))
   Span { start: end.plus(-rules.aisle), end }
 }
 
 // The last block that starts at or before the mark.
 pub fn Blocks.index_at(self, mark: Mark, rules: RunRules) -> Int {
+  claim @lane_end(result, rules).is_at_most(mark.exact())
+  claim not @lane_end(result + 1, rules).is_at_most(mark.exact())
+
   Int((@origin.room_to(mark) - @shift).floor_div(rules.period()))
 }
 
 // Places as many units as the blocks can hold. The spans have to be in order.
 pub fn Blocks.fill(self, spans: [Span], rules: RunRules) -> List<Run> {
+  claim rules.allows(result) and keeps_to_blocks(result, self, rules)
+  claim every run in result {
+    any span in spans { rules.lies_in(run, span) }
+  }
+
   var runs = List<Run>(), first_empty = Int.min_value()
   for at, span in spans {
+    invariant @has_filled(runs, spans, rules) and @is_empty_from(first_empty, runs, rules)
+
     first = max(first_empty, @index_at(span.start, rules))
     last = @index_at(span.end, rules)
     if last < first { continue }
+    proof lanes_are_in_order(self, first_empty, first, rules)
+    proof lanes_are_in_order(self, @index_at(span.start, rules) + 1, first + 1, rules)
     runs.reserve(last - first + 1)
-    if first < last { fill_span(edit runs, @part_of(span, first, rules), rules) }
+    if first < last { @fill_part(edit runs, span, first, rules) }
     for index in first + 1..last {
-      runs.push(Run { start: @origin.plus(Int(@start_of(index, rules))), size: rules.max_run })
+      invariant @has_filled(runs, spans, rules) and @is_empty_from(min(index, last), runs, rules)
+
+      run = Run { start: @origin.plus(Int(@start_of(index, rules))), size: rules.max_run }
+      proof fills_its_block(self, run, span, first, index, last, rules)
+      runs.push(run)
     }
 
     @fill_block(edit runs, spans[at..], last, rules)
@@ -46,13 +67,23 @@ pub fn Blocks.fill(self, spans: [Span], rules: RunRules) -> List<Run> {
 
 // Fills the block that the first span ends in, which the next ones may share.
 fn Blocks.fill_block(self, edit runs: List<Run>, spans: [Span], index: Int, rules: RunRules) {
+  proved require rules.allows(runs) and @is_empty_from(index, runs, rules)
+  claim @has_added(old runs, runs, spans, index, rules)
+
   end = @start_of(index, rules) + rules.block()
   sharing = spans[..spans.partition_point(span => @origin.room_to(span.start) < end)]
-  if sharing is [span] {
-    return fill_span(edit runs, @part_of(span, index, rules), rules)
-  }
+  if sharing is [span] { return @fill_part(edit runs, span, index, rules) }
+  added = fill_row(sharing.map(span => @part_of(span, index, rules)), rules)
+  proof adds_in_block(self, runs, added, spans, index, rules)
+  runs.append(added)
+}
 
-  runs.append(fill_row(sharing.map(span => @part_of(span, index, rules)), rules))
+// Fills a block that no other span reaches.
+fn Blocks.fill_part(self, edit runs: List<Run>, span: Span, index: Int, rules: RunRules) {
+  proved require rules.allows(runs) and @is_empty_from(index, runs, rules)
+  claim @has_added(old runs, runs, [span], index, rules)
+
+  fill_span(edit runs, @part_of(span, index, rules), rules)
 }
 
 // How many units `fill` would place in a row of one span.
@@ -65,10 +96,48 @@ pub fn Blocks.capacity(self, span: Span, rules: RunRules) -> Int {
 
 // The part of the span that's in this block. The span has to reach the block or the lane after it.
 fn Blocks.part_of(self, span: Span, index: Int, rules: RunRules) -> Span {
+  claim @lane_end(index, rules).is_at_most(result.start.exact())
+  claim every run: Run {
+    if rules.lies_in(run, result) { rules.lies_in(run, span) and @holds(index, run, rules) }
+  } by {
+    (from, to) = (result.start.exact(), result.end.exact())
+    prove span.start.exact().is_at_most(from) and to.is_at_most(span.end.exact())
+    prove to.is_at_most(@lane_start(index + 1, rules))
+    order_chains(span.start.exact(), from, run.start.exact())
+    order_chains(@lane_end(index, rules), from, run.start.exact())
+    order_chains(rules.far_end(run), to, span.end.exact())
+    order_chains(rules.far_end(run), to, @lane_start(index + 1, rules))
+  }
+
   start = @start_of(index, rules)
   end = start + rules.block()
   Span {
     start: if start <= @origin.room_to(span.start) { span.start } else { @origin.plus(Int(start)) },
     end: if end <= @origin.room_to(span.end) { @origin.plus(Int(end)) } else { span.end },
+  }
+}
+
+// Lanes are as wide as an aisle, with just a run at the limit between one and the next.
+pub spec fn Blocks.lane_end(self, index: Int, rules: RunRules) -> Fraction {
+  full_run = rules.max_run * rules.length + (rules.max_run - 1) * rules.gap
+  @origin.exact().plus(@shift + index * (full_run + rules.aisle))
+}
+
+pub spec fn Blocks.lane_start(self, index: Int, rules: RunRules) -> Fraction {
+  @lane_end(index, rules).plus(-rules.aisle)
+}
+
+// The run lies between this lane and the next.
+pub spec fn Blocks.holds(self, index: Int, run: Run, rules: RunRules) -> Bool {
+  @lane_end(index, rules).is_at_most(run.start.exact())
+    and rules.far_end(run).is_at_most(@lane_start(index + 1, rules))
+}
+
+// If there are lanes, each run lies within one block.
+pub spec fn keeps_to_blocks(runs: [Run], blocks: Blocks?, rules: RunRules) -> Bool {
+  if blocks is some(laid) {
+    every run in runs {
+      any index: Int { laid.holds(index, run, rules) }
+    }
   }
 }

@@ -3,7 +3,7 @@
 part lemmas/passages, lemmas/rings
 
 import ./aisles { fill_bay, fill_bays, has_aisles_in, holds_aisle }
-import ./blocks { Blocks }
+import ./blocks { Blocks, keeps_to_blocks }
 import ./edges { Edge, Side, Strip, clear_when_distant, part_is_clear }
 import ./frame { Frame }
 import ./lanes { LaneRules }
@@ -115,11 +115,27 @@ fn Grid.clearing_in(self, strip: Strip, nearby: [Border]) -> Clearing {
 // The rows that hold any units, when the lanes have this shift.
 pub fn Grid.rows_in(self, clearings: [Clearing], shift: i128) -> List<Row> {
   proved require every clearing in clearings { @is_true_to(clearing) }
-  claim every row in result { @allows(row) }
+  proved require @are_spaced(clearings)
+  claim every row in result { not row.runs.is_empty() and @allows(row) }
+  claim every row in result {
+    keeps_to_blocks(row.runs, @lane_rules?.blocks_at(shift), @run_rules)
+  }
+
+  claim every row in result {
+    any clearing in clearings { clearing.strip == row.strip }
+  }
+
+  claim every i in 1..result.size {
+    result[i - 1].strip.bottom + @pitch <= result[i].strip.bottom
+  }
 
   blocks = @lane_rules?.blocks_at(shift)
   var rows = List<Row>()
-  for clearing in clearings {
+  for at, clearing in clearings {
+    invariant if rows.last() is some(last) {
+      at > 0 and last.strip.bottom <= clearings[at - 1].strip.bottom
+    }
+
     row = @row_in(clearing, blocks)
     if not row.runs.is_empty() { rows.push(row) }
   }
@@ -130,6 +146,7 @@ pub fn Grid.rows_in(self, clearings: [Clearing], shift: i128) -> List<Row> {
 fn Grid.row_in(self, clearing: Clearing, blocks: Blocks?) -> Row {
   proved require @is_true_to(clearing)
   claim result.strip == clearing.strip and @allows(result)
+  claim keeps_to_blocks(result.runs, blocks, @run_rules)
 
   runs = if clearing.bays is some(bays) {
     fill_bays(clearing.spans, bays, blocks, @run_rules)
@@ -241,12 +258,15 @@ fn borders_by_row(borders: [Border], extent: Strip, depth: Int, pitch: Int) -> L
 
 // The clearings are those of rows at this offset, from the lowest up.
 pub spec fn Grid.has_measured(self, clearings: [Clearing], offset: Int) -> Bool {
-  (every clearing in clearings {
+  @are_spaced(clearings) and every clearing in clearings {
     @is_true_to(clearing) and @offset_of(clearing.strip.bottom) == offset
-  })
-    and every i in 1..clearings.size {
-      clearings[i - 1].strip.bottom + @pitch <= clearings[i].strip.bottom
-    }
+  }
+}
+
+spec fn Grid.are_spaced(self, clearings: [Clearing]) -> Bool {
+  every i in 1..clearings.size {
+    clearings[i - 1].strip.bottom + @pitch <= clearings[i].strip.bottom
+  }
 }
 
 // The clearing has the grid's depth, its spans are free, and no obstacle is in its bays.

@@ -2,6 +2,7 @@
 
 part lemmas/units
 
+import ./blocks { keeps_to_blocks }
 import ./edges { Strip }
 import ./frame { Frame, Position, part_has_room }
 import ./grid { Clearing, Grid, Row, aisles_are_clear, fits_the_site, follows }
@@ -38,6 +39,9 @@ pub type Layout {
 }
   claim @unit_count == @rows.sum(row => row.runs.sum(run => run.size))
   claim every row in @rows { not row.runs.is_empty() and @run_rules.allows(row.runs) }
+  claim every row in @rows {
+    keeps_to_blocks(row.runs, @lane_rules?.blocks_at(@shift), @run_rules)
+  }
 
 pub fn layout_at(grid: Grid, offset: Int, shift: i128) -> Layout {
   layout_in(grid, grid.clearings_at(offset), offset, shift)
