@@ -6,10 +6,10 @@ pub module
 
 import ./core/frame as frames
 import ./core/grid { Grid }
-import ./core/layout as layouts { has_allowed_runs, layout_at }
+import ./core/layout as layouts { are_clear_if_asked, has_allowed_runs }
 import ./core/search as searching {
-  check_search, frames_for, is_accounted_for, is_ranked, is_valid_search, most_in, ranked_layouts,
-  score_of, settles_ties,
+  check_search, frames_for, is_accounted_for, is_ranked, is_tried, is_valid_search, most_in,
+  ranked_layouts, score_of, settles_ties,
 }
 import ./core/site as sites {
   are_valid_rules, check_line, check_rules, check_site, is_valid_line, is_valid_site,
@@ -60,16 +60,26 @@ pub fn plan(site: Site, rules: Rules, search: Search = Search {}) -> List<Layout
     }
   }
 
+  // No unit stands in a lane, and each lane that's listed says truly whether it's blocked.
+  claim if succeeds {
+    every layout in result {
+      layout.has_lanes_for(site, rules)
+        and (if layout.units() returns units { layout.leaves_lanes_empty(units) })
+        and if layout.lanes() returns lanes {
+          layout.lists_lanes(site, lanes) and are_clear_if_asked(lanes, rules)
+        }
+    }
+  }
+
   claim if succeeds { result.size <= search.keep and is_ranked(result) }
 
-  // No direction, at any of its offsets and shifts, holds more than the first layout.
+  // No direction, at any of its offsets and shifts, holds more than the first layout, unless that
+  // candidate is passed over for a blocked lane.
   claim if succeeds {
     every frame in frames_for(site, rules, search) {
       if Grid.new(site, rules, frame) returns grid {
-        every offset in grid.offsets(search.slides) {
-          every shift in grid.shifts() {
-            score_of(layout_at(grid, offset, shift)) <= most_in(result)
-          }
+        every candidate: Layout {
+          if is_tried(candidate, grid, search.slides) { score_of(candidate) <= most_in(result) }
         }
       }
     }
@@ -80,9 +90,9 @@ pub fn plan(site: Site, rules: Rules, search: Search = Search {}) -> List<Layout
     frames = frames_for(site, rules, search)
     settles_ties(result, frames) and every frame in frames {
       if Grid.new(site, rules, frame) returns grid {
-        every offset in grid.offsets(search.slides) {
-          every shift in grid.shifts() {
-            is_accounted_for(layout_at(grid, offset, shift), result, frames, search.keep)
+        every candidate: Layout {
+          if is_tried(candidate, grid, search.slides) {
+            is_accounted_for(candidate, result, frames, search.keep)
           }
         }
       }

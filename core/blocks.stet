@@ -127,10 +127,18 @@ pub spec fn Blocks.lane_start(self, index: Int, rules: RunRules) -> Fraction {
   @lane_end(index, rules).plus(-rules.aisle)
 }
 
+// The run is wholly before this lane.
+pub spec fn Blocks.is_before(self, run: Run, index: Int, rules: RunRules) -> Bool {
+  rules.far_end(run).is_at_most(@lane_start(index, rules))
+}
+
+pub spec fn Blocks.is_after(self, run: Run, index: Int, rules: RunRules) -> Bool {
+  @lane_end(index, rules).is_at_most(run.start.exact())
+}
+
 // The run lies between this lane and the next.
 pub spec fn Blocks.holds(self, index: Int, run: Run, rules: RunRules) -> Bool {
-  @lane_end(index, rules).is_at_most(run.start.exact())
-    and rules.far_end(run).is_at_most(@lane_start(index + 1, rules))
+  @is_after(run, index, rules) and @is_before(run, index + 1, rules)
 }
 
 // If there are lanes, each run lies within one block.

@@ -129,6 +129,21 @@ pub spec fn Side.is_clear_of(self, left: Fraction, right: Fraction, strip: Strip
   }
 }
 
+// Some point of the side is strictly between the two, at any height.
+pub spec fn Side.passes_between(self, left: Fraction, right: Fraction) -> Bool {
+  opaque
+
+  any probe: Probe { @has_point_at(probe) and probe.is_between(left, right) }
+}
+
+// The probe's first point is on the side, and is as far along the rows as its second.
+spec fn Side.has_point_at(self, probe: Probe) -> Bool {
+  probe.from_weight >= 0
+    and probe.to_weight >= 0
+    and probe.scale() > 0
+    and probe.u == probe.from_weight * @from_u + probe.to_weight * @to_u
+}
+
 // Whatever in the strip is too close to the side lies in this span. With no span, nothing is.
 pub spec fn Side.is_confined_to(self, blocked: Span?, strip: Strip) -> Bool {
   every probe: Probe {

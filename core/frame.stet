@@ -3,7 +3,7 @@
 import ./edges { Side, Spot, Strip }
 import ./marks { Fraction, Mark }
 import ./roots { ceil_length }
-import ./site { Point, Site, max_coordinate, max_length }
+import ./site { Line, Point, Site, max_coordinate, max_length }
 import ./winding { is_closed, lies_inside, lies_outside, part_lies_alike }
 
 // A place on the site, in the caller's coordinates.
@@ -132,6 +132,9 @@ fn quotient(numerator: i128, denominator: Int) -> F64 {
 
 pub spec fn Frame.runs_along(self, x: Int, y: Int) -> Bool { @dx * y == @dy * x }
 
+// The whole line is equally far along the rows.
+pub spec fn Frame.is_square_to(self, line: Line) -> Bool { @u(line.from) == @u(line.to) }
+
 // The vector from each corner to the next.
 spec fn steps_round(corners: [Point]) -> [(Int, Int)] {
   range_list(0, corners.size).map(at => {
@@ -231,6 +234,14 @@ pub spec fn Frame.has_aisle(
   }
 }
 
+// An obstacle enters the endless strip between these two, which is square to the rows. It can't do
+// that without one of its sides doing so.
+pub spec fn Frame.is_obstructed(self, site: Site, left: Fraction, right: Fraction) -> Bool {
+  any obstacle in site.obstacles {
+    any side in @sides(obstacle.corners, 0) { side.passes_between(left, right) }
+  }
+}
+
 pub proof fn part_has_room(
   frame: Frame,
   site: Site,
@@ -260,7 +271,7 @@ pub proof fn part_has_room(
   }
 }
 
-spec fn Frame.u(self, point: Point) -> Int {
+pub spec fn Frame.u(self, point: Point) -> Int {
   (point.x - @origin.x) * @dx + (point.y - @origin.y) * @dy
 }
 

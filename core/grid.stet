@@ -182,7 +182,11 @@ pub fn Grid.offsets(self, slides: Int) -> List<Int> {
 }
 
 // The shifts to try, from the smallest up. With no lanes there's just one, which changes nothing.
-pub fn Grid.shifts(self) -> List<i128> { @lane_rules?.shifts(@run_rules) else [0] }
+pub fn Grid.shifts(self) -> List<i128> {
+  claim result.strictly_sorted((a, b) => a < b)
+
+  @lane_rules?.shifts(@run_rules) else [0]
+}
 
 // The offset that puts the bottom of some row at this height.
 fn Grid.offset_for(self, bottom: Int) -> Int { (bottom - @extent.bottom).floor_mod(@pitch) }
@@ -330,11 +334,29 @@ pub spec fn Grid.is_for(self, site: Site, rules: Rules) -> Bool {
         and aisles.width > 0
         and @run_rules.aisle == max(aisles.width, rules.gap) * @frame.scale
     })
+    and has_lanes_for(@lane_rules, site, rules, @frame, @run_rules)
     and is_extent(@extent, @frame, site)
     and has_ring(@borders, 0, @frame.sides(site.outline, site.setback))
     and every index, obstacle in site.obstacles {
       has_ring(@borders, index + 1, @frame.sides(obstacle.corners, obstacle.clearance))
     }
+}
+
+// There are lanes just if the rules ask for them, and they're as wide as an aisle or the gap.
+pub spec fn has_lanes_for(
+  lane_rules: LaneRules?,
+  site: Site,
+  rules: Rules,
+  frame: Frame,
+  run_rules: RunRules,
+) -> Bool {
+  aisles = rules.aisles else return lane_rules is none
+  lanes = aisles.lanes else return lane_rules is none
+  lane_rules is some(laid)
+    and laid.is_for(site, lanes, frame, run_rules)
+    and follows(run_rules, rules, frame.scale)
+    and aisles.width > 0
+    and run_rules.aisle == max(aisles.width, rules.gap) * frame.scale
 }
 
 // The strip is the setback in from the outline's lowest corner, and from its highest.

@@ -1,12 +1,12 @@
 // One way to fill the site. It stores runs, so that a layout that's never read costs little.
 
-part lemmas/units
+part lemmas/listing, lemmas/units
 
-import ./blocks { keeps_to_blocks }
+import ./blocks { Blocks, keeps_to_blocks, lanes_are_in_order, sides_follow_blocks }
 import ./edges { Strip }
 import ./frame { Frame, Position, part_has_room }
-import ./grid { Clearing, Grid, Row, aisles_are_clear, fits_the_site, follows }
-import ./lanes { LaneRules }
+import ./grid { Clearing, Grid, Row, aisles_are_clear, fits_the_site, follows, has_lanes_for }
+import ./lanes { LaneRules, shade_means_obstacle }
 import ./marks { Fraction, Mark }
 import ./runs { Run, RunRules }
 import ./site { Point, Rules, Site }
@@ -123,6 +123,8 @@ pub fn Layout.units(self) -> List<Unit> {
     units_have_aisles(self, site, rules, result)
   }
 
+  claim @leaves_lanes_empty(result) by { units_miss_lanes(self, result) }
+
   var units = List<Unit>()
   for row_index, row in @rows {
     invariant units.size == @rows[..row_index].sum(done => done.runs.sum(run => run.size))
@@ -154,33 +156,89 @@ pub fn Layout.units(self) -> List<Unit> {
 // The lanes that have a unit before them and a unit after them, and the one on the caller's line,
 // in order along the rows.
 pub fn Layout.lanes(self) -> List<Lane> {
+  claim every site: Site, rules: Rules {
+    if @has_lanes_for(site, rules) { @lists_lanes(site, result) }
+  } by {
+    lanes_are_true(self, site, rules, result)
+  }
+
+  claim every site: Site, rules: Rules {
+    if @has_lanes_for(site, rules) and not @is_ruled_out() { are_clear_if_asked(result, rules) }
+  }
+
   lane_rules = @lane_rules else return []
   blocks = lane_rules.blocks_at(@shift)
-  @lane_indexes(lane_rules).map(index => {
+  indexes = @lane_indexes(lane_rules)
+  lanes = indexes.map(index => {
     span = blocks.lane(index, @run_rules)
     strip = Strip { bottom: @rows[0].strip.bottom, top: @rows[@rows.size - 1].strip.top }
     Lane { corners: @corners(strip, span.start, span.end), is_blocked: lane_rules.is_blocked(span) }
   })
+
+  prove @shows(lane_rules, indexes, lanes)
+  lanes
 }
 
 // Whether the caller asked for clear lanes, and the layout lists one that's blocked.
 pub fn is_passed_over(layout: Layout) -> Bool {
+  claim result == layout.is_ruled_out()
+
   lane_rules = layout.lane_rules else return false
+  if not lane_rules.only_clear { return false }
   blocks = lane_rules.blocks_at(layout.shift)
-  lane_rules.only_clear
-    and layout.lane_indexes(lane_rules)
-      .any(index => lane_rules.is_blocked(blocks.lane(index, layout.run_rules)))
+  indexes = layout.lane_indexes(lane_rules)
+  indexes.any(index => lane_rules.is_blocked(blocks.lane(index, layout.run_rules)))
 }
 
 fn Layout.lane_indexes(self, lane_rules: LaneRules) -> List<Int> {
+  proved require @lane_rules == lane_rules
+  claim @are_listed(lane_rules, result)
+
   blocks = lane_rules.blocks_at(@shift)
-  firsts = @rows.map(row => blocks.index_at(row.runs[0].start, @run_rules))
-  lasts = @rows.map(row => blocks.index_at(row.runs[row.runs.size - 1].start, @run_rules))
+  firsts = @rows.map(row => first_block(row.runs, blocks, @run_rules))
+  lasts = @rows.map(row => last_block(row.runs, blocks, @run_rules))
   first = firsts.min() else return []
   last = lasts.max() else return []
+  proof spans_the_rows(self, blocks, firsts, lasts, first, last)
   between = List.filled_by(last - first, at => first + 1 + at)
+  prove every index in first + 1..=last { between[index - first - 1] == index }
   if not lane_rules.has_line() or first < 0 <= last { return between }
   if last < 0 { between + [0] } else { [0] + between }
+}
+
+fn first_block(runs: [Run], blocks: Blocks, rules: RunRules) -> Int {
+  proved require not runs.is_empty() and rules.allows(runs) and keeps_to_blocks(runs, blocks, rules)
+  claim every index: Int {
+    (result < index) == has_run_before(runs, index, blocks, rules)
+  } by {
+    prove every at in 1..runs.size {
+      if blocks.is_before(runs[at], index, rules) { blocks.is_before(runs[0], index, rules) }
+    } by {
+      runs_are_apart(rules, runs, 0, at)
+    }
+
+    sides_follow_blocks(blocks, runs[0], result, index, rules)
+  }
+
+  blocks.index_at(runs[0].start, rules)
+}
+
+fn last_block(runs: [Run], blocks: Blocks, rules: RunRules) -> Int {
+  proved require not runs.is_empty() and rules.allows(runs) and keeps_to_blocks(runs, blocks, rules)
+  claim every index: Int {
+    (index <= result) == has_run_after(runs, index, blocks, rules)
+  } by {
+    last = runs.size - 1
+    prove every at in 0..last {
+      if blocks.is_after(runs[at], index, rules) { blocks.is_after(runs[last], index, rules) }
+    } by {
+      runs_are_apart(rules, runs, at, last)
+    }
+
+    sides_follow_blocks(blocks, runs[last], result, index, rules)
+  }
+
+  blocks.index_at(runs[runs.size - 1].start, rules)
 }
 
 fn Layout.corners(self, strip: Strip, start: Mark, end: Mark) -> [Position; 4] {
@@ -208,7 +266,10 @@ pub spec fn has_slid(layout: Layout, grid: Grid) -> Bool {
 pub spec fn suits(layout: Layout, grid: Grid) -> Bool {
   every site: Site, rules: Rules {
     if grid.is_for(site, rules) {
-      layout.keeps(rules) and layout.fits(site) and layout.has_clear_aisles(site, rules)
+      layout.keeps(rules)
+        and layout.fits(site)
+        and layout.has_clear_aisles(site, rules)
+        and layout.has_lanes_for(site, rules)
     }
   }
 }
@@ -237,6 +298,92 @@ pub spec fn Layout.fits(self, site: Site) -> Bool {
 
 pub spec fn Layout.has_clear_aisles(self, site: Site, rules: Rules) -> Bool {
   every row in @rows { row.has_clear_aisles(@frame, @run_rules, site, rules) }
+}
+
+// The layout has lanes just if the rules ask for them, and they have the asked width and spacing.
+pub spec fn Layout.has_lanes_for(self, site: Site, rules: Rules) -> Bool {
+  has_lanes_for(@lane_rules, site, rules, @frame, @run_rules)
+}
+
+// Each unit's plot is wholly before or wholly after every lane, whether that's listed or not.
+pub spec fn Layout.leaves_lanes_empty(self, units: [Unit]) -> Bool {
+  blocks = @lane_rules?.blocks_at(@shift) else return true
+  every unit in units {
+    @plot_of(unit) is some(plot) and every index: Int {
+      plot.right.is_at_most(blocks.lane_start(index, @run_rules))
+        or blocks.lane_end(index, @run_rules).is_at_most(plot.left)
+    }
+  }
+}
+
+// These are the lanes to list, in order, and each is called blocked just if an obstacle enters it.
+pub spec fn Layout.lists_lanes(self, site: Site, lanes: [Lane]) -> Bool {
+  lane_rules = @lane_rules else return lanes.is_empty()
+  blocks = lane_rules.blocks_at(@shift)
+  any indexes: [Int] {
+    @are_listed(lane_rules, indexes) and lanes.size == indexes.size and every at, index in indexes {
+      (start, end) = (blocks.lane_start(index, @run_rules), blocks.lane_end(index, @run_rules))
+      @outlines(lanes[at].corners, start, end, @reach())
+        and lanes[at].is_blocked == @frame.is_obstructed(site, start, end)
+    }
+  }
+}
+
+pub spec fn are_clear_if_asked(lanes: [Lane], rules: Rules) -> Bool {
+  if rules.aisles?.lanes is some(asked) and asked.only_clear {
+    every lane in lanes { not lane.is_blocked }
+  }
+}
+
+// The caller asked for clear lanes, and one that the layout would list is blocked.
+pub spec fn Layout.is_ruled_out(self) -> Bool {
+  opaque
+
+  lane_rules = @lane_rules else return false
+  lane_rules.only_clear and any index: Int {
+    @lists_lane(lane_rules, index) and @is_shaded(lane_rules, index)
+  }
+}
+
+spec fn Layout.is_shaded(self, lane_rules: LaneRules, index: Int) -> Bool {
+  blocks = lane_rules.blocks_at(@shift)
+  lane_rules.is_shaded(blocks.lane_start(index, @run_rules), blocks.lane_end(index, @run_rules))
+}
+
+spec fn Layout.are_listed(self, lane_rules: LaneRules, indexes: [Int]) -> Bool {
+  indexes.strictly_sorted((a, b) => a < b)
+    and every index: Int { indexes.has(index) == @lists_lane(lane_rules, index) }
+}
+
+spec fn Layout.lists_lane(self, lane_rules: LaneRules, index: Int) -> Bool {
+  blocks = lane_rules.blocks_at(@shift)
+  (@has_run_before(index, blocks) and @has_run_after(index, blocks))
+    or (index == 0 and lane_rules.has_line() and not @rows.is_empty())
+}
+
+spec fn Layout.has_run_before(self, index: Int, blocks: Blocks) -> Bool {
+  any row in @rows { has_run_before(row.runs, index, blocks, @run_rules) }
+}
+
+spec fn Layout.has_run_after(self, index: Int, blocks: Blocks) -> Bool {
+  any row in @rows { has_run_after(row.runs, index, blocks, @run_rules) }
+}
+
+spec fn has_run_before(runs: [Run], index: Int, blocks: Blocks, rules: RunRules) -> Bool {
+  opaque
+
+  any run in runs { blocks.is_before(run, index, rules) }
+}
+
+spec fn has_run_after(runs: [Run], index: Int, blocks: Blocks, rules: RunRules) -> Bool {
+  opaque
+
+  any run in runs { blocks.is_after(run, index, rules) }
+}
+
+// From the outer edge of the first row to that of the last.
+spec fn Layout.reach(self) -> Strip {
+  Strip { bottom: @rows.first()?.strip.bottom else 0, top: @rows.last()?.strip.top else 0 }
 }
 
 // The rectangle that a unit covers, exactly.

@@ -30,6 +30,12 @@ pub fn check_search(search: Search) fails Problem {
 
 // The directions to try, in order.
 pub fn frames_for(site: Site, rules: Rules, search: Search) -> List<Frame> {
+  claim if rules.aisles?.lanes?.line is some(line) {
+    result.size == 1 and result[0].is_square_to(line)
+  } else {
+    result == frames_of(site.outline, search.longest_sides)
+  }
+
   line = rules.aisles?.lanes?.line else return frames_of(site.outline, search.longest_sides)
   [Frame.new(site.outline[0], line.from.y - line.to.y, line.to.x - line.from.x)]
 }
@@ -40,26 +46,18 @@ pub fn ranked_layouts(site: Site, rules: Rules, search: Search) -> List<Layout> 
   require search.keep >= 1
   claim every layout in result { layout.keeps(rules) and layout.fits(site) }
   claim every layout in result { layout.has_clear_aisles(site, rules) }
-  claim result.size <= search.keep and is_ranked(result)
-  claim every frame in frames_for(site, rules, search) {
-    if Grid.new(site, rules, frame) returns grid {
-      every offset in grid.offsets(search.slides) {
-        every shift in grid.shifts() { score_of(layout_at(grid, offset, shift)) <= most_in(result) }
-      }
-    }
+  claim every layout in result {
+    layout.has_lanes_for(site, rules) and not layout.is_ruled_out()
   }
 
+  claim result.size <= search.keep and is_ranked(result)
   claim settles_ties(result, frames_for(site, rules, search))
   claim every frame in frames_for(site, rules, search) {
     if Grid.new(site, rules, frame) returns grid {
-      every offset in grid.offsets(search.slides) {
-        every shift in grid.shifts() {
-          is_accounted_for(
-            layout_at(grid, offset, shift),
-            result,
-            frames_for(site, rules, search),
-            search.keep,
-          )
+      every candidate: Layout {
+        if is_tried(candidate, grid, search.slides) {
+          score_of(candidate) <= most_in(result)
+            and is_accounted_for(candidate, result, frames_for(site, rules, search), search.keep)
         }
       }
     }
@@ -69,26 +67,20 @@ pub fn ranked_layouts(site: Site, rules: Rules, search: Search) -> List<Layout> 
   var ranked = List<Layout>()
   for at, frame in frames {
     invariant ranked.size <= search.keep and is_ranked(ranked)
+    invariant settles_ties(ranked, frames)
+    invariant every layout in ranked { turn_of(layout, frames) < at }
     invariant every done in frames[..at] {
       if Grid.new(site, rules, done) returns grid {
-        every offset in grid.offsets(search.slides) {
-          every shift in grid.shifts() {
-            score_of(layout_at(grid, offset, shift)) <= most_in(ranked)
+        every candidate: Layout {
+          if is_tried(candidate, grid, search.slides) {
+            is_accounted_for(candidate, ranked, frames, search.keep)
           }
         }
       }
     }
 
-    invariant settles_ties(ranked, frames)
-    invariant every layout in ranked { turn_of(layout, frames) < at }
-    invariant every done in frames[..at] {
-      if Grid.new(site, rules, done) returns grid {
-        every offset in grid.offsets(search.slides) {
-          every shift in grid.shifts() {
-            is_accounted_for(layout_at(grid, offset, shift), ranked, frames, search.keep)
-          }
-        }
-      }
+    prove every candidate: Layout {
+      if gives_way(candidate, none) { is_accounted_for(candidate, ranked, frames, search.keep) }
     }
 
     layout = best_slide(Grid.new(site, rules, frame), search.slides) else continue
@@ -101,35 +93,38 @@ pub fn ranked_layouts(site: Site, rules: Rules, search: Search) -> List<Layout> 
     proof ranks_one_more(before, entry, place, ranked, frames, search.keep)
   }
 
+  proof first_holds_the_most(ranked, frames, search.keep)
   ranked
 }
 
 // Returns none if each candidate is empty or is passed over.
 fn best_slide(grid: Grid, slides: Int) -> Layout? {
   claim if result is some(layout) {
-    layout.unit_count > 0
+    score_of(layout) > 0
       and suits(layout, grid)
       and direction_of(layout) == grid.frame
       and grid.offsets(slides).has(slide_of(layout))
       and grid.shifts().has(shift_of(layout))
   }
 
-  claim every offset in grid.offsets(slides) {
-    every shift in grid.shifts() { gives_way(layout_at(grid, offset, shift), result) }
+  claim every candidate: Layout {
+    if is_tried(candidate, grid, slides) { gives_way(candidate, result) }
   }
 
   offsets = grid.offsets(slides)
   var best: Layout? = none
   for at, offset in offsets {
     invariant if best is some(layout) {
-      layout.unit_count > 0
+      score_of(layout) > 0
         and direction_of(layout) == grid.frame
         and offsets[..at].has(slide_of(layout))
         and grid.shifts().has(shift_of(layout))
     }
 
     invariant every done in offsets[..at] {
-      every shift in grid.shifts() { gives_way(layout_at(grid, done, shift), best) }
+      every candidate: Layout {
+        if is_tried_at(candidate, grid, done) { gives_way(candidate, best) }
+      }
     }
 
     layout = best_shift(grid, offset) else continue
@@ -142,18 +137,32 @@ fn best_slide(grid: Grid, slides: Int) -> Layout? {
 // Returns none if each shift is empty or is passed over.
 fn best_shift(grid: Grid, offset: Int) -> Layout? {
   claim if result is some(layout) {
-    layout.unit_count > 0
+    score_of(layout) > 0
       and suits(layout, grid)
       and direction_of(layout) == grid.frame
       and slide_of(layout) == offset
       and grid.shifts().has(shift_of(layout))
   }
 
-  claim every shift in grid.shifts() { gives_way(layout_at(grid, offset, shift), result) }
+  claim every candidate: Layout {
+    if is_tried_at(candidate, grid, offset) { gives_way(candidate, result) }
+  }
 
   clearings = grid.clearings_at(offset)
+  shifts = grid.shifts()
   var best: Layout? = none
-  for shift in grid.shifts() {
+  for at, shift in shifts {
+    invariant if best is some(layout) {
+      score_of(layout) > 0
+        and direction_of(layout) == grid.frame
+        and slide_of(layout) == offset
+        and shifts[..at].has(shift_of(layout))
+    }
+
+    invariant every done in shifts[..at] {
+      if layout_at(grid, offset, done) returns candidate { gives_way(candidate, best) }
+    }
+
     layout = layout_in(grid, clearings, offset, shift)
     if layout.unit_count > (best?.unit_count else 0) and not is_passed_over(layout) {
       best = layout
@@ -167,6 +176,23 @@ pub spec fn is_valid_search(search: Search) -> Bool {
   search.keep >= 1 and 1 <= search.slides <= 100_000_000 and (search.longest_sides else 1) >= 1
 }
 
+// The candidate is the grid's layout at one of its offsets and one of its shifts.
+pub spec fn is_tried(candidate: Layout, grid: Grid, slides: Int) -> Bool {
+  opaque
+
+  grid.offsets(slides) returns _
+    and any offset in grid.offsets(slides) { is_tried_at(candidate, grid, offset) }
+}
+
+spec fn is_tried_at(candidate: Layout, grid: Grid, offset: Int) -> Bool {
+  opaque
+
+  grid.shifts() returns _ and any shift in grid.shifts() {
+    layout_at(grid, offset, shift) returns _
+      and identical(layout_at(grid, offset, shift), candidate)
+  }
+}
+
 // No layout is empty, or holds more than one before it.
 pub spec fn is_ranked(layouts: [Layout]) -> Bool {
   every i in 0..layouts.size {
@@ -176,7 +202,7 @@ pub spec fn is_ranked(layouts: [Layout]) -> Bool {
 
 // How many units a candidate holds, or 0 if it's passed over for a blocked lane.
 pub spec fn score_of(candidate: Layout) -> Int {
-  if is_passed_over(candidate) { 0 } else { candidate.unit_count }
+  if candidate.is_ruled_out() { 0 } else { candidate.unit_count }
 }
 
 // How many units the first layout holds.
@@ -202,12 +228,16 @@ pub spec fn is_accounted_for(
   frames: [Frame],
   keep: Int,
 ) -> Bool {
+  opaque
+
   score_of(candidate) <= 0
     or (any layout in layouts { is_no_better(candidate, layout) })
     or (layouts.size == keep and every layout in layouts { outranks(layout, candidate, frames) })
 }
 
 spec fn gives_way(candidate: Layout, best: Layout?) -> Bool {
+  opaque
+
   score_of(candidate) <= 0 or (best is some(layout) and is_no_better(candidate, layout))
 }
 

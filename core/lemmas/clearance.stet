@@ -144,3 +144,37 @@ pub proof fn clear_when_distant(side: Side, strip: Strip, left: Fraction, right:
 
   stays_within_clearance(side, strip)
 }
+
+// A side passes through a strip just if it has an end before the strip's far edge, and one past its
+// near edge.
+pub proof fn passes_by_ends(side: Side, left: Fraction, right: Fraction) {
+  spec low = min(side.from_u, side.to_u)
+  spec high = max(side.from_u, side.to_u)
+
+  require left.whole + 2 <= right.whole
+
+  claim side.passes_between(left, right) == (right.is_right_of(low, 1) and left.is_left_of(high, 1))
+
+  prove every probe: Probe {
+    if side.has_point_at(probe) and probe.is_between(left, right) {
+      right.is_right_of(low, 1) and left.is_left_of(high, 1)
+    }
+  } by {
+    prove low * probe.scale() <= probe.u <= high * probe.scale()
+  }
+
+  // This is the point of the side that's nearest to a whole number within the strip.
+  u = min(max(left.whole + 1, low), high)
+  (from_weight, to_weight) = if low == high {
+    (1, 0)
+  } else {
+    ((side.to_u - u).abs(), (u - side.from_u).abs())
+  }
+
+  nearest = Probe { from_weight, to_weight, u: u * (from_weight + to_weight), v: 0 }
+  prove side.has_point_at(nearest)
+  if right.is_right_of(low, 1) and left.is_left_of(high, 1) {
+    prove left.is_left_of(u, 1) and right.is_right_of(u, 1)
+    prove nearest.is_between(left, right)
+  }
+}

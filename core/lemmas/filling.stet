@@ -82,3 +82,28 @@ proof fn adds_in_block(
     )
   }
 }
+
+// A run that starts in a block is after the lanes up to that block's, and before all the others.
+pub proof fn sides_follow_blocks(
+  blocks: Blocks,
+  run: Run,
+  block: Int,
+  index: Int,
+  rules: RunRules,
+) {
+  require run.size >= 1 and any other: Int { blocks.holds(other, run, rules) }
+  require blocks.is_after(run, block, rules) and not blocks.is_after(run, block + 1, rules)
+  claim blocks.is_before(run, index, rules) == (block < index)
+  claim blocks.is_after(run, index, rules) == (index <= block)
+
+  prove run.start.whole < rules.far_end(run).whole
+  prove every other: Int {
+    if blocks.holds(other, run, rules) { other == block }
+  } by {
+    lanes_are_in_order(blocks, block + 1, other, rules)
+    lanes_are_in_order(blocks, other + 1, block, rules)
+  }
+
+  lanes_are_in_order(blocks, block + 1, index, rules)
+  lanes_are_in_order(blocks, index, block, rules)
+}

@@ -20,8 +20,17 @@ proof fn ranks_one_more(
 
   claim settles_ties(after, frames)
   claim every candidate: Layout {
-    if is_accounted_for(candidate, before, frames, keep) or is_no_better(candidate, layout) {
+    if is_accounted_for(candidate, before, frames, keep) or gives_way(candidate, layout) {
       is_accounted_for(candidate, after, frames, keep)
+    }
+  }
+}
+
+proof fn first_holds_the_most(layouts: [Layout], frames: [Frame], keep: Int) {
+  require is_ranked(layouts) and keep >= 1
+  claim every candidate: Layout {
+    if is_accounted_for(candidate, layouts, frames, keep) {
+      score_of(candidate) <= most_in(layouts)
     }
   }
 }
