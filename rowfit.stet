@@ -71,6 +71,10 @@ pub fn plan(site: Site, rules: Rules, search: Search = Search {}) -> List<Layout
     }
   }
 
+  claim if succeeds and rules.aisles?.lanes?.line is some(line) {
+    result.size <= 1 and every layout in result { layout.is_centered_on(line) }
+  }
+
   claim if succeeds { result.size <= search.keep and is_ranked(result) }
 
   // No direction, at any of its offsets and shifts, holds more than the first layout, unless that

@@ -184,6 +184,9 @@ pub fn Grid.offsets(self, slides: Int) -> List<Int> {
 // The shifts to try, from the smallest up. With no lanes there's just one, which changes nothing.
 pub fn Grid.shifts(self) -> List<i128> {
   claim result.strictly_sorted((a, b) => a < b)
+  claim every shift: i128 {
+    result.has(shift) == (@lane_rules?.tries(shift, @run_rules) else (shift == 0))
+  }
 
   @lane_rules?.shifts(@run_rules) else [0]
 }

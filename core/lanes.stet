@@ -92,7 +92,11 @@ pub fn LaneRules.shifts(self, rules: RunRules) -> List<i128> {
   shifts
 }
 
-pub fn LaneRules.blocks_at(self, shift: i128) -> Blocks { Blocks { origin: @origin, shift } }
+pub fn LaneRules.blocks_at(self, shift: i128) -> Blocks {
+  claim result.origin == @origin and result.shift == shift
+
+  Blocks { origin: @origin, shift }
+}
 
 // Whether lane 0 is centered on a line that the caller gave.
 pub fn LaneRules.has_line(self) -> Bool { @sliding is none }
@@ -115,6 +119,7 @@ pub spec fn LaneRules.is_for(
 ) -> Bool {
   origin = @origin.exact()
   @only_clear == lanes.only_clear
+    and @has_line() == (lanes.line is not none)
     and are_cast_by(@shadows, site, frame)
     and if lanes.line is some(line) {
       @sliding is none
@@ -136,7 +141,7 @@ spec fn are_ends(near: Int, far: Int, site: Site, frame: Frame) -> Bool {
 }
 
 // The shift is an even step, or ends a block at the far end. A line has just its own.
-spec fn LaneRules.tries(self, shift: Int, rules: RunRules) -> Bool {
+pub spec fn LaneRules.tries(self, shift: Int, rules: RunRules) -> Bool {
   sliding = @sliding else return shift == 0
   block = rules.max_run * rules.length + (rules.max_run - 1) * rules.gap
   period = block + rules.aisle

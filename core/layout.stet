@@ -9,7 +9,7 @@ import ./grid { Clearing, Grid, Row, aisles_are_clear, fits_the_site, follows, h
 import ./lanes { LaneRules, shade_means_obstacle }
 import ./marks { Fraction, Mark }
 import ./runs { Run, RunRules }
-import ./site { Point, Rules, Site }
+import ./site { Line, Point, Rules, Site }
 
 // Rows, runs and units all count from 1, and runs and units start again in each row.
 pub data Unit {
@@ -53,6 +53,7 @@ pub fn layout_in(grid: Grid, clearings: [Clearing], offset: Int, shift: i128) ->
   claim suits(result, grid) and has_slid(result, grid)
   claim direction_of(result) == grid.frame and slide_of(result) == offset
   claim shift_of(result) == shift
+  claim result.has_allowed_shift() == (grid.lane_rules?.tries(shift, grid.run_rules) else true)
 
   rows = grid.rows_in(clearings, shift)
   prove every site: Site, rules: Rules {
@@ -303,6 +304,19 @@ pub spec fn Layout.has_clear_aisles(self, site: Site, rules: Rules) -> Bool {
 // The layout has lanes just if the rules ask for them, and they have the asked width and spacing.
 pub spec fn Layout.has_lanes_for(self, site: Site, rules: Rules) -> Bool {
   has_lanes_for(@lane_rules, site, rules, @frame, @run_rules)
+}
+
+pub spec fn Layout.has_allowed_shift(self) -> Bool {
+  if @lane_rules is some(lane_rules) { lane_rules.tries(@shift, @run_rules) }
+}
+
+// The rows are square to the line, and lane 0, which is listed, ends half of its width past it.
+pub spec fn Layout.is_centered_on(self, line: Line) -> Bool {
+  lane_rules = @lane_rules else return false
+  end = lane_rules.blocks_at(@shift).lane_end(0, @run_rules)
+  @frame.is_square_to(line)
+    and @lists_lane(lane_rules, 0)
+    and 2 * end.numerator() == (2 * @frame.u(line.from) + @run_rules.aisle) * end.parts
 }
 
 // Each unit's plot is wholly before or wholly after every lane, whether that's listed or not.

@@ -50,6 +50,7 @@ pub fn ranked_layouts(site: Site, rules: Rules, search: Search) -> List<Layout> 
     layout.has_lanes_for(site, rules) and not layout.is_ruled_out()
   }
 
+  claim every layout in result { layout.has_allowed_shift() }
   claim result.size <= search.keep and is_ranked(result)
   claim settles_ties(result, frames_for(site, rules, search))
   claim every frame in frames_for(site, rules, search) {
@@ -102,6 +103,7 @@ fn best_slide(grid: Grid, slides: Int) -> Layout? {
   claim if result is some(layout) {
     score_of(layout) > 0
       and suits(layout, grid)
+      and layout.has_allowed_shift()
       and direction_of(layout) == grid.frame
       and grid.offsets(slides).has(slide_of(layout))
       and grid.shifts().has(shift_of(layout))
@@ -139,6 +141,7 @@ fn best_shift(grid: Grid, offset: Int) -> Layout? {
   claim if result is some(layout) {
     score_of(layout) > 0
       and suits(layout, grid)
+      and layout.has_allowed_shift()
       and direction_of(layout) == grid.frame
       and slide_of(layout) == offset
       and grid.shifts().has(shift_of(layout))
