@@ -46,7 +46,6 @@ pub fn Blocks.fill(self, spans: [Span], rules: RunRules) -> List<Run> {
     first = max(first_empty, @index_at(span.start, rules))
     last = @index_at(span.end, rules)
     if last < first { continue }
-    proof lanes_are_in_order(self, first_empty, first, rules)
     proof lanes_are_in_order(self, @index_at(span.start, rules) + 1, first + 1, rules)
     runs.reserve(last - first + 1)
     if first < last { @fill_part(edit runs, span, first, rules) }
@@ -101,12 +100,8 @@ fn Blocks.part_of(self, span: Span, index: Int, rules: RunRules) -> Span {
     if rules.lies_in(run, result) { rules.lies_in(run, span) and @holds(index, run, rules) }
   } by {
     (from, to) = (result.start.exact(), result.end.exact())
-    prove span.start.exact().is_at_most(from) and to.is_at_most(span.end.exact())
     prove to.is_at_most(@lane_start(index + 1, rules))
     order_chains(span.start.exact(), from, run.start.exact())
-    order_chains(@lane_end(index, rules), from, run.start.exact())
-    order_chains(rules.far_end(run), to, span.end.exact())
-    order_chains(rules.far_end(run), to, @lane_start(index + 1, rules))
   }
 
   start = @start_of(index, rules)

@@ -172,7 +172,6 @@ pub proof fn passes_by_ends(side: Side, left: Fraction, right: Fraction) {
   }
 
   nearest = Probe { from_weight, to_weight, u: u * (from_weight + to_weight), v: 0 }
-  prove side.has_point_at(nearest)
   if right.is_right_of(low, 1) and left.is_left_of(high, 1) {
     prove left.is_left_of(u, 1) and right.is_right_of(u, 1)
     prove nearest.is_between(left, right)

@@ -52,9 +52,9 @@ proof fn fills_its_block(
   require run.start.exact() == blocks.lane_end(index, rules) and run.size == rules.max_run
   claim blocks.holds(index, run, rules) and rules.lies_in(run, span)
 
+  // A block is just as long as a full run.
   prove rules.far_end(run) == blocks.lane_start(index + 1, rules)
 
-  lanes_are_in_order(blocks, first + 1, index, rules)
   lanes_are_in_order(blocks, index + 1, last, rules)
 }
 
@@ -72,15 +72,6 @@ proof fn adds_in_block(
   }
 
   claim blocks.has_added(runs, runs + added, spans, index, rules)
-
-  lanes_are_in_order(blocks, index, index + 1, rules)
-  if runs.last() is some(last) and added.first() is some(first) {
-    order_chains(
-      rules.far_end(last).plus(rules.aisle),
-      blocks.lane_end(index, rules),
-      first.start.exact(),
-    )
-  }
 }
 
 // A run that starts in a block is after the lanes up to that block's, and before all the others.
@@ -101,7 +92,6 @@ pub proof fn sides_follow_blocks(
     if blocks.holds(other, run, rules) { other == block }
   } by {
     lanes_are_in_order(blocks, block + 1, other, rules)
-    lanes_are_in_order(blocks, other + 1, block, rules)
   }
 
   lanes_are_in_order(blocks, block + 1, index, rules)

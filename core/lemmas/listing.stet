@@ -37,11 +37,6 @@ proof fn unit_misses_lane(layout: Layout, unit: Unit, blocks: Blocks, index: Int
     lanes_are_in_order(blocks, block + 1, index, rules)
     lanes_are_in_order(blocks, index, block, rules)
   }
-
-  prove blocks.is_before(run, index, rules) or blocks.is_after(run, index, rules)
-  if layout.plot_of(unit) is some(plot) {
-    prove run.start.whole <= plot.left.whole and plot.right.whole <= rules.far_end(run).whole
-  }
 }
 
 // These are the lanes with these numbers, and each is called blocked just if it's in a shadow.
@@ -67,7 +62,6 @@ proof fn lanes_are_true(layout: Layout, site: Site, rules: Rules, lanes: [Lane])
   if layout.lane_rules is some(lane_rules) and rules.aisles?.lanes is some(asked) {
     (frame, run_rules, blocks) =
       (layout.frame, layout.run_rules, lane_rules.blocks_at(layout.shift))
-    prove run_rules.aisle >= 2
     prove every index: Int {
       (start, end) = (blocks.lane_start(index, run_rules), blocks.lane_end(index, run_rules))
       layout.is_shaded(lane_rules, index) == frame.is_obstructed(site, start, end)
@@ -106,15 +100,7 @@ proof fn spans_the_rows(
   require firsts.has(first) and every block in firsts { first <= block }
   require lasts.has(last) and every block in lasts { block <= last }
 
-  claim every index: Int { layout.has_run_before(index, blocks) == (first < index) } by {
-    if firsts.find(first) is some(at) {
-      prove (first < index) == has_run_before(layout.rows[at].runs, index, blocks, rules)
-    }
-  }
+  claim every index: Int { layout.has_run_before(index, blocks) == (first < index) }
 
-  claim every index: Int { layout.has_run_after(index, blocks) == (index <= last) } by {
-    if lasts.find(last) is some(at) {
-      prove (index <= last) == has_run_after(layout.rows[at].runs, index, blocks, rules)
-    }
-  }
+  claim every index: Int { layout.has_run_after(index, blocks) == (index <= last) }
 }

@@ -25,13 +25,6 @@ proof fn distant_borders_block_nothing(grid: Grid, nearby: [Border], strip: Stri
 
   claim every bay: Span {
     if is_unobstructed(bay, nearby, strip) { is_unobstructed(bay, grid.borders, strip) }
-  } by {
-    prove every border in grid.borders {
-      nearby.has(border)
-        or border.edge.side().bare().is_clear_of(bay.start.exact(), bay.end.exact(), strip)
-    } by {
-      clear_when_distant(border.edge.side().bare(), strip, bay.start.exact(), bay.end.exact())
-    }
   }
 }
 
