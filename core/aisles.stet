@@ -57,7 +57,7 @@ fn fill_room(spans: [Span], room: Span, cost: Int, blocks: Blocks?, rules: RunRu
 }
 
 // Fills spans that have no obstacle between them.
-pub fn fill_bay(spans: [Span], blocks: Blocks?, rules: RunRules) -> List<Run> {
+pub inline fn fill_bay(spans: [Span], blocks: Blocks?, rules: RunRules) -> List<Run> {
   claim rules.allows(result) and keeps_to_blocks(result, blocks, rules)
   claim every run in result {
     any span in spans { rules.lies_in(run, span) }

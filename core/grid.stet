@@ -55,40 +55,41 @@ pub fn Grid.new(site: Site, rules: Rules, frame: Frame) -> Grid {
   Grid { frame, run_rules, has_aisles, lane_rules, depth, pitch, extent, borders, nearby }
 }
 
-// The rows that have any free ground, when the lowest is slid up by `offset`.
-pub fn Grid.clearings_at(self, offset: Int) -> List<Clearing> {
+// Every row's clearing at this offset, for all the shifts to share. With no lanes it returns none,
+// since it's faster to fill each row as soon as it's measured.
+pub fn Grid.clearings_at(self, offset: Int) -> List<Clearing>? {
   require 0 <= offset < @pitch
   claim @has_measured(result, offset)
 
-  var clearings = List<Clearing>()
-  for index, borders in @nearby {
-    invariant if clearings.last() is some(last) {
-      last.strip.bottom + @pitch <= @extent.bottom + index * @pitch + offset
-    }
-
-    bottom = @extent.bottom + index * @pitch + offset
-    prove every ring: Int, u: Int {
-      winding_of(borders, ring, middle_of(u, bottom))
-        == winding_of(@borders, ring, middle_of(u, bottom))
-    } by {
-      distant_borders_add_nothing(
-        @borders,
-        @extent.bottom + index * @pitch,
-        @extent.bottom + index * @pitch + @pitch + @depth,
-        ring,
-        u,
-        bottom,
-      )
-    }
-
-    clearing = @clearing_in(Strip { bottom, top: bottom + @depth }, borders)
-    if not clearing.spans.is_empty() { clearings.push(clearing) }
-  }
-
-  clearings
+  if @lane_rules is none { return none }
+  List.filled_by(@nearby.size, index => @clearing_at(index, offset))
 }
 
-fn Grid.clearing_in(self, strip: Strip, nearby: [Border]) -> Clearing {
+// This and the other steps for one row are inline, since calls would slow a simple row by a tenth.
+inline fn Grid.clearing_at(self, index: Int, offset: Int) -> Clearing {
+  proved require 0 <= index < @nearby.size and 0 <= offset < @pitch
+  claim result.strip.bottom == @extent.bottom + index * @pitch + offset and @is_true_to(result)
+
+  borders = @nearby[index]
+  bottom = @extent.bottom + index * @pitch + offset
+  prove every ring: Int, u: Int {
+    winding_of(borders, ring, middle_of(u, bottom))
+      == winding_of(@borders, ring, middle_of(u, bottom))
+  } by {
+    distant_borders_add_nothing(
+      @borders,
+      @extent.bottom + index * @pitch,
+      @extent.bottom + index * @pitch + @pitch + @depth,
+      ring,
+      u,
+      bottom,
+    )
+  }
+
+  @clearing_in(Strip { bottom, top: bottom + @depth }, borders)
+}
+
+inline fn Grid.clearing_in(self, strip: Strip, nearby: [Border]) -> Clearing {
   proved require strip.top == strip.bottom + @depth
   proved require every border in @borders {
     nearby.has(border) or is_outside(border.edge, strip.bottom, strip.top)
@@ -112,38 +113,40 @@ fn Grid.clearing_in(self, strip: Strip, nearby: [Border]) -> Clearing {
   Clearing { strip, spans, bays: bays_in(nearby, strip) }
 }
 
-// The rows that hold any units, when the lanes have this shift.
-pub fn Grid.rows_in(self, clearings: [Clearing], shift: i128) -> List<Row> {
-  proved require every clearing in clearings { @is_true_to(clearing) }
-  proved require @are_spaced(clearings)
+// The rows that hold any units, when the lowest is slid up by `offset` and the lanes have this
+// shift.
+pub fn Grid.rows_at(self, offset: Int, shift: i128, clearings: List<Clearing>?) -> List<Row> {
+  proved require @has_measured(clearings, offset)
   claim every row in result { not row.runs.is_empty() and @allows(row) }
   claim every row in result {
     keeps_to_blocks(row.runs, @lane_rules?.blocks_at(shift), @run_rules)
   }
 
-  claim every row in result {
-    any clearing in clearings { clearing.strip == row.strip }
-  }
-
+  claim every row in result { @offset_of(row.strip.bottom) == offset }
   claim every i in 1..result.size {
     result[i - 1].strip.bottom + @pitch <= result[i].strip.bottom
   }
 
   blocks = @lane_rules?.blocks_at(shift)
   var rows = List<Row>()
-  for at, clearing in clearings {
+  for index in 0..@nearby.size {
     invariant if rows.last() is some(last) {
-      at > 0 and last.strip.bottom <= clearings[at - 1].strip.bottom
+      last.strip.bottom + @pitch <= @extent.bottom + index * @pitch + offset
     }
 
-    row = @row_in(clearing, blocks)
+    row = if clearings is some(measured) {
+      @row_in(measured[index], blocks)
+    } else {
+      @row_in(@clearing_at(index, offset), blocks)
+    }
+
     if not row.runs.is_empty() { rows.push(row) }
   }
 
   rows
 }
 
-fn Grid.row_in(self, clearing: Clearing, blocks: Blocks?) -> Row {
+inline fn Grid.row_in(self, clearing: Clearing, blocks: Blocks?) -> Row {
   proved require @is_true_to(clearing)
   claim result.strip == clearing.strip and @allows(result)
   claim keeps_to_blocks(result.runs, blocks, @run_rules)
@@ -263,17 +266,14 @@ fn borders_by_row(borders: [Border], extent: Strip, depth: Int, pitch: Int) -> L
   nearby
 }
 
-// The clearings are those of rows at this offset, from the lowest up.
-pub spec fn Grid.has_measured(self, clearings: [Clearing], offset: Int) -> Bool {
-  @are_spaced(clearings) and every clearing in clearings {
-    @is_true_to(clearing) and @offset_of(clearing.strip.bottom) == offset
-  }
-}
-
-spec fn Grid.are_spaced(self, clearings: [Clearing]) -> Bool {
-  every i in 1..clearings.size {
-    clearings[i - 1].strip.bottom + @pitch <= clearings[i].strip.bottom
-  }
+// The offset is in range, and any clearings are those of the rows at that offset.
+pub spec fn Grid.has_measured(self, clearings: List<Clearing>?, offset: Int) -> Bool {
+  0 <= offset < @pitch
+    and if clearings is some(measured) {
+      measured.size == @nearby.size and every index, clearing in measured {
+        clearing.strip.bottom == @extent.bottom + index * @pitch + offset and @is_true_to(clearing)
+      }
+    }
 }
 
 // The clearing has the grid's depth, its spans are free, and no obstacle is in its bays.

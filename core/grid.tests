@@ -9,8 +9,7 @@ fn box(left: Int, bottom: Int, right: Int, top: Int) -> List<Point> {
 
 // Each row's height, and how many units it holds.
 fn rows(site: Site, offset: Int) -> List<(F64, Int)> {
-  grid = Grid.new(site, beds, level)
-  found = grid.rows_in(grid.clearings_at(level.scaled(offset)), 0)
+  found = Grid.new(site, beds, level).rows_at(level.scaled(offset), 0, none)
   found.map(row => (level.unscaled(row.strip.bottom), row.runs.sum(run => run.size)))
 }
 

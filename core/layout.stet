@@ -48,14 +48,14 @@ pub fn layout_at(grid: Grid, offset: Int, shift: i128) -> Layout {
 }
 
 // The same, given the clearings at that offset, which serve for every shift.
-pub fn layout_in(grid: Grid, clearings: [Clearing], offset: Int, shift: i128) -> Layout {
+pub fn layout_in(grid: Grid, clearings: List<Clearing>?, offset: Int, shift: i128) -> Layout {
   proved require grid.has_measured(clearings, offset)
   claim suits(result, grid) and has_slid(result, grid)
   claim direction_of(result) == grid.frame and slide_of(result) == offset
   claim shift_of(result) == shift
   claim result.has_allowed_shift() == (grid.lane_rules?.tries(shift, grid.run_rules) else true)
 
-  rows = grid.rows_in(clearings, shift)
+  rows = grid.rows_at(offset, shift, clearings)
   prove every site: Site, rules: Rules {
     if grid.is_for(site, rules) {
       every row in rows {
