@@ -2,7 +2,8 @@
 
 Fits regular rows of identical units, such as solar panels, market stalls or garden beds, inside an
 irregular outline with obstacles. It tries rows along and square to each side of the outline, slides
-them across, chooses each row's aisles, and returns the layouts that hold the most.
+them across, chooses each row's aisles or lines them up as lanes, and returns the layouts that hold
+the most.
 
 Add it to your project with `stet add PATH/TO/rowfit local/rowfit`.
 
@@ -37,7 +38,7 @@ fn main() {
 }
 ```
 
-demo/main.stet plans a solar field and draws it:
+demo/main.stet plans a solar field with lanes, and draws it:
 
     stet build demo/main.stet -o tmp/demo && tmp/demo > field.svg
 
@@ -53,14 +54,19 @@ Coordinates and lengths are whole numbers in one unit of your choice, such as mi
 | `Rules.gap`, `row_gap` | The space between neighbors in a run, and between rows | 0 |
 | `Rules.min_run` | The fewest units in a run, which is an unbroken line of them | 1 |
 | `Rules.aisles` | A clear aisle of `width` follows at most `max_run` units | None |
+| `Aisles.lanes` | Makes the aisles run straight through every row, as [lanes](#lanes) | None |
+| `Lanes.steps` | How many even steps the lanes take in sliding along by one block and one lane. The shift that ends a block at the site's far end is tried too | 32 |
+| `Lanes.line` | Centers a lane on the endless line through `from` and `to`, and lays the rows square to it | None |
+| `Lanes.only_clear` | Passes over each candidate that would list a blocked lane, which may leave no layouts | false |
 | `Search.keep` | The most layouts to return | 5 |
 | `Search.slides` | How many even steps the rows take in sliding across by one row. Offsets that rest a row against a parallel side are tried too | 32 |
 | `Search.longest_sides` | Takes directions from only this many sides | All |
 
 A `Search` is `plan`'s optional third argument. `plan` fails with a `Problem`, which prints as a
-sentence, if a ring has too few corners, if two of its sides cut through each other, or if a number
-is out of range. To keep the arithmetic exact, no length and no distance along x or y from the
-outline's first corner may be over 10^8 (100 km in millimeters), and coordinates stay within ±10^12.
+sentence, if a ring has too few corners, if two of its sides cut through each other, if a line's
+two points are the same, or if a number is out of range. To keep the arithmetic exact, no length and
+no distance along x or y from the outline's first corner may be over 10^8 (100 km in millimeters),
+and coordinates stay within ±10^12. That goes for a line's points too.
 
 A ring that crosses itself exactly at a corner isn't refused. Give each hole as an obstacle: if you
 draw it as a loop of the outline that goes round the same way, it counts as ground and is filled.
@@ -72,12 +78,41 @@ obstacle enters or covers it, not even a post or a fence, though one may touch i
 
 It may lie before an obstacle, after it or between two, but narrower pieces don't add up to one. Only
 obstacles block it, so it may lie in a clearance, in the setback, or where the row leaves the outline
-and comes back. The ends of a row need none. Each row chooses its own, so they needn't line up.
+and comes back. The ends of a row need none. Each row chooses its own, so they needn't line up,
+unless you ask for lanes.
+
+### Lanes
+A lane is a straight strip across the whole site, square to the rows and as wide as an aisle. Lanes
+are evenly spaced, and the block between two is just as long as a run of `max_run` units. Every run
+lies within one block. Where an obstacle stands in a lane, that row finds another aisle.
+
+```stet
+// Import Lanes and Line too. `Lanes {}` alone lets the lanes slide to wherever the most units fit.
+from_gate = Line { from: Point { x: 1000, y: 0 }, to: Point { x: 1000, y: 3000 } }
+lanes = Lanes { line: from_gate, only_clear: true }
+with_lanes = Rules { ..stalls, aisles: Aisles { max_run: 5, width: 200, lanes } }
+for layout in plan(site, with_lanes) {
+  for lane in layout.lanes() { Console.print("A lane starts at x = {lane.corners[0].x}") }
+}
+```
+
+The site's near and far ends are the outline's furthest corners along the rows, each moved in by the
+setback. A shift is how far past the near end a block starts. Every shift is tried with every offset,
+and ties go to the smaller offset, and then the smaller shift. A line has just one direction and one
+shift, so `steps` and `longest_sides` don't affect it. It may miss the site.
+
+A lane is blocked if an obstacle enters its strip anywhere, even between the rows or beyond the
+outline. Posts and fences count. Touching doesn't, nor does a clearance or the outline, so a clear
+lane may still leave the site and come back.
 
 ## What you get
 The best layout in each of the best directions, with the most units first. The list is empty if no
 candidate holds any. A `Layout` has `unit_count`, `row_count()`, `angle()`, `offset()` and `units()`.
 Each `Unit` has its `row`, its `run` and `number` in that row, all from 1, and four `corners` as floats.
+
+`lanes()` lists, in order along the rows, each lane that has a unit before it and a unit after it in
+any rows, and always the lane on your line. A `Lane` has `is_blocked`, and four `corners` in the same
+order as a unit's, from the outer edge of the first row to that of the last.
 
 A field a kilometer across with 130,000 panels takes about 0.3 s with 50 sides and 50 obstacles, and
 6 s with 1,000 sides, or 0.1 s if only the longest 10 are used. The time grows with directions ×
@@ -87,6 +122,13 @@ grows with that sum, and with the offsets. Three things cost more:
 - A break in a row that's narrower than an aisle, and has no obstacle in it, adds a step for each
   unit that would fit in an aisle.
 - Checking a ring grows with the square of its corners: 0.1 s for 10,000, and 12 s for 100,000.
+
+Lanes cost units and time. The field with 50 sides and 50 obstacles holds 129,890 panels with lanes
+and 130,477 without, and the demo's small field holds 576 and 611. Each offset's rows are measured
+once, but filled again for each shift, and the shifts take memory as the offsets do. So that field
+takes about 5 s with 32 steps, 1 s with 4, and 0.01 s with a line. With 32 steps, the one with 1,000
+sides takes a minute, or 0.6 s if only the longest 10 are used, and a square one with 1,000 obstacles
+takes over two minutes. Finding the blocked lanes grows with lanes × the obstacles' sides.
 
 ## What's proved
 These hold for every layout that `plan` returns, and for the units that its `units()` lists:
@@ -101,21 +143,34 @@ These hold for every layout that `plan` returns, and for the units that its `uni
 - There are `unit_count` units. Runs and units are numbered from 1 in each row, in their order along
   it, and no two units share a row and number.
 
+These hold of every layout's lanes:
+- If you ask for lanes, they're as wide as an aisle and one full run apart, and no unit stands in
+  one, whether it's listed or not. If you don't, none is listed.
+- `lanes()` lists, in order, just those with a run before them and a run after them, and the one on
+  your line. Each reaches from the first row's outer edge to the last row's.
+- A lane is called blocked exactly when some point on a side of an obstacle is within its strip. With
+  `only_clear`, no lane that's listed is blocked.
+- With a line there's at most one layout. Its rows are square to the line, and a lane is centered on it.
+
 These hold of the search:
-- It tries rows along and square to each side, and in no other direction. With `longest_sides`, that
-  covers each side that's within the limit however ties in length are settled.
+- Without a line, it tries rows along and square to each side, and in no other direction. With
+  `longest_sides`, that covers each side that's within the limit however ties in length are settled.
 - It tries each even step, and the offsets that rest a row against the top of the site and against
   both faces of each parallel side.
-- The layouts are in order, and no direction and offset that was tried holds more than the first.
-- Each layout has a direction to itself, and the best offset for it, or the smallest of those that tie.
-  A direction that holds units is only left out if `keep` layouts outrank it. Directions that tie
-  stay in the order that they were tried.
-- `plan` refuses a ring with too few corners, two sides of a ring that cut through each other, and a
-  number that's out of range. It refuses nothing else.
+- With lanes that slide, it tries each even step from the near end and the shift that ends a block at
+  the far end, with every offset, and no other shift.
+- A candidate is passed over just if you ask for clear lanes and it would list a blocked one. The
+  next two lines are about all the others.
+- The layouts are in order, and no direction, offset and shift that was tried holds more than the first.
+- Each layout has a direction to itself, and the best offset and shift for it, or the smallest of those
+  that tie. A direction that holds units is only left out if `keep` layouts outrank it. Directions
+  that tie stay in the order that they were tried.
+- `plan` refuses a ring with too few corners, two sides of a ring that cut through each other, a line
+  whose points are the same, and a number that's out of range. It refuses nothing else.
 
 ### Where the proofs stop
-- The distances are proved of each unit's exact rectangle, in fractions, on a site that's turned
-  to make the rows level. That turn is proved to keep shapes, and never to shrink a size or a
+- The distances are proved of each unit's and lane's exact rectangle, in fractions, on a site that's
+  turned to make the rows level. That turn is proved to keep shapes, and never to shrink a size or a
   clearance. Each float corner is proved to be within about 0.001 of its rectangle's corner, in your
   coordinates, wherever those are within ±10^12.
 - "Holds more" compares the rows as the package fills them. Code that left rows empty would pass
@@ -125,7 +180,7 @@ These hold of the search:
 
 ## What's only tested
 - That no free ground is missed, and that each row holds as many units as it could with its aisles
-  clear.
+  clear and its lanes empty.
 - That runs are packed toward the start of their row, with the full ones first, and that a unit
   stays in the earlier run where moving it gains nothing.
 - That sizes grow by no more than one part in 10^8, and that clearances hardly grow.
@@ -135,6 +190,6 @@ These hold of the search:
   `Problem` is reported.
 
 The tests measure the layouts of random sites with separate geometry, and compare each direction's
-count with brute force. On sites made of boxes, a model gives the exact directions, offsets and counts.
-Another gives the exact counts between slanted sides.
+count with brute force. On sites made of boxes, a model gives the exact directions, offsets, counts
+and lanes. Another gives the exact counts between slanted sides, with and without a lane on a line.
 Overflow and indexes are checked at run time, and tested at the ends of the ranges.
