@@ -7,14 +7,17 @@
 4. No run is shorter than my minimum.
 5. No run goes on past my limit without an aisle.
 6. The first layout holds the most units of all the candidates tried, apart from those that are
-   passed over for a blocked lane.
+   passed over for a blocked lane. With a cap, each is judged by the units that remain.
 7. Every unit has a row and a number of its own, in the order that I'd walk past them.
 8. When I ask for aisles, any two neighboring runs in a row have a full aisle between them with no
    obstacle in it.
-9. No row gives up a unit that it could hold with its aisles clear and its lanes empty.
+9. No row gives up a unit that it could hold with its aisles clear and its lanes empty, apart
+   from those that my cap takes off the end.
 10. When I ask for lanes, no unit in any row stands in one.
 11. A lane is called blocked exactly when an obstacle enters it, and if I ask for clear lanes I never
     get a blocked one.
+12. No layout holds more units than my cap.
+13. A cap never moves a unit within a candidate. It only takes units off the end.
 
 ## Other rules
 - Clearance is the true distance, so it's round at corners. A unit may be exactly that far away, and
@@ -43,6 +46,10 @@
 - A lane's strip has no ends, so even an obstacle that's wholly outside the outline can block it.
 - With only clear lanes, a candidate that would list a blocked lane is passed over whole. It never
   gives up units to keep that lane off its list.
+- A candidate that's over the cap gives up as few units as it can, back from the end of its last row.
+  Its rows, its lanes and whether it's passed over then go by the units that remain.
+- A run that the cap would leave shorter than the minimum goes whole, so a layout may fall short of
+  the cap. A cap below the minimum gives no layouts, and only a cap below 1 is refused.
 - Among layouts that tie, the direction from the longer side wins, then along before square to it,
   then the smaller offset, and then the smaller shift.
 - An angle is in degrees from the x axis toward the y axis, more than -90 and at most 90. Facing that
