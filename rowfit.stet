@@ -83,7 +83,9 @@ pub fn plan(site: Site, rules: Rules, search: Search = Search {}) -> List<Layout
     every frame in frames_for(site, rules, search) {
       if Grid.new(site, rules, frame) returns grid {
         every candidate: Layout {
-          if is_tried(candidate, grid, search.slides) { score_of(candidate) <= most_in(result) }
+          if is_tried(candidate, grid, search.slides, rules.max_units) {
+            score_of(candidate) <= most_in(result)
+          }
         }
       }
     }
@@ -95,7 +97,7 @@ pub fn plan(site: Site, rules: Rules, search: Search = Search {}) -> List<Layout
     settles_ties(result, frames) and every frame in frames {
       if Grid.new(site, rules, frame) returns grid {
         every candidate: Layout {
-          if is_tried(candidate, grid, search.slides) {
+          if is_tried(candidate, grid, search.slides, rules.max_units) {
             is_accounted_for(candidate, result, frames, search.keep)
           }
         }

@@ -3,6 +3,7 @@
 part lemmas/listing, lemmas/units
 
 import ./blocks { Blocks, keeps_to_blocks, lanes_are_in_order, sides_follow_blocks }
+import ./cap { cut_back }
 import ./edges { Strip }
 import ./frame { Frame, Position, part_has_room }
 import ./grid { Clearing, Grid, Row, aisles_are_clear, fits_the_site, follows, has_lanes_for }
@@ -91,6 +92,15 @@ pub fn layout_in(grid: Grid, clearings: List<Clearing>?, offset: Int, shift: i12
   unit_count = rows.sum(row => row.runs.sum(run => run.size))
   (frame, run_rules, lane_rules) = (grid.frame, grid.run_rules, grid.lane_rules)
   Layout { unit_count, frame, run_rules, lane_rules, slid_by: offset, shift, rows }
+}
+
+// What's left of the layout once it has given up its last units, if it holds more than the cap.
+pub fn capped(take layout: Layout, max_units: Int?) -> Layout {
+  cap = max_units else return layout
+  if layout.unit_count <= cap { return layout }
+  cut_back(edit layout.rows, layout.unit_count - cap, layout.run_rules.min_run)
+  layout.unit_count = layout.rows.sum(row => row.runs.sum(run => run.size))
+  layout
 }
 
 // The rows' direction, in degrees from the x axis toward the y axis: more than -90, and at most 90.

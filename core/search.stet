@@ -5,7 +5,7 @@ part lemmas/ranking
 import ./frame { Frame, frames_of }
 import ./grid { Grid }
 import ./layout {
-  Layout, direction_of, is_passed_over, layout_at, layout_in, shift_of, slide_of, suits,
+  Layout, capped, direction_of, is_passed_over, layout_at, layout_in, shift_of, slide_of, suits,
 }
 import ./site { Problem, Rules, Site, check_range, max_length }
 
@@ -56,7 +56,7 @@ pub fn ranked_layouts(site: Site, rules: Rules, search: Search) -> List<Layout> 
   claim every frame in frames_for(site, rules, search) {
     if Grid.new(site, rules, frame) returns grid {
       every candidate: Layout {
-        if is_tried(candidate, grid, search.slides) {
+        if is_tried(candidate, grid, search.slides, rules.max_units) {
           score_of(candidate) <= most_in(result)
             and is_accounted_for(candidate, result, frames_for(site, rules, search), search.keep)
         }
@@ -73,7 +73,7 @@ pub fn ranked_layouts(site: Site, rules: Rules, search: Search) -> List<Layout> 
     invariant every done in frames[..at] {
       if Grid.new(site, rules, done) returns grid {
         every candidate: Layout {
-          if is_tried(candidate, grid, search.slides) {
+          if is_tried(candidate, grid, search.slides, rules.max_units) {
             is_accounted_for(candidate, ranked, frames, search.keep)
           }
         }
@@ -84,7 +84,7 @@ pub fn ranked_layouts(site: Site, rules: Rules, search: Search) -> List<Layout> 
       if gives_way(candidate, none) { is_accounted_for(candidate, ranked, frames, search.keep) }
     }
 
-    layout = best_slide(Grid.new(site, rules, frame), search.slides) else continue
+    layout = best_slide(Grid.new(site, rules, frame), search.slides, rules.max_units) else continue
     spec before = ranked
     spec entry = layout
     prove turn_of(layout, frames) == at
@@ -99,7 +99,7 @@ pub fn ranked_layouts(site: Site, rules: Rules, search: Search) -> List<Layout> 
 }
 
 // Returns none if each candidate is empty or is passed over.
-fn best_slide(grid: Grid, slides: Int) -> Layout? {
+fn best_slide(grid: Grid, slides: Int, cap: Int?) -> Layout? {
   claim if result is some(layout) {
     score_of(layout) > 0
       and suits(layout, grid)
@@ -110,7 +110,7 @@ fn best_slide(grid: Grid, slides: Int) -> Layout? {
   }
 
   claim every candidate: Layout {
-    if is_tried(candidate, grid, slides) { gives_way(candidate, result) }
+    if is_tried(candidate, grid, slides, cap) { gives_way(candidate, result) }
   }
 
   offsets = grid.offsets(slides)
@@ -125,11 +125,11 @@ fn best_slide(grid: Grid, slides: Int) -> Layout? {
 
     invariant every done in offsets[..at] {
       every candidate: Layout {
-        if is_tried_at(candidate, grid, done) { gives_way(candidate, best) }
+        if is_tried_at(candidate, grid, done, cap) { gives_way(candidate, best) }
       }
     }
 
-    layout = best_shift(grid, offset) else continue
+    layout = best_shift(grid, offset, cap) else continue
     if layout.unit_count > (best?.unit_count else 0) { best = layout }
   }
 
@@ -137,7 +137,7 @@ fn best_slide(grid: Grid, slides: Int) -> Layout? {
 }
 
 // Returns none if each shift is empty or is passed over.
-fn best_shift(grid: Grid, offset: Int) -> Layout? {
+fn best_shift(grid: Grid, offset: Int, cap: Int?) -> Layout? {
   claim if result is some(layout) {
     score_of(layout) > 0
       and suits(layout, grid)
@@ -148,7 +148,7 @@ fn best_shift(grid: Grid, offset: Int) -> Layout? {
   }
 
   claim every candidate: Layout {
-    if is_tried_at(candidate, grid, offset) { gives_way(candidate, result) }
+    if is_tried_at(candidate, grid, offset, cap) { gives_way(candidate, result) }
   }
 
   clearings = grid.clearings_at(offset)
@@ -163,10 +163,12 @@ fn best_shift(grid: Grid, offset: Int) -> Layout? {
     }
 
     invariant every done in shifts[..at] {
-      if layout_at(grid, offset, done) returns candidate { gives_way(candidate, best) }
+      if layout_at(grid, offset, done) returns whole and capped(whole, cap) returns candidate {
+        gives_way(candidate, best)
+      }
     }
 
-    layout = layout_in(grid, clearings, offset, shift)
+    layout = capped(layout_in(grid, clearings, offset, shift), cap)
     if layout.unit_count > (best?.unit_count else 0) and not is_passed_over(layout) {
       best = layout
     }
@@ -179,20 +181,21 @@ pub spec fn is_valid_search(search: Search) -> Bool {
   search.keep >= 1 and 1 <= search.slides <= 100_000_000 and (search.longest_sides else 1) >= 1
 }
 
-// The candidate is the grid's layout at one of its offsets and one of its shifts.
-pub spec fn is_tried(candidate: Layout, grid: Grid, slides: Int) -> Bool {
+// The candidate is what the cap leaves of the grid's layout at one of its offsets and shifts.
+pub spec fn is_tried(candidate: Layout, grid: Grid, slides: Int, cap: Int?) -> Bool {
   opaque
 
   grid.offsets(slides) returns _
-    and any offset in grid.offsets(slides) { is_tried_at(candidate, grid, offset) }
+    and any offset in grid.offsets(slides) { is_tried_at(candidate, grid, offset, cap) }
 }
 
-spec fn is_tried_at(candidate: Layout, grid: Grid, offset: Int) -> Bool {
+spec fn is_tried_at(candidate: Layout, grid: Grid, offset: Int, cap: Int?) -> Bool {
   opaque
 
   grid.shifts() returns _ and any shift in grid.shifts() {
     layout_at(grid, offset, shift) returns _
-      and identical(layout_at(grid, offset, shift), candidate)
+      and capped(layout_at(grid, offset, shift), cap) returns _
+      and identical(capped(layout_at(grid, offset, shift), cap), candidate)
   }
 }
 

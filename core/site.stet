@@ -40,6 +40,8 @@ pub data Rules {
   // The fewest units that are worth a run.
   min_run: Int = 1,
   aisles: Aisles? = none,
+  // The cap, which is the most units that a layout may hold.
+  max_units: Int? = none,
 }
 
 // An obstacle is named by its index in the site's list.
@@ -99,6 +101,8 @@ pub fn check_rules(rules: Rules) fails Problem {
       check_range("aisles.lanes.steps", lanes.steps, 1, max_length)
     }
   }
+
+  if rules.max_units is some(cap) { check_range("max_units", cap, 1) }
 }
 
 pub fn check_site(site: Site) fails Problem {
@@ -174,6 +178,7 @@ pub spec fn are_valid_rules(rules: Rules) -> Bool {
     and is_length(rules.gap, 0)
     and is_length(rules.row_gap, 0)
     and rules.min_run >= 1
+    and (rules.max_units else 1) >= 1
     and if rules.aisles is some(aisles) {
       aisles.max_run >= rules.min_run
         and is_length(aisles.width, 1)

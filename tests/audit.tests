@@ -9,6 +9,7 @@ import ./tape {
 pub fn audit(site: Site, rules: Rules, layout: Layout, slack: F64) {
   units = layout.units()
   expect units.size == layout.unit_count > 0
+  if rules.max_units is some(cap) { expect units.size <= cap }
   expect units[units.size - 1].row == layout.row_count()
 
   shapes = shapes_of(site, layout.angle())

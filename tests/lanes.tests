@@ -3,11 +3,11 @@ import rowfit { Aisles, Lanes, Layout, Line, Obstacle, Point, Rules, Site, plan 
 import ./audit { audit }
 import ./shapes { box, points }
 
-fn stalls(lanes: Lanes? = Lanes { steps: 1 }, max_run: Int = 3) -> Rules {
+pub fn stalls(lanes: Lanes? = Lanes { steps: 1 }, max_run: Int = 3) -> Rules {
   Rules { length: 300, depth: 250, row_gap: 100, aisles: Aisles { max_run, width: 200, lanes } }
 }
 
-fn yard(length: Int, posts: [(Int, Int)] = []) -> Site {
+pub fn yard(length: Int, posts: [(Int, Int)] = []) -> Site {
   obstacles = points(posts).map(post => Obstacle { corners: [post] })
   Site { outline: box(0, 0, length, 600), obstacles }
 }
@@ -16,14 +16,14 @@ fn wedge(length: Int) -> Site {
   Site { outline: points([(0, 0), (length, 0), (length, 600), (600, 600)]) }
 }
 
-fn level(site: Site, rules: Rules) -> Layout? {
+pub fn level(site: Site, rules: Rules) -> Layout? {
   layout = try plan(site, rules).first_where(found => found.angle() == 0.0)
   audit(site, rules, layout, 1e-9)
   layout
 }
 
 // For each row of the level layout, the size of each run and the x that it starts at.
-fn rows(site: Site, rules: Rules = stalls()) -> List<Text> {
+pub fn rows(site: Site, rules: Rules = stalls()) -> List<Text> {
   units = level(site, rules)?.units() else []
   units.chunks_by(unit => unit.row).map(row => {
     row.chunks_by(unit => unit.run).map(run => "{run.size} at {run[0].corners[0].x}").join(", ")
@@ -31,7 +31,7 @@ fn rows(site: Site, rules: Rules = stalls()) -> List<Text> {
 }
 
 // The x that each lane of the level layout starts at.
-fn lanes(site: Site, rules: Rules = stalls()) -> Text {
+pub fn lanes(site: Site, rules: Rules = stalls()) -> Text {
   found = level(site, rules)?.lanes() else []
   found.map(lane => "{lane.corners[0].x}{if lane.is_blocked { " blocked" } else { "" }}").join(", ")
 }
@@ -118,7 +118,7 @@ test "shifts are measured from the setback" {
   expect rows(site) == both("3 at 0, 3 at 1100, 3 at 2200")
 }
 
-fn through(from: (Int, Int), to: (Int, Int), only_clear: Bool = false) -> Lanes {
+pub fn through(from: (Int, Int), to: (Int, Int), only_clear: Bool = false) -> Lanes {
   line = Line { from: Point { x: from.0, y: from.1 }, to: Point { x: to.0, y: to.1 } }
   Lanes { steps: 1, line, only_clear }
 }

@@ -98,6 +98,7 @@ test "unless it's told otherwise, a search slides in 32 steps" {
 test "the defaults are those in the README" {
   expect Search {} == Search { keep: 5, slides: 32, longest_sides: none }
   expect beds == Rules { length: 30, depth: 10, gap: 0, row_gap: 0, min_run: 1, aisles: none }
+  expect beds.max_units is none
   expect Site { outline: [] } == Site { outline: [], setback: 0, obstacles: [] }
   expect Obstacle { corners: [] } == Obstacle { corners: [], clearance: 0 }
 }
