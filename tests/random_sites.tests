@@ -99,6 +99,31 @@ test "every layout with lanes keeps every rule, on small sites and on the larges
   expect layouts.map(layout => -layout.unit_count).is_sorted()
 }
 
+test "with a cap, each direction keeps every rule and comes close to the cap" (seed: u64) {
+  var rng = random.new(seed)
+  size = each(1, 1_000_000)
+  site = random_site(edit rng, size)
+  var rules = random_rules(edit rng, size)
+  if each(false, true) and edit rules.aisles is some(aisles) { aisles.lanes = Lanes { steps: 2 } }
+
+  search = Search { keep: 99, slides: 2 }
+  uncapped = plan(site, rules, search) catch :crosses_itself(_) { return }
+  cap = 1 + rng.below(5 + (uncapped.first()?.unit_count else 0))
+  rules.max_units = cap
+  layouts = plan(site, rules, search)
+  for layout in layouts { audit(site, rules, layout, 1e-5 * F64(size)) }
+  expect layouts.map(layout => -layout.unit_count).is_sorted()
+
+  for whole in uncapped {
+    rest = layouts.first_where(layout => layout.angle() == whole.angle())
+    if whole.unit_count <= cap {
+      expect rest?.units() == whole.units()
+    } else {
+      expect cap - rules.min_run < (rest?.unit_count else 0) <= cap
+    }
+  }
+}
+
 // The model tries every size of run at every whole position in a row. It leaves out exact fits,
 // which floats can't judge, so the package may beat it but must never lose to it.
 fn most_in_row(shapes: [Shape], rules: Rules, bottom: F64) -> Int {

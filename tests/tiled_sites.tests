@@ -1,5 +1,5 @@
 // On a site made of boxes, every unit lands on whole numbers. So a model that works on squared
-// paper can say exactly what `plan` has to return: each direction, its offset, count and lanes.
+// paper can say exactly what `plan` has to return: each direction, its offset, units and lanes.
 import random { Rng }
 import rowfit { Aisles, Lanes, Layout, Line, Obstacle, Point, Rules, Search, Site, plan }
 import ./shapes { box, laps }
@@ -15,22 +15,26 @@ fn Patch.overlaps(self, other: Patch) -> Bool {
   @left < other.right and other.left < @right and @bottom < other.top and other.bottom < @top
 }
 
+// `place` counts from 1 in each run, and `bay` is how many sheds come before the unit in its row.
+data Stall { area: Patch, place: Int, bay: Int }
+
 // The space that this many units take in a run.
 fn length_of(size: Int, rules: Rules) -> Int { size * rules.length + (size - 1) * rules.gap }
 
 // Tries every size of run at every position, and returns the units of the best. Where those tie,
-// each run is as early as it can be, and then as long.
+// no unit is in a later bay than it has to be, and then each run is as early and as long as it can
+// be.
 fn best_row(
   ground: Patch,
   sheds: [Patch],
   lanes: [Patch],
   rules: Rules,
   bottom: Int,
-) -> List<Patch> {
+) -> List<Stall> {
   aisle = max(rules.gap, rules.aisles?.width else 0)
   width = max(0, ground.right - ground.left)
   top = bottom + rules.depth
-  var best_from = List.filled(width + aisle + 1, List<Patch>())
+  var best_from = List.filled(width + aisle + 1, List<Stall>())
 
   // The best that can follow a run that ends here.
   var best_after = copy best_from
@@ -43,9 +47,14 @@ fn best_row(
       if end > width or sheds.any(shed => shed.overlaps(run)) { break }
       if lanes.any(lane => lane.overlaps(run)) { break }
       if size + best_after[end].size >= best_from[start].size {
-        rights = List.filled_by(size, at => left + length_of(at + 1, rules))
-        units = rights.map(right => Patch { ..run, left: right - rules.length, right })
-        best_from[start] = units + best_after[end]
+        bay = sheds.count(shed => shed.overlaps(Patch { ..run, left: ground.left }))
+        units = List.filled_by(size, at => {
+          right = left + length_of(at + 1, rules)
+          Stall { area: Patch { ..run, left: right - rules.length, right }, place: at + 1, bay }
+        })
+
+        row = units + best_after[end]
+        if rank_of(row) <= rank_of(best_from[start]) { best_from[start] = row }
       }
     }
 
@@ -56,6 +65,8 @@ fn best_row(
 
   best_from[0]
 }
+
+fn rank_of(row: [Stall]) -> (Int, List<Int>) { (-row.size, row.map(stall => stall.bay)) }
 
 // Each way to lay the lanes, in order of shift. Their steps and their line have to put them on
 // whole numbers.
@@ -79,8 +90,25 @@ fn lane_patterns(ground: Patch, rules: Rules, line: Int?) -> List<List<Patch>> {
   })
 }
 
-// `lanes` has where each lane starts along the rows, and whether it's blocked.
-data Outcome { angle: F64, offset: F64, count: Int, lanes: List<(F64, Bool)> = [] }
+// Gives up one unit at a time, until the rest are within the cap and the last run is long enough.
+fn within_cap(take units: List<Stall>, rules: Rules) -> List<Stall> {
+  cap = rules.max_units else return units
+  while units.last() is some(last) and (units.size > cap or last.place < rules.min_run) {
+    _ = units.pop()
+  }
+
+  units
+}
+
+// `lanes` has where each lane starts along the rows, and whether it's blocked. `units` has each
+// unit's first corner, along the rows and across them.
+data Outcome {
+  angle: F64,
+  offset: F64,
+  count: Int,
+  lanes: List<(F64, Bool)> = [],
+  units: List<(F64, F64)> = [],
+}
 
 // Tries every whole offset with every shift, and keeps the first of the best. `line` is how far
 // along the rows the caller's line is.
@@ -96,12 +124,13 @@ fn best_along(
   var best = Outcome { angle, offset: 0.0, count: 0 }
   for offset in 0..pitch {
     for pattern in patterns {
-      var units = List<Patch>(), bottom = ground.bottom + offset
+      var placed = List<Stall>(), bottom = ground.bottom + offset
       while bottom + rules.depth <= ground.top {
-        units.append(best_row(ground, sheds, pattern, rules, bottom))
+        placed.append(best_row(ground, sheds, pattern, rules, bottom))
         bottom += pitch
       }
 
+      units = within_cap(placed, rules).map(stall => stall.area)
       listed = pattern.filter(lane => {
         line == (lane.left + lane.right) / 2
           or (units.any(unit => unit.right <= lane.left)
@@ -111,7 +140,8 @@ fn best_along(
       lanes = listed.map(lane => (F64(lane.left), sheds.any(shed => shed.overlaps(lane))))
       if (rules.aisles?.lanes?.only_clear else false) and lanes.any(lane => lane.1) { continue }
       if units.size > best.count {
-        best = Outcome { angle, offset: F64(offset), count: units.size, lanes }
+        corners = units.map(unit => (F64(unit.left), F64(unit.bottom)))
+        best = Outcome { angle, offset: F64(offset), count: units.size, lanes, units: corners }
       }
     }
   }
@@ -124,7 +154,12 @@ fn outcome_of(layout: Layout) -> Outcome {
     (if layout.angle() == 0.0 { lane.corners[0].x } else { lane.corners[0].y }, lane.is_blocked)
   })
 
-  Outcome { angle: layout.angle(), offset: layout.offset(), count: layout.unit_count, lanes }
+  units = layout.units().map(unit => {
+    corner = unit.corners[0]
+    if layout.angle() == 0.0 { (corner.x, corner.y) } else { (corner.y, -corner.x) }
+  })
+
+  Outcome { angle: layout.angle(), offset: layout.offset(), count: layout.unit_count, lanes, units }
 }
 
 fn random_shed(edit rng: Rng, largest: Int) -> Patch {
@@ -152,7 +187,7 @@ test "a site of boxes gets exactly the layouts that squared paper gives" (seed: 
   // A few large sheds overlap, and many small ones cut the rows into many pieces.
   (count, largest) = each((rng.below(5), 14), (30, 2))
   sheds = List.filled_by(count, _ => random_shed(edit rng, largest))
-  rules = random_rules(edit rng)
+  rules = Rules { ..random_rules(edit rng), max_units: each(none, 1 + rng.below(40)) }
 
   ground = Patch { left: setback, bottom: setback, right: width - setback, top: height - setback }
   level = best_along(0.0, ground, sheds, rules)
@@ -166,7 +201,9 @@ test "a site of boxes gets exactly the layouts that squared paper gives" (seed: 
   })
 
   // The best offset always rests a row against some side, so it's found even with one slide.
-  search = Search { slides: each(1, rules.depth + rules.row_gap) }
+  // With a cap, one that loses a row may spare a short run and win, so each has to be tried.
+  pitch = rules.depth + rules.row_gap
+  search = Search { slides: if rules.max_units is none { each(1, pitch) } else { pitch } }
   layouts = plan(Site { outline: box(0, 0, width, height), setback, obstacles }, rules, search)
   expect layouts.map(outcome_of) == expected
 }
@@ -189,6 +226,7 @@ test "a site of boxes gets exactly the lanes that squared paper gives" (seed: u6
   }
 
   rules.aisles = Aisles { max_run, width: aisle, lanes }
+  rules.max_units = each(none, 1 + rng.below(15))
   ground = Patch { left: setback, bottom: setback, right: width - setback, top: height - setback }
   var by_side: List<Outcome> = [best_along(0.0, ground, sheds, rules, line)]
   if line is none {
