@@ -63,6 +63,14 @@ fn main() {
 
   check(with_sheds - 1000 < in_blocks <= with_sheds, "lanes should cost a few panels in each row")
 
+  within_cap = count(
+    "50 sides, 50 obstacles, lanes, a cap",
+    Site { outline: field(50), obstacles: sheds(50) },
+    Rules { ..with_lanes(Lanes {}), max_units: 1000 },
+  )
+
+  check(within_cap == 1000, "some candidate should meet the cap exactly")
+
   wavy = Site { outline: field(1000) }
   thorough = count("1000 sides", wavy, panels)
   quick = count("1000 sides, 10 used", wavy, panels, Search { longest_sides: 10 })
@@ -77,4 +85,8 @@ fn main() {
   widest = Site { outline: ell.map(((x, y)) => Point { x: far + x * reach, y: far + y * reach }) }
   tiles = Rules { length: 100_000, depth: 200_000 }
   check(count("the widest site", widest, tiles) == 1_500_000, "tiles are missing")
+  for cap in [1, 1_499_999, Int.max_value()] {
+    left = count("the widest site, a cap of {cap}", widest, Rules { ..tiles, max_units: cap })
+    check(left == min(cap, 1_500_000), "the cap should take just the surplus")
+  }
 }
