@@ -6,7 +6,7 @@ pub module
 
 import ./core/frame as frames
 import ./core/grid { Grid }
-import ./core/layout as layouts { are_clear_if_asked, has_allowed_runs }
+import ./core/layout as layouts { are_clear_if_asked, direction_of, has_allowed_runs, is_cut_from }
 import ./core/search as searching {
   check_search, frames_for, is_accounted_for, is_ranked, is_tried, is_valid_search, most_in,
   ranked_layouts, score_of, settles_ties,
@@ -73,6 +73,22 @@ pub fn plan(site: Site, rules: Rules, search: Search = Search {}) -> List<Layout
 
   claim if succeeds and rules.aisles?.lanes?.line is some(line) {
     result.size <= 1 and every layout in result { layout.is_centered_on(line) }
+  }
+
+  // No layout holds more units than the cap.
+  claim if succeeds and rules.max_units is some(cap) {
+    every layout in result {
+      layout.unit_count <= cap and if layout.units() returns units { units.size <= cap }
+    }
+  }
+
+  // The cap only takes units off the end of what the same candidate holds with no cap.
+  claim if succeeds {
+    every layout in result {
+      if Grid.new(site, Rules { ..rules, max_units: none }, direction_of(layout)) returns grid {
+        is_cut_from(layout, grid, rules.max_units)
+      }
+    }
   }
 
   claim if succeeds { result.size <= search.keep and is_ranked(result) }

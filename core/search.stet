@@ -5,7 +5,8 @@ part lemmas/ranking
 import ./frame { Frame, frames_of }
 import ./grid { Grid }
 import ./layout {
-  Layout, capped, direction_of, is_passed_over, layout_at, layout_in, shift_of, slide_of, suits,
+  Layout, capped, direction_of, is_cut_from, is_passed_over, layout_at, layout_in, shift_of,
+  slide_of, suits,
 }
 import ./site { Problem, Rules, Site, check_range, max_length }
 
@@ -51,6 +52,13 @@ pub fn ranked_layouts(site: Site, rules: Rules, search: Search) -> List<Layout> 
   }
 
   claim every layout in result { layout.has_allowed_shift() }
+  claim every layout in result {
+    if Grid.new(site, rules, direction_of(layout)) returns grid {
+      is_cut_from(layout, grid, rules.max_units)
+    }
+  }
+
+  claim every layout in result { layout.is_within(rules.max_units) }
   claim result.size <= search.keep and is_ranked(result)
   claim settles_ties(result, frames_for(site, rules, search))
   claim every frame in frames_for(site, rules, search) {
@@ -69,6 +77,12 @@ pub fn ranked_layouts(site: Site, rules: Rules, search: Search) -> List<Layout> 
   for at, frame in frames {
     invariant ranked.size <= search.keep and is_ranked(ranked)
     invariant settles_ties(ranked, frames)
+    invariant every layout in ranked {
+      if Grid.new(site, rules, direction_of(layout)) returns grid {
+        is_cut_from(layout, grid, rules.max_units)
+      }
+    }
+
     invariant every layout in ranked { turn_of(layout, frames) < at }
     invariant every done in frames[..at] {
       if Grid.new(site, rules, done) returns grid {
@@ -103,6 +117,8 @@ fn best_slide(grid: Grid, slides: Int, cap: Int?) -> Layout? {
   claim if result is some(layout) {
     score_of(layout) > 0
       and suits(layout, grid)
+      and layout.is_within(cap)
+      and is_cut_from(layout, grid, cap)
       and layout.has_allowed_shift()
       and direction_of(layout) == grid.frame
       and grid.offsets(slides).has(slide_of(layout))
@@ -141,6 +157,8 @@ fn best_shift(grid: Grid, offset: Int, cap: Int?) -> Layout? {
   claim if result is some(layout) {
     score_of(layout) > 0
       and suits(layout, grid)
+      and layout.is_within(cap)
+      and is_cut_from(layout, grid, cap)
       and layout.has_allowed_shift()
       and direction_of(layout) == grid.frame
       and slide_of(layout) == offset
