@@ -99,9 +99,7 @@ fn Blocks.part_of(self, span: Span, index: Int, rules: RunRules) -> Span {
   claim every run: Run {
     if rules.lies_in(run, result) { rules.lies_in(run, span) and @holds(index, run, rules) }
   } by {
-    (from, to) = (result.start.exact(), result.end.exact())
-    prove to.is_at_most(@lane_start(index + 1, rules))
-    order_chains(span.start.exact(), from, run.start.exact())
+    order_chains(span.start.exact(), result.start.exact(), run.start.exact())
   }
 
   start = @start_of(index, rules)

@@ -83,10 +83,8 @@ pub fn LaneRules.shifts(self, rules: RunRules) -> List<i128> {
 
   shifts.push((length - rules.block()).floor_mod(period))
   spec unsorted = shifts
-  prove every at in 0..steps { @tries(shifts[at], rules) }
   prove every shift in unsorted { @tries(shift, rules) }
   shifts.sort()
-  prove every shift in shifts { unsorted.has(shift) }
   shifts.dedup()
   prove every shift in shifts { unsorted.has(shift) }
   shifts

@@ -54,8 +54,6 @@ proof fn fills_its_block(
 
   // A block is just as long as a full run.
   prove rules.far_end(run) == blocks.lane_start(index + 1, rules)
-
-  lanes_are_in_order(blocks, index + 1, last, rules)
 }
 
 proof fn adds_in_block(
@@ -87,11 +85,8 @@ pub proof fn sides_follow_blocks(
   claim blocks.is_before(run, index, rules) == (block < index)
   claim blocks.is_after(run, index, rules) == (index <= block)
 
-  prove run.start.whole < rules.far_end(run).whole
   prove every other: Int {
     if blocks.holds(other, run, rules) { other == block }
-  } by {
-    lanes_are_in_order(blocks, block + 1, other, rules)
   }
 
   lanes_are_in_order(blocks, block + 1, index, rules)

@@ -30,10 +30,5 @@ proof fn joins_on(
   share_a_bay(added, bay, rules)
   if runs.last() is some(last) and added.first() is some(first) {
     order_chains(start, room.start.exact(), first.start.exact())
-    prove every other in bays {
-      if holds_aisle(other, last, start, rules) {
-        holds_aisle(other, last, first.start.exact(), rules)
-      }
-    }
   }
 }
