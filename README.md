@@ -54,6 +54,7 @@ Coordinates and lengths are whole numbers in one unit of your choice, such as mi
 | `Rules.gap`, `row_gap` | The space between neighbors in a run, and between rows | 0 |
 | `Rules.min_run` | The fewest units in a run, which is an unbroken line of them | 1 |
 | `Rules.aisles` | A clear aisle of `width` follows at most `max_run` units | None |
+| `Rules.max_units` | The most units that a layout may hold, as [a cap](#a-cap) from 1 to 2^63 - 1 | None |
 | `Aisles.lanes` | Makes the aisles run straight through every row, as [lanes](#lanes) | None |
 | `Lanes.steps` | How many even steps the lanes take in sliding along by one block and one lane. The shift that ends a block at the site's far end is tried too | 32 |
 | `Lanes.line` | Centers a lane on the endless line through `from` and `to`, and lays the rows square to it | None |
@@ -105,6 +106,23 @@ A lane is blocked if an obstacle enters its strip anywhere, even between the row
 outline. Posts and fences count. Touching doesn't, nor does a clearance or the outline, so a clear
 lane may still leave the site and come back.
 
+### A cap
+If you need fewer units than the site could hold, give the most that you want.
+
+```stet
+layouts = plan(site, Rules { ..stalls, max_units: 30 })
+```
+
+A candidate that holds more gives up its last units, back from the end of its last row, and no more
+than it has to. The rest keep their places and numbers. A run that would be left shorter than
+`min_run` goes whole, so a layout may fall short of the cap by less than `min_run`, and a cap below
+`min_run` gives no layouts.
+
+Each candidate is then judged by the units that remain: its count, its rows, its lanes, whether it's
+passed over for a blocked lane, and its rank. Many may reach the cap and tie, so the first layout
+needn't have the direction or the offset that it would have with no cap. Every candidate is still
+filled before it's cut, so a cap saves no time, and a small one adds about a tenth.
+
 ## What you get
 The best layout in each of the best directions, with the most units first. The list is empty if no
 candidate holds any. A `Layout` has `unit_count`, `row_count()`, `angle()`, `offset()` and `units()`.
@@ -152,6 +170,14 @@ These hold of every layout's lanes:
   `only_clear`, no lane that's listed is blocked.
 - With a line there's at most one layout. Its rows are square to the line, and a lane is centered on it.
 
+These hold of a cap:
+- No layout holds more units than the cap.
+- Each layout is what the same direction, offset and shift hold with no cap, with units missing only
+  from its end. Each unit that remains covers the same ground, with the same row, run and number.
+- A candidate that's within the cap is left as it is. Any other keeps as many units as it can within
+  the cap, with no run too short.
+- All the other lines here, above and below, are about the units that remain.
+
 These hold of the search:
 - Without a line, it tries rows along and square to each side, and in no other direction. With
   `longest_sides`, that covers each side that's within the limit however ties in length are settled.
@@ -180,7 +206,7 @@ These hold of the search:
 
 ## What's only tested
 - That no free ground is missed, and that each row holds as many units as it could with its aisles
-  clear and its lanes empty.
+  clear and its lanes empty, before any cap.
 - That runs are packed toward the start of their row, with the full ones first, and that a unit
   stays in the earlier run where moving it gains nothing.
 - That sizes grow by no more than one part in 10^8, and that clearances hardly grow.
@@ -190,6 +216,7 @@ These hold of the search:
   `Problem` is reported.
 
 The tests measure the layouts of random sites with separate geometry, and compare each direction's
-count with brute force. On sites made of boxes, a model gives the exact directions, offsets, counts
-and lanes. Another gives the exact counts between slanted sides, with and without a lane on a line.
-Overflow and indexes are checked at run time, and tested at the ends of the ranges.
+count with brute force. On sites made of boxes, a model gives the exact directions, offsets, units
+and lanes, with and without a cap. Another gives the exact counts between slanted sides, with and
+without a lane on a line. Overflow and indexes are checked at run time, and tested at the ends
+of the ranges.
