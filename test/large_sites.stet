@@ -64,9 +64,9 @@ fn main() {
   check(with_sheds - 1000 < in_blocks <= with_sheds, "lanes should cost a few panels in each row")
 
   within_cap = count(
-    "50 sides, 50 obstacles, lanes, a cap",
+    "50 sides, 50 obstacles, lanes in 4 steps, a cap",
     Site { outline: field(50), obstacles: sheds(50) },
-    Rules { ..with_lanes(Lanes {}), max_units: 1000 },
+    Rules { ..with_lanes(Lanes { steps: 4 }), max_units: 1000 },
   )
 
   check(within_cap == 1000, "some candidate should meet the cap exactly")
