@@ -149,15 +149,15 @@ sides takes a minute, or 0.6 s if only the longest 10 are used, and a square one
 takes over two minutes. Finding the blocked lanes grows with lanes × the obstacles' sides.
 
 ## What's proved
-These hold for every layout that `plan` returns, and for the units that its `units()` lists:
-- Every point within a unit is inside the outline and outside each obstacle. A point is inside a ring
-  if the ring winds around it, in either direction and any number of times.
-- No side of the outline or of an obstacle enters a run, or comes closer to it than its clearance.
+These hold for every layout that `plan` returns, and for the units that its `units()` lists. With a
+cap, every rule in this section is about the units that remain.
+- Every point within a unit is inside the outline and outside each obstacle.
+- Every run keeps the setback from the outline, and each obstacle's clearance from that obstacle.
 - No unit is smaller than you asked. No two overlap, or stand closer than the gap in a row, the aisle
   between runs, or the row gap between rows. Neighbors in a run have just the gap between them.
-- If you ask for aisles, any two neighboring runs in a row have a full aisle between them. No side of
-  an obstacle enters it, and every point within it is outside each obstacle.
-- The units that share a `row` and a `run` are no fewer than the minimum, and no more than the limit.
+- If you ask for aisles, any two neighboring runs in a row have a full aisle between them, which no
+  obstacle enters or covers.
+- The units that share a `row` and a `run` are no fewer than `min_run`, and no more than `max_run`.
 - There are `unit_count` units. Runs and units are numbered from 1 in each row, in their order along
   it, and no two units share a row and number.
 
@@ -166,43 +166,47 @@ These hold of every layout's lanes:
   one, whether it's listed or not. If you don't, none is listed.
 - `lanes()` lists, in order, just those with a run before them and a run after them, and the one on
   your line. Each reaches from the first row's outer edge to the last row's.
-- A lane is called blocked exactly when some point on a side of an obstacle is within its strip. With
-  `only_clear`, no lane that's listed is blocked.
+- A lane is called blocked exactly when an obstacle enters its strip. With `only_clear`, no lane
+  that's listed is blocked.
 - With a line there's at most one layout. Its rows are square to the line, and a lane is centered on it.
 
-These hold of a cap:
+These hold of a cap. A candidate is the site as it's filled in one direction, at one offset and shift.
 - No layout holds more units than the cap.
-- Each layout is what the same direction, offset and shift hold with no cap, with units missing only
-  from its end. Each unit that remains covers the same ground, with the same row, run and number.
-- A candidate that's within the cap is left as it is. Any other keeps as many units as it can within
-  the cap, with no run too short.
-- All the other lines here, above and below, are about the units that remain.
+- The cap only takes units off the end of a candidate. Each unit that remains covers the same ground,
+  with the same row, run and number.
+- A candidate that's within the cap is left as it is. Any other is cut back just far enough to be
+  within the cap with no run too short, which may leave it short of the cap.
 
 These hold of the search:
 - Without a line, it tries rows along and square to each side, and in no other direction. With
-  `longest_sides`, that covers each side that's within the limit however ties in length are settled.
-- It tries each even step, and the offsets that rest a row against the top of the site and against
-  both faces of each parallel side.
+  `longest_sides`, it tries that many of the longest. Where the limit falls among sides of equal
+  length, it isn't proved that any of those is tried.
+- It slides the rows across in even steps. It also tries a row as far across as the site reaches, and
+  against both faces of each side that's parallel to the rows, allowing for the setback or clearance.
 - With lanes that slide, it tries each even step from the near end and the shift that ends a block at
   the far end, with every offset, and no other shift.
-- A candidate is passed over just if you ask for clear lanes and it would list a blocked one. The
-  next two lines are about all the others.
-- The layouts are in order, and no direction, offset and shift that was tried holds more than the first.
-- Each layout has a direction to itself, and the best offset and shift for it, or the smallest of those
-  that tie. A direction that holds units is only left out if `keep` layouts outrank it. Directions
-  that tie stay in the order that they were tried.
-- `plan` refuses a ring with too few corners, two sides of a ring that cut through each other, a line
+- A candidate is passed over exactly when you ask for clear lanes and it would list a blocked one.
+  The next three rules are about all the others.
+- The layouts come with the most units first, and no candidate holds more than the first.
+- Each layout is the best candidate in its direction. Ties go to the smaller offset, and then the
+  smaller shift.
+- A direction that holds units is only left out if `keep` layouts outrank it. Directions that tie
+  stay in the order that they were tried.
+- `plan` refuses a ring with too few corners, a ring whose sides cross anywhere but at a corner, a line
   whose points are the same, and a number that's out of range. It refuses nothing else.
 
 ### Where the proofs stop
-- The distances are proved of each unit's and lane's exact rectangle, in fractions, on a site that's
-  turned to make the rows level. That turn is proved to keep shapes, and never to shrink a size or a
-  clearance. Each float corner is proved to be within about 0.001 of its rectangle's corner, in your
-  coordinates, wherever those are within ±10^12.
-- "Holds more" compares the rows as the package fills them. Code that left rows empty would pass
-  every proof.
-- The proofs cover the calls that return, and the search's claims suppose that their own calls of
-  its functions do too.
+- **Filling the rows well is only tested.** "Most" and "best" compare the candidates as the package
+  fills them, so code that left rows empty would pass every proof.
+- **Lengths are proved never to shrink.** A slanted direction rounds them up, and it's only tested
+  that they grow by no more than a part or two in 10^8. "Just the gap", and a lane's width and
+  spacing, mean those rounded lengths.
+- **The rules are proved of exact rectangles.** The corners that you get are floats, each proved to be
+  within about 0.001 of the exact one, wherever its coordinates are within ±10^12.
+- **"Inside" is the ground that a ring goes around,** in either direction, unless it goes back around
+  it just as often. So a hole that's drawn as a loop of the outline, going the same way, is inside.
+- **It isn't proved that a call finishes,** or that it won't panic or run out of memory. Where a rule
+  compares a layout with a candidate, it assumes that the candidate can be worked out.
 
 ## What's only tested
 - That no free ground is missed, and that each row holds as many units as it could with its aisles
@@ -210,8 +214,8 @@ These hold of the search:
 - That runs are packed toward the start of their row, with the full ones first, and that a unit
   stays in the earlier run where moving it gains nothing.
 - That sizes grow by no more than one part in 10^8, and that clearances hardly grow.
-- That parallel sides count as one direction, that directions are tried from the longest side down,
-  and that `longest_sides` uses no others.
+- That parallel sides count as one direction, so that no two layouts have the same one.
+- That directions are tried from the longest side down, and that `longest_sides` uses no others.
 - `angle()`, `offset()`, `row_count()`, that no row number is skipped, the defaults, and which
   `Problem` is reported.
 
