@@ -189,7 +189,11 @@ fn RunRules.units_in(self, room: Int) -> Int {
   period = @max_run * @pitch() - @gap + @aisle
   full_runs = (room + @aisle) / period
   rest = room - full_runs * period
-  full_runs * @max_run + max(0, rest + @gap) / @pitch()
+  in_last = max(0, rest + @gap) / @pitch()
+
+  // An importer's release doesn't find the proof without this step.
+  proof extent_by_runs(self, full_runs, in_last)
+  full_runs * @max_run + in_last
 }
 
 // The largest count, up to this one, that can be shared among runs of the allowed sizes.
@@ -230,4 +234,19 @@ spec fn RunRules.can_share(self, count: Int) -> Bool {
 // The room that `count` units take in the fewest runs, with an aisle after every run.
 spec fn RunRules.extent(self, count: Int) -> Int {
   count * (@length + @gap) + count.ceil_div(@max_run) * (@aisle - @gap)
+}
+
+// The room that some full runs take, with one that may be shorter after them.
+proof fn extent_by_runs(rules: RunRules, full_runs: Int, in_last: Int) {
+  spec count = full_runs * rules.max_run + in_last
+  spec pitch = rules.length + rules.gap
+
+  require full_runs >= 0 and 0 <= in_last <= rules.max_run
+
+  claim rules.extent(count)
+    == full_runs * (rules.max_run * pitch - rules.gap + rules.aisle)
+      + if in_last == 0 { 0 } else { in_last * pitch - rules.gap + rules.aisle }
+
+  // This leaves only products to multiply out.
+  prove count.ceil_div(rules.max_run) == full_runs + Int(in_last > 0)
 }

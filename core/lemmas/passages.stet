@@ -99,8 +99,9 @@ proof fn misses_obstacle(
     part_is_clear(side.bare(), strip, bay.start.exact(), bay.end.exact(), left, right)
   }
 
-  prove winding(sides, corner) == winding_of(grid.borders, ring, corner)
-  prove winding(bare, corner) == winding(sides, corner)
+  // Each of these takes an induction, which an importer's release doesn't find among the rest.
+  ring_winds_as_its_sides(grid.borders, ring, corner)
+  clearance_changes_no_winding(sides, corner)
   prove every place: Place {
     if place.is_within(left, right, strip) { winding(bare, place) == 0 }
   } by {

@@ -27,6 +27,14 @@ proof fn distant_borders_add_nothing(
     == winding_of(borders, ring, middle_of(u, v))
 }
 
+proof fn ring_winds_as_its_sides(borders: [Border], ring: Int, place: Place) {
+  claim winding(sides_of(borders, ring), place) == winding_of(borders, ring, place)
+}
+
+proof fn clearance_changes_no_winding(sides: [Side], place: Place) {
+  claim winding(sides.map(side => side.bare()), place) == winding(sides, place)
+}
+
 // A ring winds around all of a clear rectangle as it does around a place by its lower left corner.
 proof fn ring_fits(
   borders: [Border],
