@@ -45,15 +45,18 @@ pub fn fill_bays(spans: [Span], bays: [Span], blocks: Blocks?, rules: RunRules) 
 
 // Fills the rest of a bay. It only gives up units to end in an aisle if owing one would cost more.
 fn fill_room(spans: [Span], room: Span, cost: Int, blocks: Blocks?, rules: RunRules) -> List<Run> {
-  claim rules.allows(result) and keeps_to_blocks(result, blocks, rules)
-  claim every run in result {
-    rules.lies_in(run, room) and any span in spans { rules.lies_in(run, span) }
-  }
+  claim is_filling_of(result, spans, room, blocks, rules)
 
   shorter = before_aisle(room, rules)
   gains = cost > 0
     and count_in(spans, room, blocks, rules) - count_in(spans, shorter, blocks, rules) < cost
-  fill_bay(cut_to(spans, if gains { shorter } else { room }), blocks, rules)
+  fill_in(spans, if gains { shorter } else { room }, blocks, rules)
+}
+
+fn fill_in(spans: [Span], room: Span, blocks: Blocks?, rules: RunRules) -> List<Run> {
+  claim is_filling_of(result, spans, room, blocks, rules)
+
+  fill_bay(cut_to(spans, room), blocks, rules)
 }
 
 // Fills spans that have no obstacle between them.
@@ -130,7 +133,30 @@ fn spans_in(spans: [Span], room: Span) -> [Span] {
 }
 
 fn overlap(a: Span, b: Span) -> Span {
+  claim every run: Run, rules: RunRules {
+    if rules.lies_in(run, result) { rules.lies_in(run, a) and rules.lies_in(run, b) }
+  } by {
+    // Comparing three fractions is what makes the search long.
+    order_chains(a.start.exact(), result.start.exact(), run.start.exact())
+    order_chains(b.start.exact(), result.start.exact(), run.start.exact())
+    order_chains(rules.far_end(run), result.end.exact(), a.end.exact())
+    order_chains(rules.far_end(run), result.end.exact(), b.end.exact())
+  }
+
   Span { start: later(a.start, b.start), end: earlier(a.end, b.end) }
+}
+
+// The runs keep their rules, and each lies within the room and one of the spans.
+spec fn is_filling_of(
+  runs: [Run],
+  spans: [Span],
+  room: Span,
+  blocks: Blocks?,
+  rules: RunRules,
+) -> Bool {
+  rules.allows(runs) and keeps_to_blocks(runs, blocks, rules) and every run in runs {
+    rules.lies_in(run, room) and any span in spans { rules.lies_in(run, span) }
+  }
 }
 
 // Each two neighboring runs have an aisle between them that lies within one bay.

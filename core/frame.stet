@@ -170,7 +170,11 @@ proof fn stays_long(x: Int, y: Int, steps: Int) {
   require steps == 2 * max_length / max(x, y.abs())
   claim (x * steps) * (x * steps) + (y * steps) * (y * steps) >= max_length * max_length
 
-  prove max(x, y.abs()) * steps >= max_length
+  // Going by the longer of the two keeps the search short.
+  longer = max(x, y.abs()) * steps
+  prove longer >= max_length
+  prove longer * longer >= max_length * max_length
+  prove longer * longer == (x * steps) * (x * steps) or longer * longer == (y * steps) * (y * steps)
 }
 
 proof fn wholes_come_out(whole: Int, rest: Int, parts: Int) {

@@ -171,7 +171,12 @@ pub fn Grid.offsets(self, slides: Int) -> List<Int> {
 
   var offsets = List.filled_by(slides, slide => Int(i128(@pitch) * slide / slides))
   offsets.push(@offset_for(@extent.top - @depth))
-  for border in @borders {
+  for at, border in @borders {
+    // The prover can find this by itself, but only by a long search.
+    invariant (every slide in 0..slides { offsets.has(@pitch * slide / slides) })
+      and @can_rest_at(@extent.top - @depth, offsets)
+      and every done in @borders[..at] { @can_rest_against(done.edge.side(), offsets) }
+
     edge = border.edge
     if edge.from.v == edge.to.v and edge.from.u != edge.to.u {
       offsets.push(@offset_for(edge.highest()))
@@ -179,8 +184,10 @@ pub fn Grid.offsets(self, slides: Int) -> List<Int> {
     }
   }
 
+  spec unsorted = offsets
   offsets.sort()
   offsets.dedup()
+  prove every offset: Int { offsets.has(offset) == unsorted.has(offset) }
   offsets
 }
 

@@ -229,10 +229,19 @@ fn Layout.lane_indexes(self, lane_rules: LaneRules) -> List<Int> {
   first = firsts.min() else return []
   last = lasts.max() else return []
   proof spans_the_rows(self, blocks, firsts, lasts, first, last)
-  between = List.filled_by(last - first, at => first + 1 + at)
-  prove every index in first + 1..=last { between[index - first - 1] == index }
+  between = numbers_after(first, last)
   if not lane_rules.has_line() or first < 0 <= last { return between }
   if last < 0 { between + [0] } else { [0] + between }
+}
+
+// From just after `first`, up to and including `last`.
+fn numbers_after(first: Int, last: Int) -> List<Int> {
+  claim result.strictly_sorted((a, b) => a < b)
+  claim every index: Int { result.has(index) == (first < index <= last) }
+
+  numbers = List.filled_by(last - first, at => first + 1 + at)
+  prove every index in first + 1..=last { numbers[index - first - 1] == index }
+  numbers
 }
 
 fn first_block(runs: [Run], blocks: Blocks, rules: RunRules) -> Int {

@@ -28,6 +28,23 @@ proof fn distant_borders_block_nothing(grid: Grid, nearby: [Border], strip: Stri
   }
 }
 
+proof fn free_is_unobstructed(span: Span, borders: [Border], strip: Strip) {
+  require is_free(span, borders, strip)
+  claim is_unobstructed(span, borders, strip)
+
+  // Each side is taken on its own, to keep the search short.
+  prove every border in borders {
+    border.edge.side().bare().is_clear_of(span.start.exact(), span.end.exact(), strip)
+  } by {
+    bare_is_clear(border.edge.side(), strip, span.start.exact(), span.end.exact())
+  }
+}
+
+proof fn bare_is_clear(side: Side, strip: Strip, left: Fraction, right: Fraction) {
+  require side.is_clear_of(left, right, strip)
+  claim side.bare().is_clear_of(left, right, strip)
+}
+
 proof fn runs_keep_clear(grid: Grid, clearing: Clearing, runs: [Run]) {
   spec rules = grid.run_rules
   spec strip = clearing.strip
@@ -62,7 +79,11 @@ proof fn runs_keep_clear(grid: Grid, clearing: Clearing, runs: [Run]) {
 
   // A lone span is a bay for its own aisles. With no obstacles, so is any stretch.
   if grid.has_aisles and clearing.bays is none {
-    prove every span in clearing.spans { is_unobstructed(span, grid.borders, strip) }
+    // Without the lemma this takes a long search, which an importer might not finish.
+    prove every span in clearing.spans { is_unobstructed(span, grid.borders, strip) } by {
+      free_is_unobstructed(span, grid.borders, strip)
+    }
+
     if clearing.spans.size > 1 {
       prove every i in 1..runs.size {
         bay = Span { start: runs[i - 1].start, end: runs[i].start }
