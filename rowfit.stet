@@ -12,7 +12,7 @@ import ./core/search as searching {
   ranked_layouts, score_of, settles_ties,
 }
 import ./core/site as sites {
-  are_valid_rules, check_line, check_rules, check_site, is_valid_line, is_valid_site,
+  are_valid_rules, check_line, check_rules, check_site, is_too_large, is_valid_line, is_valid_site,
 }
 
 pub type Point = sites.Point
@@ -36,11 +36,15 @@ pub type Ring = sites.Ring
 // Returns the best layout in each of the best directions, with the most units first. The list is
 // empty if no candidate holds any units.
 pub fn plan(site: Site, rules: Rules, search: Search = Search {}) -> List<Layout> fails Problem {
-  claim succeeds
-    == (is_valid_site(site)
-      and are_valid_rules(rules)
-      and is_valid_search(search)
-      and if rules.aisles?.lanes?.line is some(line) { is_valid_line(line, site) })
+  spec is_valid = is_valid_site(site)
+    and are_valid_rules(rules)
+    and is_valid_search(search)
+    and if rules.aisles?.lanes?.line is some(line) { is_valid_line(line, site) }
+
+  claim succeeds == (is_valid and not is_too_large(site, rules))
+
+  // Any other refusal comes first.
+  claim (fails :too_large(_)) == (is_valid and is_too_large(site, rules))
 
   claim if succeeds {
     every layout in result {

@@ -4,6 +4,9 @@
 pub const max_length = 100_000_000
 pub const max_coordinate = 1_000_000_000_000
 
+// A candidate takes memory for each row and each run, so this limits a site's rows times its runs.
+const max_runs = 1_000_000
+
 // Coordinates and lengths are whole numbers in one unit of the caller's choice, such as
 // millimeters.
 pub data Point { x: Int, y: Int }
@@ -53,6 +56,8 @@ pub type Problem =
   | crosses_itself(Ring)
   | too_far_away(Point)
   | no_direction(Line)
+  // This holds the site's rows times its runs.
+  | too_large(Int)
 
 pub data OutOfRange { name: Text, value: Int, low: Int, high: Int }
 
@@ -78,6 +83,7 @@ pub Problem is Shown {
         "({point.x}, {point.y}) is more than {max_length} from the outline's first corner"
       :no_direction(Line { from, .. }) =>
         "the line goes through ({from.x}, {from.y}) twice, but needs two different points"
+      :too_large(count) => "the site is too large for its units: its rows times its runs come to {count}, but have to be at most {max_runs}"
     }
   }
 }
@@ -200,6 +206,43 @@ pub spec fn is_valid_site(site: Site) -> Bool {
 pub spec fn is_valid_line(line: Line, site: Site) -> Bool {
   origin = site.outline.first() else return false
   line.from != line.to and is_valid_point(line.from, origin) and is_valid_point(line.to, origin)
+}
+
+pub spec fn is_too_large(site: Site, rules: Rules) -> Bool {
+  any span: Int {
+    is_span_of(site.outline, span) and is_over_limit(span, rules)
+  }
+}
+
+// No two corners are further apart than this along x or y, and some two are just that far apart.
+spec fn is_span_of(outline: [Point], span: Int) -> Bool {
+  (every a in outline {
+    every b in outline { a.x - b.x <= span and a.y - b.y <= span }
+  })
+    and any a in outline {
+      any b in outline { a.x - b.x == span or a.y - b.y == span }
+    }
+}
+
+spec fn is_over_limit(span: Int, rules: Rules) -> Bool {
+  if not are_valid_rules(rules) { return false }
+  rows = span.ceil_div(rules.depth + rules.row_gap)
+  aisles = rules.aisles else return rows > 1_000_000
+  full_run = aisles.max_run * rules.length + (aisles.max_run - 1) * rules.gap
+  rows * span.ceil_div(full_run + max(aisles.width, rules.gap)) > 1_000_000
+}
+
+// The limit never turns away a site that's within 1,000 units each way, and never lets in one
+// that's over a million rows across, whatever the other rules are.
+pub proof fn limit_does_no_harm(span: Int, rules: Rules) {
+  require are_valid_rules(rules) and span >= 0
+  claim if span <= 1000 * min(rules.length, rules.depth) { not is_over_limit(span, rules) }
+  claim if span > 1_000_000 * (rules.depth + rules.row_gap) { is_over_limit(span, rules) }
+
+  // Bounding each factor first keeps the search short.
+  prove every step: Int {
+    if step > 0 and span <= 1000 * step { 0 <= span.ceil_div(step) <= 1000 }
+  }
 }
 
 spec fn is_valid_ring(corners: [Point], origin: Point) -> Bool {
