@@ -18,6 +18,9 @@
     get a blocked one.
 12. No layout holds more units than my cap.
 13. A cap never moves a unit within a candidate. It only takes units off the end.
+14. A program that imports the package can be released, with no extra steps.
+15. A site is refused as too large exactly when it's over README.md's limit, unless it's refused for
+    something else.
 
 ## Other rules
 - Clearance is the true distance, so it's round at corners. A unit may be exactly that far away, and

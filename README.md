@@ -72,6 +72,20 @@ and coordinates stay within ±10^12. That goes for a line's points too.
 A ring that crosses itself exactly at a corner isn't refused. Give each hole as an obstacle: if you
 draw it as a loop of the outline that goes round the same way, it counts as ground and is filled.
 
+### How large a site may be
+If nothing else is wrong, `plan` fails with `:too_large` when the rows times the runs come to over
+1,000,000. That usually means that the site and its units aren't in the same unit of length.
+- The span is the outline's width along x or its height along y, whichever is more.
+- The rows are the span divided by `depth` plus `row_gap`, rounded up.
+- The runs are the span divided by the length of a full run, with its gaps, plus one aisle, rounded
+  up. The aisle is widened to the gap as usual. Without aisles, the runs are 1.
+
+Nothing else affects this, not even a cap. A plain site at the limit takes from 0.1 GB to a little
+over 1 GB to plan, and more if many sides or obstacles come near each row.
+
+The limit isn't on units. A layout only stores its runs, but `units()` takes 88 bytes for each unit
+that it lists, and a site within the limit can hold 10^12. So look at `unit_count` first, or give a cap.
+
 ### What an aisle is
 If you ask for aisles, there's one between every two neighboring runs in a row, however short they
 are. It's one rectangle, as deep as the row and as wide as `width`, or as `gap` if that's more. No
@@ -193,7 +207,8 @@ These hold of the search:
 - A direction that holds units is only left out if `keep` layouts outrank it. Directions that tie
   stay in the order that they were tried.
 - `plan` refuses a ring with too few corners, a ring whose sides cross anywhere but at a corner, a line
-  whose points are the same, and a number that's out of range. It refuses nothing else.
+  whose points are the same, and a number that's out of range. Any other site is refused as too large
+  exactly when it's over [the limit](#how-large-a-site-may-be). It refuses nothing else.
 
 ### Where the proofs stop
 - **Filling the rows well is only tested.** "Most" and "best" compare the candidates as the package
@@ -217,10 +232,14 @@ These hold of the search:
 - That parallel sides count as one direction, so that no two layouts have the same one.
 - That directions are tried from the longest side down, and that `longest_sides` uses no others.
 - `angle()`, `offset()`, `row_count()`, that no row number is skipped, the defaults, and which
-  `Problem` is reported.
+  `Problem` is reported for input that's wrong in some other way than its size.
 
 The tests measure the layouts of random sites with separate geometry, and compare each direction's
 count with brute force. On sites made of boxes, a model gives the exact directions, offsets, units
 and lanes, with and without a cap. Another gives the exact counts between slanted sides, with and
 without a lane on a line. Overflow and indexes are checked at run time, and tested at the ends
 of the ranges.
+
+A program that imports the package proves its claims again when it's released, which takes under a
+minute the first time. test/importer.sh releases the first example from a new project, and
+slow/importers.sh does that for four more programs. Run it after you change a proof.

@@ -12,7 +12,8 @@ import ./core/search as searching {
   ranked_layouts, score_of, settles_ties,
 }
 import ./core/site as sites {
-  are_valid_rules, check_line, check_rules, check_site, is_too_large, is_valid_line, is_valid_site,
+  are_valid_rules, check_line, check_rules, check_site, check_size, is_too_large, is_valid_line,
+  is_valid_site,
 }
 
 pub type Point = sites.Point
@@ -129,5 +130,6 @@ pub fn plan(site: Site, rules: Rules, search: Search = Search {}) -> List<Layout
   check_rules(rules)
   if rules.aisles?.lanes?.line is some(line) { check_line(line, site) }
   check_search(search)
+  check_size(site, rules)
   ranked_layouts(site, rules, search)
 }

@@ -21,6 +21,7 @@ pub data Search {
 
 pub fn check_search(search: Search) fails Problem {
   claim succeeds == is_valid_search(search)
+  claim never fails :too_large(_)
 
   check_range("keep", search.keep, 1)
 
@@ -60,6 +61,7 @@ pub fn ranked_layouts(site: Site, rules: Rules, search: Search) -> List<Layout> 
 
   claim every layout in result { layout.is_within(rules.max_units) }
   claim result.size <= search.keep and is_ranked(result)
+  claim result.size <= frames_for(site, rules, search).size
   claim settles_ties(result, frames_for(site, rules, search))
   claim every frame in frames_for(site, rules, search) {
     if Grid.new(site, rules, frame) returns grid {
@@ -75,7 +77,7 @@ pub fn ranked_layouts(site: Site, rules: Rules, search: Search) -> List<Layout> 
   frames = frames_for(site, rules, search)
   var ranked = List<Layout>()
   for at, frame in frames {
-    invariant ranked.size <= search.keep and is_ranked(ranked)
+    invariant ranked.size <= min(at, search.keep) and is_ranked(ranked)
     invariant settles_ties(ranked, frames)
     invariant every layout in ranked {
       if Grid.new(site, rules, direction_of(layout)) returns grid {

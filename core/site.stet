@@ -94,6 +94,7 @@ pub fn check_range(name: Str, value: Int, low: Int, high: Int = Int.max_value())
 
 pub fn check_rules(rules: Rules) fails Problem {
   claim succeeds == are_valid_rules(rules)
+  claim never fails :too_large(_)
 
   check_range("length", rules.length, 1, max_length)
   check_range("depth", rules.depth, 1, max_length)
@@ -113,6 +114,7 @@ pub fn check_rules(rules: Rules) fails Problem {
 
 pub fn check_site(site: Site) fails Problem {
   claim succeeds == is_valid_site(site)
+  claim never fails :too_large(_)
 
   if site.outline.size < 3 { fail :too_few_corners(:outline) }
   check_range("setback", site.setback, 0, max_length)
@@ -127,10 +129,53 @@ pub fn check_site(site: Site) fails Problem {
 pub fn check_line(line: Line, site: Site) fails Problem {
   proved require is_valid_site(site)
   claim succeeds == is_valid_line(line, site)
+  claim never fails :too_large(_)
 
   check_point(line.from, site.outline[0])
   check_point(line.to, site.outline[0])
   if line.from == line.to { fail :no_direction(line) }
+}
+
+pub fn check_size(site: Site, rules: Rules) fails Problem {
+  proved require is_valid_site(site) and are_valid_rules(rules)
+  claim if is_too_large(site, rules) { fails :too_large(_) } else { succeeds }
+
+  span = span_of(site.outline)
+  prove is_span_of(site.outline, span)
+  count = rows_times_runs(span, rules)
+  if count > max_runs { fail :too_large(count) }
+}
+
+fn rows_times_runs(span: Size, rules: Rules) -> Int {
+  proved require are_valid_rules(rules)
+  claim (result > 1_000_000) == is_over_limit(span, rules)
+
+  rows = divided_up(span, rules.depth + rules.row_gap)
+  aisles = rules.aisles else return rows
+
+  // A run's limit may be any Int.
+  full_run = i128(aisles.max_run) * rules.length + i128(aisles.max_run - 1) * rules.gap
+  rows * divided_up(span, full_run + max(aisles.width, rules.gap))
+}
+
+fn divided_up(span: Size, period: i128) -> Int {
+  require period > 0
+  claim result == span.ceil_div(period)
+
+  Int((span + period - 1) / period)
+}
+
+// The outline's width along x or its height along y, whichever is more.
+fn span_of(outline: [Point]) -> Int {
+  claim every span: Int { is_span_of(outline, span) == (span == result) }
+
+  max(spread_of(outline.map(corner => corner.x)), spread_of(outline.map(corner => corner.y)))
+}
+
+fn spread_of(places: [Int]) -> Int {
+  lowest = places.min() else panic("an outline has corners")
+  highest = places.max() else panic("an outline has corners")
+  highest - lowest
 }
 
 fn check_ring(ring: Ring, corners: [Point], origin: Point) fails Problem {
@@ -240,8 +285,11 @@ pub proof fn limit_does_no_harm(span: Int, rules: Rules) {
   claim if span > 1_000_000 * (rules.depth + rules.row_gap) { is_over_limit(span, rules) }
 
   // Bounding each factor first keeps the search short.
-  prove every step: Int {
-    if step > 0 and span <= 1000 * step { 0 <= span.ceil_div(step) <= 1000 }
+  if span <= 1000 * min(rules.length, rules.depth) and rules.aisles is some(aisles) {
+    full_run = aisles.max_run * rules.length + (aisles.max_run - 1) * rules.gap
+    prove full_run >= rules.length
+    prove 0 <= span.ceil_div(rules.depth + rules.row_gap) <= 1000
+    prove 0 <= span.ceil_div(full_run + max(aisles.width, rules.gap)) <= 1000
   }
 }
 

@@ -1,6 +1,6 @@
 // Plans large sites, and prints how long each one takes.
 import math { tau }
-import rowfit { Aisles, Lanes, Obstacle, Point, Rules, Search, Site, plan }
+import rowfit { Aisles, Lanes, Layout, Obstacle, Point, Rules, Search, Site, plan }
 
 const panels = Rules {
   length: 1134,
@@ -38,11 +38,15 @@ fn sheds(count: Int) -> List<Obstacle> {
   })
 }
 
-fn count(name: Str, site: Site, rules: Rules, search: Search = Search {}) -> Int {
+fn timed(name: Str, site: Site, rules: Rules, search: Search = Search {}) -> List<Layout> {
   start = Clock.monotonic()
-  units = plan(site, rules, search)[0].units()
-  Console.print("{name}: {units.size} units in {Clock.monotonic() - start}")
-  units.size
+  layouts = plan(site, rules, search)
+  Console.print("{name}: {layouts[0].units().size} units in {Clock.monotonic() - start}")
+  layouts
+}
+
+fn count(name: Str, site: Site, rules: Rules, search: Search = Search {}) -> Int {
+  timed(name, site, rules, search)[0].units().size
 }
 
 fn check(fact: Bool, complaint: Str) {
@@ -78,6 +82,16 @@ fn main() {
 
   square = Site { outline: box(-500_000, -500_000, 1_000_000), obstacles: sheds(1000) }
   check(count("4 sides, 1000 obstacles", square, panels) > 160_000, "too few panels fit")
+
+  // The most rows that are allowed.
+  strip = [(0, 0), (1_000_000, 0), (1_000_000, 1), (0, 1)].map(((x, y)) => Point { x, y })
+  layouts = timed(
+    "the most rows",
+    Site { outline: strip },
+    Rules { length: 1, depth: 1 },
+    Search { slides: 1 },
+  )
+  check(layouts.map(layout => layout.units().size) == [1_000_000, 1_000_000], "units are missing")
 
   // The widest site that's allowed, as far from the origin as it can be, filled exactly.
   (far, reach) = (1_000_000_000_000 - 100_000_000, 100_000_000)
