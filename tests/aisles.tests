@@ -1,5 +1,5 @@
 // An obstacle doesn't count as an aisle. Each site here has one row of stalls.
-import rowfit { Aisles, Obstacle, Rules, Site, plan }
+import rowfit { Aisles, Lanes, Line, Obstacle, Point, Rules, Site, plan }
 import ./audit { audit }
 import ./shapes { box, points }
 
@@ -11,7 +11,9 @@ fn fence(x: Int, clearance: Int = 0) -> Obstacle {
   Obstacle { corners: points([(x, 0), (x, 250)]), clearance }
 }
 
-fn post(x: Int, y: Int) -> Obstacle { Obstacle { corners: points([(x, y)]) } }
+fn post(x: Int, y: Int, clearance: Int = 0) -> Obstacle {
+  Obstacle { corners: points([(x, y)]), clearance }
+}
 
 // The size of each level run, and the x that it starts at.
 fn runs_on(site: Site, rules: Rules = stalls) -> Text {
@@ -80,4 +82,22 @@ test "a notch in the outline counts toward an aisle, unless an obstacle stands i
   outline = points([(0, 250), (0, 0), (3200, 0), (3200, 250)]) + notch
   expect runs_on(Site { outline }) == "5 at 0, 5 at 1700"
   expect runs_on(Site { outline, obstacles: [post(1600, 200)] }) == "5 at 0, 4 at 1800"
+}
+
+test "a row's first place isn't left empty for no gain" {
+  rules = Rules { ..stalls, aisles: Aisles { max_run: 5, width: 500 } }
+  expect runs(2500, [post(350, 370, 130), post(1750, 370, 130)], rules)
+    == "1 at 0, 3 at 800, 1 at 2200"
+}
+
+test "a run isn't shortened to keep more units before a wall" {
+  rules = Rules { ..stalls, min_run: 2 }
+  expect runs(3600, [wall(2000, 2100)], rules) == "5 at 0, 5 at 2100"
+  expect runs(3600, [wall(2000, 2100)], Rules { ..rules, max_units: 5 }) == "5 at 0"
+}
+
+test "with lanes too, an earlier run comes before a longer one" {
+  lanes = Lanes { line: Line { from: Point { x: 2200, y: 0 }, to: Point { x: 2200, y: 250 } } }
+  rules = Rules { ..stalls, gap: 100, min_run: 2, aisles: Aisles { max_run: 6, width: 600, lanes } }
+  expect runs(3800, [post(750, 370, 130), post(2200, 125)], rules) == "2 at 0, 3 at 2500"
 }
