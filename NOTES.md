@@ -11,8 +11,8 @@
 7. Every unit has a row and a number of its own, in the order that I'd walk past them.
 8. When I ask for aisles, any two neighboring runs in a row have a full aisle between them with no
    obstacle in it.
-9. No row gives up a unit that it could hold with its aisles clear and its lanes empty, apart
-   from those that my cap takes off the end.
+9. Each row holds the most that it can with its aisles clear and its lanes empty, with each run in
+   turn as early and then as long as that allows. My cap then takes units off the end.
 10. When I ask for lanes, no unit in any row stands in one.
 11. A lane is called blocked exactly when an obstacle enters it, and if I ask for clear lanes I never
     get a blocked one.
@@ -30,9 +30,6 @@
   by two parts, there or from a slanted side or a corner. Neither is ever rounded down.
 - An even step's offset or shift may be rounded down by up to 10^-8 of the unit of length.
 - Rows are evenly spaced across the whole site. A row that holds nothing gets no number.
-- Runs are packed toward the start of their row, with the full ones first. The last runs give up
-  units where that saves a run from being too short. A unit stays in the earlier run where moving it
-  gains nothing.
 - An aisle is one rectangle, as deep as its row, that no obstacle enters or covers, though one may
   touch it. It may lie in a clearance, in the setback or outside the outline. A row's ends need none.
 - Each row chooses its own aisles, so they needn't line up from row to row. With lanes, a lane is the

@@ -69,21 +69,27 @@ fn Ground.meets_lane(self, start: Int, end: Int, rules: RunRules) -> Bool {
   (start - shift).floor_mod(block + rules.aisle) + end - start > block
 }
 
-// The model tries every size of run at every position, from the far end of the row backward.
-fn Ground.most_units(self, rules: RunRules) -> Int {
-  var most_from = List.filled(@end + rules.aisle + 1, 0)
+fn units_of(runs: [Line]) -> Int { runs.sum(run => run.size) }
+
+// The model tries every size of run at every position, from the far end of the row backward. So of
+// the ways that hold the most, the last that it tries starts earliest, and then is longest.
+fn Ground.best_lines(self, rules: RunRules) -> List<Line> {
+  var best_from = List.filled(@end + rules.aisle + 1, List<Line>())
   for start in reverse 0..@end {
-    most_from[start] = most_from[start + 1]
+    best_from[start] = best_from[start + 1]
     for size in rules.min_run..=rules.max_run {
       end = start + size * rules.length + (size - 1) * rules.gap
       if @meets_lane(start, end, rules) { break }
       if @spans.any(span => span.start <= start and end <= span.end) {
-        most_from[start] = max(most_from[start], size + most_from[@next_start(end, rules)])
+        rest = best_from[@next_start(end, rules)]
+        if size + units_of(rest) >= units_of(best_from[start]) {
+          best_from[start] = [Line { start, size }] + rest
+        }
       }
     }
   }
 
-  most_from[0]
+  best_from[0]
 }
 
 // Gives the runs these sizes, each as early in its span and its block as a clear aisle lets it be.
@@ -108,13 +114,15 @@ fn Ground.resized(self, runs: [Line], sizes: [Int], rules: RunRules) -> List<Lin
   packed
 }
 
-test "a row holds as many units as any other way of filling it with clear aisles" (seed: u64) {
+test "a row holds the most with clear aisles, with each run as early and long as it can be" (
+  seed: u64,
+) {
   var rng = random.new(seed)
   parts = each(1, 3)
   var ground = random_ground(edit rng, each(0..8), 25 * parts)
   rules = random_rules(edit rng, parts)
   if each(false, true) { ground.shift = rng.below(150) }
-  expect ground.filled(rules, parts).sum(run => run.size) == ground.most_units(rules)
+  expect ground.filled(rules, parts) == ground.best_lines(rules)
 }
 
 test "each run starts after the first clear aisle, and couldn't take a later run's unit" (
@@ -179,5 +187,5 @@ test "a walled row with thousands of units to an aisle holds as many from either
   ground = random_ground(edit rng, 12, 20_000)
   end = ground.end
   turned = Ground { spans: mirrored(ground.spans, end), walls: mirrored(ground.walls, end), end }
-  expect ground.filled(rules).sum(run => run.size) == turned.filled(rules).sum(run => run.size)
+  expect units_of(ground.filled(rules)) == units_of(turned.filled(rules))
 }

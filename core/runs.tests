@@ -62,21 +62,27 @@ test "a span is left empty if that lets a better one be filled" {
   expect filled([(0, 32), (33, 87)], wide_aisles) == [(33, 5)]
 }
 
-// The model tries every size of run at every position, from the far end of the row backward.
-fn most_units(spans: [Stretch], rules: RunRules) -> Int {
+fn units_of(runs: [Line]) -> Int { runs.sum(run => run.size) }
+
+// The model tries every size of run at every position, from the far end of the row backward. So of
+// the ways that hold the most, the last that it tries starts earliest, and then is longest.
+fn best_lines(spans: [Stretch], rules: RunRules) -> List<Line> {
   row_end = spans.last()?.end else 0
-  var most_from = List.filled(row_end + rules.aisle + 2, 0)
+  var best_from = List.filled(row_end + rules.aisle + 2, List<Line>())
   for start in reverse 0..row_end {
-    most_from[start] = most_from[start + 1]
+    best_from[start] = best_from[start + 1]
     for size in rules.min_run..=rules.max_run {
       end = start + size * rules.length + (size - 1) * rules.gap
       if spans.any(span => span.start <= start and end <= span.end) {
-        most_from[start] = max(most_from[start], size + most_from[end + rules.aisle])
+        rest = best_from[end + rules.aisle]
+        if size + units_of(rest) >= units_of(best_from[start]) {
+          best_from[start] = [Line { start, size }] + rest
+        }
       }
     }
   }
 
-  most_from[0]
+  best_from[0]
 }
 
 type Few = Int where 0 <= it <= 4
@@ -103,7 +109,7 @@ fn spans_from(stretches: Stretches) -> List<Stretch> {
   spans
 }
 
-test "a row keeps the rules, and holds as many units as any other way of filling it" (
+test "a row keeps the rules and holds the most, with each run as early and long as it can be" (
   stretches: Stretches,
   sizes: (Few, Few, Several),
   run_sizes: (Few, Few),
@@ -111,7 +117,7 @@ test "a row keeps the rules, and holds as many units as any other way of filling
   parts = each(1, 3)
   (spans, rules) = (spans_from(stretches), rules_from(sizes, run_sizes, parts))
   runs = lines_in(spans, rules, parts)
-  expect runs.sum(run => run.size) == most_units(spans, rules)
+  expect runs == best_lines(spans, rules)
 
   var earliest = 0
   for run in runs {
@@ -176,6 +182,4 @@ test "a row with thousands of units to an aisle holds as many from either end" (
   expect units_along(spans, rules) == units_along(mirrored, rules)
 }
 
-fn units_along(spans: [Stretch], rules: RunRules) -> Int {
-  lines_in(spans, rules).sum(run => run.size)
-}
+fn units_along(spans: [Stretch], rules: RunRules) -> Int { units_of(lines_in(spans, rules)) }

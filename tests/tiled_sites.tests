@@ -15,15 +15,14 @@ fn Patch.overlaps(self, other: Patch) -> Bool {
   @left < other.right and other.left < @right and @bottom < other.top and other.bottom < @top
 }
 
-// `place` counts from 1 in each run, and `bay` is how many sheds come before the unit in its row.
-data Stall { area: Patch, place: Int, bay: Int }
+// `place` counts from 1 in each run.
+data Stall { area: Patch, place: Int }
 
 // The space that this many units take in a run.
 fn length_of(size: Int, rules: Rules) -> Int { size * rules.length + (size - 1) * rules.gap }
 
 // Tries every size of run at every position, and returns the units of the best. Where those tie,
-// no unit is in a later bay than it has to be, and then each run is as early and as long as it can
-// be.
+// each run in turn is as early and then as long as it can be.
 fn best_row(
   ground: Patch,
   sheds: [Patch],
@@ -47,14 +46,12 @@ fn best_row(
       if end > width or sheds.any(shed => shed.overlaps(run)) { break }
       if lanes.any(lane => lane.overlaps(run)) { break }
       if size + best_after[end].size >= best_from[start].size {
-        bay = sheds.count(shed => shed.overlaps(Patch { ..run, left: ground.left }))
         units = List.filled_by(size, at => {
           right = left + length_of(at + 1, rules)
-          Stall { area: Patch { ..run, left: right - rules.length, right }, place: at + 1, bay }
+          Stall { area: Patch { ..run, left: right - rules.length, right }, place: at + 1 }
         })
 
-        row = units + best_after[end]
-        if rank_of(row) <= rank_of(best_from[start]) { best_from[start] = row }
+        best_from[start] = units + best_after[end]
       }
     }
 
@@ -65,8 +62,6 @@ fn best_row(
 
   best_from[0]
 }
-
-fn rank_of(row: [Stall]) -> (Int, List<Int>) { (-row.size, row.map(stall => stall.bay)) }
 
 // Each way to lay the lanes, in order of shift. Their steps and their line have to put them on
 // whole numbers.
