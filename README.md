@@ -142,6 +142,10 @@ The best layout in each of the best directions, with the most units first. The l
 candidate holds any. A `Layout` has `unit_count`, `row_count()`, `angle()`, `offset()` and `units()`.
 Each `Unit` has its `row`, its `run` and `number` in that row, all from 1, and four `corners` as floats.
 
+One rule settles every row, with or without lanes. Of the ways to fill it that hold the most, it takes
+the one whose first run starts earliest, and then is longest. It then does the same for the second
+run, and so on. Any cap comes after that.
+
 `lanes()` lists, in order along the rows, each lane that has a unit before it and a unit after it in
 any rows, and always the lane on your line. A `Lane` has `is_blocked`, and four `corners` in the same
 order as a unit's, from the outer edge of the first row to that of the last.
@@ -226,8 +230,7 @@ These hold of the search:
 ## What's only tested
 - That no free ground is missed, and that each row holds as many units as it could with its aisles
   clear and its lanes empty, before any cap.
-- That runs are packed toward the start of their row, with the full ones first, and that a unit
-  stays in the earlier run where moving it gains nothing.
+- That each run in turn is as early, and then as long, as that count allows.
 - That sizes grow by no more than one part in 10^8, and that clearances hardly grow.
 - That parallel sides count as one direction, so that no two layouts have the same one.
 - That directions are tried from the longest side down, and that `longest_sides` uses no others.

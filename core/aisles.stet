@@ -9,7 +9,7 @@ part lemmas/joins
 
 import ./blocks { Blocks, keeps_to_blocks }
 import ./marks { Fraction, Mark, earlier, later, order_chains }
-import ./runs { Run, RunRules, Span, fill_row, row_capacity, span_capacity }
+import ./runs { Run, RunRules, Span, fill_row, is_packed_before, row_capacity, span_capacity }
 
 // Places as many units as the row can hold with its aisles clear. The spans and the bays have to be
 // in order. `blocks` is none if there are no lanes.
@@ -43,14 +43,20 @@ pub fn fill_bays(spans: [Span], bays: [Span], blocks: Blocks?, rules: RunRules) 
   runs
 }
 
-// Fills the rest of a bay. It only gives up units to end in an aisle if owing one would cost more.
+// Fills the rest of a bay. It gives up units to end in an aisle if owing one would cost more, or if
+// it would cost as much and the runs are then packed better.
 fn fill_room(spans: [Span], room: Span, cost: Int, blocks: Blocks?, rules: RunRules) -> List<Run> {
   claim is_filling_of(result, spans, room, blocks, rules)
 
+  if cost == 0 { return fill_in(spans, room, blocks, rules) }
   shorter = before_aisle(room, rules)
-  gains = cost > 0
-    and count_in(spans, room, blocks, rules) - count_in(spans, shorter, blocks, rules) < cost
-  fill_in(spans, if gains { shorter } else { room }, blocks, rules)
+  loss = count_in(spans, room, blocks, rules) - count_in(spans, shorter, blocks, rules)
+  if loss != cost {
+    return fill_in(spans, if loss < cost { shorter } else { room }, blocks, rules)
+  }
+
+  (owing, paid) = (fill_in(spans, room, blocks, rules), fill_in(spans, shorter, blocks, rules))
+  if is_packed_before(paid, owing) { paid } else { owing }
 }
 
 fn fill_in(spans: [Span], room: Span, blocks: Blocks?, rules: RunRules) -> List<Run> {

@@ -1,6 +1,6 @@
 // Places runs of units along one row. A run is a line of units with only the gap between them.
 
-import ./marks { Fraction, Mark, later }
+import ./marks { Fraction, Mark, earlier, later }
 
 // A stretch of a row that's free for units.
 pub data Span { start: Mark, end: Mark }
@@ -22,7 +22,8 @@ pub fn RunRules.period(self) -> i128 { @block() + @aisle }
 
 pub fn RunRules.end_of(self, run: Run) -> Mark { run.start.plus(run.size * @pitch() - @gap) }
 
-// Places as many units as the row can hold. The spans have to be in order.
+// Places as many units as the row can hold, with each run in turn as early and then as long as that
+// allows. The spans have to be in order.
 pub fn fill_row(spans: [Span], rules: RunRules) -> List<Run> {
   claim rules.allows(result)
   claim every run in result {
@@ -63,71 +64,107 @@ pub fn span_capacity(span: Span, rules: RunRules) -> Int {
   rules.capacity(span.start.room_to(span.end), Int.max_value())
 }
 
-// One way to fill the spans so far. It puts `count` units in the latest span, after the choice at
-// index `previous`, and lets the next run begin at `next_start`.
-type Choice { previous: Size, count: Int, total: Int, next_start: Mark }
+// Whether the first run that differs starts earlier in `a`, or is longer there. A list that has
+// ended counts as starting its next run later.
+pub fn is_packed_before(a: [Run], b: [Run]) -> Bool {
+  for index, run in a {
+    other = b.get(index) else return true
+    if run.start.is_before(other.start) { return true }
+    if other.start.is_before(run.start) { return false }
+    if run.size != other.size { return run.size > other.size }
+  }
 
-// Of two choices that tie, the one that leaves the most units in the earlier spans comes first.
-fn Choice.sorts_before(self, other: Choice) -> Bool {
-  if other.next_start.is_before(@next_start) { return false }
-  @next_start.is_before(other.next_start) or (-@total, @count) < (-other.total, other.count)
+  false
 }
 
 // Decides how many units each span gets. Filling each span to the brim isn't always best: where two
 // spans are less than an aisle apart, one unit fewer in the first can make room for a whole run in
-// the second. So this keeps every choice that no other beats on both its total and its next start.
+// the second. So each span tries the most that it can hold before each way to end the row.
 fn best_quotas(spans: [Span], rules: RunRules) -> List<Int> {
   if spans.size < 2 { return spans.map(span => span_capacity(span, rules)) }
-  var choices: List<Choice> = [
-    Choice { previous: 0, count: 0, total: 0, next_start: spans[0].start },
-  ]
-  var options = List<Choice>(), first_open = 0
+  var endings = endings_of(spans, rules)
+  var quotas = List.filled(spans.size, 0), next_start = Mark(Int.min_value())
   for index, span in spans {
-    // Ending a run any earlier than this gains nothing.
-    horizon = spans.get(index + 1)?.start else span.end.plus(rules.aisle)
+    start = later(span.start, next_start)
+    var best = (0, 0, 0)
+    while endings.last() is some(ending) and ending.after == index {
+      decreases endings.size
+
+      // Even with no units here, the run before may rule an ending out.
+      if not ending.last_end.plus(rules.aisle).is_before(next_start) {
+        count = span_capacity(Span { start, end: ending.last_end }, rules)
+
+        // `add_runs` gives the spare units to the earliest runs. So of two counts that tie for the
+        // row, the one with more to spare is packed before the other, or else the larger is.
+        spare = count - rules.runs_for(count) * rules.min_run
+        rank = (count + ending.total, spare, count)
+        if best < rank { best = rank }
+      }
+
+      _ = endings.pop()
+    }
+
+    quotas[index] = best.2
+    if best.2 > 0 { next_start = start.plus(rules.room_with_aisles(best.2)) }
+  }
+
+  quotas
+}
+
+// One way to fill the spans that follow the one at index `after`. It holds `total` units, if the
+// runs before those end by `last_end`.
+type Ending { after: Int, total: Int, last_end: Mark }
+
+fn Ending.sorts_before(self, other: Ending) -> Bool {
+  if @last_end.is_before(other.last_end) { return false }
+  other.last_end.is_before(@last_end) or @total > other.total
+}
+
+// For each span from the last to the first, every ending that no other beats on both its total and
+// its last end.
+fn endings_of(spans: [Span], rules: RunRules) -> List<Ending> {
+  last = spans.size - 1
+  var endings: List<Ending> = [Ending { after: last, total: 0, last_end: spans[last].end }]
+  var options = List<Ending>(), first_open = 0
+  for after in reverse 0..last {
+    // Leaving any more room than this gains nothing.
+    horizon = spans[after].end
 
     options.clear()
-    for previous in first_open..choices.size {
-      start = choices[previous].next_start
+    for at in first_open..endings.size {
+      end = endings[at].last_end
 
-      // If the next choice is at most a pitch behind, it does as well as this one with a unit fewer
-      // here, unless that would make a run too short. So this one only tries the shortest runs,
-      // which saves trying every count after every choice.
-      is_matched = choices.get(previous + 1) is some(next)
-        and not start.plus(rules.pitch()).is_before(next.next_start)
+      // If the next ending needs at most a pitch more, it does as well as this one with a unit
+      // fewer here, unless that would make a run too short. So this one only tries the shortest
+      // runs, which saves trying every count before every ending.
+      is_matched =
+        endings.get(at + 1) is some(next) and not next.last_end.plus(rules.pitch()).is_before(end)
 
       var quota = Int.max_value()
       loop {
         decreases quota
 
-        fitting = rules.capacity(start.room_to(span.end), quota)
+        fitting = rules.capacity(spans[after + 1].start.room_to(end), quota)
         count = if is_matched { rules.runs_for(fitting) * rules.min_run } else { fitting }
-        next_start = later(horizon, start.plus(rules.room_with_aisles(count)))
-        options.push(Choice { previous, count, total: choices[previous].total + count, next_start })
-        if count == 0 or not horizon.is_before(next_start) { break }
+        last_end = earlier(horizon, end.plus(-rules.room_with_aisles(count)))
+        options.push(Ending { after, total: endings[at].total + count, last_end })
+        if count == 0 or not last_end.is_before(horizon) { break }
         quota = count - 1
       }
     }
 
     options.sort_with((a, b) => a.sorts_before(b))
-    first_open = choices.size
+    first_open = endings.size
     var most = -1
     for option in options {
       if option.total > most {
-        choices.push(option)
+        endings.push(option)
         most = option.total
       }
     }
   }
 
-  // The last choice has the largest total.
-  var quotas = List.filled(spans.size, 0), at = choices.size - 1
-  for index in reverse 0..spans.size {
-    quotas[index] = choices[at].count
-    at = choices[at].previous
-  }
-
-  quotas
+  endings
 }
 
 // Lays `count` units in the fewest runs. The full runs come first, so that the aisles line up in
