@@ -83,6 +83,13 @@ fn main() {
   square = Site { outline: box(-500_000, -500_000, 1_000_000), obstacles: sheds(1000) }
   check(count("4 sides, 1000 obstacles", square, panels) > 160_000, "too few panels fit")
 
+  start = Clock.monotonic()
+  thirty = Rules { ..with_lanes(Lanes {}), max_units: 30 }
+  few = timed("4 sides, 1000 obstacles, lanes, a cap of 30", square, thirty)
+  check(Clock.monotonic() - start < 5s, "a small cap should be quick")
+  found = few.map(layout => (layout.unit_count, layout.angle(), layout.offset()))
+  check(found == [(30, 0.0, 0.0), (30, 90.0, 0.0)], "each direction's first offset should win")
+
   // The most rows that are allowed.
   strip = [(0, 0), (1_000_000, 0), (1_000_000, 1), (0, 1)].map(((x, y)) => Point { x, y })
   layouts = timed(
