@@ -74,6 +74,11 @@ pub fn ranked_layouts(site: Site, rules: Rules, search: Search) -> List<Layout> 
     }
   }
 
+  // No direction is tried once enough have reached the cap to fill the list.
+  claim before best_slide(_) {
+    count_reaching(best_slide.calls, rules.max_units) < search.keep
+  }
+
   frames = frames_for(site, rules, search)
   var ranked = List<Layout>()
   for at, frame in frames {
@@ -131,6 +136,11 @@ fn best_slide(grid: Grid, slides: Int, cap: Int?) -> Layout? {
     if is_tried(candidate, grid, slides, cap) { gives_way(candidate, result) }
   }
 
+  // No offset is tried after one that has reached the cap.
+  claim before best_shift(_) {
+    every best_shift(_) returned earlier { not reaches(earlier, cap) }
+  }
+
   offsets = grid.offsets(slides)
   var best: Layout? = none
   for at, offset in offsets {
@@ -169,6 +179,11 @@ fn best_shift(grid: Grid, offset: Int, cap: Int?) -> Layout? {
 
   claim every candidate: Layout {
     if is_tried_at(candidate, grid, offset, cap) { gives_way(candidate, result) }
+  }
+
+  // No shift is tried after one that has reached the cap and isn't passed over.
+  claim before layout_in(_) {
+    every capped(_) returned earlier { not reaches(earlier, cap) }
   }
 
   clearings = grid.clearings_at(offset)
@@ -229,6 +244,15 @@ pub spec fn is_ranked(layouts: [Layout]) -> Bool {
 // How many units a candidate holds, or 0 if it's passed over for a blocked lane.
 pub spec fn score_of(candidate: Layout) -> Int {
   if candidate.is_ruled_out() { 0 } else { candidate.unit_count }
+}
+
+// No other candidate could score more under this cap.
+spec fn reaches(candidate: Layout?, max_units: Int?) -> Bool {
+  max_units is some(cap) and candidate is some(layout) and score_of(layout) >= max(cap, 1)
+}
+
+spec fn count_reaching(directions: [CallOf<best_slide>], cap: Int?) -> Int {
+  directions.count(call => call.result is some(best) and reaches(best, cap))
 }
 
 // How many units the first layout holds.
