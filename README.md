@@ -134,8 +134,14 @@ than it has to. The rest keep their places and numbers. A run that would be left
 
 Each candidate is then judged by the units that remain: its count, its rows, its lanes, whether it's
 passed over for a blocked lane, and its rank. Many may reach the cap and tie, so the first layout
-needn't have the direction or the offset that it would have with no cap. Every candidate is still
-filled before it's cut, so a cap saves no time, and a small one adds about a tenth.
+needn't have the direction or the offset that it would have with no cap.
+
+A cap saves time when candidates meet it exactly, since later ones could only tie. A direction stops
+at its first such candidate that isn't passed over, and the search stops once `keep` directions have
+one. The square field below, with 1,000 obstacles and lanes, takes 0.02 s with a cap of 30, and over
+two minutes with none. A cap saves nothing where every candidate falls short of it, whether the site
+is too small or the last run goes whole. With no lanes, that field's runs of 28 never make 30, as
+`min_run` is 6, so a cap of 30 takes the full 5 s, where one of 28 takes 0.003 s.
 
 ## What you get
 The best layout in each of the best directions, with the most units first. The list is empty if no
@@ -204,12 +210,14 @@ These hold of the search:
 - With lanes that slide, it tries each even step from the near end and the shift that ends a block at
   the far end, with every offset, and no other shift.
 - A candidate is passed over exactly when you ask for clear lanes and it would list a blocked one.
-  The next three rules are about all the others.
+  The next three rules are about all the others, even those that a cap saves it from filling.
 - The layouts come with the most units first, and no candidate holds more than the first.
 - Each layout is the best candidate in its direction. Ties go to the smaller offset, and then the
   smaller shift.
 - A direction that holds units is only left out if `keep` layouts outrank it. Directions that tie
   stay in the order that they were tried.
+- Once a candidate meets the cap and isn't passed over, no other is filled in its direction. Once
+  `keep` directions have one, no other direction is tried.
 - `plan` refuses a ring with too few corners, a ring whose sides cross anywhere but at a corner, a line
   whose points are the same, and a number that's out of range. Any other site is refused as too large
   exactly when it's over [the limit](#how-large-a-site-may-be). It refuses nothing else.

@@ -8,7 +8,7 @@ import ./layout {
   Layout, capped, direction_of, is_cut_from, is_passed_over, layout_at, layout_in, shift_of,
   slide_of, suits,
 }
-import ./site { Problem, Rules, Site, check_range, max_length }
+import ./site { Problem, Rules, Site, are_valid_rules, check_range, max_length }
 
 pub data Search {
   // The most layouts to return.
@@ -38,6 +38,8 @@ pub fn frames_for(site: Site, rules: Rules, search: Search) -> List<Frame> {
     result == frames_of(site.outline, search.longest_sides)
   }
 
+  claim has_no_repeats(result)
+
   line = rules.aisles?.lanes?.line else return frames_of(site.outline, search.longest_sides)
   [Frame.new(site.outline[0], line.from.y - line.to.y, line.to.x - line.from.x)]
 }
@@ -46,6 +48,7 @@ pub fn frames_for(site: Site, rules: Rules, search: Search) -> List<Frame> {
 // stay in the order that they were tried.
 pub fn ranked_layouts(site: Site, rules: Rules, search: Search) -> List<Layout> {
   require search.keep >= 1
+  proved require are_valid_rules(rules)
   claim every layout in result { layout.keeps(rules) and layout.fits(site) }
   claim every layout in result { layout.has_clear_aisles(site, rules) }
   claim every layout in result {
@@ -101,6 +104,22 @@ pub fn ranked_layouts(site: Site, rules: Rules, search: Search) -> List<Layout> 
       }
     }
 
+    invariant every layout in ranked { layout.is_within(rules.max_units) }
+    invariant leads_with(
+      ranked,
+      count_reaching(best_slide.calls, rules.max_units),
+      search.keep,
+      rules.max_units,
+    )
+
+    // A later direction could only tie with these, and would come after them.
+    if ranked.size == search.keep and ranked[ranked.size - 1].unit_count == rules.max_units {
+      proof full_list_stands(ranked, frames, at, search, rules.max_units)
+      break
+    }
+
+    spec reached = count_reaching(best_slide.calls, rules.max_units)
+    prove reached < search.keep
     prove every candidate: Layout {
       if gives_way(candidate, none) { is_accounted_for(candidate, ranked, frames, search.keep) }
     }
@@ -108,11 +127,14 @@ pub fn ranked_layouts(site: Site, rules: Rules, search: Search) -> List<Layout> 
     layout = best_slide(Grid.new(site, rules, frame), search.slides, rules.max_units) else continue
     spec before = ranked
     spec entry = layout
-    prove turn_of(layout, frames) == at
+
+    // Without the lemma this takes a long search, which an importer might not finish.
+    prove turn_of(layout, frames) == at by { has_its_turn(layout, frames, at) }
     place = ranked.find_where(other => other.unit_count < layout.unit_count) else ranked.size
     ranked.insert(place, layout)
     ranked.truncate(search.keep)
     proof ranks_one_more(before, entry, place, ranked, frames, search.keep)
+    proof leads_on(before, entry, place, ranked, reached, search.keep, rules.max_units)
   }
 
   proof first_holds_the_most(ranked, frames, search.keep)
@@ -148,6 +170,7 @@ fn best_slide(grid: Grid, slides: Int, cap: Int?) -> Layout? {
       score_of(layout) > 0
         and direction_of(layout) == grid.frame
         and offsets[..at].has(slide_of(layout))
+        and not reaches(layout, cap)
         and grid.shifts().has(shift_of(layout))
     }
 
@@ -157,7 +180,23 @@ fn best_slide(grid: Grid, slides: Int, cap: Int?) -> Layout? {
       }
     }
 
+    invariant every best_shift(_) returned earlier { not reaches(earlier, cap) }
+
     layout = best_shift(grid, offset, cap) else continue
+
+    // A later offset could only tie.
+    if layout.unit_count == cap {
+      prove every rest in offsets[at + 1..] {
+        every candidate: Layout {
+          if is_tried_at(candidate, grid, rest, cap) { gives_way(candidate, layout) }
+        }
+      } by {
+        tried_at_is_within(candidate, grid, rest, cap)
+      }
+
+      return layout
+    }
+
     if layout.unit_count > (best?.unit_count else 0) { best = layout }
   }
 
@@ -195,6 +234,7 @@ fn best_shift(grid: Grid, offset: Int, cap: Int?) -> Layout? {
         and direction_of(layout) == grid.frame
         and slide_of(layout) == offset
         and shifts[..at].has(shift_of(layout))
+        and not reaches(layout, cap)
     }
 
     invariant every done in shifts[..at] {
@@ -203,8 +243,21 @@ fn best_shift(grid: Grid, offset: Int, cap: Int?) -> Layout? {
       }
     }
 
+    invariant every capped(_) returned earlier { not reaches(earlier, cap) }
+
     layout = capped(layout_in(grid, clearings, offset, shift), cap)
     if layout.unit_count > (best?.unit_count else 0) and not is_passed_over(layout) {
+      // A later shift could only tie.
+      if layout.unit_count == cap {
+        prove every rest in shifts[at..] {
+          if layout_at(grid, offset, rest) returns whole and capped(whole, cap) returns candidate {
+            gives_way(candidate, layout)
+          }
+        }
+
+        return layout
+      }
+
       best = layout
     }
   }

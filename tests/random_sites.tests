@@ -201,7 +201,7 @@ test "no candidate, filled by brute force, beats the layout for its direction" (
 test "layouts are ranked by count and then by side, and keep only cuts the list short" (seed: u64) {
   var rng = random.new(seed)
   site = random_site(edit rng, 1)
-  rules = random_rules(edit rng, 1)
+  rules = Rules { ..random_rules(edit rng, 1), max_units: each(none, 1 + rng.below(40)) }
   layouts = plan(site, rules, Search { keep: 99, slides: 2 }) catch :crosses_itself(_) { return }
 
   angles = directions(site.outline)

@@ -34,3 +34,73 @@ proof fn first_holds_the_most(layouts: [Layout], frames: [Frame], keep: Int) {
     }
   }
 }
+
+proof fn tried_at_is_within(candidate: Layout, grid: Grid, offset: Int, cap: Int?) {
+  require is_tried_at(candidate, grid, offset, cap)
+  claim candidate.is_within(cap) and direction_of(candidate) == grid.frame
+  claim slide_of(candidate) == offset
+}
+
+proof fn tried_is_within(candidate: Layout, grid: Grid, slides: Int, cap: Int?) {
+  require is_tried(candidate, grid, slides, cap)
+  claim candidate.is_within(cap) and direction_of(candidate) == grid.frame
+
+  prove every offset: Int {
+    if is_tried_at(candidate, grid, offset, cap) {
+      candidate.is_within(cap) and direction_of(candidate) == grid.frame
+    }
+  } by {
+    tried_at_is_within(candidate, grid, offset, cap)
+  }
+}
+
+// Once a list is full of layouts at the cap, it outranks every candidate in the directions left.
+proof fn full_list_stands(layouts: [Layout], frames: [Frame], at: Int, search: Search, cap: Int?) {
+  require layouts.size == search.keep and 0 <= at <= frames.size and has_no_repeats(frames)
+  require every layout in layouts { layout.unit_count == cap and turn_of(layout, frames) < at }
+  claim every grid: Grid, candidate: Layout {
+    if frames[at..].has(grid.frame) and is_tried(candidate, grid, search.slides, cap) {
+      is_accounted_for(candidate, layouts, frames, search.keep)
+    }
+  } by {
+    tried_is_within(candidate, grid, search.slides, cap)
+  }
+}
+
+// This many layouts at the top of the list have reached the cap, as far as there's room for them.
+spec fn leads_with(layouts: [Layout], count: Int, keep: Int, cap: Int?) -> Bool {
+  min(count, keep) <= layouts.size
+    and every i in 0..min(count, keep) { layouts[i].unit_count == cap }
+}
+
+proof fn leads_on(
+  before: [Layout],
+  layout: Layout,
+  place: Int,
+  after: [Layout],
+  count: Int,
+  keep: Int,
+  cap: Int?,
+) {
+  spec longer = before[..place] + [layout] + before[place..]
+
+  require 0 <= place <= before.size and 0 <= count < keep and leads_with(before, count, keep, cap)
+  require layout.is_within(cap) and every other in before { other.is_within(cap) }
+  require every i in 0..before.size { (i < place) == (before[i].unit_count >= layout.unit_count) }
+  require identical(after, longer[..min(keep, longer.size)])
+
+  claim leads_with(after, count + Int(layout.unit_count == cap), keep, cap)
+}
+
+spec fn has_no_repeats(frames: [Frame]) -> Bool {
+  opaque
+
+  every j in 0..frames.size {
+    every i in 0..j { frames[i] != frames[j] }
+  }
+}
+
+proof fn has_its_turn(layout: Layout, frames: [Frame], at: Int) {
+  require has_no_repeats(frames) and 0 <= at < frames.size and direction_of(layout) == frames[at]
+  claim turn_of(layout, frames) == at
+}
