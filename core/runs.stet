@@ -57,7 +57,16 @@ pub fn fill_span(edit runs: List<Run>, span: Span, rules: RunRules) {
 }
 
 // How many units `fill_row` would place.
-pub fn row_capacity(spans: [Span], rules: RunRules) -> Int { best_quotas(spans, rules).sum() }
+pub fn row_capacity(spans: [Span], rules: RunRules) -> Int {
+  first = spans.first() else return 0
+  var most = 0
+  for ending in reverse endings_of(spans, rules) {
+    if ending.after > 0 { break }
+    most = max(most, span_capacity(Span { ..first, end: ending.last_end }, rules) + ending.total)
+  }
+
+  most
+}
 
 // The same for a row of one span, which needs no search.
 pub fn span_capacity(span: Span, rules: RunRules) -> Int {
