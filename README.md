@@ -156,10 +156,26 @@ run, and so on. Any cap comes after that.
 any rows, and always the lane on your line. A `Lane` has `is_blocked`, and four `corners` in the same
 order as a unit's, from the outer edge of the first row to that of the last.
 
-A field a kilometer across with 130,000 panels takes about 0.3 s with 50 sides and 50 obstacles, and
-6 s with 1,000 sides, or 0.1 s if only the longest 10 are used. The time grows with directions ×
-offsets × (sides + rows + runs), where a side counts once for each row that it comes near. The memory
-grows with that sum, and with the offsets. Three things cost more:
+### How long it takes
+The time grows with directions × offsets × (sides + rows + runs), where a side counts once for each
+row that it comes near. The memory grows with that sum, and with the offsets.
+
+**A setback can turn seconds into minutes,** because it brings each side near more rows, as a
+clearance does for an obstacle's sides. These times are for a field a kilometer across, with about
+130,000 panels and no lanes:
+
+| Outline and search | No setback | 10 m | 50 m |
+|-|-|-|-|
+| 1,000 sides | 5 s | 37 s | 166 s |
+| 1,000 sides, `slides: 4` | 1 s | 10 s | 40 s |
+| 1,000 sides, `longest_sides: 10` | 0.1 s | 0.6 s | 2 s |
+| 50 sides | 0.2 s | 0.4 s | 0.8 s |
+
+To shorten them, set `longest_sides` first. With the 50 m setback, that gives 103,346 panels in place
+of 103,360. You can also take fewer `slides`, draw the outline with fewer corners, or give
+[a cap](#a-cap) if you need only so many units.
+
+With no setback, the field with 50 sides and 50 obstacles takes 0.3 s. Three things cost more:
 - With aisles, an obstacle's sides count twice in each row that has a break.
 - A break in a row that's narrower than an aisle, and has no obstacle in it, adds a step for each
   unit that would fit in an aisle.
@@ -170,7 +186,7 @@ and 130,477 without, and the demo's small field holds 576 and 611. Each offset's
 once, but filled again for each shift, and the shifts take memory as the offsets do. So that field
 takes about 5 s with 32 steps, 1 s with 4, and 0.01 s with a line. With 32 steps, the one with 1,000
 sides takes a minute, or 0.6 s if only the longest 10 are used, and a square one with 1,000 obstacles
-takes over two minutes. Finding the blocked lanes grows with lanes × the obstacles' sides.
+takes over two minutes. None of those has a setback. Finding the blocked lanes grows with lanes × the obstacles' sides.
 
 ## What's proved
 These hold for every layout that `plan` returns, and for the units that its `units()` lists. With a
