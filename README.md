@@ -156,6 +156,27 @@ run, and so on. Any cap comes after that.
 any rows, and always the lane on your line. A `Lane` has `is_blocked`, and four `corners` in the same
 order as a unit's, from the outer edge of the first row to that of the last.
 
+### Near twins
+Only sides that are exactly parallel share a direction. Those that are nearly parallel keep their
+own, since their counts can differ a lot. So on a curved or a surveyed outline, layouts that are a
+fraction of a degree apart can fill the list. To see past them, raise `keep`, and skip each layout
+that's close in angle to a better one:
+
+```stet
+// Import Search too. An angle near -90 is close to one near 90.
+var shown = List<F64>()
+for layout in plan(site, stalls, Search { keep: 100 }) {
+  angle = layout.angle()
+  if shown.all(other => 1.0 < (angle - other).abs() < 179.0) {
+    shown.push(angle)
+    Console.print("{layout.unit_count} stalls at {angle.to_fixed(1)} degrees")
+  }
+}
+```
+
+There are at most two directions for each side, so a `keep` of twice the sides leaves none out. Each
+layout that's kept takes memory, and a cap then saves less time.
+
 ### How long it takes
 The time grows with directions × offsets × (sides + rows + runs), where a side counts once for each
 row that it comes near. The memory grows with that sum, and with the offsets.

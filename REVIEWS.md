@@ -1,5 +1,7 @@
 # Reviews
 
+The bugs below are fixed, and the owner has settled every question. README.md has the answers.
+
 ## 2027-01-09, after the cap was added
 **No bug found.** The items below are all as README.md or NOTES.md describes, but could hurt a user.
 

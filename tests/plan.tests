@@ -126,6 +126,14 @@ test "every direction gets a layout, as far as there's room to keep them" {
   expect ranking(site, beds, Search { keep }) == all.first_items(keep)
 }
 
+test "sides that are only nearly parallel keep their own directions, which can fill the list" {
+  site = Site { outline: points([(0, 0), (34_404, 20_672), (18_947, 46_397), (-15_457, 25_724)]) }
+  rules = Rules { length: 3000, depth: 2500, row_gap: 3000 }
+  expect ranking(site, rules).map(found => found.0).sorted()
+    == ["-59.0", "-59.0", "-59.0", "31.0", "31.0"]
+  expect plan(site, rules, Search { keep: 8 }).size == 8
+}
+
 test "a site with no room has no layouts" {
   expect plan(Site { outline: box(0, 0, 29, 29) }, beds).is_empty()
   expect plan(Site { outline: points([(0, 0), (50, 50), (100, 100)]) }, beds).is_empty()
