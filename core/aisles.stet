@@ -142,11 +142,8 @@ fn overlap(a: Span, b: Span) -> Span {
   claim every run: Run, rules: RunRules {
     if rules.lies_in(run, result) { rules.lies_in(run, a) and rules.lies_in(run, b) }
   } by {
-    // Comparing three fractions is what makes the search long.
+    // Without this, comparing the three fractions takes a long search.
     order_chains(a.start.exact(), result.start.exact(), run.start.exact())
-    order_chains(b.start.exact(), result.start.exact(), run.start.exact())
-    order_chains(rules.far_end(run), result.end.exact(), a.end.exact())
-    order_chains(rules.far_end(run), result.end.exact(), b.end.exact())
   }
 
   Span { start: later(a.start, b.start), end: earlier(a.end, b.end) }

@@ -174,7 +174,6 @@ proof fn stays_long(x: Int, y: Int, steps: Int) {
   longer = max(x, y.abs()) * steps
   prove longer >= max_length
   prove longer * longer >= max_length * max_length
-  prove longer * longer == (x * steps) * (x * steps) or longer * longer == (y * steps) * (y * steps)
 }
 
 proof fn wholes_come_out(whole: Int, rest: Int, parts: Int) {

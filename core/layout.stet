@@ -239,9 +239,7 @@ fn numbers_after(first: Int, last: Int) -> List<Int> {
   claim result.strictly_sorted((a, b) => a < b)
   claim every index: Int { result.has(index) == (first < index <= last) }
 
-  numbers = List.filled_by(last - first, at => first + 1 + at)
-  prove every index in first + 1..=last { numbers[index - first - 1] == index }
-  numbers
+  List.filled_by(last - first, at => first + 1 + at)
 }
 
 fn first_block(runs: [Run], blocks: Blocks, rules: RunRules) -> Int {

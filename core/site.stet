@@ -141,7 +141,6 @@ pub fn check_size(site: Site, rules: Rules) fails Problem {
   claim if is_too_large(site, rules) { fails :too_large(_) } else { succeeds }
 
   span = span_of(site.outline)
-  prove is_span_of(site.outline, span)
   count = rows_times_runs(span, rules)
   if count > max_runs { fail :too_large(count) }
 }

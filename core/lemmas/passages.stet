@@ -126,6 +126,7 @@ proof fn misses_obstacle(
   prove every place: Place {
     if place.is_within(left, right, strip) { winding(bare, place) == 0 }
   } by {
+    // The corner is within the rectangle too.
     middle_is_apart(left, left.whole + 1)
     middle_is_apart(right, left.whole + 1)
     winds_alike(bare, left, right, strip, place, corner)

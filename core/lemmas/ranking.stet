@@ -41,19 +41,6 @@ proof fn tried_at_is_within(candidate: Layout, grid: Grid, offset: Int, cap: Int
   claim slide_of(candidate) == offset
 }
 
-proof fn tried_is_within(candidate: Layout, grid: Grid, slides: Int, cap: Int?) {
-  require is_tried(candidate, grid, slides, cap)
-  claim candidate.is_within(cap) and direction_of(candidate) == grid.frame
-
-  prove every offset: Int {
-    if is_tried_at(candidate, grid, offset, cap) {
-      candidate.is_within(cap) and direction_of(candidate) == grid.frame
-    }
-  } by {
-    tried_at_is_within(candidate, grid, offset, cap)
-  }
-}
-
 // Once a list is full of layouts at the cap, it outranks every candidate in the directions left.
 proof fn full_list_stands(layouts: [Layout], frames: [Frame], at: Int, search: Search, cap: Int?) {
   require layouts.size == search.keep and 0 <= at <= frames.size and has_no_repeats(frames)
@@ -62,8 +49,6 @@ proof fn full_list_stands(layouts: [Layout], frames: [Frame], at: Int, search: S
     if frames[at..].has(grid.frame) and is_tried(candidate, grid, search.slides, cap) {
       is_accounted_for(candidate, layouts, frames, search.keep)
     }
-  } by {
-    tried_is_within(candidate, grid, search.slides, cap)
   }
 }
 
