@@ -288,6 +288,6 @@ and lanes, with and without a cap. Another gives the exact counts between slante
 without a lane on a line. Overflow and indexes are checked at run time, and tested at the ends
 of the ranges.
 
-A program that imports the package proves its claims again when it's released, which takes under a
+A program that imports the package proves its claims again when it's released, which takes about a
 minute the first time. test/importer.sh releases the first example from a new project, and
 slow/importers.sh does that for four more programs. Run it after you change a proof.

@@ -249,6 +249,11 @@ fn best_shift(grid: Grid, offset: Int, cap: Int?) -> Layout? {
     if layout.unit_count > (best?.unit_count else 0) and not is_passed_over(layout) {
       // A later shift could only tie.
       if layout.unit_count == cap {
+        // Taking the earlier and the later shifts apart keeps the search short.
+        prove every candidate: Layout {
+          if gives_way(candidate, best) { gives_way(candidate, layout) }
+        }
+
         prove every rest in shifts[at..] {
           if layout_at(grid, offset, rest) returns whole and capped(whole, cap) returns candidate {
             gives_way(candidate, layout)
