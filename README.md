@@ -207,7 +207,8 @@ and 130,477 without, and the demo's small field holds 576 and 611. Each offset's
 once, but filled again for each shift, and the shifts take memory as the offsets do. So that field
 takes about 5 s with 32 steps, 1 s with 4, and 0.01 s with a line. With 32 steps, the one with 1,000
 sides takes a minute, or 0.6 s if only the longest 10 are used, and a square one with 1,000 obstacles
-takes over two minutes. None of those has a setback. Finding the blocked lanes grows with lanes × the obstacles' sides.
+takes over two minutes. None of those has a setback. Finding the blocked lanes grows with lanes × the
+obstacles' sides.
 
 ## What's proved
 These hold for every layout that `plan` returns, and for the units that its `units()` lists. With a
@@ -290,4 +291,4 @@ of the ranges.
 
 A program that imports the package proves its claims again when it's released, which takes about a
 minute the first time. test/importer.sh releases the first example from a new project, and
-slow/importers.sh does that for four more programs. Run it after you change a proof.
+slow/importers.sh does that for four more programs. Run both after you change a proof.
