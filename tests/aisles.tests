@@ -1,6 +1,6 @@
 // An obstacle doesn't count as an aisle. Each site here has one row of stalls.
-import rowfit { Aisles, Lanes, Line, Obstacle, Point, Rules, Site, plan }
-import ./audit { audit }
+import rowfit { Aisles, Lanes, Line, Obstacle, Point, Rules, Site }
+import ./answers { rows }
 import ./shapes { box, points }
 
 const stalls = Rules { length: 300, depth: 250, aisles: Aisles { max_run: 5, width: 200 } }
@@ -15,16 +15,9 @@ fn post(x: Int, y: Int, clearance: Int = 0) -> Obstacle {
   Obstacle { corners: points([(x, y)]), clearance }
 }
 
-// The size of each level run, and the x that it starts at.
-fn runs_on(site: Site, rules: Rules = stalls) -> Text {
-  layout = plan(site, rules).first_where(found => found.angle() == 0.0) else return ""
-  audit(site, rules, layout, 1e-9)
-  units = layout.units()
-  units.chunks_by(unit => unit.run).map(run => "{run.size} at {run[0].corners[0].x}").join(", ")
-}
-
+// The runs on a site of this length, which has room for just one row.
 fn runs(length: Int, obstacles: [Obstacle], rules: Rules = stalls) -> Text {
-  runs_on(Site { outline: box(0, 0, length, 250), obstacles }, rules)
+  rows(Site { outline: box(0, 0, length, 250), obstacles }, rules).join("\n")
 }
 
 test "a wall is no part of an aisle" {
@@ -80,8 +73,8 @@ test "all of an aisle that's widened to the gap is clear" {
 test "a notch in the outline counts toward an aisle, unless an obstacle stands in it" {
   notch = points([(1690, 250), (1690, 50), (1500, 50), (1500, 250)])
   outline = points([(0, 250), (0, 0), (3200, 0), (3200, 250)]) + notch
-  expect runs_on(Site { outline }) == "5 at 0, 5 at 1700"
-  expect runs_on(Site { outline, obstacles: [post(1600, 200)] }) == "5 at 0, 4 at 1800"
+  expect rows(Site { outline }, stalls) == ["5 at 0, 5 at 1700"]
+  expect rows(Site { outline, obstacles: [post(1600, 200)] }, stalls) == ["5 at 0, 4 at 1800"]
 }
 
 test "a row's first place isn't left empty for no gain" {

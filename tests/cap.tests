@@ -1,7 +1,8 @@
-// The sites and the stalls are those of lanes.tests, so with no cap a row holds three runs of 3.
+// With no cap, each of a yard's two rows holds three runs of 3.
 import rowfit { Lanes, Obstacle, Rules, Site, plan }
+import ./answers { lanes, level, refusal, rows }
 import ./audit { audit }
-import ./lanes { lanes, level, rows, stalls, through, yard }
+import ./market { stalls, through, yard }
 import ./shapes { box }
 
 const full_row = "3 at 0, 3 at 1100, 3 at 2200"
@@ -99,13 +100,8 @@ test "a cap below the shortest run leaves no layouts, even with a line" {
   expect plan(yard(3100), Rules { ..on_line, min_run: 2 }).is_empty()
 }
 
-fn refusal(cap: Int) -> Text {
-  _ = plan(yard(3100), at_most(cap)) catch problem { return "{problem}" }
-  ""
-}
-
 test "a cap below 1 is refused" {
   cap = each(0, -1, Int.min_value())
-  expect refusal(cap) == "max_units is {cap}, but has to be at least 1"
+  expect refusal(yard(3100), at_most(cap)) == "max_units is {cap}, but has to be at least 1"
   expect ranking(yard(3100), at_most(1)) == "1 at 0, 1 at 90"
 }

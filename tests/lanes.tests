@@ -1,46 +1,20 @@
 // Unless a test says otherwise, a site has two rows, a block is 900 long and a lane is 200 wide.
-import rowfit { Aisles, Lanes, Layout, Line, Obstacle, Point, Rules, Site, plan }
+import rowfit { Aisles, Lanes, Obstacle, Rules, Search, Site, plan }
+import ./answers { lanes, level, refusal, rows }
 import ./audit { audit }
+import ./market { stalls, through, yard }
 import ./shapes { box, points }
-
-pub fn stalls(lanes: Lanes? = Lanes { steps: 1 }, max_run: Int = 3) -> Rules {
-  Rules { length: 300, depth: 250, row_gap: 100, aisles: Aisles { max_run, width: 200, lanes } }
-}
-
-pub fn yard(length: Int, posts: [(Int, Int)] = []) -> Site {
-  obstacles = points(posts).map(post => Obstacle { corners: [post] })
-  Site { outline: box(0, 0, length, 600), obstacles }
-}
 
 fn wedge(length: Int) -> Site {
   Site { outline: points([(0, 0), (length, 0), (length, 600), (600, 600)]) }
 }
 
-pub fn level(site: Site, rules: Rules) -> Layout? {
-  layout = try plan(site, rules).first_where(found => found.angle() == 0.0)
-  audit(site, rules, layout, 1e-9)
-  layout
-}
-
-// For each row of the level layout, the size of each run and the x that it starts at.
-pub fn rows(site: Site, rules: Rules = stalls()) -> List<Text> {
-  units = level(site, rules)?.units() else []
-  units.chunks_by(unit => unit.row).map(row => {
-    row.chunks_by(unit => unit.run).map(run => "{run.size} at {run[0].corners[0].x}").join(", ")
-  })
-}
-
-// The x that each lane of the level layout starts at.
-pub fn lanes(site: Site, rules: Rules = stalls()) -> Text {
-  found = level(site, rules)?.lanes() else []
-  found.map(lane => "{lane.corners[0].x}{if lane.is_blocked { " blocked" } else { "" }}").join(", ")
-}
-
 fn both(row: Text) -> List<Text> { [row, row] }
 
 test "the shift that ends a block at the far end is tried" {
-  expect rows(wedge(3400)) == ["3 at 300, 3 at 1400, 3 at 2500", "2 at 600, 3 at 1400, 3 at 2500"]
-  expect lanes(wedge(3400)) == "1200, 2300"
+  expect rows(wedge(3400), stalls())
+    == ["3 at 300, 3 at 1400, 3 at 2500", "2 at 600, 3 at 1400, 3 at 2500"]
+  expect lanes(wedge(3400), stalls()) == "1200, 2300"
 }
 
 test "a lane's corners go round as a unit's do, and reach across all the rows" {
@@ -50,8 +24,9 @@ test "a lane's corners go round as a unit's do, and reach across all the rows" {
 }
 
 test "of the shifts that tie, the smallest wins" {
-  expect rows(wedge(3300)) == ["2 at 250, 3 at 1100, 3 at 2200", "1 at 600, 3 at 1100, 3 at 2200"]
-  expect lanes(wedge(3300)) == "900, 2000"
+  expect rows(wedge(3300), stalls())
+    == ["2 at 250, 3 at 1100, 3 at 2200", "1 at 600, 3 at 1100, 3 at 2200"]
+  expect lanes(wedge(3300), stalls()) == "900, 2000"
 }
 
 test "with no lanes, each row chooses its own aisles" {
@@ -62,30 +37,30 @@ test "with no lanes, each row chooses its own aisles" {
 
 test "a row finds another aisle where a post stands in its lane" {
   full = "3 at 0, 3 at 1100, 3 at 2200"
-  expect rows(yard(3100, [(1000, 125)])) == ["3 at 0, 2 at 1200, 3 at 2200", full]
-  expect rows(yard(3100, [(1000, 300)])) == both(full)
-  expect rows(yard(3100, [(900, 125)])) == both(full)
+  expect rows(yard(3100, [(1000, 125)]), stalls()) == ["3 at 0, 2 at 1200, 3 at 2200", full]
+  expect rows(yard(3100, [(1000, 300)]), stalls()) == both(full)
+  expect rows(yard(3100, [(900, 125)]), stalls()) == both(full)
 }
 
 test "a post blocks a lane anywhere in its strip, but not by touching it" {
-  expect lanes(yard(3100, [(1000, each(125, 300, 600, -5000))])) == "900 blocked, 2000"
-  expect lanes(yard(3100, [(each(901, 1099), 300)])) == "900 blocked, 2000"
-  expect lanes(yard(3100, [(each(900, 1100), 125)])) == "900, 2000"
+  expect lanes(yard(3100, [(1000, each(125, 300, 600, -5000))]), stalls()) == "900 blocked, 2000"
+  expect lanes(yard(3100, [(each(901, 1099), 300)]), stalls()) == "900 blocked, 2000"
+  expect lanes(yard(3100, [(each(900, 1100), 125)]), stalls()) == "900, 2000"
 }
 
 test "a fence or a shed blocks a lane that it crosses, but a clearance doesn't" {
   across = Obstacle { corners: each(points([(800, 300), (1200, 300)]), box(0, 260, 1500, 340)) }
-  expect lanes(Site { ..yard(3100), obstacles: [across] }) == "900 blocked, 2000"
+  expect lanes(Site { ..yard(3100), obstacles: [across] }, stalls()) == "900 blocked, 2000"
 
   beside = Obstacle { corners: points([(2200, 0), (2200, 600)]), clearance: each(0, 150) }
-  expect lanes(Site { ..yard(3100), obstacles: [beside] }) == "900, 2000"
+  expect lanes(Site { ..yard(3100), obstacles: [beside] }, stalls()) == "900, 2000"
 }
 
 test "the outline blocks no lane, and the units on a lane's two sides may be in any rows" {
   steps = [(0, 0), (1000, 0), (1000, 300), (1000, 350), (3100, 350), (3100, 600), (950, 600)]
   site = Site { outline: points(steps + [(950, 250), (0, 250)]) }
-  expect rows(site) == ["3 at 0", "3 at 1100, 3 at 2200"]
-  expect lanes(site) == "900, 2000"
+  expect rows(site, stalls()) == ["3 at 0", "3 at 1100, 3 at 2200"]
+  expect lanes(site, stalls()) == "900, 2000"
 }
 
 test "with only clear lanes, the best of the other candidates stands, if there is one" {
@@ -115,12 +90,7 @@ test "any run limit works with lanes" {
 
 test "shifts are measured from the setback" {
   site = Site { outline: box(-70, -70, 3180, 670), setback: 70 }
-  expect rows(site) == both("3 at 0, 3 at 1100, 3 at 2200")
-}
-
-pub fn through(from: (Int, Int), to: (Int, Int), only_clear: Bool = false) -> Lanes {
-  line = Line { from: Point { x: from.0, y: from.1 }, to: Point { x: to.0, y: to.1 } }
-  Lanes { steps: 1, line, only_clear }
+  expect rows(site, stalls()) == both("3 at 0, 3 at 1100, 3 at 2200")
 }
 
 test "a line gives one layout, with a lane centered on it" {
@@ -174,22 +144,20 @@ test "any run limit works with a line" {
   expect lanes(yard(3100), rules) == "1400"
 }
 
-fn refusal(asked: Lanes) -> Text {
-  _ = plan(yard(3100), stalls(asked)) catch problem { return "{problem}" }
-  ""
-}
-
 test "a line needs two different points, within the limits for corners" {
-  expect refusal(through((5, 5), (5, 5)))
+  expect refusal(yard(3100), stalls(through((5, 5), (5, 5))))
     == "the line goes through (5, 5) twice, but needs two different points"
-  expect refusal(each(through((0, 0), (100_000_001, 0)), through((100_000_001, 0), (0, 0))))
+  too_far = each(through((0, 0), (100_000_001, 0)), through((100_000_001, 0), (0, 0)))
+  expect refusal(yard(3100), stalls(too_far))
     == "(100000001, 0) is more than 100000000 from the outline's first corner"
-  expect refusal(through((0, 0), (0, Int.min_value()))).starts_with("y is ")
-  expect refusal(through((-100_000_000, 100_000_000), (100_000_000, -100_000_000))) == ""
+  expect refusal(yard(3100), stalls(through((0, 0), (0, Int.min_value())))).starts_with("y is ")
+  longest = through((-100_000_000, 100_000_000), (100_000_000, -100_000_000))
+  expect refusal(yard(3100), stalls(longest), Search {}) == ""
 }
 
 test "steps that are out of range are refused" {
-  expect refusal(Lanes { steps: 0 }) == "aisles.lanes.steps is 0, but has to be at least 1"
+  expect refusal(yard(3100), stalls(Lanes { steps: 0 }))
+    == "aisles.lanes.steps is 0, but has to be at least 1"
   steps = each(Int.min_value(), 0, 100_000_001)
   expect plan(yard(3100), stalls(Lanes { steps })) fails :out_of_range(_)
 }

@@ -1,16 +1,12 @@
 // A site is refused if its rows times its runs come to over 1,000,000.
 import rowfit { Aisles, Lanes, Line, Obstacle, Rules, Search, Site, plan }
+import ./answers { refusal }
 import ./shapes { box, points }
 
 const tiles = Rules { length: 1, depth: 1 }
 
 // A row takes 10 across, and a run with its aisle takes 10 along.
 const crates = Rules { length: 9, depth: 10, aisles: Aisles { max_run: 1, width: 1 } }
-
-fn refusal(site: Site, rules: Rules, search: Search = Search { slides: 1 }) -> Text {
-  _ = plan(site, rules, search) catch problem { return "{problem}" }
-  ""
-}
 
 fn is_refused(site: Site, rules: Rules) -> Bool {
   refusal(site, rules).starts_with("the site is too large for its units")
