@@ -1,3 +1,5 @@
+import ../tests/shapes { points }
+
 const origin = Point { x: 999_000_000_000, y: -5_400_000_000 }
 
 type Offset = Int where -max_length <= it <= max_length
@@ -19,7 +21,7 @@ test "a length never shrinks, and hardly grows" (side: (Extent, Extent)) {
 }
 
 fn angles(corners: [(Int, Int)], side_limit: Int? = none) -> List<Text> {
-  frames = frames_of(corners.map(((x, y)) => Point { x, y }), side_limit)
+  frames = frames_of(points(corners), side_limit)
   frames.map(frame => frame.angle().to_fixed(1))
 }
 

@@ -1,11 +1,8 @@
+import ../tests/shapes { box, points }
 import ./site { Obstacle, Point }
 
 const level = Frame.new(Point { x: 0, y: 0 }, 1, 0)
 const beds = Rules { length: 10, depth: 6, row_gap: 4 }
-
-fn box(left: Int, bottom: Int, right: Int, top: Int) -> List<Point> {
-  [(left, bottom), (right, bottom), (right, top), (left, top)].map(((x, y)) => Point { x, y })
-}
 
 // Each row's height, and how many units it holds.
 fn rows(site: Site, offset: Int) -> List<(F64, Int)> {
@@ -40,7 +37,7 @@ test "offsets go in even steps, and also rest a row against each level side" {
 }
 
 test "an offset rests a row against the top of the site, even where no side is level" {
-  peak = [(0, 0), (50, 1), (20, 39)].map(((x, y)) => Point { x, y })
+  peak = points([(0, 0), (50, 1), (20, 39)])
   grid = Grid.new(Site { outline: peak, setback: 1 }, beds, level)
   expect grid.offsets(1).map(offset => level.unscaled(offset)) == [0.0, 1.0]
 }

@@ -1,9 +1,10 @@
+import ../tests/shapes { points }
 import ./site { Line, Point }
 
 const level = Frame.new(Point { x: 0, y: 0 }, 1, 0)
 
 fn shifts(length: Int, steps: Int, rules: RunRules) -> List<i128> {
-  outline = [(0, 0), (length, 0), (0, 10)].map(((x, y)) => Point { x, y })
+  outline = points([(0, 0), (length, 0), (0, 10)])
   LaneRules.new(Site { outline }, Lanes { steps }, level, rules).shifts(rules)
 }
 
@@ -24,7 +25,7 @@ test "the longest block can be divided into steps" {
 }
 
 test "a lane is centered on its line exactly, even if that puts its edges between two spots" {
-  outline = [(0, 0), (9, 0), (0, 9)].map(((x, y)) => Point { x, y })
+  outline = points([(0, 0), (9, 0), (0, 9)])
   lanes = Lanes { line: Line { from: outline[0], to: outline[2] } }
   rules = RunRules { length: 4, gap: 0, aisle: 3, min_run: 1, max_run: 2 }
   lane = LaneRules.new(Site { outline }, lanes, level, rules).blocks_at(0).lane(0, rules)

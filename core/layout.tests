@@ -1,10 +1,7 @@
-import ./site { Aisles, Obstacle, Point, Rules, Site }
+import ../tests/shapes { box }
+import ./site { Aisles, Obstacle, Rules, Site }
 
 const stalls = Rules { length: 3, depth: 2, gap: 1, aisles: Aisles { max_run: 2, width: 4 } }
-
-fn box(left: Int, bottom: Int, right: Int, top: Int) -> List<Point> {
-  [(left, bottom), (right, bottom), (right, top), (left, top)].map(((x, y)) => Point { x, y })
-}
 
 fn laid(site: Site, along: (Int, Int), offset: Int = 0) -> Layout {
   frame = Frame.new(site.outline[0], along.0, along.1)

@@ -1,6 +1,6 @@
-fn points(pairs: [(Int, Int)]) -> List<Point> { pairs.map(((x, y)) => Point { x, y }) }
+import ../tests/shapes { box, points }
 
-const square = points([(0, 0), (10, 0), (10, 10), (0, 10)])
+const square = box(0, 0, 10, 10)
 const beds = Rules { length: 3, depth: 2 }
 
 fn rules_problem(rules: Rules) -> Text {

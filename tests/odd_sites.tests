@@ -42,11 +42,7 @@ fn scaled(scribble: Scribble, origin: Point, step: Int) -> List<Point> {
 test "the largest numbers don't overflow" {
   corners = [(0, 0), (longest, 1 - longest), (longest, longest), (-longest, longest - 1)]
   post = Obstacle { corners: [Point { x: -longest, y: -longest }], clearance: each(0, longest) }
-  site = Site {
-    outline: corners.map(((x, y)) => Point { x, y }),
-    setback: each(0, longest),
-    obstacles: [post],
-  }
+  site = Site { outline: points(corners), setback: each(0, longest), obstacles: [post] }
 
   min_run = each(1, Int.max_value())
   rules = Rules {

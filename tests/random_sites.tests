@@ -40,7 +40,8 @@ fn random_site(edit rng: Rng, size: Int) -> Site {
   Site { outline, setback: rng.below(4) * size, obstacles }
 }
 
-fn random_rules(edit rng: Rng, size: Int) -> Rules {
+// Rules that suit a `random_site` of this size.
+fn rules_for_size(edit rng: Rng, size: Int) -> Rules {
   min_run = 1 + rng.below(3)
   aisles = Aisles { max_run: min_run + rng.below(4), width: (1 + rng.below(15)) * size }
   Rules {
@@ -73,7 +74,7 @@ test "every layout keeps every rule, on small sites and on the largest" (seed: u
   var rng = random.new(seed)
   size = each(1, 1_000_000)
   site = random_site(edit rng, size)
-  rules = random_rules(edit rng, size)
+  rules = rules_for_size(edit rng, size)
 
   // Snapping can make a ring cross itself.
   layouts = plan(site, rules, Search { keep: 99, slides: 3 }) catch :crosses_itself(_) { return }
@@ -85,7 +86,7 @@ test "every layout with lanes keeps every rule, on small sites and on the larges
   var rng = random.new(seed)
   size = each(1, 1_000_000)
   site = random_site(edit rng, size)
-  var rules = random_rules(edit rng, size)
+  var rules = rules_for_size(edit rng, size)
   var lanes = Lanes { steps: 1 + rng.below(4), only_clear: rng.below(3) == 0 }
   if each(false, true) {
     ends = star(edit rng, Point { x: 0, y: 0 }, 50 * size, 5, 1)
@@ -103,7 +104,7 @@ test "with a cap, each direction keeps every rule and comes close to the cap" (s
   var rng = random.new(seed)
   size = each(1, 1_000_000)
   site = random_site(edit rng, size)
-  var rules = random_rules(edit rng, size)
+  var rules = rules_for_size(edit rng, size)
   if each(false, true) and edit rules.aisles is some(aisles) { aisles.lanes = Lanes { steps: 2 } }
 
   search = Search { keep: 99, slides: 2 }
@@ -185,7 +186,7 @@ fn runs_at(layout: Layout, degrees: F64) -> Bool { (layout.angle() - degrees).ab
 test "no candidate, filled by brute force, beats the layout for its direction" (seed: u64) {
   var rng = random.new(seed)
   site = random_site(edit rng, 1)
-  rules = random_rules(edit rng, 1)
+  rules = rules_for_size(edit rng, 1)
   layouts = plan(site, rules, Search { keep: 99, slides: 3 }) catch :crosses_itself(_) { return }
   first = plan(site, rules, Search { keep: 1, slides: 3 }).first()?.unit_count else 0
 
@@ -201,7 +202,7 @@ test "no candidate, filled by brute force, beats the layout for its direction" (
 test "layouts are ranked by count and then by side, and keep only cuts the list short" (seed: u64) {
   var rng = random.new(seed)
   site = random_site(edit rng, 1)
-  rules = Rules { ..random_rules(edit rng, 1), max_units: each(none, 1 + rng.below(40)) }
+  rules = Rules { ..rules_for_size(edit rng, 1), max_units: each(none, 1 + rng.below(40)) }
   layouts = plan(site, rules, Search { keep: 99, slides: 2 }) catch :crosses_itself(_) { return }
 
   angles = directions(site.outline)

@@ -4,9 +4,11 @@ import random { Rng }
 import rowfit { Aisles, Lanes, Line, Obstacle, Point, Rules, Search, Site, plan }
 import ./audit { audit }
 import ./shapes { points }
+import ./small_rules { random_rules }
 import ./tape { Rectangle, is_allowed, is_clear, shapes_of }
 
 const widest = 30
+const largest_rules = Rules { length: 3, depth: 4, gap: 1, row_gap: 1 }
 
 // Two bands, one above the other. Their left and right sides are often parallel.
 fn random_outline(edit rng: Rng, rise: Int) -> List<Point> {
@@ -22,19 +24,6 @@ fn random_obstacle(edit rng: Rng, rise: Int) -> Obstacle {
   (lean, width) = (rng.below(9) - 4, rng.below(3))
   corners = [(x, y), (x + width, y), (x + width + lean, y + rise), (x + lean, y + rise)]
   Obstacle { corners: points(corners) }
-}
-
-fn random_rules(edit rng: Rng) -> Rules {
-  min_run = 1 + rng.below(3)
-  aisles = Aisles { max_run: min_run + rng.below(3), width: 1 + rng.below(5) }
-  Rules {
-    length: 1 + rng.below(3),
-    depth: 1 + rng.below(4),
-    gap: rng.below(2),
-    row_gap: rng.below(2),
-    min_run,
-    aisles: if rng.below(3) == 0 { none } else { aisles },
-  }
 }
 
 // Tries every size of run at every step. A run that doesn't fit is out by a whole step, so floats
@@ -127,7 +116,7 @@ test "rows between slanted sides hold exactly as many as fit, level or turned" (
     obstacles: List.filled_by(rng.below(4), _ => random_obstacle(edit rng, rise)),
   }
 
-  var rules = random_rules(edit rng)
+  var rules = random_rules(edit rng, largest_rules)
   expect_exact_count(site, rules, rise)
 
   // Half of a lane's width is a whole number of steps if the rise is even.

@@ -3,6 +3,9 @@
 import random { Rng }
 import rowfit { Aisles, Lanes, Layout, Line, Obstacle, Point, Rules, Search, Site, plan }
 import ./shapes { box, laps }
+import ./small_rules { random_rules }
+
+const largest_rules = Rules { length: 4, depth: 5, gap: 2, row_gap: 3 }
 
 data Patch { left: Int, bottom: Int, right: Int, top: Int }
 
@@ -162,19 +165,6 @@ fn random_shed(edit rng: Rng, largest: Int) -> Patch {
   Patch { left, bottom, right: left + 1 + rng.below(largest), top: bottom + 1 + rng.below(largest) }
 }
 
-fn random_rules(edit rng: Rng) -> Rules {
-  min_run = 1 + rng.below(3)
-  aisles = Aisles { max_run: min_run + rng.below(3), width: 1 + rng.below(5) }
-  Rules {
-    length: 1 + rng.below(4),
-    depth: 1 + rng.below(5),
-    gap: rng.below(3),
-    row_gap: rng.below(4),
-    min_run,
-    aisles: if rng.below(3) == 0 { none } else { aisles },
-  }
-}
-
 test "a site of boxes gets exactly the layouts that squared paper gives" (seed: u64) {
   var rng = random.new(seed)
   (width, height, setback) = (10 + rng.below(20), 10 + rng.below(20), rng.below(3))
@@ -182,7 +172,10 @@ test "a site of boxes gets exactly the layouts that squared paper gives" (seed: 
   // A few large sheds overlap, and many small ones cut the rows into many pieces.
   (count, largest) = each((rng.below(5), 14), (30, 2))
   sheds = List.filled_by(count, _ => random_shed(edit rng, largest))
-  rules = Rules { ..random_rules(edit rng), max_units: each(none, 1 + rng.below(40)) }
+  rules = Rules {
+    ..random_rules(edit rng, largest_rules),
+    max_units: each(none, 1 + rng.below(40)),
+  }
 
   ground = Patch { left: setback, bottom: setback, right: width - setback, top: height - setback }
   level = best_along(0.0, ground, sheds, rules)
@@ -207,7 +200,7 @@ test "a site of boxes gets exactly the lanes that squared paper gives" (seed: u6
   var rng = random.new(seed)
   (width, height, setback) = (10 + rng.below(20), 5 + rng.below(10), rng.below(3))
   sheds = List.filled_by(rng.below(each(4, 20)), _ => random_shed(edit rng, 4))
-  var rules = random_rules(edit rng)
+  var rules = random_rules(edit rng, largest_rules)
   line: Int? = if rng.below(3) == 0 { rng.below(50) - 10 } else { none }
 
   // A lane on a line has an even width, and the steps divide a block and a lane.
