@@ -1,5 +1,5 @@
 // An obstacle doesn't count as an aisle. Each site here has one row of stalls.
-import rowfit { Aisles, Lanes, Line, Obstacle, Point, Rules, Site }
+import rowfit { Aisles, Lanes, Line, Obstacle, Point, Rules, Site, plan }
 import ./answers { rows }
 import ./shapes { box, points }
 
@@ -65,6 +65,13 @@ test "with no aisles, runs stand against a wall, which counts toward their gap" 
     == "1 at 0, 1 at 400"
 }
 
+test "a post can't stand in the gap between two units of a run" {
+  rules = Rules { length: 300, depth: 250, gap: 100, min_run: 2 }
+  expect runs(700, [], rules) == "2 at 0"
+  expect runs(700, [post(350, 125)], rules) == ""
+  expect runs(700, [post(350, 125)], Rules { ..rules, min_run: 1 }) == "1 at 0, 1 at 400"
+}
+
 test "all of an aisle that's widened to the gap is clear" {
   rules = Rules { ..stalls, gap: 100, aisles: Aisles { max_run: 5, width: 20 } }
   expect runs(800, [fence(350)], rules) == "1 at 0, 1 at 450"
@@ -81,6 +88,18 @@ test "a row's first place isn't left empty for no gain" {
   rules = Rules { ..stalls, aisles: Aisles { max_run: 5, width: 500 } }
   expect runs(2500, [post(350, 370, 130), post(1750, 370, 130)], rules)
     == "1 at 0, 3 at 800, 1 at 2200"
+}
+
+test "an upright row is packed and numbered from its lower end" {
+  obstacles = [post(370, 350, 130), post(370, 1750, 130)]
+  rules = Rules { ..stalls, aisles: Aisles { max_run: 5, width: 500 } }
+  [layout] = plan(Site { outline: box(0, 0, 250, 2500), obstacles }, rules)
+    else panic("there's just one layout")
+
+  units = layout.units()
+  expect layout.angle() == 90.0 and units.all(unit => unit.corners[0].x == 250.0)
+  expect units.map(unit => (unit.number, unit.run, unit.corners[0].y))
+    == [(1, 1, 0.0), (2, 2, 800.0), (3, 2, 1100.0), (4, 2, 1400.0), (5, 3, 2200.0)]
 }
 
 test "a run isn't shortened to keep more units before a wall" {

@@ -1,5 +1,5 @@
 // With no cap, each of a yard's two rows holds three runs of 3.
-import rowfit { Lanes, Obstacle, Rules, Site, plan }
+import rowfit { Lanes, Obstacle, Rules, Search, Site, plan }
 import ./answers { lanes, level, refusal, rows }
 import ./audit { audit }
 import ./market { stalls, through, yard }
@@ -10,8 +10,8 @@ const full_row = "3 at 0, 3 at 1100, 3 at 2200"
 fn at_most(cap: Int?, asked: Lanes? = none) -> Rules { Rules { ..stalls(asked), max_units: cap } }
 
 // How many units each layout holds, and its angle.
-fn ranking(site: Site, rules: Rules) -> Text {
-  layouts = plan(site, rules)
+fn ranking(site: Site, rules: Rules, search: Search = Search {}) -> Text {
+  layouts = plan(site, rules, search)
   for layout in layouts { audit(site, rules, layout, 1e-9) }
   layouts.map(layout => "{layout.unit_count} at {layout.angle()}").join(", ")
 }
@@ -92,6 +92,12 @@ test "a candidate that loses a short run can be outranked by one that held fewer
   expect ranking(yard(3050), rules) == "18 at 90, 16 at 0"
   expect ranking(yard(3050), Rules { ..rules, max_units: 11 }) == "11 at 0, 10 at 90"
   expect ranking(yard(3050), Rules { ..rules, max_units: 4 }) == "4 at 90, 3 at 0"
+}
+
+test "the search only stops at a direction that meets the cap exactly" {
+  only_one = Search { keep: 1 }
+  expect ranking(yard(3050), Rules { ..at_most(4), min_run: 2 }, only_one) == "4 at 90"
+  expect ranking(yard(3050), Rules { ..at_most(6), min_run: 2 }, only_one) == "6 at 0"
 }
 
 test "a cap below the shortest run leaves no layouts, even with a line" {

@@ -103,6 +103,18 @@ test "a line gives one layout, with a lane centered on it" {
   expect lanes(yard(3100), Rules { ..rules, min_run: 2 }) == "1400"
 }
 
+test "with a line, steps and longest_sides change nothing, but still have to be in range" {
+  line = through((1500, 0), (1500, 600))
+  [expected] = plan(yard(3100), stalls(line)) else panic("there's just one layout")
+  layouts = plan(yard(3100), stalls(Lanes { ..line, steps: 7 }), Search { longest_sides: 1 })
+  expect layouts.map(layout => layout.units()) == [expected.units()]
+
+  expect refusal(yard(3100), stalls(Lanes { ..line, steps: 0 }))
+    == "aisles.lanes.steps is 0, but has to be at least 1"
+  expect refusal(yard(3100), stalls(line), Search { longest_sides: 0 })
+    == "longest_sides is 0, but has to be at least 1"
+}
+
 test "the lane on the line is listed, even with no units before it" {
   rules = stalls(through((100, 600), (100, 0)))
   expect rows(yard(3100), rules) == both("3 at 200, 3 at 1300, 2 at 2400")

@@ -25,6 +25,16 @@ test "a slanted site is filled exactly, whichever way its corners go round" {
   expect ranking(Site { outline, setback: 5 }, beds) == [("36.9", 9), ("-53.1", 9)]
 }
 
+test "a slanted unit's corners go round from the one that's nearest and on the right" {
+  site = Site { outline: points([(0, 0), (80, 60), (56, 92), (-24, 32)]), setback: 5 }
+  [along, across] = plan(site, beds) else panic("there are two layouts")
+  expect along.row_count() == 3 and across.row_count() == 9
+  expect along.units()[0].corners.map(corner => (corner.x, corner.y))
+    == [(1.0, 7.0), (25.0, 25.0), (19.0, 33.0), (-5.0, 15.0)]
+  expect across.units()[0].corners.map(corner => (corner.x, corner.y))
+    == [(-17.0, 31.0), (1.0, 7.0), (9.0, 13.0), (-9.0, 37.0)]
+}
+
 test "every row of a parallelogram is filled, if its stalls fit exactly" {
   site = Site { outline: points([(0, 0), (3100, 0), (4100, 3000), (1000, 3000)]) }
   stalls = Rules { length: 300, depth: 300, row_gap: 200 }

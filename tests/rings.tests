@@ -54,3 +54,12 @@ test "a courtyard that a ring goes round backward is outside it" {
   building = walls + box(40, 40, 60, 60).reversed() + points([(20, 20)])
   expect most(square, [building]) == 68
 }
+
+test "a loop of the outline is only a hole if it goes round the other way" {
+  (way_in, way_out) = (square + points([(0, 40)]), points([(40, 40), (0, 40)]))
+  same_way = Site { outline: way_in + box(40, 40, 60, 60) + way_out }
+  expect plan(same_way, tiles).map(layout => layout.unit_count) == [100, 100]
+
+  other_way = Site { outline: way_in + points([(40, 40), (40, 60), (60, 60), (60, 40)]) + way_out }
+  expect plan(other_way, tiles).map(layout => layout.unit_count) == [96, 96]
+}
