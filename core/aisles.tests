@@ -92,28 +92,6 @@ fn Ground.best_lines(self, rules: RunRules) -> List<Line> {
   best_from[0]
 }
 
-// Gives the runs these sizes, each as early in its span and its block as a clear aisle lets it be.
-// Returns none if that breaks a rule.
-fn Ground.resized(self, runs: [Line], sizes: [Int], rules: RunRules) -> List<Line>? {
-  var packed = List<Line>(), earliest = 0
-  for index, size in sizes {
-    if size == 0 { continue }
-    span = try @spans.last_where(span => span.start <= runs[index].start)
-    var start = max(span.start, earliest)
-    while start < runs[index].start and @meets_lane(start, runs[index].start + 1, rules) {
-      start += 1
-    }
-
-    end = start + size * rules.length + (size - 1) * rules.gap
-    if not (rules.min_run <= size <= rules.max_run and end <= span.end) { return none }
-    if @meets_lane(start, end, rules) { return none }
-    packed.push(Line { start, size })
-    earliest = @next_start(end, rules)
-  }
-
-  packed
-}
-
 test "a row holds the most with clear aisles, with each run as early and long as it can be" (
   seed: u64,
 ) {
@@ -123,29 +101,6 @@ test "a row holds the most with clear aisles, with each run as early and long as
   rules = random_rules(edit rng, parts)
   if each(false, true) { ground.shift = rng.below(150) }
   expect ground.filled(rules, parts) == ground.best_lines(rules)
-}
-
-test "each run starts after the first clear aisle, and couldn't take a later run's unit" (
-  seed: u64,
-) {
-  var rng = random.new(seed)
-  parts = each(1, 3)
-  var ground = random_ground(edit rng, each(0..8), 25 * parts)
-  rules = random_rules(edit rng, parts)
-  if each(false, true) { ground.shift = rng.below(150) }
-  runs = ground.filled(rules, parts)
-  expect ground.resized(runs, runs.map(run => run.size), rules) == runs
-
-  for giver in 0..runs.size {
-    for taker in 0..giver {
-      for count in 1..=runs[giver].size {
-        var moved = runs.map(run => run.size)
-        moved[taker] += count
-        moved[giver] -= count
-        expect ground.resized(runs, moved, rules) is none
-      }
-    }
-  }
 }
 
 // The runs in a row from 0 to `end`, with a fence at each of these places.

@@ -128,43 +128,6 @@ test "a row keeps the rules and holds the most, with each run as early and long 
   }
 }
 
-// Gives the runs these sizes, each as early in its span as it can be. Returns none if that breaks a
-// rule.
-fn resized(runs: [Line], sizes: [Int], spans: [Stretch], rules: RunRules) -> List<Line>? {
-  var packed = List<Line>(), earliest = 0
-  for index, size in sizes {
-    if size == 0 { continue }
-    span = try spans.last_where(span => span.start <= runs[index].start)
-    start = max(span.start, earliest)
-    end = start + size * rules.length + (size - 1) * rules.gap
-    if not (rules.min_run <= size <= rules.max_run and end <= span.end) { return none }
-    packed.push(Line { start, size })
-    earliest = end + rules.aisle
-  }
-
-  packed
-}
-
-test "no run could start sooner, or take a unit from a later one" (
-  stretches: Stretches,
-  sizes: (Few, Few, Several),
-  run_sizes: (Few, Few),
-) {
-  parts = each(1, 3)
-  (spans, rules) = (spans_from(stretches), rules_from(sizes, run_sizes, parts))
-  runs = lines_in(spans, rules, parts)
-  expect resized(runs, runs.map(run => run.size), spans, rules) == runs
-
-  for later in 0..runs.size {
-    for earlier in 0..later {
-      var moved = runs.map(run => run.size)
-      moved[earlier] += 1
-      moved[later] -= 1
-      expect resized(runs, moved, spans, rules) is none
-    }
-  }
-}
-
 // A row whose time grew with the square of its units would run into the test's time limit.
 test "a row with thousands of units to an aisle holds as many from either end" (seed: u64) {
   var rng = random.new(seed)
