@@ -1,11 +1,5 @@
 import random { Rng }
-import ./marks { counted_in }
-
-// A row on whole numbers, for the model. A wall with no thickness is a fence. If the row has lanes,
-// one of them ends at `shift`.
-data Stretch { start: Int, end: Int }
-data Ground { spans: List<Stretch>, walls: List<Stretch>, end: Int, shift: Int? = none }
-data Line { start: Int, size: Int }
+import ./row_model { Ground, Stretch, WholeRun, divided, spans_of, units_of, whole_runs }
 
 // Spans of up to this length. The breaks between them have up to two walls, or are just notches.
 fn random_ground(edit rng: Rng, span_count: Int, longest: Int) -> Ground {
@@ -24,7 +18,7 @@ fn random_ground(edit rng: Rng, span_count: Int, longest: Int) -> Ground {
   Ground { spans, walls, end: at }
 }
 
-fn random_rules(edit rng: Rng, parts: Int) -> RunRules {
+fn random_run_rules(edit rng: Rng, parts: Int) -> RunRules {
   (gap, min_run) = (rng.below(2), 1 + rng.below(3))
   RunRules {
     length: (1 + rng.below(4)) * parts,
@@ -35,61 +29,21 @@ fn random_rules(edit rng: Rng, parts: Int) -> RunRules {
   }
 }
 
-fn Stretch.marked(self, parts: Int) -> Span {
-  Span { start: Mark.of(@start, parts), end: Mark.of(@end, parts) }
-}
-
-// Fills a row that's measured in this many parts. The rules' lengths have to be multiples of that.
-fn Ground.filled(self, rules: RunRules, parts: Int = 1) -> List<Line> {
-  bays = List.filled_by(@walls.size + 1, at => {
-    Stretch { start: @walls.get(at - 1)?.end else 0, end: @walls.get(at)?.start else @end }
+// Fills a row that's measured in this many parts.
+fn filled(ground: Ground, rules: RunRules, parts: Int = 1) -> List<WholeRun> {
+  walls = ground.walls
+  bays = List.filled_by(walls.size + 1, at => {
+    Stretch { start: walls.get(at - 1)?.end else 0, end: walls.get(at)?.start else ground.end }
   })
 
-  (length, gap, aisle) = (rules.length / parts, rules.gap / parts, rules.aisle / parts)
   runs = fill_bays(
-    @spans.map(span => span.marked(parts)),
-    bays.map(bay => bay.marked(parts)),
-    @shift.map(shift => Blocks { origin: Mark.of(shift % parts, parts), shift: shift / parts }),
-    RunRules { ..rules, length, gap, aisle },
+    spans_of(ground.spans, parts),
+    spans_of(bays, parts),
+    ground.shift.map(at => Blocks { origin: Mark.of(at % parts, parts), shift: at / parts }),
+    divided(rules, parts),
   )
 
-  runs.map(run => Line { start: counted_in(parts, run.start), size: run.size })
-}
-
-// Slides an aisle along from a run's end until no wall is in it, and returns where it ends.
-fn Ground.next_start(self, run_end: Int, rules: RunRules) -> Int {
-  var at = run_end
-  while @walls.any(wall => at < wall.end and wall.start < at + rules.aisle) { at += 1 }
-  at + rules.aisle
-}
-
-fn Ground.meets_lane(self, start: Int, end: Int, rules: RunRules) -> Bool {
-  shift = @shift else return false
-  block = rules.max_run * rules.length + (rules.max_run - 1) * rules.gap
-  (start - shift).floor_mod(block + rules.aisle) + end - start > block
-}
-
-fn units_of(runs: [Line]) -> Int { runs.sum(run => run.size) }
-
-// The model tries every size of run at every position, from the far end of the row backward. So of
-// the ways that hold the most, the last that it tries starts earliest, and then is longest.
-fn Ground.best_lines(self, rules: RunRules) -> List<Line> {
-  var best_from = List.filled(@end + rules.aisle + 1, List<Line>())
-  for start in reverse 0..@end {
-    best_from[start] = best_from[start + 1]
-    for size in rules.min_run..=rules.max_run {
-      end = start + size * rules.length + (size - 1) * rules.gap
-      if @meets_lane(start, end, rules) { break }
-      if @spans.any(span => span.start <= start and end <= span.end) {
-        rest = best_from[@next_start(end, rules)]
-        if size + units_of(rest) >= units_of(best_from[start]) {
-          best_from[start] = [Line { start, size }] + rest
-        }
-      }
-    }
-  }
-
-  best_from[0]
+  whole_runs(runs, parts)
 }
 
 test "a row holds the most with clear aisles, with each run as early and long as it can be" (
@@ -98,9 +52,9 @@ test "a row holds the most with clear aisles, with each run as early and long as
   var rng = random.new(seed)
   parts = each(1, 3)
   var ground = random_ground(edit rng, each(0..8), 25 * parts)
-  rules = random_rules(edit rng, parts)
+  rules = random_run_rules(edit rng, parts)
   if each(false, true) { ground.shift = rng.below(150) }
-  expect ground.filled(rules, parts) == ground.best_lines(rules)
+  expect filled(ground, rules, parts) == ground.best_runs(rules)
 }
 
 // The runs in a row from 0 to `end`, with a fence at each of these places.
@@ -110,7 +64,7 @@ fn fenced(fences: [Int], end: Int, rules: RunRules) -> List<(Int, Int)> {
   })
 
   ground = Ground { spans, walls: fences.map(at => Stretch { start: at, end: at }), end }
-  ground.filled(rules).map(run => (run.start, run.size))
+  filled(ground, rules).map(run => (run.start, run.size))
 }
 
 const crates = RunRules { length: 10, gap: 0, aisle: 25, min_run: 1, max_run: 9 }
@@ -142,5 +96,5 @@ test "a walled row with thousands of units to an aisle holds as many from either
   ground = random_ground(edit rng, 12, 20_000)
   end = ground.end
   turned = Ground { spans: mirrored(ground.spans, end), walls: mirrored(ground.walls, end), end }
-  expect units_of(ground.filled(rules)) == units_of(turned.filled(rules))
+  expect units_of(filled(ground, rules)) == units_of(filled(turned, rules))
 }

@@ -1,23 +1,15 @@
 import random
-import ./marks { counted_in }
+import ./row_model { Ground, Stretch, WholeRun, divided, spans_of, units_of, whole_runs }
 
 const stalls = RunRules { length: 10, gap: 1, aisle: 5, min_run: 3, max_run: 5 }
 
-// A span and a run on whole numbers, for the models.
-data Stretch { start: Int, end: Int }
-data Line { start: Int, size: Int }
-
-// Fills a row that's measured in this many parts. The rules' lengths have to be multiples of that.
-fn lines_in(spans: [Stretch], rules: RunRules, parts: Int = 1) -> List<Line> {
-  marked =
-    spans.map(span => Span { start: Mark.of(span.start, parts), end: Mark.of(span.end, parts) })
-  (length, gap, aisle) = (rules.length / parts, rules.gap / parts, rules.aisle / parts)
-  runs = fill_row(marked, RunRules { ..rules, length, gap, aisle })
-  runs.map(run => Line { start: counted_in(parts, run.start), size: run.size })
+// Fills a row that's measured in this many parts.
+fn runs_in(spans: [Stretch], rules: RunRules, parts: Int = 1) -> List<WholeRun> {
+  whole_runs(fill_row(spans_of(spans, parts), divided(rules, parts)), parts)
 }
 
 fn filled(spans: [(Int, Int)], rules: RunRules) -> List<(Int, Int)> {
-  runs = lines_in(spans.map(((start, end)) => Stretch { start, end }), rules)
+  runs = runs_in(spans.map(((start, end)) => Stretch { start, end }), rules)
   runs.map(run => (run.start, run.size))
 }
 
@@ -62,29 +54,6 @@ test "a span is left empty if that lets a better one be filled" {
   expect filled([(0, 32), (33, 87)], wide_aisles) == [(33, 5)]
 }
 
-fn units_of(runs: [Line]) -> Int { runs.sum(run => run.size) }
-
-// The model tries every size of run at every position, from the far end of the row backward. So of
-// the ways that hold the most, the last that it tries starts earliest, and then is longest.
-fn best_lines(spans: [Stretch], rules: RunRules) -> List<Line> {
-  row_end = spans.last()?.end else 0
-  var best_from = List.filled(row_end + rules.aisle + 2, List<Line>())
-  for start in reverse 0..row_end {
-    best_from[start] = best_from[start + 1]
-    for size in rules.min_run..=rules.max_run {
-      end = start + size * rules.length + (size - 1) * rules.gap
-      if spans.any(span => span.start <= start and end <= span.end) {
-        rest = best_from[end + rules.aisle]
-        if size + units_of(rest) >= units_of(best_from[start]) {
-          best_from[start] = [Line { start, size }] + rest
-        }
-      }
-    }
-  }
-
-  best_from[0]
-}
-
 type Few = Int where 0 <= it <= 4
 type Several = Int where 0 <= it <= 40
 type Stretches = List<(Few, Several)> where it.size <= 8
@@ -116,8 +85,8 @@ test "a row keeps the rules and holds the most, with each run as early and long 
 ) {
   parts = each(1, 3)
   (spans, rules) = (spans_from(stretches), rules_from(sizes, run_sizes, parts))
-  runs = lines_in(spans, rules, parts)
-  expect runs == best_lines(spans, rules)
+  runs = runs_in(spans, rules, parts)
+  expect runs == Ground { spans, end: spans.last()?.end else 0 }.best_runs(rules)
 
   var earliest = 0
   for run in runs {
@@ -145,4 +114,4 @@ test "a row with thousands of units to an aisle holds as many from either end" (
   expect units_along(spans, rules) == units_along(mirrored, rules)
 }
 
-fn units_along(spans: [Stretch], rules: RunRules) -> Int { units_of(lines_in(spans, rules)) }
+fn units_along(spans: [Stretch], rules: RunRules) -> Int { units_of(runs_in(spans, rules)) }
