@@ -1,4 +1,6 @@
-// Measures a layout's units against each rule in NOTES.md.
+// Measures one layout with a tape: where its units stand, their sizes, gaps and numbers, its runs,
+// aisles and lanes, and that it's within the cap. It can't tell whether a layout holds the most, or
+// is packed and ranked rightly. The models in the tests of random, slanted and tiled sites do that.
 import rowfit { Layout, Position, Rules, Site, Unit }
 import ./tape {
   Rectangle, Shape, at, distance, enters_strip, has_clear_part, is_allowed, shapes_of, turned,
