@@ -165,15 +165,15 @@ inline fn Grid.row_in(self, clearing: Clearing, blocks: Blocks?) -> Row {
 // these also rest a row against the top of the site and against each side that's level with it.
 pub fn Grid.offsets(self, slides: Int) -> List<Int> {
   claim result.strictly_sorted((a, b) => a < b)
-  claim every slide in 0..slides { result.has(@pitch * slide / slides) }
+  claim every step in 0..slides { result.has(@pitch * step / slides) }
   claim @can_rest_at(@extent.top - @depth, result)
   claim every border in @borders { @can_rest_against(border.edge.side(), result) }
 
-  var offsets = List.filled_by(slides, slide => Int(i128(@pitch) * slide / slides))
+  var offsets = List.filled_by(slides, step => Int(i128(@pitch) * step / slides))
   offsets.push(@offset_for(@extent.top - @depth))
   for at, border in @borders {
     // The prover can find this by itself, but only by a long search.
-    invariant (every slide in 0..slides { offsets.has(@pitch * slide / slides) })
+    invariant (every step in 0..slides { offsets.has(@pitch * step / slides) })
       and @can_rest_at(@extent.top - @depth, offsets)
       and every done in @borders[..at] { @can_rest_against(done.edge.side(), offsets) }
 

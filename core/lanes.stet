@@ -12,13 +12,13 @@ pub type LaneRules {
   // Where lane 0 ends with no shift. That's the site's near end, or half a lane past the line.
   origin: Mark,
   // This is none if the caller gave a line.
-  sliding: Sliding?,
+  shifting: Shifting?,
   pub readonly only_clear: Bool,
   shadows: List<Shadow>,
 }
 
 // `length` is the distance from the site's near end to its far end.
-data Sliding { steps: Int, length: Int }
+data Shifting { steps: Int, length: Int }
 
 // How far a side of an obstacle reaches along the rows. A lane has no ends, so that's all that
 // decides whether the side enters it.
@@ -30,12 +30,12 @@ pub fn LaneRules.new(site: Site, lanes: Lanes, frame: Frame, rules: RunRules) ->
   shadows = shadows_in(site, frame)
   if lanes.line is some(line) {
     origin = Mark.of(2 * frame.spot(line.from).u + rules.aisle, 2)
-    return LaneRules { origin, sliding: none, only_clear: lanes.only_clear, shadows }
+    return LaneRules { origin, shifting: none, only_clear: lanes.only_clear, shadows }
   }
 
   (near, far) = ends_of(site, frame)
-  sliding = Sliding { steps: lanes.steps, length: far - near }
-  LaneRules { origin: Mark(near), sliding, only_clear: lanes.only_clear, shadows }
+  shifting = Shifting { steps: lanes.steps, length: far - near }
+  LaneRules { origin: Mark(near), shifting: shifting, only_clear: lanes.only_clear, shadows }
 }
 
 // The site's near end, and its far end.
@@ -71,7 +71,7 @@ pub fn LaneRules.shifts(self, rules: RunRules) -> List<i128> {
   claim result.strictly_sorted((a, b) => a < b)
   claim every shift: i128 { result.has(shift) == @tries(shift, rules) }
 
-  Sliding { steps, length } = @sliding else return [0]
+  Shifting { steps, length } = @shifting else return [0]
 
   // The period is divided first, since the longest would overflow if it were multiplied.
   period = rules.period()
@@ -97,7 +97,7 @@ pub fn LaneRules.blocks_at(self, shift: i128) -> Blocks {
 }
 
 // Whether lane 0 is centered on a line that the caller gave.
-pub fn LaneRules.has_line(self) -> Bool { @sliding is none }
+pub fn LaneRules.has_line(self) -> Bool { @shifting is none }
 
 // An obstacle may touch a lane without blocking it.
 pub fn LaneRules.is_blocked(self, lane: Span) -> Bool {
@@ -120,13 +120,13 @@ pub spec fn LaneRules.is_for(
     and @has_line() == (lanes.line is not none)
     and are_cast_by(@shadows, site, frame)
     and if lanes.line is some(line) {
-      @sliding is none
+      @shifting is none
         and 2 * origin.numerator() == (2 * frame.u(line.from) + rules.aisle) * origin.parts
     } else {
-      @sliding is some(sliding)
-        and sliding.steps == lanes.steps
+      @shifting is some(shifting)
+        and shifting.steps == lanes.steps
         and origin.part == 0
-        and are_ends(origin.whole, origin.whole + sliding.length, site, frame)
+        and are_ends(origin.whole, origin.whole + shifting.length, site, frame)
     }
 }
 
@@ -140,11 +140,11 @@ spec fn are_ends(near: Int, far: Int, site: Site, frame: Frame) -> Bool {
 
 // The shift is an even step, or ends a block at the far end. A line has just its own.
 pub spec fn LaneRules.tries(self, shift: Int, rules: RunRules) -> Bool {
-  sliding = @sliding else return shift == 0
+  shifting = @shifting else return shift == 0
   block = rules.max_run * rules.length + (rules.max_run - 1) * rules.gap
   period = block + rules.aisle
-  (any step in 0..sliding.steps { shift == period * step / sliding.steps })
-    or shift == (sliding.length - block).floor_mod(period)
+  (any step in 0..shifting.steps { shift == period * step / shifting.steps })
+    or shift == (shifting.length - block).floor_mod(period)
 }
 
 pub spec fn LaneRules.is_shaded(self, left: Fraction, right: Fraction) -> Bool {

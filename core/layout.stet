@@ -34,7 +34,8 @@ pub type Layout {
   frame: Frame,
   run_rules: RunRules,
   lane_rules: LaneRules?,
-  slid_by: Int,
+  // How far the rows were moved across, and the lanes along, in the frame's scale.
+  scaled_offset: Int,
   shift: i128,
   rows: List<Row>,
 }
@@ -51,8 +52,8 @@ pub fn layout_at(grid: Grid, offset: Int, shift: i128) -> Layout {
 // The same, given the clearings at that offset, which serve for every shift.
 pub fn layout_in(grid: Grid, clearings: List<Clearing>?, offset: Int, shift: i128) -> Layout {
   proved require grid.has_measured(clearings, offset)
-  claim suits(result, grid) and has_slid(result, grid)
-  claim direction_of(result) == grid.frame and slide_of(result) == offset
+  claim suits(result, grid) and is_at_its_offset(result, grid)
+  claim direction_of(result) == grid.frame and offset_of(result) == offset
   claim shift_of(result) == shift
   claim result.has_allowed_shift() == (grid.lane_rules?.tries(shift, grid.run_rules) else true)
 
@@ -91,7 +92,7 @@ pub fn layout_in(grid: Grid, clearings: List<Clearing>?, offset: Int, shift: i12
 
   unit_count = count_units(rows)
   (frame, run_rules, lane_rules) = (grid.frame, grid.run_rules, grid.lane_rules)
-  Layout { unit_count, frame, run_rules, lane_rules, slid_by: offset, shift, rows }
+  Layout { unit_count, frame, run_rules, lane_rules, scaled_offset: offset, shift, rows }
 }
 
 // What's left of the layout once it has given up its last units, if it holds more than the cap.
@@ -125,7 +126,7 @@ fn count_units(rows: [Row]) -> Int {
 pub fn Layout.angle(self) -> F64 { @frame.angle() }
 
 // How far the rows were slid across, from where the first would touch the outline's setback.
-pub fn Layout.offset(self) -> F64 { @frame.unscaled(@slid_by) }
+pub fn Layout.offset(self) -> F64 { @frame.unscaled(@scaled_offset) }
 
 // Only rows that hold units are counted or numbered.
 pub fn Layout.row_count(self) -> Int { @rows.size }
@@ -290,12 +291,12 @@ fn Layout.corners(self, strip: Strip, start: Mark, end: Mark) -> [Position; 4] {
 
 // The candidate that the layout was made from.
 pub spec fn direction_of(layout: Layout) -> Frame { layout.frame }
-pub spec fn slide_of(layout: Layout) -> Int { layout.slid_by }
+pub spec fn offset_of(layout: Layout) -> Int { layout.scaled_offset }
 pub spec fn shift_of(layout: Layout) -> Int { layout.shift }
 
 // The rows are where the layout's offset says that they are.
-pub spec fn has_slid(layout: Layout, grid: Grid) -> Bool {
-  every row in layout.rows { grid.offset_of(row.strip.bottom) == layout.slid_by }
+pub spec fn is_at_its_offset(layout: Layout, grid: Grid) -> Bool {
+  every row in layout.rows { grid.offset_of(row.strip.bottom) == layout.scaled_offset }
 }
 
 // The layout is right for the site and the rules that the grid was made for.
@@ -318,9 +319,9 @@ pub spec fn Layout.is_within(self, max_units: Int?) -> Bool {
 pub spec fn is_cut_from(layout: Layout, grid: Grid, max_units: Int?) -> Bool {
   opaque
 
-  layout_at(grid, layout.slid_by, layout.shift) returns _
-    and layout.remains_of(layout_at(grid, layout.slid_by, layout.shift), max_units)
-    and layout.stays_put(layout_at(grid, layout.slid_by, layout.shift))
+  layout_at(grid, layout.scaled_offset, layout.shift) returns _
+    and layout.remains_of(layout_at(grid, layout.scaled_offset, layout.shift), max_units)
+    and layout.stays_put(layout_at(grid, layout.scaled_offset, layout.shift))
 }
 
 // If the whole is within the cap, this is the same. If not, it has only lost units from its end,
@@ -336,7 +337,7 @@ spec fn Layout.remains_of(self, whole: Layout, max_units: Int?) -> Bool {
 
 spec fn Layout.is_laid_like(self, other: Layout) -> Bool {
   (@frame, @run_rules, @lane_rules) == (other.frame, other.run_rules, other.lane_rules)
-    and (@slid_by, @shift) == (other.slid_by, other.shift)
+    and (@scaled_offset, @shift) == (other.scaled_offset, other.shift)
 }
 
 // Each unit covers the same ground as the one with its row, run and number in the whole.

@@ -6,7 +6,7 @@ import ./frame { Frame, frames_of }
 import ./grid { Grid }
 import ./layout {
   Layout, capped, direction_of, is_cut_from, is_passed_over, layout_at, layout_in, shift_of,
-  slide_of, suits,
+  offset_of, suits,
 }
 import ./site { Problem, Rules, Site, are_valid_rules, check_range, max_length }
 
@@ -78,8 +78,8 @@ pub fn ranked_layouts(site: Site, rules: Rules, search: Search) -> List<Layout> 
   }
 
   // No direction is tried once enough have reached the cap to fill the list.
-  claim before best_slide(_) {
-    count_reaching(best_slide.calls, rules.max_units) < search.keep
+  claim before best_offset(_) {
+    count_reaching(best_offset.calls, rules.max_units) < search.keep
   }
 
   frames = frames_for(site, rules, search)
@@ -107,7 +107,7 @@ pub fn ranked_layouts(site: Site, rules: Rules, search: Search) -> List<Layout> 
     invariant every layout in ranked { layout.is_within(rules.max_units) }
     invariant leads_with(
       ranked,
-      count_reaching(best_slide.calls, rules.max_units),
+      count_reaching(best_offset.calls, rules.max_units),
       search.keep,
       rules.max_units,
     )
@@ -118,13 +118,13 @@ pub fn ranked_layouts(site: Site, rules: Rules, search: Search) -> List<Layout> 
       break
     }
 
-    spec reached = count_reaching(best_slide.calls, rules.max_units)
+    spec reached = count_reaching(best_offset.calls, rules.max_units)
     prove reached < search.keep
     prove every candidate: Layout {
       if gives_way(candidate, none) { is_accounted_for(candidate, ranked, frames, search.keep) }
     }
 
-    layout = best_slide(Grid.new(site, rules, frame), search.slides, rules.max_units) else continue
+    layout = best_offset(Grid.new(site, rules, frame), search.slides, rules.max_units) else continue
     spec before = ranked
     spec entry = layout
 
@@ -142,7 +142,7 @@ pub fn ranked_layouts(site: Site, rules: Rules, search: Search) -> List<Layout> 
 }
 
 // Returns none if each candidate is empty or is passed over.
-fn best_slide(grid: Grid, slides: Int, cap: Int?) -> Layout? {
+fn best_offset(grid: Grid, slides: Int, cap: Int?) -> Layout? {
   claim if result is some(layout) {
     score_of(layout) > 0
       and suits(layout, grid)
@@ -150,7 +150,7 @@ fn best_slide(grid: Grid, slides: Int, cap: Int?) -> Layout? {
       and is_cut_from(layout, grid, cap)
       and layout.has_allowed_shift()
       and direction_of(layout) == grid.frame
-      and grid.offsets(slides).has(slide_of(layout))
+      and grid.offsets(slides).has(offset_of(layout))
       and grid.shifts().has(shift_of(layout))
   }
 
@@ -169,7 +169,7 @@ fn best_slide(grid: Grid, slides: Int, cap: Int?) -> Layout? {
     invariant if best is some(layout) {
       score_of(layout) > 0
         and direction_of(layout) == grid.frame
-        and offsets[..at].has(slide_of(layout))
+        and offsets[..at].has(offset_of(layout))
         and not reaches(layout, cap)
         and grid.shifts().has(shift_of(layout))
     }
@@ -212,7 +212,7 @@ fn best_shift(grid: Grid, offset: Int, cap: Int?) -> Layout? {
       and is_cut_from(layout, grid, cap)
       and layout.has_allowed_shift()
       and direction_of(layout) == grid.frame
-      and slide_of(layout) == offset
+      and offset_of(layout) == offset
       and grid.shifts().has(shift_of(layout))
   }
 
@@ -232,7 +232,7 @@ fn best_shift(grid: Grid, offset: Int, cap: Int?) -> Layout? {
     invariant if best is some(layout) {
       score_of(layout) > 0
         and direction_of(layout) == grid.frame
-        and slide_of(layout) == offset
+        and offset_of(layout) == offset
         and shifts[..at].has(shift_of(layout))
         and not reaches(layout, cap)
     }
@@ -309,7 +309,7 @@ spec fn reaches(candidate: Layout?, max_units: Int?) -> Bool {
   max_units is some(cap) and candidate is some(layout) and score_of(layout) >= max(cap, 1)
 }
 
-spec fn count_reaching(directions: [CallOf<best_slide>], cap: Int?) -> Int {
+spec fn count_reaching(directions: [CallOf<best_offset>], cap: Int?) -> Int {
   directions.count(call => call.result is some(best) and reaches(best, cap))
 }
 
@@ -355,8 +355,8 @@ spec fn is_no_better(candidate: Layout, layout: Layout) -> Bool {
   direction_of(candidate) == direction_of(layout)
     and candidate.unit_count <= layout.unit_count
     and if candidate.unit_count == layout.unit_count {
-      slide_of(layout) < slide_of(candidate)
-        or (slide_of(layout) == slide_of(candidate) and shift_of(layout) <= shift_of(candidate))
+      offset_of(layout) < offset_of(candidate)
+        or (offset_of(layout) == offset_of(candidate) and shift_of(layout) <= shift_of(candidate))
     }
 }
 

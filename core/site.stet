@@ -22,9 +22,9 @@ pub data Aisles { max_run: Int, width: Int, lanes: Lanes? = none }
 
 // Lines the aisles up, so that they run straight through every row.
 pub data Lanes {
-  // How many even steps the lanes take in sliding along by one block and one lane.
+  // How many even steps the lanes take in shifting along by one block and one lane.
   steps: Int = 32,
-  // Centers a lane on this line, and lays the rows square to it, so the lanes don't slide.
+  // Centers a lane on this line, and lays the rows square to it, so the lanes don't shift.
   line: Line? = none,
   // Passes over every candidate that would list a blocked lane.
   only_clear: Bool = false,

@@ -38,7 +38,7 @@ proof fn first_holds_the_most(layouts: [Layout], frames: [Frame], keep: Int) {
 proof fn tried_at_is_within(candidate: Layout, grid: Grid, offset: Int, cap: Int?) {
   require is_tried_at(candidate, grid, offset, cap)
   claim candidate.is_within(cap) and direction_of(candidate) == grid.frame
-  claim slide_of(candidate) == offset
+  claim offset_of(candidate) == offset
 }
 
 // Once a list is full of layouts at the cap, it outranks every candidate in the directions left.
