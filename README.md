@@ -75,9 +75,9 @@ draw it as a loop of the outline that goes round the same way, it counts as grou
 ### How large a site may be
 If nothing else is wrong, `plan` fails with `:too_large` when the rows times the runs come to over
 1,000,000. That usually means that the site and its units aren't in the same unit of length.
-- The span is the outline's width along x or its height along y, whichever is more.
-- The rows are the span divided by `depth` plus `row_gap`, rounded up.
-- The runs are the span divided by the length of a full run, with its gaps, plus one aisle, rounded
+- The breadth is the outline's width along x or its height along y, whichever is more.
+- The rows are the breadth divided by `depth` plus `row_gap`, rounded up.
+- The runs are the breadth divided by the length of a full run, with its gaps, plus one aisle, rounded
   up. The aisle is widened to the gap as usual. Without aisles, the runs are 1.
 
 Nothing else affects this, not even a cap. A plain site at the limit takes from 0.1 GB to a little

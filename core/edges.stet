@@ -46,7 +46,7 @@ pub fn Edge.blocked(self, strip: Strip) -> Span? {
       @side().is_clear_of(free.start.exact(), free.end.exact(), strip)
     }
   } by {
-    clear_outside_block(@side(), result, strip, free)
+    clear_outside_span(@side(), result, strip, free)
   }
 
   proof stays_within_clearance(@side(), strip)

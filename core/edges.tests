@@ -51,7 +51,7 @@ fn distance_at(u: F64, edge: Edge, strip: Strip) -> F64 {
   least
 }
 
-test "a block ends just where the clearance is reached" (
+test "what an edge blocks ends just where the clearance is reached" (
   from: (Small, Small),
   to: (Small, Small),
   clearance: Clearance,

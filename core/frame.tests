@@ -3,9 +3,9 @@ import ../tests/shapes { points }
 const origin = Point { x: 999_000_000_000, y: -5_400_000_000 }
 
 type Offset = Int where -max_length <= it <= max_length
-type Extent = Int where -2 * max_length <= it <= 2 * max_length
+type Step = Int where -2 * max_length <= it <= 2 * max_length
 
-test "a corner comes back exactly from any frame" (side: (Extent, Extent), at: (Offset, Offset)) {
+test "a corner comes back exactly from any frame" (side: (Step, Step), at: (Offset, Offset)) {
   if side == (0, 0) { return }
   frame = Frame.new(origin, side.0, side.1)
   point = Point { x: origin.x + at.0, y: origin.y + at.1 }
@@ -13,7 +13,7 @@ test "a corner comes back exactly from any frame" (side: (Extent, Extent), at: (
   expect frame.position(Mark(spot.u), spot.v) == Position { x: F64(point.x), y: F64(point.y) }
 }
 
-test "a length never shrinks, and hardly grows" (side: (Extent, Extent)) {
+test "a length never shrinks, and hardly grows" (side: (Step, Step)) {
   if side == (0, 0) { return }
   frame = Frame.new(Point { x: 0, y: 0 }, side.0, side.1)
   end = frame.position(Mark(frame.scaled(1000)), 0)

@@ -193,7 +193,9 @@ pub fn Layout.lanes(self) -> List<Lane> {
   }
 
   claim every site: Site, rules: Rules {
-    if @has_lanes_for(site, rules) and not @is_ruled_out() { are_clear_if_asked(result, rules) }
+    if @has_lanes_for(site, rules) and not @is_passed_over_spec() {
+      are_clear_if_asked(result, rules)
+    }
   }
 
   lane_rules = @lane_rules else return []
@@ -211,7 +213,7 @@ pub fn Layout.lanes(self) -> List<Lane> {
 
 // Whether the caller asked for clear lanes, and the layout lists one that's blocked.
 pub fn is_passed_over(layout: Layout) -> Bool {
-  claim result == layout.is_ruled_out()
+  claim result == layout.is_passed_over_spec()
 
   lane_rules = layout.lane_rules else return false
   if not lane_rules.only_clear { return false }
@@ -421,8 +423,8 @@ pub spec fn are_clear_if_asked(lanes: [Lane], rules: Rules) -> Bool {
   }
 }
 
-// The caller asked for clear lanes, and one that the layout would list is blocked.
-pub spec fn Layout.is_ruled_out(self) -> Bool {
+// What `is_passed_over` has to say: the caller asked for clear lanes, and a listed one is blocked.
+pub spec fn Layout.is_passed_over_spec(self) -> Bool {
   opaque
 
   lane_rules = @lane_rules else return false
@@ -566,12 +568,12 @@ spec fn Layout.are_apart(self, earlier: Unit, later: Unit, rules: Rules) -> Bool
 // The units that share a row and a run number are neither too few nor too many.
 pub spec fn has_allowed_runs(units: [Unit], rules: Rules) -> Bool {
   every unit in units {
-    size = count_in(units, unit.row, unit.run)
+    size = size_of_run(units, unit.row, unit.run)
     size >= rules.min_run and if rules.aisles is some(aisles) { size <= aisles.max_run }
   }
 }
 
-spec fn count_in(units: [Unit], row: Int, run: Int) -> Int {
+spec fn size_of_run(units: [Unit], row: Int, run: Int) -> Int {
   units.count(unit => unit.row == row and unit.run == run)
 }
 

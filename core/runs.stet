@@ -184,7 +184,7 @@ fn add_runs(edit runs: List<Run>, start: Mark, count: Int, rules: RunRules) {
   claim rules.allows(runs) and (old runs).is_prefix_of(runs)
   claim every i in (old runs).size..runs.size {
     start.exact().is_at_most(runs[i].start.exact())
-      and rules.leaves_aisle(runs[i], start.exact().plus(rules.extent(count)))
+      and rules.leaves_aisle(runs[i], start.exact().plus(rules.room_taken_by(count)))
   }
 
   var along = 0, left = count
@@ -192,7 +192,7 @@ fn add_runs(edit runs: List<Run>, start: Mark, count: Int, rules: RunRules) {
     invariant later_runs * rules.min_run <= left <= later_runs * rules.max_run
     invariant along >= 0
     invariant along + left * (rules.length + rules.gap) + later_runs * (rules.aisle - rules.gap)
-      == rules.extent(count)
+      == rules.room_taken_by(count)
     invariant every i in (old runs).size..runs.size {
       start.exact().is_at_most(runs[i].start.exact())
         and rules.leaves_aisle(runs[i], start.exact().plus(along))
@@ -217,15 +217,15 @@ fn RunRules.room_with_aisles(self, count: Int) -> Int {
 fn RunRules.capacity(self, room: Int, quota: Int) -> Int {
   require quota >= 0
   claim result <= quota and @can_share(result)
-  claim result == 0 or @extent(result) <= room + @aisle
+  claim result == 0 or @room_taken_by(result) <= room + @aisle
 
-  @without_short_runs(min(quota, @units_in(room)))
+  @without_short_runs(min(quota, @units_that_fit(room)))
 }
 
 // The most units that fit in `room` with their aisles, if the last run may be short.
-fn RunRules.units_in(self, room: Int) -> Int {
+fn RunRules.units_that_fit(self, room: Int) -> Int {
   claim result >= 0
-  claim result == 0 or @extent(result) <= room + @aisle
+  claim result == 0 or @room_taken_by(result) <= room + @aisle
 
   if room < @length { return 0 }
   unbroken = (room + @gap) / @pitch()
@@ -238,7 +238,7 @@ fn RunRules.units_in(self, room: Int) -> Int {
   in_last = max(0, rest + @gap) / @pitch()
 
   // An importer's release doesn't find the proof without this step.
-  proof extent_by_runs(self, full_runs, in_last)
+  proof room_by_runs(self, full_runs, in_last)
   full_runs * @max_run + in_last
 }
 
@@ -277,19 +277,19 @@ spec fn RunRules.can_share(self, count: Int) -> Bool {
   count >= 0 and count.ceil_div(@max_run) * @min_run <= count
 }
 
-// The room that `count` units take in the fewest runs, with an aisle after every run.
-spec fn RunRules.extent(self, count: Int) -> Int {
+// The spec of `room_with_aisles`: what `count` units take in the fewest runs, each with its aisle.
+spec fn RunRules.room_taken_by(self, count: Int) -> Int {
   count * (@length + @gap) + count.ceil_div(@max_run) * (@aisle - @gap)
 }
 
 // The room that some full runs take, with one that may be shorter after them.
-proof fn extent_by_runs(rules: RunRules, full_runs: Int, in_last: Int) {
+proof fn room_by_runs(rules: RunRules, full_runs: Int, in_last: Int) {
   spec count = full_runs * rules.max_run + in_last
   spec pitch = rules.length + rules.gap
 
   require full_runs >= 0 and 0 <= in_last <= rules.max_run
 
-  claim rules.extent(count)
+  claim rules.room_taken_by(count)
     == full_runs * (rules.max_run * pitch - rules.gap + rules.aisle)
       + if in_last == 0 { 0 } else { in_last * pitch - rules.gap + rules.aisle }
 

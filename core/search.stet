@@ -52,7 +52,7 @@ pub fn ranked_layouts(site: Site, rules: Rules, search: Search) -> List<Layout> 
   claim every layout in result { layout.keeps(rules) and layout.fits(site) }
   claim every layout in result { layout.has_clear_aisles(site, rules) }
   claim every layout in result {
-    layout.has_lanes_for(site, rules) and not layout.is_ruled_out()
+    layout.has_lanes_for(site, rules) and not layout.is_passed_over_spec()
   }
 
   claim every layout in result { layout.has_allowed_shift() }
@@ -301,7 +301,7 @@ pub spec fn is_ranked(layouts: [Layout]) -> Bool {
 
 // How many units a candidate holds, or 0 if it's passed over for a blocked lane.
 pub spec fn score_of(candidate: Layout) -> Int {
-  if candidate.is_ruled_out() { 0 } else { candidate.unit_count }
+  if candidate.is_passed_over_spec() { 0 } else { candidate.unit_count }
 }
 
 // No other candidate could score more under this cap.

@@ -5,7 +5,7 @@ pub const max_length = 100_000_000
 pub const max_coordinate = 1_000_000_000_000
 
 // A candidate takes memory for each row and each run, so this limits a site's rows times its runs.
-const max_runs = 1_000_000
+const size_limit = 1_000_000
 
 // Coordinates and lengths are whole numbers in one unit of the caller's choice, such as
 // millimeters.
@@ -83,7 +83,7 @@ pub Problem is Shown {
         "({point.x}, {point.y}) is more than {max_length} from the outline's first corner"
       :no_direction(Line { from, .. }) =>
         "the line goes through ({from.x}, {from.y}) twice, but needs two different points"
-      :too_large(count) => "the site is too large for its units: its rows times its runs come to {count}, but have to be at most {max_runs}"
+      :too_large(count) => "the site is too large for its units: its rows times its runs come to {count}, but have to be at most {size_limit}"
     }
   }
 }
@@ -140,33 +140,33 @@ pub fn check_size(site: Site, rules: Rules) fails Problem {
   proved require is_valid_site(site) and are_valid_rules(rules)
   claim if is_too_large(site, rules) { fails :too_large(_) } else { succeeds }
 
-  span = span_of(site.outline)
-  count = rows_times_runs(span, rules)
-  if count > max_runs { fail :too_large(count) }
+  breadth = breadth_of(site.outline)
+  count = rows_times_runs(breadth, rules)
+  if count > size_limit { fail :too_large(count) }
 }
 
-fn rows_times_runs(span: Size, rules: Rules) -> Int {
+fn rows_times_runs(breadth: Size, rules: Rules) -> Int {
   proved require are_valid_rules(rules)
-  claim (result > 1_000_000) == is_over_limit(span, rules)
+  claim (result > 1_000_000) == is_over_limit(breadth, rules)
 
-  rows = divided_up(span, rules.depth + rules.row_gap)
+  rows = divided_up(breadth, rules.depth + rules.row_gap)
   aisles = rules.aisles else return rows
 
   // A run's limit may be any Int.
   full_run = i128(aisles.max_run) * rules.length + i128(aisles.max_run - 1) * rules.gap
-  rows * divided_up(span, full_run + max(aisles.width, rules.gap))
+  rows * divided_up(breadth, full_run + max(aisles.width, rules.gap))
 }
 
-fn divided_up(span: Size, period: i128) -> Int {
+fn divided_up(breadth: Size, period: i128) -> Int {
   require period > 0
-  claim result == span.ceil_div(period)
+  claim result == breadth.ceil_div(period)
 
-  Int((span + period - 1) / period)
+  Int((breadth + period - 1) / period)
 }
 
 // The outline's width along x or its height along y, whichever is more.
-fn span_of(outline: [Point]) -> Int {
-  claim every span: Int { is_span_of(outline, span) == (span == result) }
+fn breadth_of(outline: [Point]) -> Int {
+  claim every breadth: Int { is_breadth_of(outline, breadth) == (breadth == result) }
 
   max(spread_of(outline.map(corner => corner.x)), spread_of(outline.map(corner => corner.y)))
 }
@@ -253,42 +253,42 @@ pub spec fn is_valid_line(line: Line, site: Site) -> Bool {
 }
 
 pub spec fn is_too_large(site: Site, rules: Rules) -> Bool {
-  any span: Int {
-    is_span_of(site.outline, span) and is_over_limit(span, rules)
+  any breadth: Int {
+    is_breadth_of(site.outline, breadth) and is_over_limit(breadth, rules)
   }
 }
 
 // No two corners are further apart than this along x or y, and some two are just that far apart.
-spec fn is_span_of(outline: [Point], span: Int) -> Bool {
+spec fn is_breadth_of(outline: [Point], breadth: Int) -> Bool {
   (every a in outline {
-    every b in outline { a.x - b.x <= span and a.y - b.y <= span }
+    every b in outline { a.x - b.x <= breadth and a.y - b.y <= breadth }
   })
     and any a in outline {
-      any b in outline { a.x - b.x == span or a.y - b.y == span }
+      any b in outline { a.x - b.x == breadth or a.y - b.y == breadth }
     }
 }
 
-spec fn is_over_limit(span: Int, rules: Rules) -> Bool {
+spec fn is_over_limit(breadth: Int, rules: Rules) -> Bool {
   if not are_valid_rules(rules) { return false }
-  rows = span.ceil_div(rules.depth + rules.row_gap)
+  rows = breadth.ceil_div(rules.depth + rules.row_gap)
   aisles = rules.aisles else return rows > 1_000_000
   full_run = aisles.max_run * rules.length + (aisles.max_run - 1) * rules.gap
-  rows * span.ceil_div(full_run + max(aisles.width, rules.gap)) > 1_000_000
+  rows * breadth.ceil_div(full_run + max(aisles.width, rules.gap)) > 1_000_000
 }
 
 // The limit never turns away a site that's within 1,000 units each way, and never lets in one
 // that's over a million rows across, whatever the other rules are.
-pub proof fn limit_does_no_harm(span: Int, rules: Rules) {
-  require are_valid_rules(rules) and span >= 0
-  claim if span <= 1000 * min(rules.length, rules.depth) { not is_over_limit(span, rules) }
-  claim if span > 1_000_000 * (rules.depth + rules.row_gap) { is_over_limit(span, rules) }
+pub proof fn limit_does_no_harm(breadth: Int, rules: Rules) {
+  require are_valid_rules(rules) and breadth >= 0
+  claim if breadth <= 1000 * min(rules.length, rules.depth) { not is_over_limit(breadth, rules) }
+  claim if breadth > 1_000_000 * (rules.depth + rules.row_gap) { is_over_limit(breadth, rules) }
 
   // Bounding each factor first keeps the search short.
-  if span <= 1000 * min(rules.length, rules.depth) and rules.aisles is some(aisles) {
+  if breadth <= 1000 * min(rules.length, rules.depth) and rules.aisles is some(aisles) {
     full_run = aisles.max_run * rules.length + (aisles.max_run - 1) * rules.gap
     prove full_run >= rules.length
-    prove 0 <= span.ceil_div(rules.depth + rules.row_gap) <= 1000
-    prove 0 <= span.ceil_div(full_run + max(aisles.width, rules.gap)) <= 1000
+    prove 0 <= breadth.ceil_div(rules.depth + rules.row_gap) <= 1000
+    prove 0 <= breadth.ceil_div(full_run + max(aisles.width, rules.gap)) <= 1000
   }
 }
 

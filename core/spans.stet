@@ -20,11 +20,11 @@ pub fn borders_of(corners: [Spot], clearance: Size, ring: Int) -> List<Border> {
 }
 
 // What one border blocks. `crossing` is 1 or -1 if it passes up or down through the strip's bottom.
-type Block { span: Span, ring: Int, crossing: Int }
+type Barrier { span: Span, ring: Int, crossing: Int }
 
 // Returns the free spans in order. `borders` has to include all that come near the strip.
 //
-// No edge enters the strip between two blocks, so such a gap is wholly inside or wholly outside
+// No edge enters the strip between two barriers, so such a gap is wholly inside or wholly outside
 // each ring. It's inside if the ring's crossings on its left don't cancel out. Each ring is counted
 // separately, so obstacles may overlap each other and the outline, and may go round either way.
 pub fn free_spans(borders: [Border], strip: Strip) -> List<Span> {
@@ -41,11 +41,14 @@ pub fn free_spans(borders: [Border], strip: Strip) -> List<Span> {
     }
   }
 
-  blocks = blocks_in_order(borders, strip)
+  barriers = barriers_in_order(borders, strip)
   var spans = List<Span>(), windings = Map<Int, Int>(), blocked_to = Mark(Int.min_value())
-  for at, block in blocks {
-    invariant every i in 0..at { blocks[i].span.end.exact().is_at_most(blocked_to.exact()) }
-    invariant every ring: Int { (windings.get(ring) else 0) == crossings(blocks[..at], ring) }
+  for at, barrier in barriers {
+    invariant every i in 0..at { barriers[i].span.end.exact().is_at_most(blocked_to.exact()) }
+    invariant every ring: Int {
+      (windings.get(ring) else 0) == crossings(barriers[..at], ring)
+    }
+
     invariant every _, winding in windings { winding != 0 }
     invariant every span in spans {
       every u in span.start.whole + 1..span.end.whole {
@@ -53,36 +56,36 @@ pub fn free_spans(borders: [Border], strip: Strip) -> List<Span> {
       }
     }
 
-    if blocked_to.is_before(block.span.start)
+    if blocked_to.is_before(barrier.span.start)
         and windings.size == 1
         and windings.has(outline_ring) {
       prove every ring: Int { windings.has(ring) == (ring == outline_ring) }
-      prove every u in blocked_to.whole + 1..block.span.start.whole {
+      prove every u in blocked_to.whole + 1..barrier.span.start.whole {
         is_open_ground(borders, middle_of(u, strip.bottom))
       } by {
-        prove is_unblocked(u, blocks)
+        prove is_unblocked(u, barriers)
         prove every ring: Int {
-          crossings_before(u, blocks, ring) == crossings(blocks[..at], ring)
+          crossings_before(u, barriers, ring) == crossings(barriers[..at], ring)
         } by {
-          splits_at(blocks, at, u, ring)
+          splits_at(barriers, at, u, ring)
         }
       }
 
-      spans.push(Span { start: blocked_to, end: block.span.start })
+      spans.push(Span { start: blocked_to, end: barrier.span.start })
     }
 
     prove every i in 0..at {
-      if blocked_to.exact().is_at_most(block.span.end.exact()) {
-        blocks[i].span.end.exact().is_at_most(block.span.end.exact())
+      if blocked_to.exact().is_at_most(barrier.span.end.exact()) {
+        barriers[i].span.end.exact().is_at_most(barrier.span.end.exact())
       }
     } by {
-      order_chains(blocks[i].span.end.exact(), blocked_to.exact(), block.span.end.exact())
+      order_chains(barriers[i].span.end.exact(), blocked_to.exact(), barrier.span.end.exact())
     }
 
-    blocked_to = later(blocked_to, block.span.end)
-    if block.crossing != 0 {
-      winding = (windings.swap_remove(block.ring) else 0) + block.crossing
-      if winding != 0 { windings[block.ring] = winding }
+    blocked_to = later(blocked_to, barrier.span.end)
+    if barrier.crossing != 0 {
+      winding = (windings.swap_remove(barrier.ring) else 0) + barrier.crossing
+      if winding != 0 { windings[barrier.ring] = winding }
     }
   }
 
@@ -124,11 +127,11 @@ pub fn bays_in(borders: [Border], strip: Strip) -> List<Span> {
   free_spans(bare, strip)
 }
 
-fn blocks_in_order(borders: [Border], strip: Strip) -> List<Block> {
+fn barriers_in_order(borders: [Border], strip: Strip) -> List<Barrier> {
   proved require strip.bottom < strip.top
   claim result.sorted(starts_before)
-  claim every block in result {
-    block.crossing == 0 or block.span.start.whole <= block.span.end.whole + 1
+  claim every barrier in result {
+    barrier.crossing == 0 or barrier.span.start.whole <= barrier.span.end.whole + 1
   }
 
   claim every free: Span {
@@ -145,12 +148,12 @@ fn blocks_in_order(borders: [Border], strip: Strip) -> List<Block> {
     }
   }
 
-  var blocks = List<Block>()
-  blocks.reserve(borders.size)
+  var barriers = List<Barrier>()
+  barriers.reserve(borders.size)
   for at, border in borders {
     invariant every u: Int, ring: Int {
-      if is_unblocked(u, blocks) {
-        crossings_before(u, blocks, ring)
+      if is_unblocked(u, barriers) {
+        crossings_before(u, barriers, ring)
           == winding_of(borders[..at], ring, middle_of(u, strip.bottom))
       }
     }
@@ -162,21 +165,25 @@ fn blocks_in_order(borders: [Border], strip: Strip) -> List<Block> {
 
     span = blocked else continue
     proof passes_in_span(border.edge.side(), blocked, strip, span.end.whole + 1)
-    blocks.push(Block { span, ring: border.ring, crossing: crossing(border.edge, strip.bottom) })
+    barriers.push(Barrier {
+      span,
+      ring: border.ring,
+      crossing: crossing(border.edge, strip.bottom),
+    })
   }
 
-  proof starts_are_ordered(blocks)
-  blocks.sort_with(starts_before)
-  blocks
+  proof starts_are_ordered(barriers)
+  barriers.sort_with(starts_before)
+  barriers
 }
 
-fn starts_before(a: Block, b: Block) -> Bool { a.span.start.is_before(b.span.start) }
+fn starts_before(a: Barrier, b: Barrier) -> Bool { a.span.start.is_before(b.span.start) }
 
 // A corner that's exactly at the height counts as below it, so it's never counted twice.
 fn crossing(edge: Edge, height: Int) -> Int { Int(edge.to.v > height) - Int(edge.from.v > height) }
 
-spec fn misses_all(free: Span, blocks: [Block]) -> Bool {
-  every block in blocks { block.span.misses(free) }
+spec fn misses_all(free: Span, barriers: [Barrier]) -> Bool {
+  every barrier in barriers { barrier.span.misses(free) }
 }
 
 spec fn counts_by_span(edge: Edge, blocked: Span?, strip: Strip, u: Int) -> Bool {
@@ -208,25 +215,30 @@ pub spec fn winding_of(borders: [Border], ring: Int, place: Place) -> Int {
   borders.sum(border => if border.ring == ring { passes(border.edge.side(), place) } else { 0 })
 }
 
-spec fn is_unblocked(u: Int, blocks: [Block]) -> Bool {
-  every block in blocks { u < block.span.start.whole or block.span.end.whole < u }
+spec fn is_unblocked(u: Int, barriers: [Barrier]) -> Bool {
+  every barrier in barriers { u < barrier.span.start.whole or barrier.span.end.whole < u }
 }
 
-spec fn crossings(blocks: [Block], ring: Int) -> Int {
-  blocks.sum(block => if block.ring == ring { block.crossing } else { 0 })
+spec fn crossings(barriers: [Barrier], ring: Int) -> Int {
+  barriers.sum(barrier => if barrier.ring == ring { barrier.crossing } else { 0 })
 }
 
-spec fn crossings_before(u: Int, blocks: [Block], ring: Int) -> Int {
-  blocks.sum(block => {
-    if block.ring == ring and block.span.start.whole <= u { block.crossing } else { 0 }
+spec fn crossings_before(u: Int, barriers: [Barrier], ring: Int) -> Int {
+  barriers.sum(barrier => {
+    if barrier.ring == ring and barrier.span.start.whole <= u { barrier.crossing } else { 0 }
   })
 }
 
-proof fn starts_are_ordered(blocks: [Block]) { claim is_strict_weak_order(blocks, starts_before) }
+proof fn starts_are_ordered(barriers: [Barrier]) {
+  claim is_strict_weak_order(barriers, starts_before)
+}
 
-proof fn splits_at(blocks: [Block], at: Int, u: Int, ring: Int) {
-  require 0 <= at <= blocks.size
-  require every i in 0..at { blocks[i].crossing == 0 or blocks[i].span.start.whole <= u }
-  require every i in at..blocks.size { u < blocks[i].span.start.whole }
-  claim crossings_before(u, blocks, ring) == crossings(blocks[..at], ring)
+proof fn splits_at(barriers: [Barrier], at: Int, u: Int, ring: Int) {
+  require 0 <= at <= barriers.size
+  require every i in 0..at {
+    barriers[i].crossing == 0 or barriers[i].span.start.whole <= u
+  }
+
+  require every i in at..barriers.size { u < barriers[i].span.start.whole }
+  claim crossings_before(u, barriers, ring) == crossings(barriers[..at], ring)
 }

@@ -33,7 +33,7 @@ test "a site may be exactly at the limit" {
   expect is_refused(Site { outline: box(0, 0, 1_000_001, 1) }, tiles)
 }
 
-test "the span is the outline's width or height, wherever it lies and whichever corner is first" {
+test "the breadth is the outline's width or height, wherever it lies and whichever corner is first" {
   var corners = points([(7, -5000), (9, 0), (7, each(5000, 5001)), (5, 0)])
   if each(false, true) {
     corners = points(corners.map(corner => (corner.y, corner.x)))

@@ -97,7 +97,7 @@ proof fn mirror_keeps_distances(side: Side, strip: Strip) {
   }
 }
 
-proof fn clear_outside_block(side: Side, blocked: Span?, strip: Strip, free: Span) {
+proof fn clear_outside_span(side: Side, blocked: Span?, strip: Strip, free: Span) {
   spec left = free.start.exact()
   spec right = free.end.exact()
 

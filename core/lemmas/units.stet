@@ -18,7 +18,7 @@ spec fn follows_on(units: [Unit], row: Int, run: Int, place: Int) -> Bool {
 spec fn Layout.has_listed(self, units: [Unit], row: Int, run: Int, count: Int) -> Bool {
   every r in 1..=@rows.size {
     every k in 1..=@rows[r - 1].runs.size {
-      count_in(units, r, k)
+      size_of_run(units, r, k)
         == if r < row or (r == row and k < run) {
           @rows[r - 1].runs[k - 1].size
         } else if r == row and k == run {
