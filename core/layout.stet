@@ -1,6 +1,6 @@
 // One way to fill the site. It stores runs, so that a layout that's never read costs little.
 
-part lemmas/capping, lemmas/listing, lemmas/units
+part units, lemmas/capping, lemmas/listing
 
 import ./blocks { Blocks, keeps_to_blocks, lanes_are_in_order, sides_follow_blocks }
 import ./cap { cut_back, is_start_of, keeps_all_it_can, units_in }
@@ -11,15 +11,6 @@ import ./lanes { LaneRules, shade_means_obstacle }
 import ./marks { Fraction, Mark }
 import ./runs { Run, RunRules }
 import ./site { Line, Point, Rules, Site }
-
-// Rows, runs and units all count from 1, and runs and units start again in each row.
-pub data Unit {
-  row: Int,
-  run: Int,
-  number: Int,
-  // These go round from the x axis toward the y axis, and the first two lie along the row.
-  corners: [Position; 4],
-}
 
 // A lane reaches from the outer edge of the first row to that of the last.
 pub data Lane {
@@ -130,58 +121,6 @@ pub fn Layout.offset(self) -> F64 { @frame.unscaled(@scaled_offset) }
 
 // Only rows that hold units are counted or numbered.
 pub fn Layout.row_count(self) -> Int { @rows.size }
-
-// Every unit, row by row. Facing along the rows, row 1 is on the right and unit 1 is the nearest.
-pub fn Layout.units(self) -> List<Unit> {
-  claim result.size == @unit_count and is_numbered(result) and has_numbered_runs(result)
-  claim every site: Site {
-    if @fits(site) { @stands_on(site, result) }
-  } by {
-    units_fit(self, site, result)
-  }
-
-  claim every rules: Rules {
-    if @keeps(rules) { @spaces(result, rules) and has_allowed_runs(result, rules) }
-  } by {
-    units_are_spaced(self, rules, result)
-    runs_are_whole(self, rules, result)
-  }
-
-  claim every site: Site, rules: Rules {
-    if @has_clear_aisles(site, rules) { @leaves_aisles(site, result, rules) }
-  } by {
-    units_have_aisles(self, site, rules, result)
-  }
-
-  claim @leaves_lanes_empty(result) by { units_miss_lanes(self, result) }
-
-  var units = List<Unit>()
-  for row_index, row in @rows {
-    invariant units.size == @rows[..row_index].sum(done => done.runs.sum(run => run.size))
-
-    spec earlier = units.size
-    var number = 0
-    for run_index, run in row.runs {
-      invariant number == row.runs[..run_index].sum(done => done.size)
-      invariant units.size == earlier + number
-
-      for place in 0..run.size {
-        invariant is_numbered(units) and ends_at(units, row_index + 1, number)
-        invariant has_numbered_runs(units)
-          and follows_on(units, row_index + 1, run_index + 1, place)
-        invariant @has_listed(units, row_index + 1, run_index + 1, place)
-        invariant every unit in units { @places(unit) }
-
-        number += 1
-        start = run.start.plus(place * @run_rules.pitch())
-        corners = @corners(row.strip, start, start.plus(@run_rules.length))
-        units.push(Unit { row: row_index + 1, run: run_index + 1, number, corners })
-      }
-    }
-  }
-
-  units
-}
 
 // The lanes that have a unit before them and a unit after them, and the one on the caller's line,
 // in order along the rows.
@@ -474,23 +413,6 @@ spec fn Layout.reach(self) -> Strip {
   Strip { bottom: @rows.first()?.strip.bottom else 0, top: @rows.last()?.strip.top else 0 }
 }
 
-// The rectangle that a unit covers, exactly.
-spec data Plot { left: Fraction, right: Fraction, strip: Strip }
-
-// The plot that a unit's row, run and number stand for, if the layout has one.
-spec fn Layout.plot_of(self, unit: Unit) -> Plot? {
-  if not (1 <= unit.row <= @rows.size and 1 <= unit.run <= @rows[unit.row - 1].runs.size) {
-    return none
-  }
-
-  row = @rows[unit.row - 1]
-  run = row.runs[unit.run - 1]
-  place = unit.number - 1 - row.runs[..unit.run - 1].sum(done => done.size)
-  if not (0 <= place < run.size) { return none }
-  left = run.start.exact().plus(place * (@run_rules.length + @run_rules.gap))
-  Plot { left, right: left.plus(@run_rules.length), strip: row.strip }
-}
-
 spec fn Layout.outlines(
   self,
   corners: [Position; 4],
@@ -502,105 +424,4 @@ spec fn Layout.outlines(
     and @frame.locates(corners[1], right, strip.bottom)
     and @frame.locates(corners[2], right, strip.top)
     and @frame.locates(corners[3], left, strip.top)
-}
-
-// Each unit's corners are those of its plot, and that has room on the site.
-pub spec fn Layout.stands_on(self, site: Site, units: [Unit]) -> Bool {
-  every unit in units {
-    @plot_of(unit) is some(plot)
-      and @outlines(unit.corners, plot.left, plot.right, plot.strip)
-      and @frame.has_room(site, plot.left, plot.right, plot.strip)
-  }
-}
-
-// Each unit's plot has a unit's size, and is far enough from the plots of all later units.
-pub spec fn Layout.spaces(self, units: [Unit], rules: Rules) -> Bool {
-  (every unit in units { @is_full_size(unit, rules) }) and every j in 0..units.size {
-    every i in 0..j { @are_apart(units[i], units[j], rules) }
-  }
-}
-
-// Wherever the next unit in a row has another run number, there's a clear aisle between the two.
-pub spec fn Layout.leaves_aisles(self, site: Site, units: [Unit], rules: Rules) -> Bool {
-  every i in 1..units.size {
-    if units[i].row == units[i - 1].row and units[i].run != units[i - 1].run {
-      @has_aisle_between(units[i - 1], units[i], site, rules)
-    }
-  }
-}
-
-spec fn Layout.has_aisle_between(
-  self,
-  earlier: Unit,
-  later: Unit,
-  site: Site,
-  rules: Rules,
-) -> Bool {
-  aisles = rules.aisles else return true
-  a = @plot_of(earlier) else return false
-  b = @plot_of(later) else return false
-  @frame.has_aisle(site, a.right, b.left, max(aisles.width, rules.gap), a.strip)
-}
-
-spec fn Layout.is_full_size(self, unit: Unit, rules: Rules) -> Bool {
-  @plot_of(unit) is some(plot)
-    and plot.right == plot.left.plus(rules.length * @frame.scale)
-    and plot.strip.top - plot.strip.bottom == rules.depth * @frame.scale
-}
-
-spec fn Layout.are_apart(self, earlier: Unit, later: Unit, rules: Rules) -> Bool {
-  a = @plot_of(earlier) else return false
-  b = @plot_of(later) else return false
-  scale = @frame.scale
-  if earlier.row != later.row { return b.strip.bottom - a.strip.top >= rules.row_gap * scale }
-
-  a.strip == b.strip
-    and a.right.plus(rules.gap * scale).is_at_most(b.left)
-    and if earlier.run != later.run {
-      a.right.plus((rules.aisles?.width else 0) * scale).is_at_most(b.left)
-    } else if later.number == earlier.number + 1 {
-      a.right.plus(rules.gap * scale) == b.left
-    } else {
-      true
-    }
-}
-
-// The units that share a row and a run number are neither too few nor too many.
-pub spec fn has_allowed_runs(units: [Unit], rules: Rules) -> Bool {
-  every unit in units {
-    size = size_of_run(units, unit.row, unit.run)
-    size >= rules.min_run and if rules.aisles is some(aisles) { size <= aisles.max_run }
-  }
-}
-
-spec fn size_of_run(units: [Unit], row: Int, run: Int) -> Int {
-  units.count(unit => unit.row == row and unit.run == run)
-}
-
-// Each unit is in the same run as the one before it, or in the next, or in the first of its row.
-pub spec fn has_numbered_runs(units: [Unit]) -> Bool {
-  every i in 0..units.size {
-    if i > 0 and units[i].row == units[i - 1].row {
-      0 <= units[i].run - units[i - 1].run <= 1
-    } else {
-      units[i].run == 1
-    }
-  }
-}
-
-// Each unit has the next number in its row, or else is the first of a later row.
-pub spec fn is_numbered(units: [Unit]) -> Bool {
-  (units.is_empty() or units[0].number == 1) and every i in 1..units.size {
-    if units[i].row == units[i - 1].row {
-      units[i].number == units[i - 1].number + 1
-    } else {
-      units[i].row > units[i - 1].row and units[i].number == 1
-    }
-  }
-}
-
-// The list has `count` units of this row so far, and none of a later one.
-spec fn ends_at(units: [Unit], row: Int, count: Int) -> Bool {
-  last = units.last() else return count == 0
-  if count == 0 { last.row < row } else { count > 0 and last.row == row and last.number == count }
 }
