@@ -1,3 +1,5 @@
+// These share `laid` with layout.tests, since cap.stet is a part of that module.
+import ../tests/shapes { box }
 import ./edges { Strip }
 import ./marks { Mark }
 import ./runs { Run }
@@ -30,4 +32,10 @@ test "a run that would be left too short goes whole" {
   expect cut(2, 2) == rows_of([[3, 4], [2]])
   expect cut(4, 2) == rows_of([[3, 4]])
   expect cut(11, 2).is_empty()
+}
+
+test "the units that a cap leaves are the first ones, with their places and numbers" {
+  whole = laid(Site { outline: box(0, 0, 14, 14) }, each((1, 0), (0, 1), (3, 1)))
+  cap = each(1..=22)
+  expect capped(whole, cap).units() == whole.units().first_items(cap)
 }

@@ -1,9 +1,8 @@
 // One way to fill the site. It stores runs, so that a layout that's never read costs little.
 
-part units, lemmas/capping, lemmas/listing
+part cap, units, lemmas/listing
 
 import ./blocks { Blocks, keeps_to_blocks, lanes_are_in_order, sides_follow_blocks }
-import ./cap { cut_back, is_start_of, keeps_all_it_can, units_in }
 import ./edges { Strip }
 import ./frame { Frame, Position, part_has_room }
 import ./grid { Clearing, Grid, Row, aisles_are_clear, fits_the_site, follows, has_lanes_for }
@@ -84,23 +83,6 @@ pub fn layout_in(grid: Grid, clearings: List<Clearing>?, offset: Int, shift: i12
   unit_count = count_units(rows)
   (frame, run_rules, lane_rules) = (grid.frame, grid.run_rules, grid.lane_rules)
   Layout { unit_count, frame, run_rules, lane_rules, scaled_offset: offset, shift, rows }
-}
-
-// What's left of the layout once it has given up its last units, if it holds more than the cap.
-pub fn capped(take layout: Layout, max_units: Int?) -> Layout {
-  claim result.is_within(max_units) and result.remains_of(old layout, max_units)
-  claim result.stays_put(old layout) by { plots_remain(result, old layout) }
-  claim every grid: Grid {
-    if suits(old layout, grid) { suits(result, grid) }
-  } by {
-    start_suits(result, old layout, grid)
-  }
-
-  cap = max_units else return layout
-  if layout.unit_count <= cap { return layout }
-  cut_back(edit layout.rows, layout.unit_count - cap, layout.run_rules.min_run)
-  layout.unit_count = count_units(layout.rows)
-  layout
 }
 
 // This is a loop because the prover doesn't match a nested `sum` here with the one in Layout's
@@ -230,6 +212,8 @@ fn Layout.corners(self, strip: Strip, start: Mark, end: Mark) -> [Position; 4] {
   ]
 }
 
+spec fn units_in(rows: [Row]) -> Int { rows.sum(row => row.runs.sum(run => run.size)) }
+
 // The candidate that the layout was made from.
 pub spec fn direction_of(layout: Layout) -> Frame { layout.frame }
 pub spec fn offset_of(layout: Layout) -> Int { layout.scaled_offset }
@@ -249,42 +233,6 @@ pub spec fn suits(layout: Layout, grid: Grid) -> Bool {
         and layout.has_clear_aisles(site, rules)
         and layout.has_lanes_for(site, rules)
     }
-  }
-}
-
-pub spec fn Layout.is_within(self, max_units: Int?) -> Bool {
-  if max_units is some(cap) { @unit_count <= cap }
-}
-
-// The layout is what the cap leaves of the grid's own at that offset and shift, with no unit moved.
-pub spec fn is_cut_from(layout: Layout, grid: Grid, max_units: Int?) -> Bool {
-  opaque
-
-  layout_at(grid, layout.scaled_offset, layout.shift) returns _
-    and layout.remains_of(layout_at(grid, layout.scaled_offset, layout.shift), max_units)
-    and layout.stays_put(layout_at(grid, layout.scaled_offset, layout.shift))
-}
-
-// If the whole is within the cap, this is the same. If not, it has only lost units from its end,
-// and no more than it had to with no run too short.
-spec fn Layout.remains_of(self, whole: Layout, max_units: Int?) -> Bool {
-  @is_laid_like(whole)
-    and if max_units is some(cap) and whole.unit_count > cap {
-      keeps_all_it_can(@rows, whole.rows, cap, @run_rules.min_run)
-    } else {
-      identical(self, whole)
-    }
-}
-
-spec fn Layout.is_laid_like(self, other: Layout) -> Bool {
-  (@frame, @run_rules, @lane_rules) == (other.frame, other.run_rules, other.lane_rules)
-    and (@scaled_offset, @shift) == (other.scaled_offset, other.shift)
-}
-
-// Each unit covers the same ground as the one with its row, run and number in the whole.
-spec fn Layout.stays_put(self, whole: Layout) -> Bool {
-  @frame == whole.frame and every unit: Unit {
-    if @plot_of(unit) is some(plot) { whole.plot_of(unit) == plot }
   }
 }
 

@@ -26,9 +26,3 @@ test "a turned layout is given in the caller's coordinates" {
   expect corners_of(layout.units()[0])
     == [(104.0, 200.0), (104.0, 203.0), (102.0, 203.0), (102.0, 200.0)]
 }
-
-test "the units that a cap leaves are the first ones, with their places and numbers" {
-  whole = laid(Site { outline: box(0, 0, 14, 14) }, each((1, 0), (0, 1), (3, 1)))
-  cap = each(1..=22)
-  expect capped(whole, cap).units() == whole.units().first_items(cap)
-}
