@@ -7,7 +7,7 @@
 
 part lemmas/joins
 
-import ./blocks { Blocks, keeps_to_blocks }
+import ./lanes/blocks { Blocks, keeps_to_blocks }
 import ./marks { Fraction, Mark, earlier, later, order_chains }
 import ./runs { Run, RunRules, Span, fill_row, is_packed_before, row_capacity, span_capacity }
 

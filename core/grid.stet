@@ -3,10 +3,10 @@
 part lemmas/passages, lemmas/rings
 
 import ./aisles { fill_bay, fill_bays, has_aisles_in, holds_aisle }
-import ./blocks { Blocks, keeps_to_blocks }
 import ./edges { Edge, Side, Strip, clear_when_distant, part_is_clear }
 import ./frame { Frame }
-import ./lanes { LaneRules }
+import ./lanes/blocks { Blocks, keeps_to_blocks }
+import ./lanes/placement { LaneRules }
 import ./marks { Fraction, middle_is_apart }
 import ./runs { Run, RunRules, Span }
 import ./site { Obstacle, Point, Rules, Site }

@@ -2,11 +2,11 @@
 
 part cap, units, lemmas/listing
 
-import ./blocks { Blocks, keeps_to_blocks, lanes_are_in_order, sides_follow_blocks }
 import ./edges { Strip }
 import ./frame { Frame, Position, part_has_room }
 import ./grid { Clearing, Grid, Row, aisles_are_clear, fits_the_site, follows, has_lanes_for }
-import ./lanes { LaneRules, shade_means_obstacle }
+import ./lanes/blocks { Blocks, keeps_to_blocks, lanes_are_in_order, sides_follow_blocks }
+import ./lanes/placement { LaneRules, shade_means_obstacle }
 import ./marks { Fraction, Mark }
 import ./runs { Run, RunRules }
 import ./site { Line, Point, Rules, Site }

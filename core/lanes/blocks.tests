@@ -1,4 +1,4 @@
-import ./marks { counted_in }
+import ../marks { counted_in }
 
 // A block is 32 long, and a lane 5 wide.
 const stalls = RunRules { length: 10, gap: 1, aisle: 5, min_run: 1, max_run: 3 }

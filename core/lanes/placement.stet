@@ -1,11 +1,11 @@
 // Says where the lanes may lie in one direction, and which of them an obstacle blocks.
 
 import ./blocks { Blocks }
-import ./edges { Side, passes_by_ends }
-import ./frame { Frame }
-import ./marks { Fraction, Mark }
-import ./runs { RunRules, Span }
-import ./site { Lanes, Point, Site }
+import ../edges { Side, passes_by_ends }
+import ../frame { Frame }
+import ../marks { Fraction, Mark }
+import ../runs { RunRules, Span }
+import ../site { Lanes, Point, Site }
 
 // What the caller asked of the lanes, as it looks in one frame.
 pub type LaneRules {

@@ -1,5 +1,5 @@
-import ../tests/shapes { points }
-import ./site { Line, Point }
+import ../../tests/shapes { points }
+import ../site { Line, Point }
 
 const level = Frame.new(Point { x: 0, y: 0 }, 1, 0)
 
