@@ -296,3 +296,11 @@ proof fn room_by_runs(rules: RunRules, full_runs: Int, in_last: Int) {
   // This leaves only products to multiply out.
   prove count.ceil_div(rules.max_run) == full_runs + Int(in_last > 0)
 }
+
+pub proof fn runs_are_apart(rules: RunRules, runs: [Run], i: Int, j: Int) {
+  require rules.allows(runs) and 0 <= i < j < runs.size
+  decreases j
+  claim rules.leaves_aisle(runs[i], runs[j].start.exact())
+
+  if i + 1 < j { runs_are_apart(rules, runs, i, j - 1) }
+}

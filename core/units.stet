@@ -277,14 +277,6 @@ proof fn pair_is_apart(layout: Layout, rules: Rules, a: Unit, b: Unit) {
   }
 }
 
-proof fn runs_are_apart(rules: RunRules, runs: [Run], i: Int, j: Int) {
-  require rules.allows(runs) and 0 <= i < j < runs.size
-  decreases j
-  claim rules.leaves_aisle(runs[i], runs[j].start.exact())
-
-  if i + 1 < j { runs_are_apart(rules, runs, i, j - 1) }
-}
-
 proof fn units_have_aisles(layout: Layout, site: Site, rules: Rules, units: [Unit]) {
   require layout.has_clear_aisles(site, rules) and is_numbered(units) and has_numbered_runs(units)
   require every unit in units { layout.places(unit) }
