@@ -9,7 +9,7 @@ part lemmas/joins
 
 import ./lanes/blocks { Blocks, keeps_to_blocks }
 import ./marks { Fraction, Mark, earlier, later, order_chains }
-import ./runs { Run, RunRules, Span, fill_row, is_packed_before, row_capacity, span_capacity }
+import ./runs { Run, RunRules, Span, pack_spans, is_packed_before, count_packed, span_capacity }
 
 // Places as many units as the row can hold with its aisles clear. The spans and the bays have to be
 // in order. `blocks` is none if there are no lanes.
@@ -72,7 +72,7 @@ pub inline fn fill_bay(spans: [Span], blocks: Blocks?, rules: RunRules) -> List<
     any span in spans { rules.lies_in(run, span) }
   }
 
-  if blocks is some(laid) { laid.fill(spans, rules) } else { fill_row(spans, rules) }
+  if blocks is some(laid) { laid.pack(spans, rules) } else { pack_spans(spans, rules) }
 }
 
 // Where the bay's first aisle after this run ends, if it has room for one.
@@ -117,12 +117,12 @@ fn before_aisle(room: Span, rules: RunRules) -> Span {
 fn count_in(spans: [Span], room: Span, blocks: Blocks?, rules: RunRules) -> Int {
   if blocks is some(laid) {
     if spans is [span] { return laid.capacity(overlap(span, room), rules) }
-    return laid.fill(cut_to(spans, room), rules).sum(run => run.size)
+    return laid.pack(cut_to(spans, room), rules).sum(run => run.size)
   }
 
   // Most bays hold one span, and this is asked several times of each.
   if spans is [span] { return span_capacity(overlap(span, room), rules) }
-  row_capacity(cut_to(spans, room), rules)
+  count_packed(cut_to(spans, room), rules)
 }
 
 // The parts of the spans that are within the room.

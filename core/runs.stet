@@ -1,4 +1,5 @@
-// Places runs of units along one row. A run is a line of units with only the gap between them.
+// Packs runs of units into a list of spans, which may be a whole row, a bay or a block. A run is a
+// line of units with only the gap between them. Nothing here knows of obstacles or lanes.
 
 import ./marks { Fraction, Mark, earlier, later }
 
@@ -22,9 +23,9 @@ pub fn RunRules.period(self) -> i128 { @block() + @aisle }
 
 pub fn RunRules.end_of(self, run: Run) -> Mark { run.start.plus(run.size * @pitch() - @gap) }
 
-// Places as many units as the row can hold, with each run in turn as early and then as long as that
-// allows. The spans have to be in order.
-pub fn fill_row(spans: [Span], rules: RunRules) -> List<Run> {
+// Places as many units as the spans can hold, with each run in turn as early and then as long as
+// that allows. The spans have to be in order.
+pub fn pack_spans(spans: [Span], rules: RunRules) -> List<Run> {
   claim rules.allows(result)
   claim every run in result {
     any span in spans { rules.lies_in(run, span) }
@@ -46,8 +47,8 @@ pub fn fill_row(spans: [Span], rules: RunRules) -> List<Run> {
   runs
 }
 
-// The same for one more span, which starts at least an aisle after the runs so far.
-pub fn fill_span(edit runs: List<Run>, span: Span, rules: RunRules) {
+// Packs one more span, which starts at least an aisle after the runs so far.
+pub fn append_span(edit runs: List<Run>, span: Span, rules: RunRules) {
   proved require rules.allows(runs)
   proved require if runs.last() is some(last) { rules.leaves_aisle(last, span.start.exact()) }
   claim rules.allows(runs) and (old runs).is_prefix_of(runs)
@@ -56,8 +57,8 @@ pub fn fill_span(edit runs: List<Run>, span: Span, rules: RunRules) {
   add_runs(edit runs, span.start, span_capacity(span, rules), rules)
 }
 
-// How many units `fill_row` would place.
-pub fn row_capacity(spans: [Span], rules: RunRules) -> Int {
+// How many units `pack_spans` would place.
+pub fn count_packed(spans: [Span], rules: RunRules) -> Int {
   first = spans.first() else return 0
   var most = 0
   for ending in reverse endings_of(spans, rules) {
@@ -68,7 +69,7 @@ pub fn row_capacity(spans: [Span], rules: RunRules) -> Int {
   most
 }
 
-// The same for a row of one span, which needs no search.
+// The same for just one span, which needs no search.
 pub fn span_capacity(span: Span, rules: RunRules) -> Int {
   rules.capacity(span.start.room_to(span.end), Int.max_value())
 }
@@ -88,7 +89,7 @@ pub fn is_packed_before(a: [Run], b: [Run]) -> Bool {
 
 // Decides how many units each span gets. Filling each span to the brim isn't always best: where two
 // spans are less than an aisle apart, one unit fewer in the first can make room for a whole run in
-// the second. So each span tries the most that it can hold before each way to end the row.
+// the second. So each span tries the most that it can hold before each way to pack the rest.
 fn best_quotas(spans: [Span], rules: RunRules) -> List<Int> {
   if spans.size < 2 { return spans.map(span => span_capacity(span, rules)) }
   var endings = endings_of(spans, rules)
@@ -120,7 +121,7 @@ fn best_quotas(spans: [Span], rules: RunRules) -> List<Int> {
   quotas
 }
 
-// One way to fill the spans that follow the one at index `after`. It holds `total` units, if the
+// One way to pack the spans that follow the one at index `after`. It holds `total` units, if the
 // runs before those end by `last_end`.
 type Ending { after: Int, total: Int, last_end: Mark }
 

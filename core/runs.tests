@@ -5,7 +5,7 @@ const stalls = RunRules { length: 10, gap: 1, aisle: 5, min_run: 3, max_run: 5 }
 
 // Fills a row that's measured in this many parts.
 fn runs_in(spans: [Stretch], rules: RunRules, parts: Int = 1) -> List<WholeRun> {
-  whole_runs(fill_row(spans_of(spans, parts), divided(rules, parts)), parts)
+  whole_runs(pack_spans(spans_of(spans, parts), divided(rules, parts)), parts)
 }
 
 fn filled(spans: [(Int, Int)], rules: RunRules) -> List<(Int, Int)> {

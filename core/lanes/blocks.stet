@@ -1,10 +1,10 @@
-// Fills a row so that every run lies within one of the blocks between evenly spaced lanes.
+// Packs spans so that every run lies within one of the blocks between evenly spaced lanes.
 //
-// A lane is as wide as an aisle. So unless an obstacle is in the way, each block can be filled
+// A lane is as wide as an aisle. So unless an obstacle is in the way, each block can be packed
 // without regard to the others.
 
 import ../marks { Fraction, Mark, order_chains }
-import ../runs { Run, RunRules, Span, fill_row, fill_span, span_capacity }
+import ../runs { Run, RunRules, Span, pack_spans, append_span, span_capacity }
 
 // Block 0 starts `shift` past the origin, and each block has the number of the lane just before it.
 // A run's limit may be any Int, so a block can be far too long for a Mark.
@@ -31,7 +31,7 @@ pub fn Blocks.index_at(self, mark: Mark, rules: RunRules) -> Int {
 }
 
 // Places as many units as the blocks can hold. The spans have to be in order.
-pub fn Blocks.fill(self, spans: [Span], rules: RunRules) -> List<Run> {
+pub fn Blocks.pack(self, spans: [Span], rules: RunRules) -> List<Run> {
   claim rules.allows(result) and keeps_to_blocks(result, self, rules)
   claim every run in result {
     any span in spans { rules.lies_in(run, span) }
@@ -39,51 +39,57 @@ pub fn Blocks.fill(self, spans: [Span], rules: RunRules) -> List<Run> {
 
   var runs = List<Run>(), first_empty = Int.min_value()
   for at, span in spans {
-    invariant @has_filled(runs, spans, rules) and @is_empty_from(first_empty, runs, rules)
+    invariant @has_packed(runs, spans, rules) and @is_empty_from(first_empty, runs, rules)
 
     first = max(first_empty, @index_at(span.start, rules))
     last = @index_at(span.end, rules)
     if last < first { continue }
     proof lanes_are_in_order(self, @index_at(span.start, rules) + 1, first + 1, rules)
     runs.reserve(last - first + 1)
-    if first < last { @fill_part(edit runs, span, first, rules) }
+    if first < last { @append_lone_part(edit runs, span, first, rules) }
     for index in first + 1..last {
-      invariant @has_filled(runs, spans, rules) and @is_empty_from(min(index, last), runs, rules)
+      invariant @has_packed(runs, spans, rules) and @is_empty_from(min(index, last), runs, rules)
 
       run = Run { start: @origin.plus(Int(@start_of(index, rules))), size: rules.max_run }
       proof fills_its_block(self, run, span, first, index, last, rules)
       runs.push(run)
     }
 
-    @fill_block(edit runs, spans[at..], last, rules)
+    @append_shared_block(edit runs, spans[at..], last, rules)
     first_empty = last + 1
   }
 
   runs
 }
 
-// Fills the block that the first span ends in, which the next ones may share.
-fn Blocks.fill_block(self, edit runs: List<Run>, spans: [Span], index: Int, rules: RunRules) {
+// Packs the block that the first span ends in, which the next ones may share.
+fn Blocks.append_shared_block(
+  self,
+  edit runs: List<Run>,
+  spans: [Span],
+  index: Int,
+  rules: RunRules,
+) {
   proved require rules.allows(runs) and @is_empty_from(index, runs, rules)
   claim @has_added(old runs, runs, spans, index, rules)
 
   end = @start_of(index, rules) + rules.block()
   sharing = spans[..spans.partition_point(span => @origin.room_to(span.start) < end)]
-  if sharing is [span] { return @fill_part(edit runs, span, index, rules) }
-  added = fill_row(sharing.map(span => @part_of(span, index, rules)), rules)
+  if sharing is [span] { return @append_lone_part(edit runs, span, index, rules) }
+  added = pack_spans(sharing.map(span => @part_of(span, index, rules)), rules)
   proof adds_in_block(self, runs, added, spans, index, rules)
   runs.append(added)
 }
 
-// Fills a block that no other span reaches.
-fn Blocks.fill_part(self, edit runs: List<Run>, span: Span, index: Int, rules: RunRules) {
+// Packs the span's part of a block that no other span reaches.
+fn Blocks.append_lone_part(self, edit runs: List<Run>, span: Span, index: Int, rules: RunRules) {
   proved require rules.allows(runs) and @is_empty_from(index, runs, rules)
   claim @has_added(old runs, runs, [span], index, rules)
 
-  fill_span(edit runs, @part_of(span, index, rules), rules)
+  append_span(edit runs, @part_of(span, index, rules), rules)
 }
 
-// How many units `fill` would place in a row of one span.
+// How many units `pack` would place in just one span.
 pub fn Blocks.capacity(self, span: Span, rules: RunRules) -> Int {
   (first, last) = (@index_at(span.start, rules), @index_at(span.end, rules))
   in_first = span_capacity(@part_of(span, first, rules), rules)
@@ -143,7 +149,7 @@ pub spec fn keeps_to_blocks(runs: [Run], blocks: Blocks?, rules: RunRules) -> Bo
 
 // The rest shows that runs keep their rules as one block's are added after another's.
 
-spec fn Blocks.has_filled(self, runs: [Run], spans: [Span], rules: RunRules) -> Bool {
+spec fn Blocks.has_packed(self, runs: [Run], spans: [Span], rules: RunRules) -> Bool {
   rules.allows(runs) and keeps_to_blocks(runs, self, rules) and every run in runs {
     any span in spans { rules.lies_in(run, span) }
   }

@@ -5,7 +5,7 @@ const stalls = RunRules { length: 10, gap: 1, aisle: 5, min_run: 1, max_run: 3 }
 
 fn filled(spans: [(Int, Int)], shift: i128, rules: RunRules = stalls) -> List<(Int, Int)> {
   marked = spans.map(((start, end)) => Span { start: Mark(start), end: Mark(end) })
-  runs = Blocks { origin: Mark(0), shift }.fill(marked, rules)
+  runs = Blocks { origin: Mark(0), shift }.pack(marked, rules)
   runs.map(run => (counted_in(1, run.start), run.size))
 }
 
@@ -41,5 +41,5 @@ test "a lone span's capacity is what filling it gives" (start: Place, end: Place
   rules = RunRules { ..stalls, min_run: each(1, 2), max_run: each(2, 3, Int.max_value()) }
   blocks = Blocks { origin: Mark.of(each(0, 1), 2), shift }
   span = Span { start: Mark.of(start, 3), end: Mark.of(end, 2) }
-  expect blocks.capacity(span, rules) == blocks.fill([span], rules).sum(run => run.size)
+  expect blocks.capacity(span, rules) == blocks.pack([span], rules).sum(run => run.size)
 }

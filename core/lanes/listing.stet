@@ -1,5 +1,5 @@
 // Lists a layout's lanes, and says whether it's passed over because one of them is blocked.
-// placement.stet says where lanes may lie, and blocks.stet fills the rows between them.
+// placement.stet says where lanes may lie, and blocks.stet packs the runs between them.
 
 part of layout
 
