@@ -96,29 +96,37 @@ fn best_quotas(spans: [Span], rules: RunRules) -> List<Int> {
   var quotas = List.filled(spans.size, 0), next_start = Mark(Int.min_value())
   for index, span in spans {
     start = later(span.start, next_start)
-    var best = (0, 0, 0)
+    var best = Quota { count: 0, total: 0, spare: 0 }
     while endings.last() is some(ending) and ending.after == index {
       decreases endings.size
 
       // Even with no units here, the run before may rule an ending out.
       if not ending.last_end.plus(rules.aisle).is_before(next_start) {
         count = span_capacity(Span { start, end: ending.last_end }, rules)
-
-        // `add_runs` gives the spare units to the earliest runs. So of two counts that tie for the
-        // row, the one with more to spare is packed before the other, or else the larger is.
         spare = count - rules.runs_for(count) * rules.min_run
-        rank = (count + ending.total, spare, count)
-        if best < rank { best = rank }
+        quota = Quota { count, total: count + ending.total, spare }
+        if quota.beats(best) { best = quota }
       }
 
       _ = endings.pop()
     }
 
-    quotas[index] = best.2
-    if best.2 > 0 { next_start = start.plus(rules.room_with_aisles(best.2)) }
+    quotas[index] = best.count
+    if best.count > 0 { next_start = start.plus(rules.room_with_aisles(best.count)) }
   }
 
   quotas
+}
+
+// A `count` of units for one span. With it, that span and the later ones hold `total`. Its runs
+// have `spare` units more than the minimum needs.
+type Quota { count: Int, total: Int, spare: Int }
+
+// This is the packing rule. The most units come first. `add_runs` gives the spare units to the
+// earliest runs, so of two counts that tie, the one with more to spare is packed before the other,
+// or else the larger is.
+fn Quota.beats(self, other: Quota) -> Bool {
+  (@total, @spare, @count) > (other.total, other.spare, other.count)
 }
 
 // One way to pack the spans that follow the one at index `after`. It holds `total` units, if the
@@ -232,8 +240,11 @@ fn RunRules.units_that_fit(self, room: Int) -> Int {
   unbroken = (room + @gap) / @pitch()
   if unbroken <= @max_run { return unbroken }
 
-  // Each full run is counted with the aisle after it, which the last one doesn't need.
+  // This is `period()`, but in 64 bits, which is enough now that a full run is known to fit.
+  // Calling that would slow a plan by about 2%.
   period = @max_run * @pitch() - @gap + @aisle
+
+  // Each full run is counted with the aisle after it, which the last one doesn't need.
   full_runs = (room + @aisle) / period
   rest = room - full_runs * period
   in_last = max(0, rest + @gap) / @pitch()
