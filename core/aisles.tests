@@ -1,4 +1,5 @@
 import random { Rng }
+import ./lanes/blocks { Blocks }
 import ./row_model { Ground, Stretch, WholeRun, divided, spans_of, units_of, whole_runs }
 
 // Spans of up to this length. The breaks between them have up to two walls, or are just notches.
@@ -36,13 +37,9 @@ fn filled(ground: Ground, rules: RunRules, parts: Int = 1) -> List<WholeRun> {
     Stretch { start: walls.get(at - 1)?.end else 0, end: walls.get(at)?.start else ground.end }
   })
 
-  runs = fill_bays(
-    spans_of(ground.spans, parts),
-    spans_of(bays, parts),
-    ground.shift.map(at => Blocks { origin: Mark.of(at % parts, parts), shift: at / parts }),
-    divided(rules, parts),
-  )
-
+  blocks = ground.shift.map(at => Blocks { origin: Mark.of(at % parts, parts), shift: at / parts })
+  packer = Packer { rules: divided(rules, parts), blocks }
+  runs = fill_around_obstacles(spans_of(ground.spans, parts), spans_of(bays, parts), packer)
   whole_runs(runs, parts)
 }
 

@@ -2,12 +2,13 @@
 
 part lemmas/passages, lemmas/rings
 
-import ./aisles { fill_bay, fill_bays, has_aisles_in, holds_aisle }
+import ./aisles { fill_around_obstacles, has_aisles_in, holds_aisle }
 import ./edges { Edge, Side, Strip, clear_when_distant, part_is_clear }
 import ./frame { Frame }
 import ./lanes/blocks { Blocks, keeps_to_blocks }
 import ./lanes/placement { LaneRules }
 import ./marks { Fraction, middle_is_apart }
+import ./packer { Packer }
 import ./runs { Run, RunRules, Span }
 import ./site { Obstacle, Point, Rules, Site }
 import ./spans {
@@ -151,10 +152,11 @@ inline fn Grid.row_in(self, clearing: Clearing, blocks: Blocks?) -> Row {
   claim result.strip == clearing.strip and @allows(result)
   claim keeps_to_blocks(result.runs, blocks, @run_rules)
 
+  packer = Packer { rules: @run_rules, blocks }
   runs = if clearing.bays is some(bays) {
-    fill_bays(clearing.spans, bays, blocks, @run_rules)
+    fill_around_obstacles(clearing.spans, bays, packer)
   } else {
-    fill_bay(clearing.spans, blocks, @run_rules)
+    packer.pack(clearing.spans)
   }
 
   proof runs_keep_clear(self, clearing, runs)

@@ -59,6 +59,7 @@ pub fn append_span(edit runs: List<Run>, span: Span, rules: RunRules) {
 
 // How many units `pack_spans` would place.
 pub fn count_packed(spans: [Span], rules: RunRules) -> Int {
+  if spans is [span] { return span_capacity(span, rules) }
   first = spans.first() else return 0
   var most = 0
   for ending in reverse endings_of(spans, rules) {
@@ -126,7 +127,9 @@ type Quota { count: Int, total: Int, spare: Int }
 // earliest runs, so of two counts that tie, the one with more to spare is packed before the other,
 // or else the larger is.
 fn Quota.beats(self, other: Quota) -> Bool {
-  (@total, @spare, @count) > (other.total, other.spare, other.count)
+  if @total != other.total { return @total > other.total }
+  if @spare != other.spare { return @spare > other.spare }
+  @count > other.count
 }
 
 // One way to pack the spans that follow the one at index `after`. It holds `total` units, if the

@@ -89,8 +89,9 @@ fn Blocks.append_lone_part(self, edit runs: List<Run>, span: Span, index: Int, r
   append_span(edit runs, @part_of(span, index, rules), rules)
 }
 
-// How many units `pack` would place in just one span.
-pub fn Blocks.capacity(self, span: Span, rules: RunRules) -> Int {
+// How many units `pack` would place. For a lone span, that's found without placing them.
+pub fn Blocks.count(self, spans: [Span], rules: RunRules) -> Int {
+  [span] = spans else return @pack(spans, rules).sum(run => run.size)
   (first, last) = (@index_at(span.start, rules), @index_at(span.end, rules))
   in_first = span_capacity(@part_of(span, first, rules), rules)
   if last <= first { return in_first }

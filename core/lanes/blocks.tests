@@ -37,9 +37,9 @@ test "a block may be longer than any row" {
 
 type Place = Int where -200 <= it <= 200
 
-test "a lone span's capacity is what filling it gives" (start: Place, end: Place, shift: Place) {
+test "a lone span's count is what packing it gives" (start: Place, end: Place, shift: Place) {
   rules = RunRules { ..stalls, min_run: each(1, 2), max_run: each(2, 3, Int.max_value()) }
   blocks = Blocks { origin: Mark.of(each(0, 1), 2), shift }
   span = Span { start: Mark.of(start, 3), end: Mark.of(end, 2) }
-  expect blocks.capacity(span, rules) == blocks.pack([span], rules).sum(run => run.size)
+  expect blocks.count([span], rules) == blocks.pack([span], rules).sum(run => run.size)
 }
