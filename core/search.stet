@@ -1,6 +1,9 @@
 // Tries each direction at each offset and shift, and ranks what it finds.
+//
+// The three loops have one shape. Each knows how many units a newcomer has to beat, so a tie goes
+// to what came first. Each stops once that number is the cap, which nothing can beat.
 
-part lemmas/ranking
+part lemmas/ranking, lemmas/stopping
 
 import ./frame { Frame, frames_of }
 import ./grid { Grid }
@@ -44,37 +47,17 @@ pub fn frames_for(site: Site, rules: Rules, search: Search) -> List<Frame> {
   [Frame.new(site.outline[0], line.from.y - line.to.y, line.to.x - line.from.x)]
 }
 
-// Each direction enters only its best layout, since the others are much like it. Layouts that tie
-// stay in the order that they were tried.
+// Each direction enters only its best layout, since the others are much like it.
 pub fn ranked_layouts(site: Site, rules: Rules, search: Search) -> List<Layout> {
+  spec directions = frames_for(site, rules, search)
+
   require search.keep >= 1
   proved require are_valid_rules(rules)
-  claim every layout in result { layout.keeps(rules) and layout.fits(site) }
-  claim every layout in result { layout.has_clear_aisles(site, rules) }
-  claim every layout in result {
-    layout.has_lanes_for(site, rules) and not layout.is_passed_over_spec()
-  }
-
-  claim every layout in result { layout.has_allowed_shift() }
-  claim every layout in result {
-    if Grid.new(site, rules, direction_of(layout)) returns grid {
-      is_cut_from(layout, grid, rules.max_units)
-    }
-  }
-
-  claim every layout in result { layout.is_within(rules.max_units) }
-  claim result.size <= search.keep and is_ranked(result)
-  claim result.size <= frames_for(site, rules, search).size
-  claim settles_ties(result, frames_for(site, rules, search))
-  claim every frame in frames_for(site, rules, search) {
-    if Grid.new(site, rules, frame) returns grid {
-      every candidate: Layout {
-        if is_tried(candidate, grid, search.slides, rules.max_units) {
-          score_of(candidate) <= most_in(result)
-            and is_accounted_for(candidate, result, frames_for(site, rules, search), search.keep)
-        }
-      }
-    }
+  claim are_sound(result, site, rules)
+  claim is_shortlist(result, directions, directions.size, search.keep)
+  claim accounts_for(result, directions, directions.size, site, rules, search)
+  claim is_led_by_best(result, directions, search.keep) by {
+    first_holds_the_most(result, directions, search.keep)
   }
 
   // No direction is tried once enough have reached the cap to fill the list.
@@ -82,78 +65,31 @@ pub fn ranked_layouts(site: Site, rules: Rules, search: Search) -> List<Layout> 
     count_reaching(best_offset.calls, rules.max_units) < search.keep
   }
 
-  frames = frames_for(site, rules, search)
+  (frames, keep, cap) = (frames_for(site, rules, search), search.keep, rules.max_units)
   var ranked = List<Layout>()
   for at, frame in frames {
-    invariant ranked.size <= min(at, search.keep) and is_ranked(ranked)
-    invariant settles_ties(ranked, frames)
-    invariant every layout in ranked {
-      if Grid.new(site, rules, direction_of(layout)) returns grid {
-        is_cut_from(layout, grid, rules.max_units)
-      }
-    }
+    invariant is_shortlist(ranked, frames, at, keep) and are_sound(ranked, site, rules)
+    invariant accounts_for(ranked, frames, at, site, rules, search)
+    invariant leads_with(ranked, count_reaching(best_offset.calls, cap), keep, cap)
 
-    invariant every layout in ranked { turn_of(layout, frames) < at }
-    invariant every done in frames[..at] {
-      if Grid.new(site, rules, done) returns grid {
-        every candidate: Layout {
-          if is_tried(candidate, grid, search.slides, rules.max_units) {
-            is_accounted_for(candidate, ranked, frames, search.keep)
-          }
-        }
-      }
-    }
-
-    invariant every layout in ranked { layout.is_within(rules.max_units) }
-    invariant leads_with(
-      ranked,
-      count_reaching(best_offset.calls, rules.max_units),
-      search.keep,
-      rules.max_units,
-    )
-
-    // A later direction could only tie with these, and would come after them.
-    if ranked.size == search.keep and ranked[ranked.size - 1].unit_count == rules.max_units {
-      proof full_list_stands(ranked, frames, at, search, rules.max_units)
+    to_beat = ranked.get(keep - 1)?.unit_count else 0
+    if to_beat == cap {
+      proof later_directions_only_tie(ranked, frames, at, search, cap)
       break
     }
 
-    spec reached = count_reaching(best_offset.calls, rules.max_units)
-    prove reached < search.keep
-    prove every candidate: Layout {
-      if gives_way(candidate, none) { is_accounted_for(candidate, ranked, frames, search.keep) }
-    }
-
-    layout = best_offset(Grid.new(site, rules, frame), search.slides, rules.max_units) else continue
-    spec before = ranked
-    spec entry = layout
-
-    // Without the lemma this takes a long search, which an importer might not finish.
-    prove turn_of(layout, frames) == at by { has_its_turn(layout, frames, at) }
-    place = ranked.find_where(other => other.unit_count < layout.unit_count) else ranked.size
-    ranked.insert(place, layout)
-    ranked.truncate(search.keep)
-    proof ranks_one_more(before, entry, place, ranked, frames, search.keep)
-    proof leads_on(before, entry, place, ranked, reached, search.keep, rules.max_units)
+    layout = best_offset(Grid.new(site, rules, frame), search.slides, cap) else continue
+    proof takes_its_turn(layout, ranked, frames, at, keep)
+    proof leads_on(layout, ranked, keep, cap)
+    if layout.unit_count > to_beat { enter(edit ranked, layout, keep) }
   }
 
-  proof first_holds_the_most(ranked, frames, search.keep)
   ranked
 }
 
-// Returns none if each candidate is empty or is passed over.
+// The best layout in one direction, or none if each candidate is empty or is passed over.
 fn best_offset(grid: Grid, slides: Int, cap: Int?) -> Layout? {
-  claim if result is some(layout) {
-    score_of(layout) > 0
-      and suits(layout, grid)
-      and layout.is_within(cap)
-      and is_cut_from(layout, grid, cap)
-      and layout.has_allowed_shift()
-      and direction_of(layout) == grid.frame
-      and grid.offsets(slides).has(offset_of(layout))
-      and grid.shifts().has(shift_of(layout))
-  }
-
+  claim is_best_of_offsets(result, grid, grid.offsets(slides), cap)
   claim every candidate: Layout {
     if is_tried(candidate, grid, slides, cap) { gives_way(candidate, result) }
   }
@@ -166,112 +102,142 @@ fn best_offset(grid: Grid, slides: Int, cap: Int?) -> Layout? {
   offsets = grid.offsets(slides)
   var best: Layout? = none
   for at, offset in offsets {
-    invariant if best is some(layout) {
-      score_of(layout) > 0
-        and direction_of(layout) == grid.frame
-        and offsets[..at].has(offset_of(layout))
-        and not reaches(layout, cap)
-        and grid.shifts().has(shift_of(layout))
+    invariant is_best_of_offsets(best, grid, offsets[..at], cap)
+    invariant every best_shift(_) returned earlier {
+      reaches(best, cap) or not reaches(earlier, cap)
     }
 
-    invariant every done in offsets[..at] {
-      every candidate: Layout {
-        if is_tried_at(candidate, grid, done, cap) { gives_way(candidate, best) }
-      }
+    to_beat = best?.unit_count else 0
+    if to_beat == cap {
+      proof later_offsets_only_tie(best, grid, offsets, at, cap)
+      break
     }
-
-    invariant every best_shift(_) returned earlier { not reaches(earlier, cap) }
 
     layout = best_shift(grid, offset, cap) else continue
-
-    // A later offset could only tie.
-    if layout.unit_count == cap {
-      prove every rest in offsets[at + 1..] {
-        every candidate: Layout {
-          if is_tried_at(candidate, grid, rest, cap) { gives_way(candidate, layout) }
-        }
-      } by {
-        tried_at_is_within(candidate, grid, rest, cap)
-      }
-
-      return layout
-    }
-
-    if layout.unit_count > (best?.unit_count else 0) { best = layout }
+    if layout.unit_count > to_beat { best = layout }
   }
 
   best
 }
 
-// Returns none if each shift is empty or is passed over.
+// The same at one offset.
 fn best_shift(grid: Grid, offset: Int, cap: Int?) -> Layout? {
-  claim if result is some(layout) {
-    score_of(layout) > 0
-      and suits(layout, grid)
-      and layout.is_within(cap)
-      and is_cut_from(layout, grid, cap)
-      and layout.has_allowed_shift()
-      and direction_of(layout) == grid.frame
-      and offset_of(layout) == offset
-      and grid.shifts().has(shift_of(layout))
-  }
-
-  claim every candidate: Layout {
-    if is_tried_at(candidate, grid, offset, cap) { gives_way(candidate, result) }
-  }
+  claim is_best_of_offsets(result, grid, [offset], cap)
 
   // No shift is tried after one that has reached the cap and isn't passed over.
   claim before layout_in(_) {
     every capped(_) returned earlier { not reaches(earlier, cap) }
   }
 
-  clearings = grid.clearings_at(offset)
-  shifts = grid.shifts()
+  (clearings, shifts) = (grid.clearings_at(offset), grid.shifts())
   var best: Layout? = none
   for at, shift in shifts {
-    invariant if best is some(layout) {
-      score_of(layout) > 0
-        and direction_of(layout) == grid.frame
-        and offset_of(layout) == offset
-        and shifts[..at].has(shift_of(layout))
-        and not reaches(layout, cap)
-    }
+    invariant is_best_of_shifts(best, grid, offset, shifts[..at], cap)
+    invariant every capped(_) returned earlier { reaches(best, cap) or not reaches(earlier, cap) }
 
-    invariant every done in shifts[..at] {
-      if layout_at(grid, offset, done) returns whole and capped(whole, cap) returns candidate {
-        gives_way(candidate, best)
-      }
+    to_beat = best?.unit_count else 0
+    if to_beat == cap {
+      proof later_shifts_only_tie(best, grid, offset, shifts, at, cap)
+      break
     }
-
-    invariant every capped(_) returned earlier { not reaches(earlier, cap) }
 
     layout = capped(layout_in(grid, clearings, offset, shift), cap)
-    if layout.unit_count > (best?.unit_count else 0) and not is_passed_over(layout) {
-      // A later shift could only tie.
-      if layout.unit_count == cap {
-        // Taking the earlier and the later shifts apart keeps the search short.
-        prove every candidate: Layout {
-          if gives_way(candidate, best) { gives_way(candidate, layout) }
-        }
-
-        prove every rest in shifts[at..] {
-          if layout_at(grid, offset, rest) returns whole and capped(whole, cap) returns candidate {
-            gives_way(candidate, layout)
-          }
-        }
-
-        return layout
-      }
-
-      best = layout
-    }
+    proof tries_one_more(layout, best, grid, offset, shifts, at, cap)
+    if layout.unit_count > to_beat and not is_passed_over(layout) { best = layout }
   }
 
   best
 }
 
+// Puts the layout after all that hold as many, and drops the last if the list is then too long.
+fn enter(edit ranked: List<Layout>, take layout: Layout, keep: Int) {
+  proved require is_ranked(ranked) and ranked.size <= keep
+  claim has_entered(old layout, old ranked, ranked, keep)
+
+  place = ranked.find_where(other => other.unit_count < layout.unit_count) else ranked.size
+  ranked.insert(place, layout)
+  ranked.truncate(keep)
+}
+
 pub spec fn is_valid_search(search: Search) -> Bool {
   search.keep >= 1 and 1 <= search.slides <= 100_000_000 and (search.longest_sides else 1) >= 1
+}
+
+// Each keeps every rule, and is what the cap leaves of a candidate that isn't passed over.
+pub spec fn are_sound(layouts: [Layout], site: Site, rules: Rules) -> Bool {
+  every layout in layouts {
+    layout.keeps(rules)
+      and layout.fits(site)
+      and layout.has_clear_aisles(site, rules)
+      and layout.has_lanes_for(site, rules)
+      and layout.has_allowed_shift()
+      and layout.is_within(rules.max_units)
+      and not layout.is_passed_over_spec()
+      and if Grid.new(site, rules, direction_of(layout)) returns grid {
+        is_cut_from(layout, grid, rules.max_units)
+      }
+  }
+}
+
+// At most `keep` layouts, in order of rank, each from one of the first `count` directions.
+pub spec fn is_shortlist(layouts: [Layout], frames: [Frame], count: Int, keep: Int) -> Bool {
+  layouts.size <= min(count, keep)
+    and is_ranked(layouts)
+    and settles_ties(layouts, frames)
+    and every layout in layouts { turn_of(layout, frames) < count }
+}
+
+// In the first `count` directions, there's a reason for every candidate that's left out.
+pub spec fn accounts_for(
+  layouts: [Layout],
+  frames: [Frame],
+  count: Int,
+  site: Site,
+  rules: Rules,
+  search: Search,
+) -> Bool {
+  0 <= count <= frames.size and every frame in frames[..count] {
+    if Grid.new(site, rules, frame) returns grid {
+      every candidate: Layout {
+        if is_tried(candidate, grid, search.slides, rules.max_units) {
+          is_accounted_for(candidate, layouts, frames, search.keep)
+        }
+      }
+    }
+  }
+}
+
+// No candidate that's accounted for holds more than the first layout.
+pub spec fn is_led_by_best(layouts: [Layout], frames: [Frame], keep: Int) -> Bool {
+  every candidate: Layout {
+    if is_accounted_for(candidate, layouts, frames, keep) {
+      score_of(candidate) <= most_in(layouts)
+    }
+  }
+}
+
+// If there's a best, it's sound and has one of these offsets. No candidate at any of them is
+// better.
+spec fn is_best_of_offsets(best: Layout?, grid: Grid, offsets: [Int], cap: Int?) -> Bool {
+  (if best is some(layout) {
+    is_found_in(layout, grid, cap) and offsets.has(offset_of(layout))
+  })
+    and every offset in offsets {
+      every candidate: Layout {
+        if is_tried_at(candidate, grid, offset, cap) { gives_way(candidate, best) }
+      }
+    }
+}
+
+// The layout is what the cap leaves of one of the grid's, and is neither empty nor passed over.
+spec fn is_found_in(layout: Layout, grid: Grid, cap: Int?) -> Bool {
+  score_of(layout) > 0
+    and suits(layout, grid)
+    and layout.is_within(cap)
+    and is_cut_from(layout, grid, cap)
+    and layout.has_allowed_shift()
+    and direction_of(layout) == grid.frame
+    and if grid.shifts() returns shifts { shifts.has(shift_of(layout)) }
 }
 
 // The candidate is what the cap leaves of the grid's layout at one of its offsets and shifts.
