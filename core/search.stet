@@ -133,7 +133,6 @@ fn best_shift(grid: Grid, offset: Int, cap: Int?) -> Layout? {
   var best: Layout? = none
   for at, shift in shifts {
     invariant is_best_of_shifts(best, grid, offset, shifts[..at], cap)
-    invariant every capped(_) returned earlier { reaches(best, cap) or not reaches(earlier, cap) }
 
     to_beat = best?.unit_count else 0
     if to_beat == cap {

@@ -71,6 +71,7 @@ proof fn takes_its_turn(layout: Layout, before: [Layout], frames: [Frame], at: I
   claim if layout.unit_count <= (before.get(keep - 1)?.unit_count else 0) {
     takes_in(before, layout, before, frames, at, keep)
   } by {
+    // Every layout in the list is from an earlier direction, so it wins a tie.
     has_its_turn(layout, frames, at)
   }
 
@@ -79,6 +80,7 @@ proof fn takes_its_turn(layout: Layout, before: [Layout], frames: [Frame], at: I
       takes_in(before, layout, after, frames, at, keep)
     }
   } by {
+    // It comes after those that it ties with.
     has_its_turn(layout, frames, at)
     ranks_one_more(before, layout, after, frames, at, keep)
   }

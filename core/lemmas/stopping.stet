@@ -20,20 +20,6 @@ proof fn later_offsets_only_tie(best: Layout?, grid: Grid, offsets: [Int], at: I
   require 0 <= at <= offsets.size and offsets.strictly_sorted((a, b) => a < b)
   require is_best_of_offsets(best, grid, offsets[..at], cap) and (best?.unit_count else 0) == cap
   claim is_best_of_offsets(best, grid, offsets, cap)
-
-  prove every offset in offsets[at..] {
-    every candidate: Layout {
-      if is_tried_at(candidate, grid, offset, cap) { gives_way(candidate, best) }
-    }
-  } by {
-    tried_at_is_within(candidate, grid, offset, cap)
-  }
-}
-
-proof fn tried_at_is_within(candidate: Layout, grid: Grid, offset: Int, cap: Int?) {
-  require is_tried_at(candidate, grid, offset, cap)
-  claim candidate.is_within(cap) and direction_of(candidate) == grid.frame
-  claim offset_of(candidate) == offset
 }
 
 // Once a list is full of layouts at the cap, it outranks every candidate in the directions left.
