@@ -31,7 +31,4 @@
 - With a line, `steps` and `longest_sides` still have to be in range.
 - With only clear lanes, a candidate never gives up units to keep a blocked lane off its list.
 - Among layouts that tie, the direction from the longer side wins, and then along before square to it.
-- An angle is in degrees from the x axis toward the y axis, more than -90 and at most 90. Facing that
-  way with y up, row 1 is on the right and unit 1 is the nearest.
 - A ring may repeat a corner or touch itself.
-- `slides` and a lane's `steps` are at most 10^8.
