@@ -200,7 +200,7 @@ The time grows with directions × offsets × (sides + rows + runs), where a side
 row that it comes near. Lanes fill the rows again for each shift. The memory grows with that sum,
 and with the offsets and the shifts.
 
-These times are for a field a kilometer across, which has room for about 130,000 panels in runs of 6
+These times are for a field a kilometer across, with room for 130,000 to 160,000 panels in runs of 6
 to 28. **A setback can turn seconds into minutes,** because it brings each side near more rows, as a
 clearance does for an obstacle.
 

@@ -23,8 +23,7 @@ pub fn lanes(site: Site, rules: Rules) -> Text {
   found.map(lane => "{lane.corners[0].x}{if lane.is_blocked { " blocked" } else { "" }}").join(", ")
 }
 
-// The sentence that `plan` fails with, or nothing if it succeeds. One slide keeps a large site
-// quick.
+// The sentence that `plan` fails with, if it does. One slide keeps a large site quick.
 pub fn refusal(site: Site, rules: Rules, search: Search = Search { slides: 1 }) -> Text {
   _ = plan(site, rules, search) catch problem { return "{problem}" }
   ""
